@@ -1,0 +1,140 @@
+// What the map needs to know about the types of its keys and values.
+import splitmix
+import type_parts { Array }
+import xxh
+
+// A type that a slot can hold.
+pub trait Storable: Owned {
+  // The bytes that one value takes in a slot, without any memory that it points to. This and
+  // `alignment` are only used to report memory.
+  const slot_bytes: Int
+  const alignment: Int = 8
+
+  // Returns what an empty slot holds, which shouldn't own any memory. Callers never see it, and may
+  // store an equal value. Using it in place of an optional saves up to 8 bytes in every slot.
+  blank() -> Self
+}
+
+// A type that can be a key.
+pub trait Hashable: Storable + Equal {
+  // Equal keys must have the same hash, and different keys should seldom share one. The bits don't
+  // have to look random, since the map mixes them.
+  hash(self, seed: u64) -> u64
+}
+
+Int is Storable, Hashable {
+  slot_bytes = 8
+  fn blank() -> Int { 0 }
+  fn hash(self, seed: u64) -> u64 { u64.wrap(self) ^ seed }
+}
+
+i32 is Storable, Hashable {
+  slot_bytes = 4
+  alignment = 4
+  fn blank() -> i32 { 0 }
+  fn hash(self, seed: u64) -> u64 { u64.wrap(self) ^ seed }
+}
+
+i16 is Storable, Hashable {
+  slot_bytes = 2
+  alignment = 2
+  fn blank() -> i16 { 0 }
+  fn hash(self, seed: u64) -> u64 { u64.wrap(self) ^ seed }
+}
+
+i8 is Storable, Hashable {
+  slot_bytes = 1
+  alignment = 1
+  fn blank() -> i8 { 0 }
+  fn hash(self, seed: u64) -> u64 { u64.wrap(self) ^ seed }
+}
+
+u64 is Storable, Hashable {
+  slot_bytes = 8
+  fn blank() -> u64 { 0 }
+  fn hash(self, seed: u64) -> u64 { self ^ seed }
+}
+
+u32 is Storable, Hashable {
+  slot_bytes = 4
+  alignment = 4
+  fn blank() -> u32 { 0 }
+  fn hash(self, seed: u64) -> u64 { u64(self) ^ seed }
+}
+
+u16 is Storable, Hashable {
+  slot_bytes = 2
+  alignment = 2
+  fn blank() -> u16 { 0 }
+  fn hash(self, seed: u64) -> u64 { u64(self) ^ seed }
+}
+
+u8 is Storable, Hashable {
+  slot_bytes = 1
+  alignment = 1
+  fn blank() -> u8 { 0 }
+  fn hash(self, seed: u64) -> u64 { u64(self) ^ seed }
+}
+
+F64 is Storable {
+  slot_bytes = 8
+  fn blank() -> F64 { 0.0 }
+}
+
+F32 is Storable {
+  slot_bytes = 4
+  alignment = 4
+  fn blank() -> F32 { 0.0 }
+}
+
+Bool is Storable {
+  slot_bytes = 1
+  alignment = 1
+  fn blank() -> Bool { false }
+}
+
+Text is Storable, Hashable {
+  slot_bytes = 24
+  fn blank() -> Text { "" }
+  fn hash(self, seed: u64) -> u64 { hash_text(self, seed) }
+}
+
+pub fn hash_text(text: Str, seed: u64) -> u64 { xxh.xxh64(text, seed) }
+
+List<T: Owned> is Storable {
+  slot_bytes = 24
+  fn blank() -> List<T> { [] }
+}
+
+List<T: Hashable> is Hashable {
+  fn hash(self, seed: u64) -> u64 { hash_items(self, seed) }
+}
+
+Array<T: Storable + Copy, n> is Storable {
+  slot_bytes = n * T.slot_bytes
+  alignment = T.alignment
+  fn blank() -> [T; n] { [T.blank(); n] }
+}
+
+Array<T: Hashable + Copy, n> is Hashable {
+  fn hash(self, seed: u64) -> u64 { hash_items(self, seed) }
+}
+
+// The size is mixed in so that lists of different sizes don't collide in a regular way.
+fn hash_items<T: Hashable>(items: [T], seed: u64) -> u64 {
+  var hash = seed ^ u64(items.size)
+  for item in items { hash = item.hash(splitmix.mix(hash)) }
+  hash
+}
+
+pub type Pair<A, B> = (A, B)
+
+Pair<A: Storable, B: Storable> is Storable {
+  slot_bytes = (A.slot_bytes + B.slot_bytes).round_up(max(A.alignment, B.alignment))
+  alignment = max(A.alignment, B.alignment)
+  fn blank() -> (A, B) { (A.blank(), B.blank()) }
+}
+
+Pair<A: Hashable, B: Hashable> is Hashable {
+  fn hash(self, seed: u64) -> u64 { self.1.hash(splitmix.mix(self.0.hash(seed))) }
+}

@@ -1,0 +1,43 @@
+import sim
+
+// Measures a type by what the heap is asked for, which owes nothing to its `slot_bytes`.
+fn has_true_size<T: Storable>() -> Bool {
+  var slots = List<T>()
+  allocated = sim.bytes_allocated(() => { slots = List.filled_by(1024, _ => T.blank()) })
+  allocated / slots.size == T.slot_bytes
+}
+
+test "each type's slot_bytes is what a blank one really takes" {
+  expect has_true_size<Int>() and has_true_size<i32>()
+  expect has_true_size<i16>() and has_true_size<i8>()
+  expect has_true_size<u64>() and has_true_size<u32>()
+  expect has_true_size<u16>() and has_true_size<u8>()
+  expect has_true_size<F64>() and has_true_size<F32>() and has_true_size<Bool>()
+  expect has_true_size<Text>() and has_true_size<List<Text>>()
+  expect has_true_size<[u8; 20]>() and has_true_size<[(u32, u8); 3]>()
+  expect has_true_size<(u8, u16)>() and has_true_size<(Text, Bool)>()
+  expect has_true_size<((u8, u32), u8)>()
+}
+
+test "keys with several parts don't collide when the parts are swapped, repeated or zero" {
+  var pairs = Set<u64>(), lists = Set<u64>()
+  for a in 0..40 {
+    for b in 0..40 {
+      pairs.add((a, b).hash(0))
+      lists.add(List.filled(a + 1, b).hash(0))
+    }
+  }
+
+  expect pairs.size == 1600 and lists.size == 1600
+}
+
+fn depends_on_seed<K: Hashable>(key: K) -> Bool { key.hash(1) != key.hash(2) }
+
+test "the seed changes every kind of hash" {
+  expect depends_on_seed(-7) and depends_on_seed(i32(-7))
+  expect depends_on_seed(i16(-7)) and depends_on_seed(i8(-7))
+  expect depends_on_seed(u64(7)) and depends_on_seed(u32(7))
+  expect depends_on_seed(u16(7)) and depends_on_seed(u8(7))
+  expect depends_on_seed<Text>("") and depends_on_seed(List<u8>())
+  expect depends_on_seed([1, 2]) and depends_on_seed((1, 2))
+}
