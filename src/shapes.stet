@@ -1,0 +1,52 @@
+// The sizes of all the subtables. They double in turn from the first to the last, and halve in the
+// opposite order, so two numbers describe them all.
+import ./hashes { subtable_count }
+import ./tags { slots_per_bucket }
+
+// The first `large_count` subtables have twice `small_rows`, and the rest have `small_rows`.
+pub data Shape { small_rows: Size, large_count: u8 } where small_rows.is_power_of_two()
+
+pub const smallest = Shape { small_rows: 1, large_count: 0 }
+
+pub fn Shape.rows_of(self, subtable: u8) -> Size {
+  claim result.is_power_of_two()
+
+  if subtable < @large_count { 2 * @small_rows } else { @small_rows }
+}
+
+pub fn Shape.rows(self) -> Int { @small_rows * (subtable_count + Int(@large_count)) }
+
+pub fn Shape.slots(self) -> Int { @rows() * slots_per_bucket }
+
+// The slots that the next doubling adds.
+pub fn Shape.sliver(self) -> Int { @small_rows * slots_per_bucket }
+
+pub fn Shape.next_to_double(self) -> u8 { @large_count }
+
+pub fn Shape.grown(self) -> Shape {
+  claim every subtable: u8 {
+    result.rows_of(subtable)
+      == @rows_of(subtable) * if subtable == @next_to_double() { 2 } else { 1 }
+  }
+
+  claim result.slots() == @slots() + @sliver()
+
+  if @large_count == subtable_count - 1 {
+    Shape { small_rows: 2 * @small_rows, large_count: 0 }
+  } else {
+    Shape { small_rows: @small_rows, large_count: @large_count + 1 }
+  }
+}
+
+// Undoes the last doubling.
+pub fn Shape.shrunk(self) -> Shape? {
+  claim if result is some(smaller) { smaller.grown() == self } else { self == smallest }
+
+  if @large_count > 0 {
+    Shape { small_rows: @small_rows, large_count: @large_count - 1 }
+  } else if @small_rows > 1 {
+    Shape { small_rows: @small_rows / 2, large_count: subtable_count - 1 }
+  } else {
+    none
+  }
+}
