@@ -1,0 +1,25 @@
+test "a key can be added, replaced, edited and removed" {
+  var ages = SliverMap<Text, Int>.new()
+  expect ages.put("Ann", 30) is :added
+  expect ages.put("Ann", 31) is :replaced(30)
+  if edit ages.get("Ann") is some(age) { age += 1 }
+  expect ages.get("Ann") == 32 and ages.has("Ann") and ages.size == 1
+  expect ages.get("Bo") is none and ages.remove("Bo") is none
+  expect ages.remove("Ann") == 32
+  expect not ages.has("Ann") and ages.size == 0
+}
+
+test "the blank key is like any other" (seed: u64) {
+  var map = SliverMap<Int, Int>.new(Options { seed })
+  expect not map.has(0)
+  map.put(0, 0)
+  expect map.get(0) == 0
+  expect map.remove(0) == 0
+  expect not map.has(0)
+}
+
+test "a thousand keys are told apart" (seed: u64) {
+  var map = SliverMap<Int, Int>.new(Options { seed })
+  for key in 0..1000 { map.put(key, -key) }
+  for key in 0..1000 { expect map.get(key) == -key and not map.has(key + 1000) }
+}

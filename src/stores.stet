@@ -1,0 +1,85 @@
+// All the subtables together. A store finds, adds and moves entries where it's told to, and has no
+// opinion on when to grow.
+import ./hashes { Choice, Hash, candidate_count, subtable_count }
+import ./shapes { Shape }
+import ./subtables { Entry, Subtable }
+import ./tags { Slot }
+import ./traits { Hashable, Storable }
+
+// Where a bucket is.
+pub data Address { subtable: u8, row: Size }
+
+// Where an entry is, or could go.
+pub data Position { bucket: Address, slot: Slot }
+
+pub type Store<K: Hashable, V: Storable> {
+  subtables: List<Subtable<K, V>>,
+  pub readonly shape: Shape,
+  pub readonly seed: u64,
+} where subtables.size == subtable_count
+
+pub fn Store.new(seed: u64) -> Store<K, V> {
+  Store {
+    subtables: List.filled_by(subtable_count, _ => Subtable<K, V>.new(1)),
+    shape: shapes.smallest,
+    seed,
+  }
+}
+
+pub inline fn Store.hash_of(self, key: K) -> Hash { Hash(key.hash(@seed)) }
+
+pub inline fn Store.candidate(self, hash: Hash, choice: Choice) -> Address {
+  subtable = hash.subtable(choice)
+  Address { subtable, row: hash.row(choice, @subtables[subtable].rows()) }
+}
+
+pub inline fn Store.tags_at(self, bucket: Address) -> u64 {
+  @subtables[bucket.subtable].tags[bucket.row]
+}
+
+pub inline fn Store.key(self, at: Position) -> read K {
+  @subtables[at.bucket.subtable].buckets[at.bucket.row].keys[at.slot]
+}
+
+pub fn Store.value(self, at: Position) -> edit V {
+  @subtables[at.bucket.subtable].value(at.bucket.row, at.slot)
+}
+
+// Searches the hash's candidate buckets for a key that passes the test.
+pub inline fn Store.find(self, hash: Hash, is_wanted: fn(K) -> Bool) -> Position? {
+  // No branch could predict which bucket has the key. So all three are matched into one word, with
+  // a byte for each slot and a bit of that byte for each choice, and their cache misses overlap.
+  var hits: u64 = 0
+  for choice in 0..candidate_count {
+    hits |= tags.matches(@tags_at(@candidate(hash, choice)), hash.tag()) <<% choice
+  }
+
+  while hits != 0 {
+    bit = hits.trailing_zeros()
+    position = Position { bucket: @candidate(hash, bit % 8), slot: bit / 8 }
+    if is_wanted(@key(position)) { return position }
+    hits &= hits - 1
+  }
+
+  none
+}
+
+// Returns an empty slot in the emptiest candidate bucket. That sends keys to a subtable that has
+// just doubled, and saves the last slots of other buckets for keys that have no better choice.
+pub inline fn Store.vacancy(self, hash: Hash) -> Position? {
+  var best = 0
+  for choice in 0..candidate_count {
+    best = max(best, tags.room(@tags_at(@candidate(hash, choice))) * 4 + choice)
+  }
+
+  bucket = @candidate(hash, best % 4)
+  Position { bucket, slot: try tags.first_empty(@tags_at(bucket)) }
+}
+
+pub inline fn Store.fill(edit self, at: Position, take entry: Entry<K, V>) {
+  @subtables[at.bucket.subtable].fill(at.bucket.row, at.slot, entry)
+}
+
+pub inline fn Store.vacate(edit self, at: Position) -> Entry<K, V> {
+  @subtables[at.bucket.subtable].vacate(at.bucket.row, at.slot)
+}
