@@ -5,6 +5,7 @@
 
 pub module
 
+import ./src/searches { Search }
 import ./src/stores { Position, Store }
 import ./src/subtables { Entry }
 import ./src/traits
@@ -17,7 +18,11 @@ pub data Options {
   seed: u64 = 0,
 }
 
-pub type SliverMap<K: Hashable, V: Storable> { store: Store<K, V>, pub readonly size: Size }
+pub type SliverMap<K: Hashable, V: Storable> {
+  store: Store<K, V>,
+  search: Search,
+  pub readonly size: Size,
+}
 
 // A silent copy of a huge map would be the very spike that it's meant to avoid.
 SliverMap<K: Hashable, V: Storable> is EditedInPlace
@@ -29,7 +34,7 @@ pub type Put<V> = added | replaced(V)
 pub data Crowded {}
 
 pub fn SliverMap.new(options: Options = Options {}) -> SliverMap<K, V> {
-  SliverMap { store: Store.new(options.seed), size: 0 }
+  SliverMap { store: Store.new(options.seed), search: Search.new(), size: 0 }
 }
 
 inline fn SliverMap.find(self, key: K) -> Position? {
@@ -48,7 +53,7 @@ pub fn SliverMap.put(edit self, take key: K, take value: V) -> ignorable Put<V> 
     return :replaced(replace(edit @store.value(position), value))
   }
 
-  position = @store.vacancy(hash) else fail Crowded {}
+  position = @store.vacancy(hash) else @search.make_room(edit @store, hash) else fail Crowded {}
   @store.fill(position, Entry { tag: hash.tag(), key, value })
   @size += 1
   :added

@@ -18,8 +18,8 @@ test "the blank key is like any other" (seed: u64) {
   expect not map.has(0)
 }
 
-test "a thousand keys are told apart" (seed: u64) {
+test "two thousand keys are told apart" (seed: u64) {
   var map = SliverMap<Int, Int>.new(Options { seed })
-  for key in 0..1000 { map.put(key, -key) }
-  for key in 0..1000 { expect map.get(key) == -key and not map.has(key + 1000) }
+  for key in 0..2000 { map.put(key, -key) }
+  for key in 0..2000 { expect map.get(key) == -key and not map.has(key + 2000) }
 }

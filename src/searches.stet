@@ -1,0 +1,92 @@
+// A breadth-first search for the fewest moves that free a slot in a full bucket.
+import ./hashes { Hash, candidate_count }
+import ./stores { Address, Position, Store }
+import ./tags { Slot, slots_per_bucket }
+import ./traits { Hashable, Storable }
+
+// A search gives up after it has tried to move the entries of this many buckets. Each has 16 ways
+// out, so it has then looked for room in 8,192 places, up to three moves away.
+const max_visits = 512
+const ways_out = slots_per_bucket * (candidate_count - 1)
+
+// The entry in slot `from_slot` of visit number `parent` could move to `bucket`. A search's first
+// visits have no parent.
+data Visit { bucket: Address, parent: u16?, from_slot: u8 }
+
+// Holds the queue between searches, so that they don't allocate.
+pub type Search { queue: List<Visit> }
+
+pub fn Search.new() -> Search {
+  var queue = List<Visit>()
+  queue.reserve_exact(max_visits + ways_out)
+  Search { queue }
+}
+
+// Frees a slot in one of the hash's candidate buckets, which are all full. If it can't, it moves
+// nothing.
+pub fn Search.make_room<K: Hashable, V: Storable>(
+  edit self,
+  edit store: Store<K, V>,
+  hash: Hash,
+) -> Position? {
+  @queue.clear()
+  for choice in 0..candidate_count {
+    @queue.push(Visit { bucket: store.candidate(hash, choice), parent: none, from_slot: 0 })
+  }
+
+  @shift(edit store, try @find_room(store))
+}
+
+// Returns a visit whose bucket has room. Buckets may be queued more than once, but a shortest path
+// never passes through one twice, so there's no need to remember them.
+fn Search.find_room<K: Hashable, V: Storable>(edit self, store: Store<K, V>) -> Visit? {
+  var next = 0
+  while next < @queue.size {
+    decreases max_visits - next
+    invariant @queue.size <= max_visits
+
+    first_new = @queue.size
+    @queue_ways_out(store, u16(next))
+
+    // The emptiest is likely to be in the subtable that doubled last.
+    var most_room = 0, best = 0
+    for at in first_new..@queue.size {
+      room = tags.room(store.tags_at(@queue[at].bucket))
+      if room > most_room { (most_room, best) = (room, at) }
+    }
+
+    if most_room > 0 { return @queue[best] }
+    @queue.truncate(max_visits)
+    next += 1
+  }
+
+  none
+}
+
+// Queues each bucket that an entry of this visit's bucket could move to.
+fn Search.queue_ways_out<K: Hashable, V: Storable>(edit self, store: Store<K, V>, parent: u16) {
+  from = @queue[parent].bucket
+  for slot in 0..slots_per_bucket {
+    hash = store.hash_of(store.key(Position { bucket: from, slot }))
+    current = hash.choice_in(from.subtable)
+    for step in 1..candidate_count {
+      bucket = store.candidate(hash, (current + step) % candidate_count)
+      @queue.push(Visit { bucket, parent, from_slot: u8(slot) })
+    }
+  }
+}
+
+// Makes the moves that lead to `last`, and returns the slot that they free. It starts at the end
+// that has room, so each entry goes straight to an empty slot.
+fn Search.shift<K: Hashable, V: Storable>(self, edit store: Store<K, V>, last: Visit) -> Position {
+  slot = tags.first_empty(store.tags_at(last.bucket)) else panic("the path ends in a full bucket")
+  var hole = Position { bucket: last.bucket, slot }, visit = last
+  while visit.parent is some(parent) {
+    from = Position { bucket: @queue[parent].bucket, slot: Slot(visit.from_slot) }
+    store.fill(hole, store.vacate(from))
+    hole = from
+    visit = @queue[parent]
+  }
+
+  hole
+}

@@ -1,0 +1,30 @@
+import ./subtables { Entry }
+
+fn all_tags(store: Store<Int, Int>) -> List<u64> {
+  List.filled_by(256, n => store.tags_at(Address { subtable: u8(n), row: 0 }))
+}
+
+test "searches fill a store almost to its last slot, and one that fails moves nothing" (seed: u64) {
+  var store = Store<Int, Int>.new(seed), search = Search.new(), count = 0
+  loop {
+    hash = store.hash_of(count)
+    if store.vacancy(hash) is none {
+      before = all_tags(store)
+      if search.make_room(edit store, hash) is none {
+        expect all_tags(store) == before
+        break
+      }
+    }
+
+    position = store.vacancy(hash) else panic("the search freed no candidate slot")
+    store.fill(position, Entry { tag: hash.tag(), key: count, value: -count })
+    count += 1
+  }
+
+  expect 2040 <= count <= 2048
+  expect all_tags(store).sum(word => 8 - tags.room(word)) == count
+  for key in 0..count {
+    position = store.find(store.hash_of(key), stored => stored == key) else panic("{key} was lost")
+    expect store.value(position) == -key
+  }
+}
