@@ -1,24 +1,31 @@
 // A hash map that grows by slivers, so that its memory stays close to what its entries need.
 //
 // Its slots are split among 256 subtables, and each key may live in any of three buckets, in three
-// different subtables.
+// different subtables. It grows by doubling one subtable, which adds at most a 256th to its size.
 
 pub module
 
 import ./src/searches { Search }
 import ./src/stores { Position, Store }
 import ./src/subtables { Entry }
+import ./src/targets
 import ./src/traits
 
 pub trait Storable = traits.Storable
 pub trait Hashable = traits.Hashable
+pub type Percent = targets.Percent
 
 pub data Options {
+  // The target for spare space. With 5, the map keeps at most 105 slots for every 100 entries. A
+  // lower target makes adding a key slower, and has no effect on lookups.
+  spare_percent: Percent = 5,
+
   // Chooses where each key goes.
   seed: u64 = 0,
 }
 
 pub type SliverMap<K: Hashable, V: Storable> {
+  options: Options,
   store: Store<K, V>,
   search: Search,
   pub readonly size: Size,
@@ -34,7 +41,7 @@ pub type Put<V> = added | replaced(V)
 pub data Crowded {}
 
 pub fn SliverMap.new(options: Options = Options {}) -> SliverMap<K, V> {
-  SliverMap { store: Store.new(options.seed), search: Search.new(), size: 0 }
+  SliverMap { options, store: Store.new(options.seed), search: Search.new(), size: 0 }
 }
 
 inline fn SliverMap.find(self, key: K) -> Position? {
@@ -53,6 +60,7 @@ pub fn SliverMap.put(edit self, take key: K, take value: V) -> ignorable Put<V> 
     return :replaced(replace(edit @store.value(position), value))
   }
 
+  if targets.is_time_to_grow(@store.shape, @size, @options.spare_percent) { @store.grow() }
   position = @store.vacancy(hash) else @search.make_room(edit @store, hash) else fail Crowded {}
   @store.fill(position, Entry { tag: hash.tag(), key, value })
   @size += 1

@@ -23,3 +23,16 @@ test "two thousand keys are told apart" (seed: u64) {
   for key in 0..2000 { map.put(key, -key) }
   for key in 0..2000 { expect map.get(key) == -key and not map.has(key + 2000) }
 }
+
+test "the map keeps its entries as it grows, and stays just under its target" {
+  spare_percent = each(2, 5, 30, 100)
+  var map = SliverMap<Int, Int>.new(Options { spare_percent })
+  for key in 0..10_000 {
+    map.put(key, -key)
+    slots = map.store.shape.slots()
+    allowed = map.size * (100 + spare_percent) / 100
+    expect allowed - slots / 256 - 2 <= slots <= max(allowed, 2048)
+  }
+
+  for key in 0..10_000 { expect map.get(key) == -key and not map.has(key + 10_000) }
+}

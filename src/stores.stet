@@ -83,3 +83,16 @@ pub inline fn Store.fill(edit self, at: Position, take entry: Entry<K, V>) {
 pub inline fn Store.vacate(edit self, at: Position) -> Entry<K, V> {
   @subtables[at.bucket.subtable].vacate(at.bucket.row, at.slot)
 }
+
+// Doubles the subtable whose turn it is.
+pub fn Store.grow(edit self) {
+  claim @shape == (old @shape).grown()
+
+  @reshape(@shape.grown(), @shape.next_to_double())
+}
+
+// Takes a shape that differs from the present one in just this subtable.
+fn Store.reshape(edit self, shape: Shape, subtable: u8) {
+  @subtables[subtable].resize(shape.rows_of(subtable), subtable, @seed)
+  @shape = shape
+}

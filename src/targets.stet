@@ -1,0 +1,17 @@
+// The rules for when a map changes its size.
+import ./shapes { Shape }
+
+// Spare slots, as a share of the entries.
+pub type Percent = Int where 0 <= it <= 100
+
+fn is_within(slots: Int, entries: Size, spare_percent: Int) -> Bool {
+  100 * slots <= (100 + spare_percent) * entries
+}
+
+// A map grows as soon as it can do so and still meet its target. Waiting longer would only make the
+// searches longer.
+pub fn is_time_to_grow(shape: Shape, entries: Size, spare: Percent) -> Bool {
+  claim result == (100 * (shape.grown().slots() - entries) <= spare * entries)
+
+  is_within(shape.slots() + shape.sliver(), entries, spare)
+}
