@@ -5,6 +5,7 @@
 
 pub module
 
+import ./src/hashes { subtable_count }
 import ./src/searches { Search }
 import ./src/stores { Position, Store }
 import ./src/subtables { Entry }
@@ -36,6 +37,16 @@ SliverMap<K: Hashable, V: Storable> is EditedInPlace
 
 // What `put` did.
 pub type Put<V> = added | replaced(V)
+
+// The bytes are all that the map itself asks the heap for. They leave out what keys and values
+// point to, such as the characters of a Text.
+pub data Memory {
+  slots: Int,
+  bytes: Int,
+
+  // This includes the moments when a subtable was being copied.
+  peak_bytes: Int,
+}
 
 // There's no room for a key.
 pub data Crowded {}
@@ -72,4 +83,14 @@ pub fn SliverMap.remove(edit self, key: K) -> ignorable V? {
   entry = @store.vacate(try @find(key))
   @size -= 1
   entry.value
+}
+
+pub fn SliverMap.memory(self) -> Memory {
+  fixed_bytes = subtable_count * subtables.header_bytes + searches.queue_bytes
+  row_bytes = subtables.row_bytes<K, V>()
+  Memory {
+    slots: @store.shape.slots(),
+    bytes: fixed_bytes + @store.shape.rows() * row_bytes,
+    peak_bytes: fixed_bytes + @store.peak_rows * row_bytes,
+  }
 }

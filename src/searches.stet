@@ -16,9 +16,13 @@ data Visit { bucket: Address, parent: u16?, from_slot: u8 }
 // Holds the queue between searches, so that they don't allocate.
 pub type Search { queue: List<Visit> }
 
+const queue_capacity = max_visits + ways_out
+const visit_bytes = 24
+pub const queue_bytes = queue_capacity * visit_bytes
+
 pub fn Search.new() -> Search {
   var queue = List<Visit>()
-  queue.reserve_exact(max_visits + ways_out)
+  queue.reserve_exact(queue_capacity)
   Search { queue }
 }
 

@@ -16,6 +16,9 @@ pub type Store<K: Hashable, V: Storable> {
   subtables: List<Subtable<K, V>>,
   pub readonly shape: Shape,
   pub readonly seed: u64,
+
+  // The most rows that there have been at once, counting both copies of a subtable being resized.
+  pub readonly peak_rows: Int,
 } where subtables.size == subtable_count
 
 pub fn Store.new(seed: u64) -> Store<K, V> {
@@ -23,6 +26,7 @@ pub fn Store.new(seed: u64) -> Store<K, V> {
     subtables: List.filled_by(subtable_count, _ => Subtable<K, V>.new(1)),
     shape: shapes.smallest,
     seed,
+    peak_rows: shapes.smallest.rows(),
   }
 }
 
@@ -93,6 +97,8 @@ pub fn Store.grow(edit self) {
 
 // Takes a shape that differs from the present one in just this subtable.
 fn Store.reshape(edit self, shape: Shape, subtable: u8) {
-  @subtables[subtable].resize(shape.rows_of(subtable), subtable, @seed)
+  rows = shape.rows_of(subtable)
+  @peak_rows = max(@peak_rows, @shape.rows() + rows)
+  @subtables[subtable].resize(rows, subtable, @seed)
   @shape = shape
 }

@@ -18,6 +18,14 @@ pub type Subtable<K: Hashable, V: Storable> {
   pub readonly buckets: List<Bucket<K, V>>,
 } where tags.size.is_power_of_two(), buckets.size == tags.size
 
+// What a subtable takes apart from its rows, which is the headers of its two lists.
+pub const header_bytes = 48
+const tag_bytes = 1
+
+pub fn row_bytes<K: Hashable, V: Storable>() -> Int {
+  slots_per_bucket * (tag_bytes + K.slot_bytes + V.slot_bytes)
+}
+
 pub fn Subtable.new(rows: Size) -> Subtable<K, V> {
   require rows.is_power_of_two()
   claim result.rows() == rows
