@@ -5,7 +5,7 @@
 
 pub module
 
-import ./src/hashes { subtable_count }
+import ./src/hashes { Hash, subtable_count }
 import ./src/searches { Search }
 import ./src/stores { Position, Store }
 import ./src/subtables { Entry }
@@ -21,22 +21,30 @@ pub data Options {
   // lower target makes adding a key slower, and has no effect on lookups.
   spare_percent: Percent = 5,
 
+  // How far past the target the map may grow when a search finds no room. It keeps a poor hash from
+  // using up the machine's memory. With the defaults, the limit is 130 slots for every 100 entries.
+  overshoot_percent: Percent = 25,
+
   // Chooses where each key goes.
   seed: u64 = 0,
-}
+} where spare_percent + overshoot_percent > 0, "a map with no spare space at all could never grow"
 
 pub type SliverMap<K: Hashable, V: Storable> {
   options: Options,
   store: Store<K, V>,
   search: Search,
   pub readonly size: Size,
+
+  // How many times a subtable has doubled ahead of the target, because a search found no room.
+  pub readonly early_growths: Int,
 }
 
 // A silent copy of a huge map would be the very spike that it's meant to avoid.
 SliverMap<K: Hashable, V: Storable> is EditedInPlace
 
-// What `put` did.
-pub type Put<V> = added | replaced(V)
+// What `put` did. `grew_early` means that it added the entry, but had to grow ahead of the target
+// first. It holds the number of subtables that were doubled for that.
+pub type Put<V> = added | grew_early(Int) | replaced(V)
 
 // The bytes are all that the map itself asks the heap for. They leave out what keys and values
 // point to, such as the characters of a Text.
@@ -48,11 +56,26 @@ pub data Memory {
   peak_bytes: Int,
 }
 
-// There's no room for a key.
-pub data Crowded {}
+// Why a new key was refused. The map still has all of its other entries.
+pub type NoRoom = too_many_with_same_hash | overshoot_reached
+
+NoRoom is Shown {
+  fn text(self) -> LogLine {
+    match self {
+      :too_many_with_same_hash => "the map already has 24 keys with this key's hash"
+      :overshoot_reached => "there's no room for the key, and growing would pass overshoot_percent"
+    }
+  }
+}
 
 pub fn SliverMap.new(options: Options = Options {}) -> SliverMap<K, V> {
-  SliverMap { options, store: Store.new(options.seed), search: Search.new(), size: 0 }
+  SliverMap {
+    options,
+    store: Store.new(options.seed),
+    search: Search.new(),
+    size: 0,
+    early_growths: 0,
+  }
 }
 
 inline fn SliverMap.find(self, key: K) -> Position? {
@@ -65,17 +88,49 @@ pub fn SliverMap.get(self, key: K) -> edit V? { @store.value(try @find(key)) }
 pub fn SliverMap.has(self, key: K) -> Bool { @find(key) is not none }
 
 // Adds an entry, or replaces the value of the one that has this key.
-pub fn SliverMap.put(edit self, take key: K, take value: V) -> ignorable Put<V> fails Crowded {
+pub fn SliverMap.put(edit self, take key: K, take value: V) -> ignorable Put<V> fails NoRoom {
   hash = @store.hash_of(key)
   if @store.find(hash, stored => stored == key) is some(position) {
     return :replaced(replace(edit @store.value(position), value))
   }
 
+  earlier_growths = @early_growths
+  _ = @add(hash, key, value)
+  if @early_growths == earlier_growths {
+    :added
+  } else {
+    :grew_early(@early_growths - earlier_growths)
+  }
+}
+
+// Adds an entry whose key isn't in the map.
+inline fn SliverMap.add(edit self, hash: Hash, take key: K, take value: V) -> Position
+    fails NoRoom {
   if targets.is_time_to_grow(@store.shape, @size, @options.spare_percent) { @store.grow() }
-  position = @store.vacancy(hash) else @search.make_room(edit @store, hash) else fail Crowded {}
+  position = @store.vacancy(hash) else @make_room(hash)
   @store.fill(position, Entry { tag: hash.tag(), key, value })
   @size += 1
-  :added
+  position
+}
+
+// Frees a slot for a key whose candidate buckets are all full.
+fn SliverMap.make_room(edit self, hash: Hash) -> Position fails NoRoom {
+  loop {
+    if @search.make_room(edit @store, hash) is some(position) { return position }
+    @grow_early(hash)
+    if @store.vacancy(hash) is some(position) { return position }
+  }
+}
+
+fn SliverMap.grow_early(edit self, hash: Hash) fails NoRoom {
+  if @store.is_saturated(hash) { fail :too_many_with_same_hash }
+  Options { spare_percent, overshoot_percent, .. } = @options
+  if not targets.may_grow_early(@store.shape, @size, spare_percent, overshoot_percent) {
+    fail :overshoot_reached
+  }
+
+  @store.grow()
+  @early_growths += 1
 }
 
 // Removes an entry and returns its value, or returns none if the key isn't there.

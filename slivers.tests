@@ -36,6 +36,7 @@ test "the map keeps its entries as it grows, and stays just under its target" {
     expect allowed - slots / 256 - 2 <= slots <= max(allowed, 2048)
   }
 
+  expect map.early_growths == 0
   for key in 0..10_000 { expect map.get(key) == -key and not map.has(key + 10_000) }
 }
 
@@ -55,4 +56,70 @@ test "a put allocates one subtable at most, and the peak counts it beside the ol
     expect after.bytes == before.bytes + allocated / 2
     expect after.peak_bytes == max(before.peak_bytes, before.bytes + allocated)
   }
+}
+
+test "with a target of 0 the map grows only when it's all but full, and reports each time" {
+  var map = SliverMap<Int, Int>.new(Options { spare_percent: 0 }), reported = 0
+  for key in 0..3000 {
+    before = map.memory().slots
+    match map.put(key, -key) {
+      :added => expect map.memory().slots == before
+      :grew_early(count) => {
+        expect count > 0 and map.memory().slots == before + 8 * count
+        expect key >= before * 99 / 100
+        reported += count
+      }
+      :replaced(_) => panic("{key} is new")
+    }
+  }
+
+  expect reported > 100 and map.early_growths == reported
+  for key in 0..3000 { expect map.get(key) == -key }
+}
+
+// A key with a poor hash, which all the members of a family share.
+data Member { family: Int, number: Int }
+
+Member is Storable, Hashable {
+  slot_bytes = 16
+  fn blank() -> Member { Member { family: 0, number: 0 } }
+  fn hash(self, seed: u64) -> u64 { @family.hash(seed) }
+}
+
+test "the 25th key with one hash is refused, and costs no memory" (seed: u64) {
+  var map = SliverMap<Member, Int>.new(Options { seed })
+  for number in 0..24 { map.put(Member { family: 1, number }, number) }
+  before = map.memory()
+  expect map.put(Member { family: 1, number: 24 }, 24) fails :too_many_with_same_hash
+  expect map.memory() == before and map.size == 24
+  for number in 0..24 { expect map.get(Member { family: 1, number }) == number }
+
+  expect map.put(Member { family: 1, number: 5 }, 50) is :replaced(5)
+  map.remove(Member { family: 1, number: 0 })
+  expect map.put(Member { family: 1, number: 24 }, 24) is :added
+}
+
+test "a poor hash can't make the map grow past its overshoot, or lose an entry" {
+  overshoot_percent = each(0, 25)
+  var map = SliverMap<Member, Int>.new(Options { overshoot_percent }), kept = List<Member>()
+  for n in 0..1600 {
+    member = Member { family: n / 20, number: n % 20 }
+    map.put(member, n) catch :overshoot_reached {
+      expect not map.has(member)
+      continue
+    }
+
+    kept.push(member)
+  }
+
+  expect kept.size < 1600 and map.size == kept.size
+  expect map.early_growths == (map.memory().slots - 2048) / 8
+  limit = 2048 * (105 + overshoot_percent) / 100
+  expect limit - 8 < map.memory().slots <= limit
+  expect kept.all(member => map.get(member) == 20 * member.family + member.number)
+}
+
+test "each refusal says what's wrong" {
+  expect "{NoRoom.too_many_with_same_hash}" == "the map already has 24 keys with this key's hash"
+  expect "{NoRoom.overshoot_reached}".contains("overshoot_percent")
 }

@@ -3,7 +3,7 @@
 import ./hashes { Choice, Hash, candidate_count, subtable_count }
 import ./shapes { Shape }
 import ./subtables { Entry, Subtable }
-import ./tags { Slot }
+import ./tags { Slot, slots_per_bucket }
 import ./traits { Hashable, Storable }
 
 // Where a bucket is.
@@ -78,6 +78,19 @@ pub inline fn Store.vacancy(self, hash: Hash) -> Position? {
 
   bucket = @candidate(hash, best % 4)
   Position { bucket, slot: try tags.first_empty(@tags_at(bucket)) }
+}
+
+// Whether keys with this very hash fill all of its candidate buckets. They'd do so at any size.
+pub fn Store.is_saturated(self, hash: Hash) -> Bool {
+  for choice in 0..candidate_count {
+    bucket = @candidate(hash, choice)
+    for slot in 0..slots_per_bucket {
+      if tags.at(@tags_at(bucket), slot) == tags.empty { return false }
+      if @hash_of(@key(Position { bucket, slot })) != hash { return false }
+    }
+  }
+
+  true
 }
 
 pub inline fn Store.fill(edit self, at: Position, take entry: Entry<K, V>) {

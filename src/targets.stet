@@ -1,5 +1,5 @@
 // The rules for when a map changes its size.
-import ./shapes { Shape }
+import ./shapes { Shape, smallest }
 
 // Spare slots, as a share of the entries.
 pub type Percent = Int where 0 <= it <= 100
@@ -14,4 +14,10 @@ pub fn is_time_to_grow(shape: Shape, entries: Size, spare: Percent) -> Bool {
   claim result == (100 * (shape.grown().slots() - entries) <= spare * entries)
 
   is_within(shape.slots() + shape.sliver(), entries, spare)
+}
+
+// Whether a map whose search has failed may grow ahead of its target. A map with few entries is
+// measured against its starting size, which is already beyond any target.
+pub fn may_grow_early(shape: Shape, entries: Size, spare: Percent, overshoot: Percent) -> Bool {
+  is_within(shape.slots() + shape.sliver(), max(entries, smallest.slots()), spare + overshoot)
 }
