@@ -37,6 +37,9 @@ pub type SliverMap<K: Hashable, V: Storable> {
 
   // How many times a subtable has doubled ahead of the target, because a search found no room.
   pub readonly early_growths: Int,
+
+  // A failed search shows that the room is needed, so shrinking waits for this many removals.
+  shrink_delay: Int,
 }
 
 // A silent copy of a huge map would be the very spike that it's meant to avoid.
@@ -75,6 +78,7 @@ pub fn SliverMap.new(options: Options = Options {}) -> SliverMap<K, V> {
     search: Search.new(),
     size: 0,
     early_growths: 0,
+    shrink_delay: 0,
   }
 }
 
@@ -131,13 +135,28 @@ fn SliverMap.grow_early(edit self, hash: Hash) fails NoRoom {
 
   @store.grow()
   @early_growths += 1
+  @shrink_delay = @store.shape.sliver()
 }
 
 // Removes an entry and returns its value, or returns none if the key isn't there.
 pub fn SliverMap.remove(edit self, key: K) -> ignorable V? {
   entry = @store.vacate(try @find(key))
   @size -= 1
+  @shrink_after(removals: 1)
   entry.value
+}
+
+// Halves subtables, one after another, until the map is back at its target.
+fn SliverMap.shrink_after(edit self, removals: Size) {
+  @shrink_delay = max(@shrink_delay - removals, 0)
+  while @shrink_delay == 0
+      and targets.is_time_to_shrink(@store.shape, @size, @options.spare_percent) {
+    if @search.thin_out(edit @store, @store.shape.last_doubled()) {
+      @store.shrink()
+    } else {
+      @shrink_delay = @store.shape.sliver()
+    }
+  }
 }
 
 pub fn SliverMap.memory(self) -> Memory {

@@ -123,3 +123,47 @@ test "each refusal says what's wrong" {
   expect "{NoRoom.too_many_with_same_hash}" == "the map already has 24 keys with this key's hash"
   expect "{NoRoom.overshoot_reached}".contains("overshoot_percent")
 }
+
+test "the map shrinks as entries go, and stays within a sliver of its target" {
+  spare_percent = each(2, 5, 100)
+  var map = SliverMap<Int, Text>.new(Options { spare_percent })
+  empty = map.memory()
+  for key in 0..9000 { map.put(key, "{key}") }
+  peak_bytes = map.memory().peak_bytes
+  for key in 0..9000 {
+    expect map.remove(key) == "{key}"
+    slots = map.memory().slots
+    allowed = map.size * (100 + spare_percent) / 100
+    expect allowed - slots / 256 - 2 <= slots <= max(allowed + slots / 257, 2048)
+  }
+
+  expect map.memory() == Memory { ..empty, peak_bytes }
+}
+
+test "adding and removing the same key doesn't resize the map back and forth" {
+  var map = SliverMap<Int, Int>.new(Options { spare_percent: each(0, 5) })
+  for key in 0..2600 {
+    map.put(key, 0)
+    slots = map.memory().slots
+    for _ in 0..3 {
+      map.remove(key)
+      expect map.memory().slots == slots
+      map.put(key, 0)
+    }
+  }
+}
+
+test "a shrink that finds no room loses nothing, and is tried again later" {
+  var map = SliverMap<Member, Int>.new(Options { spare_percent: 0, overshoot_percent: 100 })
+  members = List.filled_by(3000, n => Member { family: n / 10, number: n % 10 })
+  for n, member in members { map.put(member, n) }
+
+  var failed_shrinks = 0
+  for n, member in members {
+    delay = map.shrink_delay
+    expect map.remove(member) == n
+    if map.shrink_delay > delay { failed_shrinks += 1 }
+  }
+
+  expect failed_shrinks > 0 and map.memory().slots == 2048
+}

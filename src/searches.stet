@@ -1,4 +1,4 @@
-// A breadth-first search for the fewest moves that free a slot in a full bucket.
+// A breadth-first search for the fewest moves that free a slot in a crowded bucket.
 import ./hashes { Hash, candidate_count }
 import ./stores { Address, Position, Store }
 import ./tags { Slot, slots_per_bucket }
@@ -38,19 +38,46 @@ pub fn Search.make_room<K: Hashable, V: Storable>(
     @queue.push(Visit { bucket: store.candidate(hash, choice), parent: none, from_slot: 0 })
   }
 
-  @shift(edit store, try @find_room(store))
+  @shift(edit store, try @find_room(store, closed: none))
 }
 
-// Returns a visit whose bucket has room. Buckets may be queued more than once, but a shortest path
-// never passes through one twice, so there's no need to remember them.
-fn Search.find_room<K: Hashable, V: Storable>(edit self, store: Store<K, V>) -> Visit? {
+// Moves entries out of a subtable until they'd all fit in half of it, and returns whether that
+// worked. Either way every entry stays in the store, so there's nothing to undo.
+pub fn Search.thin_out<K: Hashable, V: Storable>(
+  edit self,
+  edit store: Store<K, V>,
+  subtable: u8,
+) -> Bool {
+  half = store.shape.rows_of(subtable) / 2
+  for row in 0..half {
+    merging = [Address { subtable, row }, Address { subtable, row: row + half }]
+    room = merging.sum(bucket => tags.room(store.tags_at(bucket)))
+    for _ in room..slots_per_bucket {
+      @queue.clear()
+      for bucket in merging { @queue.push(Visit { bucket, parent: none, from_slot: 0 }) }
+      last = @find_room(store, closed: subtable) else return false
+      _ = @shift(edit store, last)
+    }
+  }
+
+  true
+}
+
+// Returns a visit whose bucket has room, by a path that puts nothing in the `closed` subtable.
+// Buckets may be queued more than once, but a shortest path never passes through one twice, so
+// there's no need to remember them.
+fn Search.find_room<K: Hashable, V: Storable>(
+  edit self,
+  store: Store<K, V>,
+  closed: u8?,
+) -> Visit? {
   var next = 0
   while next < @queue.size {
     decreases max_visits - next
     invariant @queue.size <= max_visits
 
     first_new = @queue.size
-    @queue_ways_out(store, u16(next))
+    @queue_ways_out(store, u16(next), closed)
 
     // The emptiest is likely to be in the subtable that doubled last.
     var most_room = 0, best = 0
@@ -68,14 +95,20 @@ fn Search.find_room<K: Hashable, V: Storable>(edit self, store: Store<K, V>) -> 
 }
 
 // Queues each bucket that an entry of this visit's bucket could move to.
-fn Search.queue_ways_out<K: Hashable, V: Storable>(edit self, store: Store<K, V>, parent: u16) {
+fn Search.queue_ways_out<K: Hashable, V: Storable>(
+  edit self,
+  store: Store<K, V>,
+  parent: u16,
+  closed: u8?,
+) {
   from = @queue[parent].bucket
   for slot in 0..slots_per_bucket {
+    if tags.at(store.tags_at(from), slot) == tags.empty { continue }
     hash = store.hash_of(store.key(Position { bucket: from, slot }))
     current = hash.choice_in(from.subtable)
     for step in 1..candidate_count {
       bucket = store.candidate(hash, (current + step) % candidate_count)
-      @queue.push(Visit { bucket, parent, from_slot: u8(slot) })
+      if closed != bucket.subtable { @queue.push(Visit { bucket, parent, from_slot: u8(slot) }) }
     }
   }
 }

@@ -23,6 +23,13 @@ pub fn Shape.sliver(self) -> Int { @small_rows * slots_per_bucket }
 
 pub fn Shape.next_to_double(self) -> u8 { @large_count }
 
+// The turns go round, so the one before the first subtable is the last.
+pub fn Shape.last_doubled(self) -> u8 {
+  claim if @shrunk() is some(smaller) { result == smaller.next_to_double() }
+
+  @large_count -% 1
+}
+
 pub fn Shape.grown(self) -> Shape {
   claim every subtable: u8 {
     result.rows_of(subtable)

@@ -108,6 +108,14 @@ pub fn Store.grow(edit self) {
   @reshape(@shape.grown(), @shape.next_to_double())
 }
 
+// Halves the subtable that doubled last. Each two of its rows that merge must fit in one.
+pub fn Store.shrink(edit self) {
+  claim @shape.grown() == old @shape
+
+  smaller = @shape.shrunk() else panic("the store is at its smallest")
+  @reshape(smaller, @shape.last_doubled())
+}
+
 // Takes a shape that differs from the present one in just this subtable.
 fn Store.reshape(edit self, shape: Shape, subtable: u8) {
   rows = shape.rows_of(subtable)

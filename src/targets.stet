@@ -21,3 +21,18 @@ pub fn is_time_to_grow(shape: Shape, entries: Size, spare: Percent) -> Bool {
 pub fn may_grow_early(shape: Shape, entries: Size, spare: Percent, overshoot: Percent) -> Bool {
   is_within(shape.slots() + shape.sliver(), max(entries, smallest.slots()), spare + overshoot)
 }
+
+// A map shrinks once it would have more than its target even after doing so. That's a whole sliver
+// away from where it grows, so adding and removing one key doesn't copy a subtable each time.
+pub fn is_time_to_shrink(shape: Shape, entries: Size, spare: Percent) -> Bool {
+  claim if result {
+    shape.shrunk() is some(smaller) and smaller.slots() > entries
+  }
+
+  claim if result and shape.shrunk() is some(smaller) {
+    not is_time_to_grow(smaller, entries, spare)
+  }
+
+  smaller = shape.shrunk() else return false
+  not is_within(smaller.slots(), entries, spare)
+}
