@@ -91,6 +91,12 @@ pub fn SliverMap.get(self, key: K) -> edit V? { @store.value(try @find(key)) }
 
 pub fn SliverMap.has(self, key: K) -> Bool { @find(key) is not none }
 
+// Looks up a Text key by a Str. `get` accepts one too, but has to copy it into a Text first.
+pub fn get_by_str<V: Storable>(map: SliverMap<Text, V>, key: Str) -> edit V? {
+  hash = Hash(traits.hash_text(key, map.store.seed))
+  map.store.value(try map.store.find(hash, stored => stored == key))
+}
+
 // Adds an entry, or replaces the value of the one that has this key.
 pub fn SliverMap.put(edit self, take key: K, take value: V) -> ignorable Put<V> fails NoRoom {
   hash = @store.hash_of(key)
@@ -105,6 +111,14 @@ pub fn SliverMap.put(edit self, take key: K, take value: V) -> ignorable Put<V> 
   } else {
     :grew_early(@early_growths - earlier_growths)
   }
+}
+
+// Returns the key's value, after adding this one if the key is new. So counting is
+// `counts.get_or_insert(key, 0) += 1`. If it grows early, `early_growths` shows that.
+pub fn SliverMap.get_or_insert(edit self, take key: K, take value: V) -> edit V fails NoRoom {
+  hash = @store.hash_of(key)
+  position = @store.find(hash, stored => stored == key) else @add(hash, key, value)
+  @store.value(position)
 }
 
 // Adds an entry whose key isn't in the map.
@@ -146,6 +160,13 @@ pub fn SliverMap.remove(edit self, key: K) -> ignorable V? {
   entry.value
 }
 
+// Lets `keep` change each value, and removes the entries for which it returns false.
+pub fn SliverMap.retain(edit self, keep: fn(K, edit V) -> Bool) {
+  removals = @store.retain(keep)
+  @size -= removals
+  @shrink_after(removals)
+}
+
 // Halves subtables, one after another, until the map is back at its target.
 fn SliverMap.shrink_after(edit self, removals: Size) {
   @shrink_delay = max(@shrink_delay - removals, 0)
@@ -157,6 +178,11 @@ fn SliverMap.shrink_after(edit self, removals: Size) {
       @shrink_delay = @store.shape.sliver()
     }
   }
+}
+
+// Calls `visit` with each entry, in no particular order. It stops at the first call that fails.
+pub fn SliverMap.each<K: Hashable, V: Storable, E>(self, visit: fn(K, V) fails E) fails E {
+  @store.each(visit)
 }
 
 pub fn SliverMap.memory(self) -> Memory {

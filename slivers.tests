@@ -167,3 +167,73 @@ test "a shrink that finds no room loses nothing, and is tried again later" {
 
   expect failed_shrinks > 0 and map.memory().slots == 2048
 }
+
+test "get_or_insert counts in place while the map grows" {
+  var counts = SliverMap<Int, Int>.new()
+  for n in 0..9000 { counts.get_or_insert(n % 3000, 10) += 1 }
+  expect counts.size == 3000
+  for key in 0..3000 { expect counts.get(key) == 13 }
+}
+
+test "a Text key is found by a Str without allocating" (seed: u64) {
+  var map = SliverMap<Text, Int>.new(Options { seed })
+  map.put("needle", 1)
+  line = "a needle in a haystack"
+  allocated = sim.bytes_allocated(() => {
+    if edit get_by_str(edit map, line[2..8]) is some(count) { count += 1 }
+  })
+
+  expect allocated == 0 and map.get("needle") == 2
+  expect get_by_str(map, line[2..7]) is none
+}
+
+test "retain edits what it keeps, and gives back the memory of the rest" {
+  var map = SliverMap<Int, Int>.new()
+  for key in 0..12_000 { map.put(key, key) }
+  map.retain((key, edit value) => {
+    value += 1
+    key % 4 == 0
+  })
+
+  expect map.size == 3000 and 3000 < map.memory().slots <= 3150 + 8
+  for key in 0..12_000 {
+    expect map.get(key) == if key % 4 == 0 { some(key + 1) } else { none }
+  }
+}
+
+data Found { key: Int }
+
+test "each stops at its closure's first failure" {
+  var map = SliverMap<Int, Int>.new(), calls = 0
+  for key in 1..=10 { map.put(key, 0) }
+  expect map.each((key, _) => {
+    calls += 1
+    fail Found { key }
+  }) fails Found { .. }
+
+  expect calls == 1
+}
+
+// Both maps have the same seed, so the order in which one yields its keys isn't random to the
+// other. The sizes leave a tenth, a half and nine tenths of the subtables doubled.
+test "a map filled in another's order of iteration never has to grow early" {
+  size = each(34_000, 47_000, 59_000)
+  var first = SliverMap<Int, Int>.new()
+  var by_each = SliverMap<Int, Int>.new(), by_retain = SliverMap<Int, Int>.new()
+  for key in 0..size { first.put(key, key) }
+  first.each((key, value) => { by_each.put(key, value) })
+  first.retain((key, edit value) => {
+    by_retain.put(key, value) catch e { panic("{e}") }
+    false
+  })
+
+  expect by_each.size == size and by_each.early_growths == 0
+  expect by_retain.size == size and by_retain.early_growths == 0
+}
+
+test "a large map can be copied entry by entry" {
+  var first = SliverMap<Int, Int>.new(), second = SliverMap<Int, Int>.new()
+  for key in 0..300_000 { first.put(key, key) }
+  first.each((key, value) => { second.put(key, value) })
+  expect second.size == 300_000 and second.early_growths == 0
+}

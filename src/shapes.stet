@@ -57,3 +57,16 @@ pub fn Shape.shrunk(self) -> Shape? {
     none
   }
 }
+
+// Visits every row of every subtable, taking from all of the subtables in proportion to their
+// sizes. Going through one at a time would yield long runs of keys whose candidates are in the same
+// few subtables, and a second map that was filled in that order would have no room for them.
+pub inline fn Shape.sweep<E>(self, visit: fn(u8, Size) fails E) fails E {
+  for round in 0..@small_rows {
+    for turn in 0..subtable_count {
+      subtable = u8(turn).reverse_bits()
+      share = if subtable < @large_count { 2 } else { 1 }
+      for row in share * round..share * (round + 1) { visit(subtable, row) }
+    }
+  }
+}

@@ -101,6 +101,24 @@ pub inline fn Store.vacate(edit self, at: Position) -> Entry<K, V> {
   @subtables[at.bucket.subtable].vacate(at.bucket.row, at.slot)
 }
 
+pub fn Store.each<K: Hashable, V: Storable, E>(self, visit: fn(K, V) fails E) fails E {
+  @shape.sweep((subtable, row) => {
+    word = @subtables[subtable].tags[row]
+    bucket = @subtables[subtable].buckets[row]
+    for slot in 0..slots_per_bucket {
+      if tags.at(word, slot) != tags.empty { visit(bucket.keys[slot], bucket.values[slot]) }
+    }
+  })
+}
+
+// Returns the number of entries that it removed.
+pub fn Store.retain(edit self, keep: fn(K, edit V) -> Bool) -> Size {
+  var removed = 0
+  shape = copy @shape
+  shape.sweep((subtable, row) => { removed += @subtables[subtable].retain_row(row, keep) })
+  removed
+}
+
 // Doubles the subtable whose turn it is.
 pub fn Store.grow(edit self) {
   claim @shape == (old @shape).grown()

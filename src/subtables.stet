@@ -65,6 +65,21 @@ pub inline fn Subtable.vacate(edit self, row: Size, slot: Slot) -> Entry<K, V> {
   }
 }
 
+// Lets `keep` change the values of a row, and removes the entries for which it returns false.
+// Returns how many those were.
+pub inline fn Subtable.retain_row(edit self, row: Size, keep: fn(K, edit V) -> Bool) -> Size {
+  var removed = 0
+  for slot in 0..slots_per_bucket {
+    if tags.at(@tags[row], slot) == tags.empty { continue }
+    edit bucket = @buckets[row]
+    if keep(bucket.keys[slot], edit bucket.values[slot]) { continue }
+    _ = @vacate(row, slot)
+    removed += 1
+  }
+
+  removed
+}
+
 // Moves every entry into new storage with this many rows, and frees the old. This is the only place
 // where a subtable exists twice. `number` says which subtable this is. Doubling always works, and
 // before halving, the caller has to see that each two rows that merge fit in one.
