@@ -1,0 +1,43 @@
+// Every slot has the tag that's being looked for, so the lookup tests each key that it comes near.
+test "a lookup examines the 24 slots of its candidate buckets, and no others" (
+  bits: u64,
+  growths: u8,
+) {
+  var store = Store<Int, Int>.new(0), count = 0
+  for _ in 0..2 * Int(growths) { store.grow() }
+  hash = Hash(bits)
+  candidates = [0, 1, 2].map(choice => store.candidate(hash, choice))
+  var expected = List<Int>()
+  for subtable in 0..subtable_count {
+    for row in 0..store.subtables[subtable].rows() {
+      bucket = Address { subtable: u8(subtable), row }
+      for slot in 0..8 {
+        store.fill(Position { bucket, slot }, Entry { tag: hash.tag(), key: count, value: 0 })
+        if candidates.has(bucket) { expected.push(count) }
+        count += 1
+      }
+    }
+  }
+
+  var examined = List<Int>()
+  found = store.find(hash, key => {
+    examined.push(key)
+    false
+  })
+
+  expect found is none and examined.size == 24 and examined.sorted() == expected
+}
+
+fn sizes(store: Store<Int, Int>) -> List<Size> { store.subtables.map(subtable => subtable.rows()) }
+
+test "each step resizes one subtable, and leaves none more than twice another" {
+  var store = Store<Int, Int>.new(0)
+  for step in 0..1200 {
+    before = sizes(store)
+    if step < 600 { store.grow() } else { store.shrink() }
+    after = sizes(store)
+    expect List.filled_by(subtable_count, n => before[n] != after[n]).count(differs => differs) == 1
+    expect (after.max() else 0) <= 2 * (after.min() else 0)
+    expect after.sum(rows => Int(rows)) == store.shape.rows()
+  }
+}
