@@ -8,6 +8,19 @@ pub const candidate_count = 3
 // Says which of a key's candidate buckets is meant.
 pub type Choice = Int where 0 <= it < candidate_count
 
+// Where a bucket is. The low byte is its subtable, and the bits above that are its row.
+pub type Address { bits: Size }
+
+pub inline fn Address.new(subtable: u8, row: Size) -> Address {
+  claim result.subtable() == subtable and result.row() == row
+
+  Address { bits: row * subtable_count + subtable }
+}
+
+pub inline fn Address.subtable(self) -> u8 { u8.wrap(@bits) }
+
+pub inline fn Address.row(self) -> Size { @bits >> 8 }
+
 pub type Hash { bits: u64 }
 
 // Mixes the bits first, so that a key's own hash only has to differ from those of other keys.

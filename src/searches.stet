@@ -1,6 +1,6 @@
 // A breadth-first search for the fewest moves that free a slot in a crowded bucket.
-import ./hashes { Hash, candidate_count }
-import ./stores { Address, Position, Store }
+import ./hashes { Address, Hash, candidate_count }
+import ./stores { Position, Store }
 import ./tags { Slot, slots_per_bucket }
 import ./traits { Hashable, Storable }
 
@@ -10,14 +10,16 @@ const max_visits = 512
 const ways_out = slots_per_bucket * (candidate_count - 1)
 
 // The entry in slot `from_slot` of visit number `parent` could move to `bucket`. A search's first
-// visits have no parent.
-data Visit { bucket: Address, parent: u16?, from_slot: u8 }
+// visits have no parent. The fields leave no padding, so a Visit has the same size in every build.
+data Visit { bucket: Address, parent: u32, from_slot: u32 }
+
+const no_parent: u32 = 0xffff_ffff
 
 // Holds the queue between searches, so that they don't allocate.
 pub type Search { queue: List<Visit> }
 
 const queue_capacity = max_visits + ways_out
-const visit_bytes = 24
+const visit_bytes = 16
 pub const queue_bytes = queue_capacity * visit_bytes
 
 pub fn Search.new() -> Search {
@@ -35,7 +37,7 @@ pub fn Search.make_room<K: Hashable, V: Storable>(
 ) -> Position? {
   @queue.clear()
   for choice in 0..candidate_count {
-    @queue.push(Visit { bucket: store.candidate(hash, choice), parent: none, from_slot: 0 })
+    @queue.push(Visit { bucket: store.candidate(hash, choice), parent: no_parent, from_slot: 0 })
   }
 
   @shift(edit store, try @find_room(store, closed: none))
@@ -50,11 +52,14 @@ pub fn Search.thin_out<K: Hashable, V: Storable>(
 ) -> Bool {
   half = store.shape.rows_of(subtable) / 2
   for row in 0..half {
-    merging = [Address { subtable, row }, Address { subtable, row: row + half }]
+    merging = [Address(subtable, row), Address(subtable, row + half)]
     room = merging.sum(bucket => tags.room(store.tags_at(bucket)))
     for _ in room..slots_per_bucket {
       @queue.clear()
-      for bucket in merging { @queue.push(Visit { bucket, parent: none, from_slot: 0 }) }
+      for bucket in merging {
+        @queue.push(Visit { bucket, parent: no_parent, from_slot: 0 })
+      }
+
       last = @find_room(store, closed: subtable) else return false
       _ = @shift(edit store, last)
     }
@@ -77,7 +82,7 @@ fn Search.find_room<K: Hashable, V: Storable>(
     invariant @queue.size <= max_visits
 
     first_new = @queue.size
-    @queue_ways_out(store, u16(next), closed)
+    @queue_ways_out(store, u32(next), closed)
 
     // The emptiest is likely to be in the subtable that doubled last.
     var most_room = 0, best = 0
@@ -98,17 +103,17 @@ fn Search.find_room<K: Hashable, V: Storable>(
 fn Search.queue_ways_out<K: Hashable, V: Storable>(
   edit self,
   store: Store<K, V>,
-  parent: u16,
+  parent: u32,
   closed: u8?,
 ) {
   from = @queue[parent].bucket
   for slot in 0..slots_per_bucket {
     if tags.at(store.tags_at(from), slot) == tags.empty { continue }
     hash = store.hash_of(store.key(Position { bucket: from, slot }))
-    current = hash.choice_in(from.subtable)
+    current = hash.choice_in(from.subtable())
     for step in 1..candidate_count {
       bucket = store.candidate(hash, (current + step) % candidate_count)
-      if closed != bucket.subtable { @queue.push(Visit { bucket, parent, from_slot: u8(slot) }) }
+      if closed != bucket.subtable() { @queue.push(Visit { bucket, parent, from_slot: u32(slot) }) }
     }
   }
 }
@@ -118,11 +123,11 @@ fn Search.queue_ways_out<K: Hashable, V: Storable>(
 fn Search.shift<K: Hashable, V: Storable>(self, edit store: Store<K, V>, last: Visit) -> Position {
   slot = tags.first_empty(store.tags_at(last.bucket)) else panic("the path ends in a full bucket")
   var hole = Position { bucket: last.bucket, slot }, visit = last
-  while visit.parent is some(parent) {
-    from = Position { bucket: @queue[parent].bucket, slot: Slot(visit.from_slot) }
+  while visit.parent != no_parent {
+    from = Position { bucket: @queue[visit.parent].bucket, slot: Slot(visit.from_slot) }
     store.fill(hole, store.vacate(from))
     hole = from
-    visit = @queue[parent]
+    visit = @queue[visit.parent]
   }
 
   hole

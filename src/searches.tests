@@ -1,7 +1,7 @@
 import ./subtables { Entry }
 
 fn all_tags(store: Store<Int, Int>) -> List<u64> {
-  List.filled_by(256, n => store.tags_at(Address { subtable: u8(n), row: 0 }))
+  List.filled_by(256, n => store.tags_at(Address(u8(n), 0)))
 }
 
 test "searches fill a store almost to its last slot, and one that fails moves nothing" (seed: u64) {

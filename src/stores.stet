@@ -1,13 +1,10 @@
 // All the subtables together. A store finds, adds and moves entries where it's told to, and has no
 // opinion on when to grow.
-import ./hashes { Choice, Hash, candidate_count, subtable_count }
+import ./hashes { Address, Choice, Hash, candidate_count, subtable_count }
 import ./shapes { Shape }
 import ./subtables { Entry, Subtable }
 import ./tags { Slot, slots_per_bucket }
 import ./traits { Hashable, Storable }
-
-// Where a bucket is.
-pub data Address { subtable: u8, row: Size }
 
 // Where an entry is, or could go.
 pub data Position { bucket: Address, slot: Slot }
@@ -34,19 +31,19 @@ pub inline fn Store.hash_of(self, key: K) -> Hash { Hash(key.hash(@seed)) }
 
 pub inline fn Store.candidate(self, hash: Hash, choice: Choice) -> Address {
   subtable = hash.subtable(choice)
-  Address { subtable, row: hash.row(choice, @subtables[subtable].rows()) }
+  Address(subtable, hash.row(choice, @subtables[subtable].rows()))
 }
 
 pub inline fn Store.tags_at(self, bucket: Address) -> u64 {
-  @subtables[bucket.subtable].tags[bucket.row]
+  @subtables[bucket.subtable()].tags[bucket.row()]
 }
 
 pub inline fn Store.key(self, at: Position) -> read K {
-  @subtables[at.bucket.subtable].buckets[at.bucket.row].keys[at.slot]
+  @subtables[at.bucket.subtable()].buckets[at.bucket.row()].keys[at.slot]
 }
 
 pub fn Store.value(self, at: Position) -> edit V {
-  @subtables[at.bucket.subtable].value(at.bucket.row, at.slot)
+  @subtables[at.bucket.subtable()].value(at.bucket.row(), at.slot)
 }
 
 // Searches the hash's candidate buckets for a key that passes the test.
@@ -94,11 +91,11 @@ pub fn Store.is_saturated(self, hash: Hash) -> Bool {
 }
 
 pub inline fn Store.fill(edit self, at: Position, take entry: Entry<K, V>) {
-  @subtables[at.bucket.subtable].fill(at.bucket.row, at.slot, entry)
+  @subtables[at.bucket.subtable()].fill(at.bucket.row(), at.slot, entry)
 }
 
 pub inline fn Store.vacate(edit self, at: Position) -> Entry<K, V> {
-  @subtables[at.bucket.subtable].vacate(at.bucket.row, at.slot)
+  @subtables[at.bucket.subtable()].vacate(at.bucket.row(), at.slot)
 }
 
 pub fn Store.each<K: Hashable, V: Storable, E>(self, visit: fn(K, V) fails E) fails E {

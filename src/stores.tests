@@ -10,7 +10,7 @@ test "a lookup examines the 24 slots of its candidate buckets, and no others" (
   var expected = List<Int>()
   for subtable in 0..subtable_count {
     for row in 0..store.subtables[subtable].rows() {
-      bucket = Address { subtable: u8(subtable), row }
+      bucket = Address(u8(subtable), row)
       for slot in 0..8 {
         store.fill(Position { bucket, slot }, Entry { tag: hash.tag(), key: count, value: 0 })
         if candidates.has(bucket) { expected.push(count) }

@@ -5,10 +5,12 @@ import xxh
 
 // A type that a slot can hold.
 pub trait Storable: Owned {
-  // The bytes that one value takes in a slot, without any memory that it points to. This and
-  // `alignment` are only used to report memory.
+  // The bytes that one value takes in a slot, without any memory that it points to. For a record
+  // that's the sum of its fields, rounded up to its alignment. It's only used to report memory.
   const slot_bytes: Int
-  const alignment: Int = 8
+
+  // This is 8 for a type that holds a Text or a List. An optimized build doesn't pad the others.
+  const alignment: Int = 1
 
   // Returns what an empty slot holds, which shouldn't own any memory. Callers never see it, and may
   // store an equal value. Using it in place of an optional saves up to 8 bytes in every slot.
@@ -30,21 +32,18 @@ Int is Storable, Hashable {
 
 i32 is Storable, Hashable {
   slot_bytes = 4
-  alignment = 4
   fn blank() -> i32 { 0 }
   fn hash(self, seed: u64) -> u64 { u64.wrap(self) ^ seed }
 }
 
 i16 is Storable, Hashable {
   slot_bytes = 2
-  alignment = 2
   fn blank() -> i16 { 0 }
   fn hash(self, seed: u64) -> u64 { u64.wrap(self) ^ seed }
 }
 
 i8 is Storable, Hashable {
   slot_bytes = 1
-  alignment = 1
   fn blank() -> i8 { 0 }
   fn hash(self, seed: u64) -> u64 { u64.wrap(self) ^ seed }
 }
@@ -57,21 +56,18 @@ u64 is Storable, Hashable {
 
 u32 is Storable, Hashable {
   slot_bytes = 4
-  alignment = 4
   fn blank() -> u32 { 0 }
   fn hash(self, seed: u64) -> u64 { u64(self) ^ seed }
 }
 
 u16 is Storable, Hashable {
   slot_bytes = 2
-  alignment = 2
   fn blank() -> u16 { 0 }
   fn hash(self, seed: u64) -> u64 { u64(self) ^ seed }
 }
 
 u8 is Storable, Hashable {
   slot_bytes = 1
-  alignment = 1
   fn blank() -> u8 { 0 }
   fn hash(self, seed: u64) -> u64 { u64(self) ^ seed }
 }
@@ -83,18 +79,17 @@ F64 is Storable {
 
 F32 is Storable {
   slot_bytes = 4
-  alignment = 4
   fn blank() -> F32 { 0.0 }
 }
 
 Bool is Storable {
   slot_bytes = 1
-  alignment = 1
   fn blank() -> Bool { false }
 }
 
 Text is Storable, Hashable {
   slot_bytes = 24
+  alignment = 8
   fn blank() -> Text { "" }
   fn hash(self, seed: u64) -> u64 { hash_text(self, seed) }
 }
@@ -103,6 +98,7 @@ pub fn hash_text(text: Str, seed: u64) -> u64 { xxh.xxh64(text, seed) }
 
 List<T: Owned> is Storable {
   slot_bytes = 24
+  alignment = 8
   fn blank() -> List<T> { [] }
 }
 

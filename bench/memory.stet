@@ -1,0 +1,38 @@
+// Fills large maps, and checks the peak that each reports against the process's own.
+import slivers { SliverMap, Storable }
+import unix { Process }
+
+fn main() {
+  // The process's peak never falls, so each map is kept while the next ones are measured.
+  numbers = measured(12_000_000, 7)
+  packed = measured(4_000_000, ((u8(1), u32(2)), u8(3)))
+  padded = measured<(Text, Bool)>(2_000_000, ("", true))
+
+  // 12 million entries of 17 bytes, with 5% to spare and one subtable being copied.
+  if numbers.memory().peak_bytes > 12_000_000 * 17 * 1055 / 1000 { panic("it's over its target") }
+  for key in 0..12_000_000 {
+    if numbers.get(key) != 7 { panic("key {key} was lost") }
+  }
+
+  Console.print("kept {numbers.size + packed.size + padded.size} entries")
+}
+
+fn measured<V: Storable + Copy>(count: Int, value: V) -> SliverMap<Int, V> {
+  before = process_peak_bytes()
+  var map = SliverMap<Int, V>.new()
+  for key in 0..count { map.put(key, value) }
+  used = process_peak_bytes() - before
+  reported = map.memory().peak_bytes
+  Console.print("{count} entries: reported {reported} bytes, and the process grew by {used}")
+
+  // The allocator rounds sizes up, and keeps a few freed subtables, which the next map may reuse.
+  slack = reported / 25 + (4 << 20)
+  if (used - reported).abs() > slack { panic("the reported peak is wrong") }
+  if map.early_growths > 0 { panic("it grew early") }
+  map
+}
+
+fn process_peak_bytes() -> Int {
+  :ok(_, _, peak_bytes) = Process.resource_usage() else panic("the system didn't report its memory")
+  peak_bytes
+}

@@ -1,0 +1,6 @@
+#!/bin/sh
+# Memory is only laid out as it ships in an optimized build, so this makes one.
+set -e
+mkdir -p tmp
+stet build bench/memory.stet -o tmp/memory
+tmp/memory
