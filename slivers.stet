@@ -100,6 +100,9 @@ pub fn get_by_str<V: Storable>(map: SliverMap<Text, V>, key: Str) -> edit V? {
 // Adds an entry, or replaces the value of the one that has this key.
 pub fn SliverMap.put(edit self, take key: K, take value: V) -> ignorable Put<V> fails NoRoom {
   hash = @store.hash_of(key)
+
+  // A new key usually has to move another, which would otherwise mean a second wait for memory.
+  @store.prefetch_candidates(hash)
   if @store.find(hash, stored => stored == key) is some(position) {
     return :replaced(replace(edit @store.value(position), value))
   }
@@ -117,6 +120,7 @@ pub fn SliverMap.put(edit self, take key: K, take value: V) -> ignorable Put<V> 
 // `counts.get_or_insert(key, 0) += 1`. If it grows early, `early_growths` shows that.
 pub fn SliverMap.get_or_insert(edit self, take key: K, take value: V) -> edit V fails NoRoom {
   hash = @store.hash_of(key)
+  @store.prefetch_candidates(hash)
   position = @store.find(hash, stored => stored == key) else @add(hash, key, value)
   @store.value(position)
 }

@@ -13,6 +13,9 @@ const ways_out = slots_per_bucket * (candidate_count - 1)
 // visits have no parent. The fields leave no padding, so a Visit has the same size in every build.
 data Visit { bucket: Address, parent: u32, from_slot: u32 }
 
+// How many visits ahead a bucket is fetched. `put` has already asked for the first three.
+const prefetch_distance = candidate_count
+
 const no_parent: u32 = 0xffff_ffff
 
 // Holds the queue between searches, so that they don't allocate.
@@ -35,11 +38,7 @@ pub fn Search.make_room<K: Hashable, V: Storable>(
   edit store: Store<K, V>,
   hash: Hash,
 ) -> Position? {
-  @queue.clear()
-  for choice in 0..candidate_count {
-    @queue.push(Visit { bucket: store.candidate(hash, choice), parent: no_parent, from_slot: 0 })
-  }
-
+  @start([store.candidate(hash, 0), store.candidate(hash, 1), store.candidate(hash, 2)])
   @shift(edit store, try @find_room(store, closed: none))
 }
 
@@ -53,19 +52,50 @@ pub fn Search.thin_out<K: Hashable, V: Storable>(
   half = store.shape.rows_of(subtable) / 2
   for row in 0..half {
     merging = [Address(subtable, row), Address(subtable, row + half)]
-    room = merging.sum(bucket => tags.room(store.tags_at(bucket)))
-    for _ in room..slots_per_bucket {
-      @queue.clear()
-      for bucket in merging {
-        @queue.push(Visit { bucket, parent: no_parent, from_slot: 0 })
-      }
-
+    var excess = slots_per_bucket - merging.sum(bucket => tags.room(store.tags_at(bucket)))
+    if excess <= 0 { continue }
+    @start(merging)
+    excess -= @move_directly(edit store, excess, closed: subtable)
+    for _ in 0..excess {
+      @start(merging)
       last = @find_room(store, closed: subtable) else return false
       _ = @shift(edit store, last)
     }
   }
 
   true
+}
+
+inline fn Search.start(edit self, buckets: [Address]) {
+  @queue.clear()
+  for bucket in buckets {
+    @queue.push(Visit { bucket, parent: no_parent, from_slot: 0 })
+  }
+}
+
+// Moves up to `wanted` entries out of the starting buckets, if one move each will do, and returns
+// how many it moved. This hashes each key once, where a search for each would hash them all again.
+fn Search.move_directly<K: Hashable, V: Storable>(
+  edit self,
+  edit store: Store<K, V>,
+  wanted: Int,
+  closed: u8,
+) -> Int {
+  start_count = @queue.size
+  for parent in 0..start_count { @queue_ways_out(store, u32(parent), closed) }
+  for visit in @queue[start_count..] { store.prefetch_tags(visit.bucket) }
+
+  var moved = 0
+  for visit in @queue[start_count..] {
+    if moved == wanted { break }
+    source = store.tags_at(@queue[visit.parent].bucket)
+    has_left = tags.at(source, Slot(visit.from_slot)) == tags.empty
+    if has_left or tags.room(store.tags_at(visit.bucket)) == 0 { continue }
+    _ = @shift(edit store, visit)
+    moved += 1
+  }
+
+  moved
 }
 
 // Returns a visit whose bucket has room, by a path that puts nothing in the `closed` subtable.
@@ -81,6 +111,7 @@ fn Search.find_room<K: Hashable, V: Storable>(
     decreases max_visits - next
     invariant @queue.size <= max_visits
 
+    if @queue.get(next + prefetch_distance) is some(later) { store.prefetch(later.bucket) }
     first_new = @queue.size
     @queue_ways_out(store, u32(next), closed)
 

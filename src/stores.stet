@@ -38,6 +38,19 @@ pub inline fn Store.tags_at(self, bucket: Address) -> u64 {
   @subtables[bucket.subtable()].tags[bucket.row()]
 }
 
+// Starts loading a bucket's keys and values into the cache.
+pub inline fn Store.prefetch(self, bucket: Address) {
+  @subtables[bucket.subtable()].buckets.prefetch(bucket.row())
+}
+
+pub inline fn Store.prefetch_tags(self, bucket: Address) {
+  @subtables[bucket.subtable()].tags.prefetch(bucket.row())
+}
+
+pub inline fn Store.prefetch_candidates(self, hash: Hash) {
+  for choice in 0..candidate_count { @prefetch(@candidate(hash, choice)) }
+}
+
 pub inline fn Store.key(self, at: Position) -> read K {
   @subtables[at.bucket.subtable()].buckets[at.bucket.row()].keys[at.slot]
 }
