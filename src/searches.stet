@@ -38,8 +38,35 @@ pub fn Search.make_room<K: Hashable, V: Storable>(
   edit store: Store<K, V>,
   hash: Hash,
 ) -> Position? {
-  @start([store.candidate(hash, 0), store.candidate(hash, 1), store.candidate(hash, 2)])
+  candidates = [store.candidate(hash, 0), store.candidate(hash, 1), store.candidate(hash, 2)]
+  for bucket in candidates {
+    if move_to_new_room(edit store, bucket) is some(freed) { return freed }
+  }
+
+  @start(candidates)
   @shift(edit store, try @find_room(store, closed: none))
+}
+
+// Tries the likeliest of a search's first moves. While a map grows, nearly all of its room is in
+// the few subtables that doubled last, and a look at any other would be a cache miss for nothing.
+inline fn move_to_new_room<K: Hashable, V: Storable>(
+  edit store: Store<K, V>,
+  full_bucket: Address,
+) -> Position? {
+  for slot in 0..slots_per_bucket {
+    from = Position { bucket: full_bucket, slot }
+    hash = store.hash_of(store.key(from))
+    for choice in 0..candidate_count {
+      if not store.is_roomy(hash.subtable(choice)) { continue }
+      bucket = store.candidate(hash, choice)
+      store.prefetch(bucket)
+      hole = tags.first_empty(store.tags_at(bucket)) else continue
+      store.fill(Position { bucket, slot: hole }, store.vacate(from))
+      return from
+    }
+  }
+
+  none
 }
 
 // Moves entries out of a subtable until they'd all fit in half of it, and returns whether that

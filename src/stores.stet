@@ -38,6 +38,8 @@ pub inline fn Store.tags_at(self, bucket: Address) -> u64 {
   @subtables[bucket.subtable()].tags[bucket.row()]
 }
 
+pub inline fn Store.is_roomy(self, subtable: u8) -> Bool { @subtables[subtable].is_roomy() }
+
 // Starts loading a bucket's keys and values into the cache.
 pub inline fn Store.prefetch(self, bucket: Address) {
   @subtables[bucket.subtable()].buckets.prefetch(bucket.row())

@@ -16,10 +16,11 @@ pub data Entry<K: Hashable, V: Storable> { tag: u8, key: K, value: V }
 pub type Subtable<K: Hashable, V: Storable> {
   pub readonly tags: List<u64>,
   pub readonly buckets: List<Bucket<K, V>>,
+  vacancies: Int,
 } where tags.size.is_power_of_two(), buckets.size == tags.size
 
-// What a subtable takes apart from its rows, which is the headers of its two lists.
-pub const header_bytes = 48
+// What a subtable takes apart from its rows, which is the headers of its two lists and a count.
+pub const header_bytes = 56
 const tag_bytes = 1
 
 pub fn row_bytes<K: Hashable, V: Storable>() -> Int {
@@ -33,6 +34,7 @@ pub fn Subtable.new(rows: Size) -> Subtable<K, V> {
   Subtable {
     tags: List.filled(rows, u64(0)),
     buckets: List.filled_by(rows, _ => Bucket { keys: blanks<K>(), values: blanks<V>() }),
+    vacancies: rows * slots_per_bucket,
   }
 }
 
@@ -43,12 +45,16 @@ inline fn blanks<T: Storable>() -> [T; slots_per_bucket] {
 
 pub inline fn Subtable.rows(self) -> Size { @tags.size }
 
+// Whether its buckets average at least one empty slot, so that any of them is likely to have room.
+pub inline fn Subtable.is_roomy(self) -> Bool { @vacancies >= @rows() }
+
 pub fn Subtable.value(self, row: Size, slot: Slot) -> edit V { @buckets[row].values[slot] }
 
 pub inline fn Subtable.fill(edit self, row: Size, slot: Slot, take entry: Entry<K, V>) {
   require tags.at(@tags[row], slot) == tags.empty
 
   @tags[row] = tags.replaced(@tags[row], slot, entry.tag)
+  @vacancies -= 1
   edit bucket = @buckets[row]
   bucket.keys[slot] = entry.key
   bucket.values[slot] = entry.value
@@ -57,6 +63,7 @@ pub inline fn Subtable.fill(edit self, row: Size, slot: Slot, take entry: Entry<
 pub inline fn Subtable.vacate(edit self, row: Size, slot: Slot) -> Entry<K, V> {
   tag = tags.at(@tags[row], slot)
   @tags[row] = tags.replaced(@tags[row], slot, tags.empty)
+  @vacancies += 1
   edit bucket = @buckets[row]
   Entry {
     tag,

@@ -34,6 +34,7 @@ test "a full subtable keeps its entries as it's doubled and halved again" (numbe
     expect subtable.rows() == rows
     expect stored.all(key => holds(subtable, key, number))
     expect subtable.tags.sum(word => 8 - tags.room(word)) == 16
+    expect subtable.vacancies == 8 * rows - 16 and subtable.is_roomy() == (rows > 2)
   }
 }
 
@@ -42,7 +43,7 @@ test "a vacated slot is empty, and lets go of its entry" {
   subtable.fill(0, 3, Entry { tag: 9, key: "key", value: "value" })
   entry = subtable.vacate(0, 3)
   expect entry.tag == 9 and entry.key == "key" and entry.value == "value"
-  expect subtable.tags[0] == 0 and subtable.value(0, 3) == ""
+  expect subtable.tags[0] == 0 and subtable.value(0, 3) == "" and subtable.vacancies == 8
 }
 
 test "resizing allocates the new rows and nothing else" {
