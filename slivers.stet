@@ -128,6 +128,11 @@ pub fn SliverMap.get_or_insert(edit self, take key: K, take value: V) -> edit V 
 // Adds an entry whose key isn't in the map.
 inline fn SliverMap.add(edit self, hash: Hash, take key: K, take value: V) -> Position
     fails NoRoom {
+  // Growth that isn't reported leaves the map within its target.
+  claim if @early_growths == old @early_growths and @store.shape != old @store.shape {
+    100 * @store.shape.slots() <= (100 + @options.spare_percent) * @size
+  }
+
   if targets.is_time_to_grow(@store.shape, @size, @options.spare_percent) { @store.grow() }
   position = @store.vacancy(hash) else @make_room(hash)
   @store.fill(position, Entry { tag: hash.tag(), key, value })
@@ -137,7 +142,13 @@ inline fn SliverMap.add(edit self, hash: Hash, take key: K, take value: V) -> Po
 
 // Frees a slot for a key whose candidate buckets are all full.
 fn SliverMap.make_room(edit self, hash: Hash) -> Position fails NoRoom {
+  claim @early_growths >= old @early_growths
+  claim @early_growths > old @early_growths or @store.shape == old @store.shape
+
   loop {
+    invariant @early_growths >= old @early_growths
+    invariant @early_growths > old @early_growths or @store.shape == old @store.shape
+
     if @search.make_room(edit @store, hash) is some(position) { return position }
     @grow_early(hash)
     if @store.vacancy(hash) is some(position) { return position }

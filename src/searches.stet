@@ -133,6 +133,8 @@ fn Search.find_room<K: Hashable, V: Storable>(
   store: Store<K, V>,
   closed: u8?,
 ) -> Visit? {
+  require @queue.size <= max_visits
+
   var next = 0
   while next < @queue.size {
     decreases max_visits - next

@@ -3,8 +3,11 @@
 import ./hashes { subtable_count }
 import ./tags { slots_per_bucket }
 
+// At this limit a map would have 2^51 slots, which is more than a process can address.
+type Rows = Int where 1 <= it <= 1 << 40
+
 // The first `large_count` subtables have twice `small_rows`, and the rest have `small_rows`.
-pub data Shape { small_rows: Size, large_count: u8 } where small_rows.is_power_of_two()
+pub data Shape { small_rows: Rows, large_count: u8 } where small_rows.is_power_of_two()
 
 pub const smallest = Shape { small_rows: 1, large_count: 0 }
 

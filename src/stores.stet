@@ -17,6 +17,13 @@ pub type Store<K: Hashable, V: Storable> {
   // The most rows that there have been at once, counting both copies of a subtable being resized.
   pub readonly peak_rows: Int,
 } where subtables.size == subtable_count
+  claim every number in 0..subtable_count {
+    @subtables[number].rows() == @shape.rows_of(u8(number))
+  }
+
+pub proof fn none_is_more_than_twice_another(store: Store<Int, Int>, a: u8, b: u8) {
+  claim store.subtables[a].rows() <= 2 * store.subtables[b].rows()
+}
 
 pub fn Store.new(seed: u64) -> Store<K, V> {
   Store {
@@ -134,6 +141,10 @@ pub fn Store.retain(edit self, keep: fn(K, edit V) -> Bool) -> Size {
 // Doubles the subtable whose turn it is.
 pub fn Store.grow(edit self) {
   claim @shape == (old @shape).grown()
+  claim every other: u8 {
+    other == (old @shape).next_to_double()
+      or identical(@subtables[other], (old self).subtables[other])
+  }
 
   @reshape(@shape.grown(), @shape.next_to_double())
 }
@@ -141,6 +152,10 @@ pub fn Store.grow(edit self) {
 // Halves the subtable that doubled last. Each two of its rows that merge must fit in one.
 pub fn Store.shrink(edit self) {
   claim @shape.grown() == old @shape
+  claim every other: u8 {
+    other == (old @shape).last_doubled()
+      or identical(@subtables[other], (old self).subtables[other])
+  }
 
   smaller = @shape.shrunk() else panic("the store is at its smallest")
   @reshape(smaller, @shape.last_doubled())
@@ -148,6 +163,10 @@ pub fn Store.shrink(edit self) {
 
 // Takes a shape that differs from the present one in just this subtable.
 fn Store.reshape(edit self, shape: Shape, subtable: u8) {
+  proved require every other: u8 {
+    other == subtable or shape.rows_of(other) == @shape.rows_of(other)
+  }
+
   rows = shape.rows_of(subtable)
   @peak_rows = max(@peak_rows, @shape.rows() + rows)
   @subtables[subtable].resize(rows, subtable, @seed)

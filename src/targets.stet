@@ -11,7 +11,7 @@ fn is_within(slots: Int, entries: Size, spare_percent: Int) -> Bool {
 // A map grows as soon as it can do so and still meet its target. Waiting longer would only make the
 // searches longer.
 pub fn is_time_to_grow(shape: Shape, entries: Size, spare: Percent) -> Bool {
-  claim result == (100 * (shape.grown().slots() - entries) <= spare * entries)
+  claim result == (100 * (shape.slots() + shape.sliver() - entries) <= spare * entries)
 
   is_within(shape.slots() + shape.sliver(), entries, spare)
 }
