@@ -29,7 +29,8 @@ pub data Options {
   seed: u64 = 0,
 } where spare_percent + overshoot_percent > 0, "a map with no spare space at all could never grow"
 
-pub type SliverMap<K: Hashable, V: Storable> {
+// It's unique because a silent copy of a huge map would be the very spike that it's meant to avoid.
+pub unique type SliverMap<K: Hashable, V: Storable> {
   options: Options,
   store: Store<K, V>,
   search: Search,
@@ -41,9 +42,6 @@ pub type SliverMap<K: Hashable, V: Storable> {
   // A failed search shows that the room is needed, so shrinking waits for this many removals.
   shrink_delay: Int,
 }
-
-// A silent copy of a huge map would be the very spike that it's meant to avoid.
-SliverMap<K: Hashable, V: Storable> is EditedInPlace
 
 // What `put` did. `grew_early` means that it added the entry, but had to grow ahead of the target
 // first. It holds the number of subtables that were doubled for that.

@@ -28,7 +28,6 @@ fn usage() -> u8 {
 fn time_slivers(count: Int, spare_percent: Percent) {
   var map = SliverMap<Int, Int>.new(Options { spare_percent })
 
-  // allow(lost-edit): the map is only filled in order to time it.
   time("put", count, n => Int(map.put(key(n), n) is not :replaced(_)))
   full = map.memory()
   time("get", count, n => Int(map.get(key(scattered(n, count))) == scattered(n, count)))
