@@ -237,3 +237,16 @@ test "a large map can be copied entry by entry" {
   first.each((key, value) => { second.put(key, value) })
   expect second.size == 300_000 and second.early_growths == 0
 }
+
+// The room is then spread over all of the subtables, and not gathered in the newest.
+test "a steady turnover of keys needs no more memory" {
+  var map = SliverMap<Int, Int>.new(Options { spare_percent: each(2, 5) })
+  for key in 0..=20_000 { map.put(key, key) }
+  before = map.memory()
+  for key in 0..100_000 {
+    expect map.remove(key) == key
+    expect map.put(key + 20_001, key + 20_001) is :added
+  }
+
+  expect map.memory() == before
+}
