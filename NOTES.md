@@ -15,3 +15,16 @@
 4. No subtable is more than twice the size of another.
 5. The map grows ahead of its target only after a placement search fails, and always reports it.
 6. The current and peak memory that the map reports are what it really holds and held.
+
+## Other rules that a user would notice
+- There's no `reserve`, since that would be growth ahead of the target with no failed search.
+- The target is for the map at rest. The peak is higher by the one subtable that was being copied.
+- A subtable is halved only once the map would still be over its target without it. So after
+  removals the map may be over by up to a 256th, and one key coming and going never resizes it twice.
+- After early growth, or a shrink that found no room, the map doesn't shrink again until a sliver's
+  worth of entries has been removed. A sliver is the slots that the next doubling would add.
+- A search gives up after 512 buckets' entries have been tried, which is at most three moves deep.
+- A map with fewer than 2,048 entries measures its overshoot as if it had 2,048.
+- A refused `put` drops its key and value. Any early growth that it tried stays, and is counted.
+- A map can't be copied. Filling another from `each` or `retain` must work, even with the same seed.
+- `retain` may halve many subtables in one call, but one after another.
