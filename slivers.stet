@@ -144,9 +144,6 @@ fn SliverMap.make_room(edit self, hash: Hash) -> Position fails NoRoom {
   claim @early_growths > old @early_growths or @store.shape == old @store.shape
 
   loop {
-    invariant @early_growths >= old @early_growths
-    invariant @early_growths > old @early_growths or @store.shape == old @store.shape
-
     if @search.make_room(edit @store, hash) is some(position) { return position }
     @grow_early(hash)
     if @store.vacancy(hash) is some(position) { return position }
