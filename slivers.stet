@@ -85,9 +85,9 @@ inline fn SliverMap.find(self, key: K) -> Position? {
 }
 
 // Returns the value itself and not a copy, so `if edit map.get(key) is some(value)` can change it.
-pub fn SliverMap.get(self, key: K) -> edit V? { @store.value(try @find(key)) }
+pub inline fn SliverMap.get(self, key: K) -> edit V? { @store.value(try @find(key)) }
 
-pub fn SliverMap.has(self, key: K) -> Bool { @find(key) is not none }
+pub inline fn SliverMap.has(self, key: K) -> Bool { @find(key) is not none }
 
 // Looks up a Text key by a Str. `get` accepts one too, but has to copy it into a Text first.
 pub fn get_by_str<V: Storable>(map: SliverMap<Text, V>, key: Str) -> edit V? {

@@ -116,7 +116,7 @@ fn Search.move_directly<K: Hashable, V: Storable>(
   for visit in @queue[start_count..] {
     if moved == wanted { break }
     source = store.tags_at(@queue[visit.parent].bucket)
-    has_left = tags.at(source, Slot(visit.from_slot)) == tags.empty
+    has_left = source[visit.from_slot] == tags.empty
     if has_left or tags.room(store.tags_at(visit.bucket)) == 0 { continue }
     _ = @shift(edit store, visit)
     moved += 1
@@ -168,7 +168,7 @@ fn Search.queue_ways_out<K: Hashable, V: Storable>(
 ) {
   from = @queue[parent].bucket
   for slot in 0..slots_per_bucket {
-    if tags.at(store.tags_at(from), slot) == tags.empty { continue }
+    if store.tags_at(from)[slot] == tags.empty { continue }
     hash = store.hash_of(store.key(Position { bucket: from, slot }))
     current = hash.choice_in(from.subtable())
     for step in 1..candidate_count {

@@ -1,6 +1,6 @@
 import ./subtables { Entry }
 
-fn all_tags(store: Store<Int, Int>) -> List<u64> {
+fn all_tags(store: Store<Int, Int>) -> List<tags.Tags> {
   List.filled_by(256, n => store.tags_at(Address(u8(n), 0)))
 }
 

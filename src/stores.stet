@@ -1,9 +1,10 @@
 // All the subtables together. A store finds, adds and moves entries where it's told to, and has no
 // opinion on when to grow.
+import masks
 import ./hashes { Address, Choice, Hash, candidate_count, subtable_count }
 import ./shapes { Shape }
 import ./subtables { Entry, Subtable }
-import ./tags { Slot, slots_per_bucket }
+import ./tags { Slot, Tags, slots_per_bucket }
 import ./traits { Hashable, Storable }
 
 // Where an entry is, or could go.
@@ -41,7 +42,7 @@ pub inline fn Store.candidate(self, hash: Hash, choice: Choice) -> Address {
   Address(subtable, hash.row(choice, @subtables[subtable].rows()))
 }
 
-pub inline fn Store.tags_at(self, bucket: Address) -> u64 {
+pub inline fn Store.tags_at(self, bucket: Address) -> Tags {
   @subtables[bucket.subtable()].tags[bucket.row()]
 }
 
@@ -49,7 +50,7 @@ pub inline fn Store.is_roomy(self, subtable: u8) -> Bool { @subtables[subtable].
 
 // Starts loading a bucket's keys and values into the cache.
 pub inline fn Store.prefetch(self, bucket: Address) {
-  @subtables[bucket.subtable()].buckets.prefetch(bucket.row())
+  @subtables[bucket.subtable()].prefetch(bucket.row())
 }
 
 pub inline fn Store.prefetch_tags(self, bucket: Address) {
@@ -61,25 +62,25 @@ pub inline fn Store.prefetch_candidates(self, hash: Hash) {
 }
 
 pub inline fn Store.key(self, at: Position) -> read K {
-  @subtables[at.bucket.subtable()].buckets[at.bucket.row()].keys[at.slot]
+  @subtables[at.bucket.subtable()].key(at.bucket.row(), at.slot)
 }
 
-pub fn Store.value(self, at: Position) -> edit V {
+pub inline fn Store.value(self, at: Position) -> edit V {
   @subtables[at.bucket.subtable()].value(at.bucket.row(), at.slot)
 }
 
 // Searches the hash's candidate buckets for a key that passes the test.
 pub inline fn Store.find(self, hash: Hash, is_wanted: fn(K) -> Bool) -> Position? {
-  // No branch could predict which bucket has the key. So all three are matched into one word, with
-  // a byte for each slot and a bit of that byte for each choice, and their cache misses overlap.
-  var hits: u64 = 0
-  for choice in 0..candidate_count {
-    hits |= tags.matches(@tags_at(@candidate(hash, choice)), hash.tag()) <<% choice
-  }
-
+  // No branch could predict which bucket has the key, so all three are matched at once.
+  found = tags.joined(
+    @tags_at(@candidate(hash, 0)),
+    @tags_at(@candidate(hash, 1)),
+    @tags_at(@candidate(hash, 2)),
+  )
+  var hits = masks.bitmask_x32(lane => found[lane] == hash.tag())
   while hits != 0 {
-    bit = hits.trailing_zeros()
-    position = Position { bucket: @candidate(hash, bit % 8), slot: bit / 8 }
+    lane = hits.trailing_zeros()
+    position = Position { bucket: @candidate(hash, lane >> 3), slot: lane & 7 }
     if is_wanted(@key(position)) { return position }
     hits &= hits - 1
   }
@@ -104,7 +105,7 @@ pub fn Store.is_saturated(self, hash: Hash) -> Bool {
   for choice in 0..candidate_count {
     bucket = @candidate(hash, choice)
     for slot in 0..slots_per_bucket {
-      if tags.at(@tags_at(bucket), slot) == tags.empty { return false }
+      if @tags_at(bucket)[slot] == tags.empty { return false }
       if @hash_of(@key(Position { bucket, slot })) != hash { return false }
     }
   }
@@ -122,10 +123,11 @@ pub inline fn Store.vacate(edit self, at: Position) -> Entry<K, V> {
 
 pub fn Store.each<K: Hashable, V: Storable, E>(self, visit: fn(K, V) fails E) fails E {
   @shape.sweep((subtable, row) => {
-    word = @subtables[subtable].tags[row]
-    bucket = @subtables[subtable].buckets[row]
+    source = @subtables[subtable]
     for slot in 0..slots_per_bucket {
-      if tags.at(word, slot) != tags.empty { visit(bucket.keys[slot], bucket.values[slot]) }
+      if source.tags[row][slot] != tags.empty {
+        visit(source.key(row, slot), source.value(row, slot))
+      }
     }
   })
 }
@@ -169,6 +171,11 @@ fn Store.reshape(edit self, shape: Shape, subtable: u8) {
 
   rows = shape.rows_of(subtable)
   @peak_rows = max(@peak_rows, @shape.rows() + rows)
-  @subtables[subtable].resize(rows, subtable, @seed)
+  seed = @seed
+  @subtables[subtable].resize(rows, (key, _) => {
+    hash = Hash(key.hash(seed))
+    hash.row(hash.choice_in(subtable), rows) >= rows / 2
+  })
+
   @shape = shape
 }

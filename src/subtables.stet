@@ -1,46 +1,53 @@
-// One subtable: a power-of-two number of rows, each of which is a bucket and its word of tags.
-import ./hashes { Hash }
-import ./tags { Slot, slots_per_bucket }
-import ./traits { Hashable, Storable }
+// One subtable: a power-of-two number of rows, each of which is a bucket and its tags.
+import ./tags { Slot, Tags, slots_per_bucket }
+import ./traits { Storable }
 
-// Keys and values are in separate arrays, so that there's no padding between them, and a search for
-// room only has to read the keys.
-pub data Bucket<K: Hashable, V: Storable> {
-  keys: [K; slots_per_bucket],
-  values: [V; slots_per_bucket],
-}
+// Two slots. A value is close enough to its key that one cache miss usually fetches both, and yet
+// there's little or no padding between them.
+data SlotPair<K: Storable, V: Storable> { keys: [K; 2], values: [V; 2] }
 
-pub data Entry<K: Hashable, V: Storable> { tag: u8, key: K, value: V }
+const pairs_per_bucket = slots_per_bucket / 2
+
+type Bucket<K: Storable, V: Storable> = [SlotPair<K, V>; pairs_per_bucket]
+
+pub data Entry<K: Storable, V: Storable> { tag: u8, key: K, value: V }
 
 // The tags are apart from the buckets, since they're read far more often and fit in a cache sooner.
-pub type Subtable<K: Hashable, V: Storable> {
-  pub readonly tags: List<u64>,
-  pub readonly buckets: List<Bucket<K, V>>,
+pub type Subtable<K: Storable, V: Storable> {
+  pub readonly tags: List<Tags>,
+  buckets: List<Bucket<K, V>>,
+  pub readonly last_row: Size,
   vacancies: Int,
-} where tags.size.is_power_of_two(), buckets.size == tags.size
+} where tags.size.is_power_of_two(), buckets.size == tags.size, last_row == tags.size - 1
 
-// What a subtable takes apart from its rows, which is the headers of its two lists and a count.
-pub const header_bytes = 56
+// What a subtable takes apart from its rows, which is the headers of its two lists and two numbers.
+pub const header_bytes = 64
 const tag_bytes = 1
 
-pub fn row_bytes<K: Hashable, V: Storable>() -> Int {
-  slots_per_bucket * (tag_bytes + K.slot_bytes + V.slot_bytes)
+pub fn row_bytes<K: Storable, V: Storable>() -> Int {
+  pair_bytes = (2 * (K.slot_bytes + V.slot_bytes)).round_up(max(K.alignment, V.alignment))
+  slots_per_bucket * tag_bytes + pairs_per_bucket * pair_bytes
 }
 
 pub fn Subtable.new(rows: Size) -> Subtable<K, V> {
   require rows.is_power_of_two()
-  claim result.rows() == rows
+  tested claim result.rows() == rows
 
   Subtable {
-    tags: List.filled(rows, u64(0)),
-    buckets: List.filled_by(rows, _ => Bucket { keys: blanks<K>(), values: blanks<V>() }),
+    tags: List.filled(rows, tags.all_empty),
+    buckets: List.filled_by(rows, _ => blank_bucket<K, V>()),
+    last_row: rows - 1,
     vacancies: rows * slots_per_bucket,
   }
 }
 
-// A repeat such as `[x; 8]` would only work for types that can be copied.
-inline fn blanks<T: Storable>() -> [T; slots_per_bucket] {
-  [T.blank(), T.blank(), T.blank(), T.blank(), T.blank(), T.blank(), T.blank(), T.blank()]
+// A repeat such as `[x; 4]` would only work for types that can be copied.
+inline fn blank_bucket<K: Storable, V: Storable>() -> Bucket<K, V> {
+  [blank_pair<K, V>(), blank_pair<K, V>(), blank_pair<K, V>(), blank_pair<K, V>()]
+}
+
+inline fn blank_pair<K: Storable, V: Storable>() -> SlotPair<K, V> {
+  SlotPair { keys: [K.blank(), K.blank()], values: [V.blank(), V.blank()] }
 }
 
 pub inline fn Subtable.rows(self) -> Size { @tags.size }
@@ -48,27 +55,35 @@ pub inline fn Subtable.rows(self) -> Size { @tags.size }
 // Whether its buckets average at least one empty slot, so that any of them is likely to have room.
 pub inline fn Subtable.is_roomy(self) -> Bool { @vacancies >= @rows() }
 
-pub fn Subtable.value(self, row: Size, slot: Slot) -> edit V { @buckets[row].values[slot] }
+pub inline fn Subtable.key(self, row: Size, slot: Slot) -> read K {
+  @buckets[row][slot >> 1].keys[slot & 1]
+}
+
+pub inline fn Subtable.value(self, row: Size, slot: Slot) -> edit V {
+  @buckets[row][slot >> 1].values[slot & 1]
+}
+
+// Starts loading a row's keys and values into the cache.
+pub inline fn Subtable.prefetch(self, row: Size) { @buckets.prefetch(row) }
 
 pub inline fn Subtable.fill(edit self, row: Size, slot: Slot, take entry: Entry<K, V>) {
-  require tags.at(@tags[row], slot) == tags.empty
+  require @tags[row][slot] == tags.empty
 
-  @tags[row] = tags.replaced(@tags[row], slot, entry.tag)
+  @tags[row][slot] = entry.tag
   @vacancies -= 1
-  edit bucket = @buckets[row]
-  bucket.keys[slot] = entry.key
-  bucket.values[slot] = entry.value
+  edit pair = @buckets[row][slot >> 1]
+  pair.keys[slot & 1] = entry.key
+  pair.values[slot & 1] = entry.value
 }
 
 pub inline fn Subtable.vacate(edit self, row: Size, slot: Slot) -> Entry<K, V> {
-  tag = tags.at(@tags[row], slot)
-  @tags[row] = tags.replaced(@tags[row], slot, tags.empty)
+  tag = replace(edit @tags[row][slot], tags.empty)
   @vacancies += 1
-  edit bucket = @buckets[row]
+  edit pair = @buckets[row][slot >> 1]
   Entry {
     tag,
-    key: replace(edit bucket.keys[slot], K.blank()),
-    value: replace(edit bucket.values[slot], V.blank()),
+    key: replace(edit pair.keys[slot & 1], K.blank()),
+    value: replace(edit pair.values[slot & 1], V.blank()),
   }
 }
 
@@ -77,9 +92,9 @@ pub inline fn Subtable.vacate(edit self, row: Size, slot: Slot) -> Entry<K, V> {
 pub inline fn Subtable.retain_row(edit self, row: Size, keep: fn(K, edit V) -> Bool) -> Size {
   var removed = 0
   for slot in 0..slots_per_bucket {
-    if tags.at(@tags[row], slot) == tags.empty { continue }
-    edit bucket = @buckets[row]
-    if keep(bucket.keys[slot], edit bucket.values[slot]) { continue }
+    if @tags[row][slot] == tags.empty { continue }
+    edit pair = @buckets[row][slot >> 1]
+    if keep(pair.keys[slot & 1], edit pair.values[slot & 1]) { continue }
     _ = @vacate(row, slot)
     removed += 1
   }
@@ -88,23 +103,45 @@ pub inline fn Subtable.retain_row(edit self, row: Size, keep: fn(K, edit V) -> B
 }
 
 // Moves every entry into new storage with this many rows, and frees the old. This is the only place
-// where a subtable exists twice. `number` says which subtable this is. Doubling always works, and
-// before halving, the caller has to see that each two rows that merge fit in one.
-pub fn Subtable.resize(edit self, rows: Size, number: u8, seed: u64) {
-  require rows.is_power_of_two()
-  claim @rows() == rows
+// where a subtable exists twice. Doubling asks `is_upper`, with each key and its tag, whether the
+// entry belongs in the new half. Before halving, the caller has to see that each two rows that
+// merge fit in one.
+pub fn Subtable.resize(edit self, rows: Size, is_upper: fn(K, u8) -> Bool) {
+  require rows.is_power_of_two(), rows == 2 * @rows() or 2 * rows == @rows()
+  tested claim @rows() == rows
 
   var resized = Subtable<K, V>.new(rows)
-  for row in 0..@rows() {
+  if rows > @rows() { @split_into(edit resized, is_upper) } else { @merge_into(edit resized) }
+  self = resized
+}
+
+// Each entry keeps its slot, so there's no need to look for room.
+fn Subtable.split_into(edit self, edit larger: Subtable<K, V>, is_upper: fn(K, u8) -> Bool) {
+  rows = @rows()
+  for row in 0..rows {
     for slot in 0..slots_per_bucket {
-      if tags.at(@tags[row], slot) == tags.empty { continue }
+      if @tags[row][slot] == tags.empty { continue }
       entry = @vacate(row, slot)
-      hash = Hash(entry.key.hash(seed))
-      new_row = hash.row(hash.choice_in(number), rows)
-      new_slot = tags.first_empty(resized.tags[new_row]) else panic("a resized row overflowed")
-      resized.fill(new_row, new_slot, entry)
+      larger.fill(row + rows * Int(is_upper(entry.key, entry.tag)), slot, entry)
     }
   }
+}
 
-  self = resized
+fn Subtable.merge_into(edit self, edit smaller: Subtable<K, V>) {
+  rows = smaller.rows()
+  for row in 0..rows {
+    var occupied = @occupied_in_pair(row), slot = 0
+    while occupied != 0 {
+      lane = occupied.trailing_zeros()
+      smaller.fill(row, slot, @vacate(row + rows * (lane >> 3), lane & 7))
+      occupied &= occupied - 1
+      slot += 1
+    }
+  }
+}
+
+// Returns a bit for each entry in a row of the lower half, and then in the row that halving would
+// merge with it.
+pub inline fn Subtable.occupied_in_pair(self, row: Size) -> u16 {
+  ~(u16(tags.holes(@tags[row])) | (u16(tags.holes(@tags[row + (@rows() >> 1)])) << 8))
 }

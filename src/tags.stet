@@ -1,46 +1,50 @@
-// Each bucket has a word of tags, with one byte for each of its slots. A byte is 0 if the slot is
+// Each bucket has a row of tags, with one byte for each of its slots. A byte is 0 if the slot is
 // empty, and otherwise holds eight bits of its key's hash. So a whole bucket can be searched for a
 // key, or for room, without reading any of its entries.
 
 pub const slots_per_bucket = 8
 
 pub type Slot = Int where 0 <= it < slots_per_bucket
+pub type Tags = [u8; slots_per_bucket]
 
 pub const empty: u8 = 0
+pub const all_empty: Tags = [empty; slots_per_bucket]
 
-const low_bits: u64 = 0x0101_0101_0101_0101
-const high_bits: u64 = 0x8080_8080_8080_8080
+// Returns a bit for each empty slot. It compiles to one vector comparison.
+pub inline fn holes(tags: Tags) -> u8 {
+  tested claim every slot in 0..8 { ((result >> slot) & 1 == 1) == (tags[slot] == empty) }
 
-pub inline fn at(word: u64, slot: Slot) -> u8 { u8.wrap(word >> (8 * slot)) }
-
-pub inline fn replaced(word: u64, slot: Slot, tag: u8) -> u64 {
-  claim every other in 0..8 {
-    at(result, other) == if other == slot { tag } else { at(word, other) }
+  var found: u8 = 0
+  for slot in 0..slots_per_bucket {
+    found |= if tags[slot] == empty { u8(1) << slot } else { 0 }
   }
 
-  (word & ~(u64(0xff) << (8 * slot))) | (u64(tag) << (8 * slot))
+  found
 }
 
-// Returns a word whose byte is 1 for each slot that has this tag, and 0 for the others.
-pub inline fn matches(word: u64, tag: u8) -> u64 {
-  claim every slot in 0..8 {
-    at(result, slot) == if at(word, slot) == tag { 1 } else { 0 }
-  }
+// Counts the empty slots.
+pub inline fn room(tags: Tags) -> Int {
+  tested claim 0 <= result <= slots_per_bucket
+  tested claim (result == 0) == every slot in 0..8 { tags[slot] != empty }
 
-  different = word ^ (u64(tag) *% low_bits)
-  (~(((different & ~high_bits) +% ~high_bits) | different) & high_bits) >> 7
+  holes(tags).count_ones()
 }
 
-// Counts the empty slots. It multiplies, since not every processor can count bits in one step.
-pub inline fn room(word: u64) -> Int {
-  claim 0 <= result <= slots_per_bucket
-  claim (result == 0) == every slot in 0..8 { at(word, slot) != empty }
+pub inline fn first_empty(tags: Tags) -> Slot? {
+  tested claim if result is some(slot) { tags[slot] == empty } else { room(tags) == 0 }
 
-  Int((matches(word, empty) *% low_bits) >> 56)
+  found = holes(tags)
+  if found == 0 { none } else { found.trailing_zeros() }
 }
 
-pub inline fn first_empty(word: u64) -> Slot? {
-  claim if result is some(slot) { at(word, slot) == empty } else { room(word) == 0 }
+// Puts three buckets' tags side by side in one vector, whose last quarter is empty. The compiler
+// only keeps this in registers if it's built from whole words.
+pub inline fn joined(first: Tags, second: Tags, third: Tags) -> [u8; 32] {
+  bytes_of([first.load_le64(0), second.load_le64(0), third.load_le64(0), 0])
+}
 
-  Slot.of(matches(word, empty).trailing_zeros() >> 3)
+pub inline fn bytes_of(words: [u64; 4]) -> [u8; 32] {
+  var bytes = [u8(0); 32]
+  for lane in 0..32 { bytes[lane] = u8.wrap(words[lane / 8] >> (8 * (lane % 8))) }
+  bytes
 }

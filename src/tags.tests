@@ -1,22 +1,20 @@
-// These are the bytes at which a trick with carries goes wrong.
+// These are the bytes at which a trick with carries or signs goes wrong.
 type Awkward = u8 where it <= 1 or 0x7f <= it <= 0x81 or it == 0xff
 
-fn word_of(bytes: [u8]) -> u64 { bytes.le64(0) else panic("a bucket has eight tags") }
-
-test "a word of tags acts as eight separate bytes" (awkward: [Awkward; 8], slot: Slot, tag: u8) {
-  var bytes = awkward.map(byte => u8(byte))
-  word = word_of(bytes)
-  expect at(word, slot) == bytes[slot]
-  expect matches(word, bytes[slot]) == word_of(bytes.map(byte => u8(Int(byte == bytes[slot]))))
-  expect room(word) == bytes.count(byte => byte == 0)
-  expect first_empty(word) == bytes.find(0)
-
-  bytes[slot] = tag
-  expect replaced(word, slot, tag) == word_of(bytes)
+test "a bucket's holes are its tags that are 0" (awkward: [Awkward; 8], slot: Slot) {
+  var tags = all_empty
+  for at, byte in awkward { tags[at] = byte }
+  expect ((holes(tags) >> slot) & 1 == 1) == (tags[slot] == 0)
+  expect room(tags) == tags.count(byte => byte == 0)
+  expect first_empty(tags) == tags.find(0)
 }
 
 test room {
-  0                     => 8
-  0x0100_0000_0000_0080 => 6
-  0xffff_ffff_ffff_ffff => 0
+  [0; 8]                      => 8
+  [0x80, 0, 0, 0, 0, 0, 0, 1] => 6
+  [0xff; 8]                   => 0
+}
+
+test "joined tags keep their order" (first: Tags, second: Tags, third: Tags) {
+  expect joined(first, second, third).list() == concat([first, second, third, all_empty])
 }
