@@ -39,7 +39,11 @@ pub unique type SliverMap<K: Hashable, V: Storable> {
   // How many times a subtable has doubled ahead of the target, because a search found no room.
   pub readonly early_growths: Int,
 
-  // A failed search shows that the room is needed, so shrinking waits for this many removals.
+  // Early growth shows that the room is needed, so the map then keeps it while it has more entries
+  // than this. Counting removals wouldn't do, since they might all be of one key.
+  keeps_room_above: Int?,
+
+  // After a shrink has found no room, the next one waits for this many removals.
   shrink_delay: Int,
 }
 
@@ -76,6 +80,7 @@ pub fn SliverMap.new(options: Options = Options {}) -> SliverMap<K, V> {
     search: Search.new(),
     size: 0,
     early_growths: 0,
+    keeps_room_above: none,
     shrink_delay: 0,
   }
 }
@@ -131,7 +136,11 @@ inline fn SliverMap.add(edit self, hash: Hash, take key: K, take value: V) -> Po
     100 * @store.shape.slots() <= (100 + @options.spare_percent) * @size
   }
 
-  if targets.is_time_to_grow(@store.shape, @size, @options.spare_percent) { @store.grow() }
+  if targets.is_time_to_grow(@store.shape, @size, @options.spare_percent) {
+    @store.grow()
+    @keeps_room_above = none
+  }
+
   position = @store.vacancy(hash) else @make_room(hash)
   @store.fill(position, Entry { tag: hash.tag(), key, value })
   @size += 1
@@ -159,7 +168,7 @@ fn SliverMap.grow_early(edit self, hash: Hash) fails NoRoom {
 
   @store.grow()
   @early_growths += 1
-  @shrink_delay = @store.shape.sliver()
+  @keeps_room_above = max(@size - @store.shape.sliver(), 0)
 }
 
 // Removes an entry and returns its value, or returns none if the key isn't there.
@@ -180,6 +189,8 @@ pub fn SliverMap.retain(edit self, keep: fn(K, edit V) -> Bool) {
 // Halves subtables, one after another, until the map is back at its target.
 fn SliverMap.shrink_after(edit self, removals: Size) {
   @shrink_delay = max(@shrink_delay - removals, 0)
+  if @keeps_room_above is some(size) and @size > size { return }
+  @keeps_room_above = none
   while @shrink_delay == 0
       and targets.is_time_to_shrink(@store.shape, @size, @options.spare_percent) {
     if @search.thin_out(edit @store, @store.shape.last_doubled()) {

@@ -141,7 +141,8 @@ test "the map shrinks as entries go, and stays within a sliver of its target" {
 }
 
 test "adding and removing the same key doesn't resize the map back and forth" {
-  var map = SliverMap<Int, Int>.new(Options { spare_percent: each(0, 5) })
+  seed = u64(each(0..6)) << 20
+  var map = SliverMap<Int, Int>.new(Options { spare_percent: each(0, 5), seed })
   for key in 0..2600 {
     map.put(key, 0)
     slots = map.memory().slots
