@@ -142,7 +142,7 @@ inline fn SliverMap.add(edit self, hash: Hash, take key: K, take value: V) -> Po
   }
 
   position = @store.vacancy(hash) else @make_room(hash)
-  @store.fill(position, Entry { tag: hash.tag(), key, value })
+  @store.fill(position, Entry { tag: hash.tag_in(position.bucket), key, value })
   @size += 1
   position
 }

@@ -1,4 +1,8 @@
-// Turns a key's hash into its tag and its candidate buckets.
+// Turns a key's hash into its candidate buckets, and the tag that it has in each.
+//
+// The 255 tags form 85 cycles of three, and a key uses one cycle. Each candidate's address is the
+// key's hash XORed with a fixed offset for its tag. So an entry's tag and place say where else it
+// could go, and a search seldom has to read its key.
 import splitmix
 import ./tags
 
@@ -8,65 +12,96 @@ pub const candidate_count = 3
 // Says which of a key's candidate buckets is meant.
 pub type Choice = Int where 0 <= it < candidate_count
 
-// Where a bucket is. The low byte is its subtable, and the bits above that are its row.
-pub type Address { bits: Size }
+const subtable_byte = 7
+const tag_byte = 6
+
+// Where a bucket is. The top byte is its subtable, which takes as many of the low bits as it needs
+// for a row, and ignores the rest.
+pub type Address { bits: u64 }
 
 pub inline fn Address.new(subtable: u8, row: Size) -> Address {
-  claim result.subtable() == subtable and result.row() == row
+  require row < 1 << (8 * subtable_byte)
+  tested claim result.subtable() == subtable and result.row((1 << 56) - 1) == row
 
-  Address { bits: row * subtable_count + subtable }
+  Address { bits: (u64(subtable) << (8 * subtable_byte)) | u64(row) }
 }
 
-pub inline fn Address.subtable(self) -> u8 { u8.wrap(@bits) }
+pub inline fn Address.subtable(self) -> u8 { u8(@bits >> (8 * subtable_byte)) }
 
-pub inline fn Address.row(self) -> Size { @bits >> 8 }
+// `last_row` is one less than a power of two.
+pub inline fn Address.row(self, last_row: Size) -> Size {
+  tested claim result <= last_row
 
-pub type Hash { bits: u64 }
-
-// Mixes the bits first, so that a key's own hash only has to differ from those of other keys.
-pub inline fn Hash.new(unmixed: u64) -> Hash { Hash { bits: splitmix.mix(unmixed) } }
-
-pub inline fn Hash.tag(self) -> u8 {
-  claim result != tags.empty
-
-  max(u8(@bits >> 56), 1)
+  Int(@bits & u64(last_row))
 }
 
-// A key's candidates are evenly spaced. The step is odd, which puts each in a different subtable.
-inline fn Hash.step(self) -> u64 {
-  claim result % 2 == 1
+// Returns the tag of a key's next candidate. A cycle's three tags XOR to 0.
+pub inline fn next_tag(tag: u8) -> u8 { (tag >> 4) ^ (tag & 0xf0) ^ (tag <<% 4) }
 
-  @bits.rotate_left(32) | 1
+// The subtable's byte is chosen so that an entry's next subtable is its own XORed with its tag. The
+// tag rides along in a byte that's above any row.
+fn offset_of(tag: u8) -> u64 {
+  row_bits = splitmix.mix(u64(tag)) >> 16
+  (u64(next_tag(tag)) << (8 * subtable_byte)) | (u64(tag) << (8 * tag_byte)) | row_bits
 }
 
-// The low byte picks a subtable, and the bits above it pick a row there.
-inline fn Hash.candidate_bits(self, choice: Choice) -> u64 { @bits +% u64(choice) *% @step() }
+// For each first tag, the offsets of the three candidates. A fourth word pads them to a vector, and
+// has a tag that isn't empty. Since 0 is no tag, it's treated as 1.
+const offsets: [[u64; 4]; 256] = all_offsets()
 
-pub inline fn Hash.subtable(self, choice: Choice) -> u8 {
-  claim result == (@bits + choice * @step()) % subtable_count
-
-  u8.wrap(@candidate_bits(choice))
-}
-
-// Returns the candidate's row in a subtable that has this many.
-pub inline fn Hash.row(self, choice: Choice, rows: Size) -> Size {
-  require rows.is_power_of_two()
-  claim result < rows
-
-  Int(@candidate_bits(choice) >> 8) & (rows - 1)
-}
-
-// Returns the candidate that's in this subtable, for a key that's stored there.
-pub inline fn Hash.choice_in(self, subtable: u8) -> Choice {
-  claim every choice in 0..3 {
-    if @subtable(choice) == subtable { result == choice }
+fn all_offsets() -> [[u64; 4]; 256] {
+  var all = [[u64(0); 4]; 256]
+  for byte in 0..256 {
+    first = max(u8(byte), 1)
+    second = next_tag(first)
+    all[byte] = [offset_of(first), offset_of(second), offset_of(next_tag(second)), offset_of(first)]
   }
 
-  Int(@subtable(1) == subtable) + 2 * Int(@subtable(2) == subtable)
+  all
+}
+
+pub type Hash { bits: u64, first_tag: u8 }
+
+// Mixes the bits first, so that a key's own hash only has to differ from those of other keys.
+pub inline fn Hash.new(unmixed: u64) -> Hash {
+  bits = splitmix.mix(unmixed)
+  Hash { bits, first_tag: u8.wrap(bits >> (8 * tag_byte)) }
+}
+
+// Works out a stored entry's candidates, with its present bucket as choice 0. A candidate's row is
+// only right if its subtable is no larger than that bucket's.
+pub inline fn Hash.inferred(bucket: Address, tag: u8) -> Hash {
+  Hash { bits: bucket.bits ^ offsets[tag][0], first_tag: tag }
+}
+
+// Renumbers the same three candidates, so that the one with this tag is choice 0.
+pub inline fn Hash.starting_at(self, tag: u8) -> Hash { Hash { bits: @bits, first_tag: tag } }
+
+pub inline fn Hash.bucket(self, choice: Choice) -> Address {
+  Address { bits: @bits ^ offsets[@first_tag][choice] }
+}
+
+pub inline fn Hash.tag(self, choice: Choice) -> u8 {
+  tested claim result != tags.empty
+
+  u8.wrap(offsets[@first_tag][choice] >> (8 * tag_byte))
+}
+
+// Returns the tag for a bucket that `bucket` returned.
+pub inline fn Hash.tag_in(self, candidate: Address) -> u8 {
+  u8.wrap((@bits ^ candidate.bits) >> (8 * tag_byte))
+}
+
+// Returns each candidate's tag eight times over, to be compared with `tags.joined`.
+pub inline fn Hash.pattern(self) -> [u8; 32] {
+  bytes = tags.bytes_of(offsets[@first_tag])
+  var pattern = [u8(0); 32]
+  for lane in 0..32 { pattern[lane] = bytes[lane / 8 * 8 + tag_byte] }
+  pattern
 }
 
 pub proof fn candidates_are_in_different_subtables(hash: Hash) {
-  claim hash.subtable(0) != hash.subtable(1)
-  claim hash.subtable(0) != hash.subtable(2)
-  claim hash.subtable(1) != hash.subtable(2)
+  claim hash.bucket(0).subtable() != hash.bucket(1).subtable()
+  claim hash.bucket(0).subtable() != hash.bucket(2).subtable()
+  claim hash.bucket(1).subtable() != hash.bucket(2).subtable()
 }

@@ -11,7 +11,7 @@ const ways_out = slots_per_bucket * (candidate_count - 1)
 
 // The entry in slot `from_slot` of visit number `parent` could move to `bucket`. A search's first
 // visits have no parent. The fields leave no padding, so a Visit has the same size in every build.
-data Visit { bucket: Address, parent: u32, from_slot: u32 }
+data Visit { bucket: Address, parent: u32, from_slot: u16, tag: u16 }
 
 // How many visits ahead a bucket is fetched. `put` has already asked for the first three.
 const prefetch_distance = candidate_count
@@ -38,7 +38,7 @@ pub fn Search.make_room<K: Hashable, V: Storable>(
   edit store: Store<K, V>,
   hash: Hash,
 ) -> Position? {
-  candidates = [store.candidate(hash, 0), store.candidate(hash, 1), store.candidate(hash, 2)]
+  candidates = [hash.bucket(0), hash.bucket(1), hash.bucket(2)]
   for bucket in candidates {
     if move_to_new_room(edit store, bucket) is some(freed) { return freed }
   }
@@ -55,13 +55,12 @@ inline fn move_to_new_room<K: Hashable, V: Storable>(
 ) -> Position? {
   for slot in 0..slots_per_bucket {
     from = Position { bucket: full_bucket, slot }
-    hash = store.hash_of(store.key(from))
-    for choice in 0..candidate_count {
-      if not store.is_roomy(hash.subtable(choice)) { continue }
-      bucket = store.candidate(hash, choice)
-      store.prefetch(bucket)
+    guess = Hash.inferred(full_bucket, store.tag(from))
+    for choice in 1..candidate_count {
+      if not store.is_roomy(guess.bucket(choice).subtable()) { continue }
+      bucket = store.candidates_of(from).bucket(choice)
       hole = tags.first_empty(store.tags_at(bucket)) else continue
-      store.fill(Position { bucket, slot: hole }, store.vacate(from))
+      store.move(from, Position { bucket, slot: hole }, guess.tag(choice))
       return from
     }
   }
@@ -96,7 +95,7 @@ pub fn Search.thin_out<K: Hashable, V: Storable>(
 inline fn Search.start(edit self, buckets: [Address]) {
   @queue.clear()
   for bucket in buckets {
-    @queue.push(Visit { bucket, parent: no_parent, from_slot: 0 })
+    @queue.push(Visit { bucket, parent: no_parent, from_slot: 0, tag: 0 })
   }
 }
 
@@ -169,11 +168,11 @@ fn Search.queue_ways_out<K: Hashable, V: Storable>(
   from = @queue[parent].bucket
   for slot in 0..slots_per_bucket {
     if store.tags_at(from)[slot] == tags.empty { continue }
-    hash = store.hash_of(store.key(Position { bucket: from, slot }))
-    current = hash.choice_in(from.subtable())
-    for step in 1..candidate_count {
-      bucket = store.candidate(hash, (current + step) % candidate_count)
-      if closed != bucket.subtable() { @queue.push(Visit { bucket, parent, from_slot: u32(slot) }) }
+    hash = store.candidates_of(Position { bucket: from, slot })
+    for choice in 1..candidate_count {
+      bucket = hash.bucket(choice)
+      if closed == bucket.subtable() { continue }
+      @queue.push(Visit { bucket, parent, from_slot: u16(slot), tag: hash.tag(choice) })
     }
   }
 }
@@ -185,7 +184,7 @@ fn Search.shift<K: Hashable, V: Storable>(self, edit store: Store<K, V>, last: V
   var hole = Position { bucket: last.bucket, slot }, visit = last
   while visit.parent != no_parent {
     from = Position { bucket: @queue[visit.parent].bucket, slot: Slot(visit.from_slot) }
-    store.fill(hole, store.vacate(from))
+    store.move(from, hole, u8(visit.tag))
     hole = from
     visit = @queue[visit.parent]
   }

@@ -17,7 +17,7 @@ test "searches fill a store almost to its last slot, and one that fails moves no
     }
 
     position = store.vacancy(hash) else panic("the search freed no candidate slot")
-    store.fill(position, Entry { tag: hash.tag(), key: count, value: -count })
+    store.fill(position, Entry { tag: hash.tag_in(position.bucket), key: count, value: -count })
     count += 1
   }
 

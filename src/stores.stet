@@ -1,7 +1,7 @@
 // All the subtables together. A store finds, adds and moves entries where it's told to, and has no
 // opinion on when to grow.
 import masks
-import ./hashes { Address, Choice, Hash, candidate_count, subtable_count }
+import ./hashes { Address, Hash, candidate_count, subtable_count }
 import ./shapes { Shape }
 import ./subtables { Entry, Subtable }
 import ./tags { Slot, Tags, slots_per_bucket }
@@ -37,50 +37,66 @@ pub fn Store.new(seed: u64) -> Store<K, V> {
 
 pub inline fn Store.hash_of(self, key: K) -> Hash { Hash(key.hash(@seed)) }
 
-pub inline fn Store.candidate(self, hash: Hash, choice: Choice) -> Address {
-  subtable = hash.subtable(choice)
-  Address(subtable, hash.row(choice, @subtables[subtable].rows()))
+pub inline fn Store.row_of(self, bucket: Address) -> Size {
+  bucket.row(@subtables[bucket.subtable()].last_row)
+}
+
+// Whether no subtable is larger than this bucket's, so that `Hash.inferred` is exact for its
+// entries.
+pub inline fn Store.is_among_largest(self, bucket: Address) -> Bool {
+  bucket.subtable() <= @shape.last_doubled()
+}
+
+// Returns a stored entry's candidates, with its present bucket as choice 0.
+pub inline fn Store.candidates_of(self, at: Position) -> Hash {
+  tag = @tag(at)
+  if @is_among_largest(at.bucket) {
+    Hash.inferred(at.bucket, tag)
+  } else {
+    @hash_of(@key(at)).starting_at(tag)
+  }
+}
+
+pub inline fn Store.tag(self, at: Position) -> u8 {
+  @subtables[at.bucket.subtable()].tags[@row_of(at.bucket)][at.slot]
 }
 
 pub inline fn Store.tags_at(self, bucket: Address) -> Tags {
-  @subtables[bucket.subtable()].tags[bucket.row()]
+  @subtables[bucket.subtable()].tags[@row_of(bucket)]
 }
 
 pub inline fn Store.is_roomy(self, subtable: u8) -> Bool { @subtables[subtable].is_roomy() }
 
 // Starts loading a bucket's keys and values into the cache.
 pub inline fn Store.prefetch(self, bucket: Address) {
-  @subtables[bucket.subtable()].prefetch(bucket.row())
+  @subtables[bucket.subtable()].prefetch(@row_of(bucket))
 }
 
 pub inline fn Store.prefetch_tags(self, bucket: Address) {
-  @subtables[bucket.subtable()].tags.prefetch(bucket.row())
+  @subtables[bucket.subtable()].tags.prefetch(@row_of(bucket))
 }
 
 pub inline fn Store.prefetch_candidates(self, hash: Hash) {
-  for choice in 0..candidate_count { @prefetch(@candidate(hash, choice)) }
+  for choice in 0..candidate_count { @prefetch(hash.bucket(choice)) }
 }
 
 pub inline fn Store.key(self, at: Position) -> read K {
-  @subtables[at.bucket.subtable()].key(at.bucket.row(), at.slot)
+  @subtables[at.bucket.subtable()].key(@row_of(at.bucket), at.slot)
 }
 
 pub inline fn Store.value(self, at: Position) -> edit V {
-  @subtables[at.bucket.subtable()].value(at.bucket.row(), at.slot)
+  @subtables[at.bucket.subtable()].value(@row_of(at.bucket), at.slot)
 }
 
 // Searches the hash's candidate buckets for a key that passes the test.
 pub inline fn Store.find(self, hash: Hash, is_wanted: fn(K) -> Bool) -> Position? {
   // No branch could predict which bucket has the key, so all three are matched at once.
-  found = tags.joined(
-    @tags_at(@candidate(hash, 0)),
-    @tags_at(@candidate(hash, 1)),
-    @tags_at(@candidate(hash, 2)),
-  )
-  var hits = masks.bitmask_x32(lane => found[lane] == hash.tag())
+  found = tags.joined(@tags_at(hash.bucket(0)), @tags_at(hash.bucket(1)), @tags_at(hash.bucket(2)))
+  wanted = hash.pattern()
+  var hits = masks.bitmask_x32(lane => found[lane] == wanted[lane])
   while hits != 0 {
     lane = hits.trailing_zeros()
-    position = Position { bucket: @candidate(hash, lane >> 3), slot: lane & 7 }
+    position = Position { bucket: hash.bucket(lane >> 3), slot: lane & 7 }
     if is_wanted(@key(position)) { return position }
     hits &= hits - 1
   }
@@ -93,17 +109,17 @@ pub inline fn Store.find(self, hash: Hash, is_wanted: fn(K) -> Bool) -> Position
 pub inline fn Store.vacancy(self, hash: Hash) -> Position? {
   var best = 0
   for choice in 0..candidate_count {
-    best = max(best, tags.room(@tags_at(@candidate(hash, choice))) * 4 + choice)
+    best = max(best, tags.room(@tags_at(hash.bucket(choice))) * 4 + choice)
   }
 
-  bucket = @candidate(hash, best % 4)
+  bucket = hash.bucket(best % 4)
   Position { bucket, slot: try tags.first_empty(@tags_at(bucket)) }
 }
 
 // Whether keys with this very hash fill all of its candidate buckets. They'd do so at any size.
 pub fn Store.is_saturated(self, hash: Hash) -> Bool {
   for choice in 0..candidate_count {
-    bucket = @candidate(hash, choice)
+    bucket = hash.bucket(choice)
     for slot in 0..slots_per_bucket {
       if @tags_at(bucket)[slot] == tags.empty { return false }
       if @hash_of(@key(Position { bucket, slot })) != hash { return false }
@@ -114,11 +130,19 @@ pub fn Store.is_saturated(self, hash: Hash) -> Bool {
 }
 
 pub inline fn Store.fill(edit self, at: Position, take entry: Entry<K, V>) {
-  @subtables[at.bucket.subtable()].fill(at.bucket.row(), at.slot, entry)
+  row = @row_of(at.bucket)
+  @subtables[at.bucket.subtable()].fill(row, at.slot, entry)
 }
 
 pub inline fn Store.vacate(edit self, at: Position) -> Entry<K, V> {
-  @subtables[at.bucket.subtable()].vacate(at.bucket.row(), at.slot)
+  row = @row_of(at.bucket)
+  @subtables[at.bucket.subtable()].vacate(row, at.slot)
+}
+
+// Moves an entry to an empty slot in another of its candidates, where it has this tag.
+pub inline fn Store.move(edit self, from: Position, to: Position, tag: u8) {
+  Entry { key, value, .. } = @vacate(from)
+  @fill(to, Entry { tag, key, value })
 }
 
 pub fn Store.each<K: Hashable, V: Storable, E>(self, visit: fn(K, V) fails E) fails E {
@@ -172,9 +196,8 @@ fn Store.reshape(edit self, shape: Shape, subtable: u8) {
   rows = shape.rows_of(subtable)
   @peak_rows = max(@peak_rows, @shape.rows() + rows)
   seed = @seed
-  @subtables[subtable].resize(rows, (key, _) => {
-    hash = Hash(key.hash(seed))
-    hash.row(hash.choice_in(subtable), rows) >= rows / 2
+  @subtables[subtable].resize(rows, (key, tag) => {
+    Hash(key.hash(seed)).starting_at(tag).bucket(0).row(rows - 1) >= rows / 2
   })
 
   @shape = shape

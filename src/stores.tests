@@ -1,4 +1,4 @@
-// Every slot has the tag that's being looked for, so the lookup tests each key that it comes near.
+// Every slot has a tag that's being looked for, so the lookup tests each key that it comes near.
 test "a lookup examines the 24 slots of its candidate buckets, and no others" (
   bits: u64,
   growths: u8,
@@ -6,14 +6,19 @@ test "a lookup examines the 24 slots of its candidate buckets, and no others" (
   var store = Store<Int, Int>.new(0), count = 0
   for _ in 0..2 * Int(growths) { store.grow() }
   hash = Hash(bits)
-  candidates = [0, 1, 2].map(choice => store.candidate(hash, choice))
+  candidates = [0, 1, 2].map(choice => hash.bucket(choice))
   var expected = List<Int>()
   for subtable in 0..subtable_count {
     for row in 0..store.subtables[subtable].rows() {
       bucket = Address(u8(subtable), row)
+      choice = candidates.find_where(other => {
+        other.subtable() == subtable and store.row_of(other) == row
+      })
+
       for slot in 0..8 {
-        store.fill(Position { bucket, slot }, Entry { tag: hash.tag(), key: count, value: 0 })
-        if candidates.has(bucket) { expected.push(count) }
+        tag = hash.tag(choice else (slot % 3))
+        store.fill(Position { bucket, slot }, Entry { tag, key: count, value: 0 })
+        if choice is not none { expected.push(count) }
         count += 1
       }
     }
