@@ -5,11 +5,13 @@
 
 pub module
 
+import hint
 import ./src/hashes { Hash, subtable_count }
 import ./src/searches { Search }
+import ./src/shapes
 import ./src/stores { Position, Store }
 import ./src/subtables { Entry }
-import ./src/targets
+import ./src/targets { Band }
 import ./src/traits
 
 pub trait Storable = traits.Storable
@@ -35,6 +37,7 @@ pub unique type SliverMap<K: Hashable, V: Storable> {
   store: Store<K, V>,
   search: Search,
   pub readonly size: Size,
+  band: Band,
 
   // How many times a subtable has doubled ahead of the target, because a search found no room.
   pub readonly early_growths: Int,
@@ -79,6 +82,7 @@ pub fn SliverMap.new(options: Options = Options {}) -> SliverMap<K, V> {
     store: Store.new(options.seed),
     search: Search.new(),
     size: 0,
+    band: targets.band(shapes.smallest, options.spare_percent),
     early_growths: 0,
     keeps_room_above: none,
     shrink_delay: 0,
@@ -101,10 +105,11 @@ pub fn get_by_str<V: Storable>(map: SliverMap<Text, V>, key: Str) -> edit V? {
 }
 
 // Adds an entry, or replaces the value of the one that has this key.
-pub fn SliverMap.put(edit self, take key: K, take value: V) -> ignorable Put<V> fails NoRoom {
+pub inline fn SliverMap.put(edit self, take key: K, take value: V) -> ignorable Put<V>
+    fails NoRoom {
   hash = @store.hash_of(key)
 
-  // A new key usually has to move another, which would otherwise mean a second wait for memory.
+  // A new key often has to move another, which would otherwise mean a second wait for memory.
   @store.prefetch_candidates(hash)
   if @store.find(hash, stored => stored == key) is some(position) {
     return :replaced(replace(edit @store.value(position), value))
@@ -121,30 +126,41 @@ pub fn SliverMap.put(edit self, take key: K, take value: V) -> ignorable Put<V> 
 
 // Returns the key's value, after adding this one if the key is new. So counting is
 // `counts.get_or_insert(key, 0) += 1`. If it grows early, `early_growths` shows that.
-pub fn SliverMap.get_or_insert(edit self, take key: K, take value: V) -> edit V fails NoRoom {
+pub inline fn SliverMap.get_or_insert(edit self, take key: K, take value: V) -> edit V
+    fails NoRoom {
   hash = @store.hash_of(key)
   @store.prefetch_candidates(hash)
   position = @store.find(hash, stored => stored == key) else @add(hash, key, value)
   @store.value(position)
 }
 
-// Adds an entry whose key isn't in the map.
+// Adds an entry whose key isn't in the map. The usual case is kept short, since the fewer
+// instructions a call takes, the more calls the processor can overlap while it waits for memory.
 inline fn SliverMap.add(edit self, hash: Hash, take key: K, take value: V) -> Position
     fails NoRoom {
   // Growth that isn't reported leaves the map within its target.
-  claim if @early_growths == old @early_growths and @store.shape != old @store.shape {
+  tested claim if @early_growths == old @early_growths and @store.shape != old @store.shape {
     100 * @store.shape.slots() <= (100 + @options.spare_percent) * @size
   }
 
-  if targets.is_time_to_grow(@store.shape, @size, @options.spare_percent) {
-    @store.grow()
-    @keeps_room_above = none
-  }
-
+  if @size >= @band.grows_from { @grow_to_target() }
   position = @store.vacancy(hash) else @make_room(hash)
   @store.fill(position, Entry { tag: hash.tag_in(position.bucket), key, value })
   @size += 1
   position
+}
+
+fn SliverMap.grow_to_target(edit self) {
+  require targets.is_time_to_grow(@store.shape, @size, @options.spare_percent)
+
+  hint.no_inline()
+  @grow()
+  @keeps_room_above = none
+}
+
+fn SliverMap.grow(edit self) {
+  @store.grow()
+  @band = targets.band(@store.shape, @options.spare_percent)
 }
 
 // Frees a slot for a key whose candidate buckets are all full.
@@ -152,6 +168,7 @@ fn SliverMap.make_room(edit self, hash: Hash) -> Position fails NoRoom {
   claim @early_growths >= old @early_growths
   claim @early_growths > old @early_growths or @store.shape == old @store.shape
 
+  hint.no_inline()
   loop {
     if @search.make_room(edit @store, hash) is some(position) { return position }
     @grow_early(hash)
@@ -166,16 +183,18 @@ fn SliverMap.grow_early(edit self, hash: Hash) fails NoRoom {
     fail :overshoot_reached
   }
 
-  @store.grow()
+  @grow()
   @early_growths += 1
   @keeps_room_above = max(@size - @store.shape.sliver(), 0)
 }
 
 // Removes an entry and returns its value, or returns none if the key isn't there.
-pub fn SliverMap.remove(edit self, key: K) -> ignorable V? {
-  entry = @store.vacate(try @find(key))
+pub inline fn SliverMap.remove(edit self, key: K) -> ignorable V? {
+  hash = @store.hash_of(key)
+  @store.prefetch_candidates(hash)
+  entry = @store.vacate(try @store.find(hash, stored => stored == key))
   @size -= 1
-  @shrink_after(removals: 1)
+  if @size < @band.shrinks_below or @shrink_delay > 0 { @shrink_after(removals: 1) }
   entry.value
 }
 
@@ -188,6 +207,7 @@ pub fn SliverMap.retain(edit self, keep: fn(K, edit V) -> Bool) {
 
 // Halves subtables, one after another, until the map is back at its target.
 fn SliverMap.shrink_after(edit self, removals: Size) {
+  hint.no_inline()
   @shrink_delay = max(@shrink_delay - removals, 0)
   if @keeps_room_above is some(size) and @size > size { return }
   @keeps_room_above = none
@@ -195,6 +215,7 @@ fn SliverMap.shrink_after(edit self, removals: Size) {
       and targets.is_time_to_shrink(@store.shape, @size, @options.spare_percent) {
     if @search.thin_out(edit @store, @store.shape.last_doubled()) {
       @store.shrink()
+      @band = targets.band(@store.shape, @options.spare_percent)
     } else {
       @shrink_delay = @store.shape.sliver()
     }

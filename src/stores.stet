@@ -95,8 +95,7 @@ pub inline fn Store.find(self, hash: Hash, is_wanted: fn(K) -> Bool) -> Position
   wanted = hash.pattern()
   var hits = masks.bitmask_x32(lane => found[lane] == wanted[lane])
   while hits != 0 {
-    lane = hits.trailing_zeros()
-    position = Position { bucket: hash.bucket(lane >> 3), slot: lane & 7 }
+    position = position_of(hash, hits.trailing_zeros())
     if is_wanted(@key(position)) { return position }
     hits &= hits - 1
   }
@@ -104,16 +103,22 @@ pub inline fn Store.find(self, hash: Hash, is_wanted: fn(K) -> Bool) -> Position
   none
 }
 
-// Returns an empty slot in the emptiest candidate bucket. That sends keys to a subtable that has
-// just doubled, and saves the last slots of other buckets for keys that have no better choice.
+// Returns an empty slot in a candidate bucket. It avoids a bucket's last one if it can, to save
+// that for a key that has no other choice.
 pub inline fn Store.vacancy(self, hash: Hash) -> Position? {
-  var best = 0
-  for choice in 0..candidate_count {
-    best = max(best, tags.room(@tags_at(hash.bucket(choice))) * 4 + choice)
-  }
+  holes = tags.holes_in_three(
+    @tags_at(hash.bucket(0)),
+    @tags_at(hash.bucket(1)),
+    @tags_at(hash.bucket(2)),
+  )
+  if holes == 0 { return none }
+  spare_holes = holes & ((holes | 0x8080_8080) - 0x0101_0101)  // Each byte loses its lowest bit.
+  position_of(hash, (if spare_holes == 0 { holes } else { spare_holes }).trailing_zeros())
+}
 
-  bucket = hash.bucket(best % 4)
-  Position { bucket, slot: try tags.first_empty(@tags_at(bucket)) }
+// The lanes are the 24 slots of the hash's candidates, in order.
+inline fn position_of(hash: Hash, lane: Int) -> Position {
+  Position { bucket: hash.bucket(lane >> 3), slot: lane & 7 }
 }
 
 // Whether keys with this very hash fill all of its candidate buckets. They'd do so at any size.

@@ -1,6 +1,7 @@
 // Each bucket has a row of tags, with one byte for each of its slots. A byte is 0 if the slot is
 // empty, and otherwise holds eight bits of its key's hash. So a whole bucket can be searched for a
 // key, or for room, without reading any of its entries.
+import masks
 
 pub const slots_per_bucket = 8
 
@@ -20,6 +21,14 @@ pub inline fn holes(tags: Tags) -> u8 {
   }
 
   found
+}
+
+// Returns `holes` for three buckets, with a byte for each. The top byte repeats the third's,
+// because a constant there, or a mask, would keep the compiler from using a vector.
+pub inline fn holes_in_three(first: Tags, second: Tags, third: Tags) -> u32 {
+  bytes =
+    bytes_of([first.load_le64(0), second.load_le64(0), third.load_le64(0), third.load_le64(0)])
+  masks.bitmask_x32(lane => bytes[lane] == empty)
 }
 
 // Counts the empty slots.

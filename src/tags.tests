@@ -18,3 +18,8 @@ test room {
 test "joined tags keep their order" (first: Tags, second: Tags, third: Tags) {
   expect joined(first, second, third).list() == concat([first, second, third, all_empty])
 }
+
+test "three buckets' holes are found at once" (first: Tags, second: Tags, third: Tags) {
+  expect holes_in_three(first, second, third).le_bytes()
+    == [holes(first), holes(second), holes(third), holes(third)]
+}

@@ -36,3 +36,17 @@ pub fn is_time_to_shrink(shape: Shape, entries: Size, spare: Percent) -> Bool {
   smaller = shape.shrunk() else return false
   not is_within(smaller.slots(), entries, spare)
 }
+
+// The sizes at which a map of one shape needn't ask whether to resize, so that most calls only
+// have to compare two numbers.
+pub data Band { shrinks_below: Int, grows_from: Int }
+
+pub fn band(shape: Shape, spare: Percent) -> Band {
+  Band {
+    shrinks_below: shape.shrunk().map(smaller => fewest_entries(smaller.slots(), spare)) else 0,
+    grows_from: fewest_entries(shape.slots() + shape.sliver(), spare),
+  }
+}
+
+// The fewest entries for which this many slots are within the target.
+fn fewest_entries(slots: Int, spare: Percent) -> Int { (100 * slots).ceil_div(100 + spare) }
