@@ -9,6 +9,7 @@ import hint
 import ./src/hashes { Hash, subtable_count }
 import ./src/searches { Search }
 import ./src/shapes
+import ./src/spreading
 import ./src/stores { Position, Store }
 import ./src/subtables { Entry }
 import ./src/targets { Band }
@@ -110,7 +111,7 @@ pub inline fn SliverMap.put(edit self, take key: K, take value: V) -> ignorable 
   hash = @store.hash_of(key)
 
   // A new key often has to move another, which would otherwise mean a second wait for memory.
-  @store.prefetch_candidates(hash)
+  @store.prefetch(hash.bucket(0))
   if @store.find(hash, stored => stored == key) is some(position) {
     return :replaced(replace(edit @store.value(position), value))
   }
@@ -160,11 +161,12 @@ fn SliverMap.grow_to_target(edit self) {
 
 fn SliverMap.grow(edit self) {
   @store.grow()
+  spreading.spread_room(edit @store)
   @band = targets.band(@store.shape, @options.spare_percent)
 }
 
 // Frees a slot for a key whose candidate buckets are all full.
-fn SliverMap.make_room(edit self, hash: Hash) -> Position fails NoRoom {
+simd fn SliverMap.make_room(edit self, hash: Hash) -> Position fails NoRoom {
   claim @early_growths >= old @early_growths
   claim @early_growths > old @early_growths or @store.shape == old @store.shape
 

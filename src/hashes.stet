@@ -35,6 +35,9 @@ pub inline fn Address.row(self, last_row: Size) -> Size {
   Int(@bits & u64(last_row))
 }
 
+// Returns the other of the two buckets that this one becomes when this many rows are doubled.
+pub inline fn Address.twin(self, rows: Size) -> Address { Address { bits: @bits ^ u64(rows) } }
+
 // Returns the tag of a key's next candidate. A cycle's three tags XOR to 0.
 pub inline fn next_tag(tag: u8) -> u8 { (tag >> 4) ^ (tag & 0xf0) ^ (tag <<% 4) }
 
@@ -64,9 +67,13 @@ pub type Hash { bits: u64, first_tag: u8 }
 
 // Mixes the bits first, so that a key's own hash only has to differ from those of other keys.
 pub inline fn Hash.new(unmixed: u64) -> Hash {
-  bits = splitmix.mix(unmixed)
+  odd: u64 = 0xbf58_476d_1ce4_e5b9
+  bits = fold(fold(unmixed, odd), odd) *% odd
   Hash { bits, first_tag: u8.wrap(bits >> (8 * tag_byte)) }
 }
+
+// XORs the two halves of a 128-bit product, which mixes well for just two instructions.
+pub inline fn fold(a: u64, b: u64) -> u64 { a.mul_high(b) ^ (a *% b) }
 
 // Works out a stored entry's candidates, with its present bucket as choice 0. A candidate's row is
 // only right if its subtable is no larger than that bucket's.

@@ -13,7 +13,7 @@ const ways_out = slots_per_bucket * (candidate_count - 1)
 // visits have no parent. The fields leave no padding, so a Visit has the same size in every build.
 data Visit { bucket: Address, parent: u32, from_slot: u16, tag: u16 }
 
-// How many visits ahead a bucket is fetched. `put` has already asked for the first three.
+// How many visits ahead a bucket is fetched.
 const prefetch_distance = candidate_count
 
 const no_parent: u32 = 0xffff_ffff
@@ -33,36 +33,46 @@ pub fn Search.new() -> Search {
 
 // Frees a slot in one of the hash's candidate buckets, which are all full. If it can't, it moves
 // nothing.
-pub fn Search.make_room<K: Hashable, V: Storable>(
+pub inline fn Search.make_room<K: Hashable, V: Storable>(
   edit self,
   edit store: Store<K, V>,
   hash: Hash,
 ) -> Position? {
-  candidates = [hash.bucket(0), hash.bucket(1), hash.bucket(2)]
-  for bucket in candidates {
-    if move_to_new_room(edit store, bucket) is some(freed) { return freed }
-  }
-
-  @start(candidates)
+  prefetch_ways_out(store, hash.bucket(0))
+  if move_one_out(edit store, hash.bucket(0), closed: none) is some(freed) { return freed }
+  @start([hash.bucket(0), hash.bucket(1), hash.bucket(2)])
   @shift(edit store, try @find_room(store, closed: none))
 }
 
-// Tries the likeliest of a search's first moves. While a map grows, nearly all of its room is in
-// the few subtables that doubled last, and a look at any other would be a cache miss for nothing.
-inline fn move_to_new_room<K: Hashable, V: Storable>(
+// About one bucket in three has room, so the first few ways out usually do.
+const ways_to_prefetch = 4
+
+// Starts loading what `move_one_out` is likely to read.
+inline fn prefetch_ways_out<K: Hashable, V: Storable>(store: Store<K, V>, bucket: Address) {
+  store.prefetch(bucket)
+  is_exact = store.is_among_largest(bucket)
+  for slot in 0..ways_to_prefetch {
+    guess = Hash.inferred(bucket, store.tag(Position { bucket, slot })).bucket(1)
+    store.prefetch_tags(guess)
+    if not is_exact { store.prefetch_tags(guess.twin(store.shape.small_rows)) }
+  }
+}
+
+// Tries the first of a search's moves, which needs no queue and seldom fails: that of each entry of
+// a full bucket to its next candidate. Returns the slot that it freed.
+inline fn move_one_out<K: Hashable, V: Storable>(
   edit store: Store<K, V>,
   full_bucket: Address,
+  closed: u8?,
 ) -> Position? {
   for slot in 0..slots_per_bucket {
     from = Position { bucket: full_bucket, slot }
-    guess = Hash.inferred(full_bucket, store.tag(from))
-    for choice in 1..candidate_count {
-      if not store.is_roomy(guess.bucket(choice).subtable()) { continue }
-      bucket = store.candidates_of(from).bucket(choice)
-      hole = tags.first_empty(store.tags_at(bucket)) else continue
-      store.move(from, Position { bucket, slot: hole }, guess.tag(choice))
-      return from
-    }
+    hash = store.candidates_of(from)
+    bucket = hash.bucket(1)
+    hole = tags.first_empty(store.tags_at(bucket)) else continue
+    if closed == bucket.subtable() { continue }
+    store.move(from, Position { bucket, slot: hole }, hash.tag(1))
+    return from
   }
 
   none

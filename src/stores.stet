@@ -11,7 +11,7 @@ import ./traits { Hashable, Storable }
 pub data Position { bucket: Address, slot: Slot }
 
 pub type Store<K: Hashable, V: Storable> {
-  subtables: List<Subtable<K, V>>,
+  pub readonly subtables: List<Subtable<K, V>>,
   pub readonly shape: Shape,
   pub readonly seed: u64,
 
@@ -64,8 +64,6 @@ pub inline fn Store.tag(self, at: Position) -> u8 {
 pub inline fn Store.tags_at(self, bucket: Address) -> Tags {
   @subtables[bucket.subtable()].tags[@row_of(bucket)]
 }
-
-pub inline fn Store.is_roomy(self, subtable: u8) -> Bool { @subtables[subtable].is_roomy() }
 
 // Starts loading a bucket's keys and values into the cache.
 pub inline fn Store.prefetch(self, bucket: Address) {

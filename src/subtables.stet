@@ -17,7 +17,7 @@ pub type Subtable<K: Storable, V: Storable> {
   pub readonly tags: List<Tags>,
   buckets: List<Bucket<K, V>>,
   pub readonly last_row: Size,
-  vacancies: Int,
+  pub readonly vacancies: Int,
 } where tags.size.is_power_of_two(), buckets.size == tags.size, last_row == tags.size - 1
 
 // What a subtable takes apart from its rows, which is the headers of its two lists and two numbers.
@@ -52,9 +52,6 @@ inline fn blank_pair<K: Storable, V: Storable>() -> SlotPair<K, V> {
 
 pub inline fn Subtable.rows(self) -> Size { @tags.size }
 
-// Whether its buckets average at least one empty slot, so that any of them is likely to have room.
-pub inline fn Subtable.is_roomy(self) -> Bool { @vacancies >= @rows() }
-
 pub inline fn Subtable.key(self, row: Size, slot: Slot) -> read K {
   @buckets[row][slot >> 1].keys[slot & 1]
 }
@@ -65,6 +62,10 @@ pub inline fn Subtable.value(self, row: Size, slot: Slot) -> edit V {
 
 // Starts loading a row's keys and values into the cache.
 pub inline fn Subtable.prefetch(self, row: Size) { @buckets.prefetch(row) }
+
+pub inline fn Subtable.prefetch_slot(self, row: Size, slot: Slot) {
+  @buckets[row].prefetch(slot >> 1)
+}
 
 pub inline fn Subtable.fill(edit self, row: Size, slot: Slot, take entry: Entry<K, V>) {
   require @tags[row][slot] == tags.empty

@@ -19,7 +19,7 @@ test "a full subtable keeps its entries as it's doubled and halved again" {
     expect subtable.rows() == rows
     expect keys.all(key => holds(subtable, key))
     expect subtable.tags.sum(row => 8 - tags.room(row)) == 16
-    expect subtable.vacancies == 8 * rows - 16 and subtable.is_roomy() == (rows > 2)
+    expect subtable.vacancies == 8 * rows - 16
   }
 }
 

@@ -1,0 +1,128 @@
+// Spreads the room in newly doubled subtables over the whole map.
+//
+// Left where it is, that room would be of no use to most new keys, and each would have to search
+// and wait for memory. So the first step of those searches is taken ahead of time and in bulk: one
+// entry leaves each full bucket that has a way into the new room.
+import masks
+import ./hashes { Address, subtable_count }
+import ./stores { Position, Store }
+import ./tags { Tags }
+import ./traits { Hashable, Storable }
+
+// Finding the entries means reading every tag in the map, so it's done for this many subtables at
+// once. It's a power of two.
+const group_size = 2
+
+// A map whose subtables have fewer rows than this is in the cache, where searches are cheap.
+const min_rows = 32
+
+// The new subtables keep this many holes for every 10 buckets. Filling a bucket's last hole would
+// gain nothing, and by then few have a second.
+const holes_to_keep = 13
+
+// Tags are scanned 64 at a time, and a block's entries are then moved while they're in the cache.
+const rows_per_scan = 8
+const rows_per_block = 2048
+
+// How many moves ahead an entry is fetched, and how many rows ahead the tags are.
+const entry_lead = 24
+const tag_lead = 512
+
+// If the subtable that doubled last completes a group, this spreads the room in that group.
+pub simd fn spread_room<K: Hashable, V: Storable>(edit store: Store<K, V>) {
+  newest = store.shape.last_doubled()
+  if newest % group_size != group_size - 1 or store.shape.small_rows < min_rows { return }
+  var surplus = 0
+  for age in 0..group_size {
+    subtable = store.subtables[newest - age]
+    surplus += subtable.vacancies - subtable.rows() * holes_to_keep / 10
+  }
+
+  // It starts with the subtables that doubled longest ago, which are the fullest.
+  var movers = [u16(0); rows_per_block]
+  for turn in 1..=subtable_count - group_size {
+    if surplus <= 0 { return }
+    surplus -= drain(edit store, newest +% u8(turn), newest, edit movers)
+  }
+}
+
+// Moves entries from one subtable into `newest`'s group, and returns how many.
+inline fn drain<K: Hashable, V: Storable>(
+  edit store: Store<K, V>,
+  source: u8,
+  newest: u8,
+  edit movers: [u16],
+) -> Int {
+  var moved = 0
+  rows = store.subtables[source].rows()
+  for start in 0..rows by rows_per_block {
+    count = find_movers(store.subtables[source].tags[start..], source ^ newest, edit movers)
+    for next in -entry_lead..count {
+      if next + entry_lead < count {
+        later = Int(movers[next + entry_lead])
+        store.subtables[source].prefetch_slot(start + (later >> 3), later & 7)
+      }
+
+      if next < 0 { continue }
+      mover = Int(movers[next])
+      from = Position { bucket: Address(source, start + (mover >> 3)), slot: mover & 7 }
+      tag = store.tag(from)
+      hash = store.hash_of(store.key(from)).starting_at(tag)
+      choice = 1 + Int(source ^ tag ^ newest >= group_size)
+      bucket = hash.bucket(choice)
+      holes = tags.holes(store.tags_at(bucket))
+      if holes & (holes -% 1) == 0 { continue }
+      store.move(from, Position { bucket, slot: holes.trailing_zeros() }, hash.tag(choice))
+      moved += 1
+    }
+  }
+
+  moved
+}
+
+// Lists slots in the first block of these rows, at most one in each full bucket, whose entries
+// could move to the group of subtables that's this far away. Returns how many it listed.
+inline fn find_movers(rows: [Tags], distance: u8, edit movers: [u16]) -> Int {
+  var count = 0
+  for row in 0..min(rows.size, rows_per_block) by rows_per_scan {
+    rows.prefetch(row + tag_lead)
+    scanned = rows[row..row + rows_per_scan]
+    (low_ways, low_holes) = scan(scanned[..4], distance)
+    (high_ways, high_holes) = scan(scanned[4..], distance)
+    var found = first_in_full_buckets(low_ways | (high_ways << 32), low_holes | (high_holes << 32))
+
+    // There's about one, so taking up to two without a branch is faster than taking all.
+    for _ in 0..2 {
+      movers[count] = u16(8 * row + found.trailing_zeros())
+      count += Int(found != 0)
+      found &= found -% 1
+    }
+  }
+
+  count
+}
+
+// Returns a bit for each slot of four buckets that has a way to the group, and for each that's
+// empty.
+inline fn scan(rows: [Tags], distance: u8) -> (u64, u64) {
+  bytes = tags.bytes_of([
+    rows[0].load_le64(0),
+    rows[1].load_le64(0),
+    rows[2].load_le64(0),
+    rows[3].load_le64(0),
+  ])
+  ways = masks.bitmask_x32(lane => {
+    min(bytes[lane] ^ distance, bytes[lane] ^ hashes.next_tag(bytes[lane]) ^ distance) < group_size
+  })
+
+  (u64(ways), u64(masks.bitmask_x32(lane => bytes[lane] == tags.empty)))
+}
+
+const low_bits: u64 = 0x0101_0101_0101_0101
+const high_bits: u64 = 0x8080_8080_8080_8080
+
+// Keeps the lowest bit in each byte of `ways`, if that byte of `holes` is 0.
+inline fn first_in_full_buckets(ways: u64, holes: u64) -> u64 {
+  full = (~(((holes & ~high_bits) +% ~high_bits) | holes) & high_bits) >> 7
+  ways & ~((ways | high_bits) -% low_bits) & (full *% 0xff)
+}
