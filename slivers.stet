@@ -13,6 +13,7 @@ import ./src/spreading
 import ./src/stores { Position, Store }
 import ./src/subtables { Entry }
 import ./src/targets { Band }
+import ./src/thinning
 import ./src/traits
 
 pub trait Storable = traits.Storable
@@ -215,7 +216,7 @@ fn SliverMap.shrink_after(edit self, removals: Size) {
   @keeps_room_above = none
   while @shrink_delay == 0
       and targets.is_time_to_shrink(@store.shape, @size, @options.spare_percent) {
-    if @search.thin_out(edit @store, @store.shape.last_doubled()) {
+    if thinning.thin_out(edit @store, edit @search) {
       @store.shrink()
       @band = targets.band(@store.shape, @options.spare_percent)
     } else {

@@ -1,4 +1,5 @@
 // A breadth-first search for the fewest moves that free a slot in a crowded bucket.
+import hint
 import ./hashes { Address, Hash, candidate_count }
 import ./stores { Position, Store }
 import ./tags { Slot, slots_per_bucket }
@@ -40,15 +41,14 @@ pub inline fn Search.make_room<K: Hashable, V: Storable>(
 ) -> Position? {
   prefetch_ways_out(store, hash.bucket(0))
   if move_one_out(edit store, hash.bucket(0), closed: none) is some(freed) { return freed }
-  @start([hash.bucket(0), hash.bucket(1), hash.bucket(2)])
-  @shift(edit store, try @find_room(store, closed: none))
+  @free_slot_in(edit store, [hash.bucket(0), hash.bucket(1), hash.bucket(2)], closed: none)
 }
 
 // About one bucket in three has room, so the first few ways out usually do.
 const ways_to_prefetch = 4
 
 // Starts loading what `move_one_out` is likely to read.
-inline fn prefetch_ways_out<K: Hashable, V: Storable>(store: Store<K, V>, bucket: Address) {
+pub inline fn prefetch_ways_out<K: Hashable, V: Storable>(store: Store<K, V>, bucket: Address) {
   store.prefetch(bucket)
   is_exact = store.is_among_largest(bucket)
   for slot in 0..ways_to_prefetch {
@@ -58,80 +58,44 @@ inline fn prefetch_ways_out<K: Hashable, V: Storable>(store: Store<K, V>, bucket
   }
 }
 
-// Tries the first of a search's moves, which needs no queue and seldom fails: that of each entry of
-// a full bucket to its next candidate. Returns the slot that it freed.
-inline fn move_one_out<K: Hashable, V: Storable>(
+// Moves the first entry that it can out of a full bucket, and returns the slot that it freed. This
+// is a search's first visit, which seldom fails, so it's made without the queue.
+pub inline fn move_one_out<K: Hashable, V: Storable>(
   edit store: Store<K, V>,
   full_bucket: Address,
   closed: u8?,
 ) -> Position? {
-  for slot in 0..slots_per_bucket {
-    from = Position { bucket: full_bucket, slot }
+  require tags.holes(store.tags_at(full_bucket)) == 0
+
+  for way in 0..ways_out {
+    from = Position { bucket: full_bucket, slot: way & 7 }
+    choice = 1 + (way >> 3)
     hash = store.candidates_of(from)
-    bucket = hash.bucket(1)
-    hole = tags.first_empty(store.tags_at(bucket)) else continue
+    bucket = hash.bucket(choice)
+    slot = tags.first_empty(store.tags_at(bucket)) else continue
     if closed == bucket.subtable() { continue }
-    store.move(from, Position { bucket, slot: hole }, hash.tag(1))
+    store.move(from, Position { bucket, slot }, hash.tag(choice))
     return from
   }
 
   none
 }
 
-// Moves entries out of a subtable until they'd all fit in half of it, and returns whether that
-// worked. Either way every entry stays in the store, so there's nothing to undo.
-pub fn Search.thin_out<K: Hashable, V: Storable>(
+// Frees a slot in one of these buckets, by moves that put nothing in the `closed` subtable. If it
+// can't, it moves nothing.
+pub fn Search.free_slot_in<K: Hashable, V: Storable>(
   edit self,
   edit store: Store<K, V>,
-  subtable: u8,
-) -> Bool {
-  half = store.shape.rows_of(subtable) / 2
-  for row in 0..half {
-    merging = [Address(subtable, row), Address(subtable, row + half)]
-    var excess = slots_per_bucket - merging.sum(bucket => tags.room(store.tags_at(bucket)))
-    if excess <= 0 { continue }
-    @start(merging)
-    excess -= @move_directly(edit store, excess, closed: subtable)
-    for _ in 0..excess {
-      @start(merging)
-      last = @find_room(store, closed: subtable) else return false
-      _ = @shift(edit store, last)
-    }
-  }
-
-  true
-}
-
-inline fn Search.start(edit self, buckets: [Address]) {
+  buckets: [Address],
+  closed: u8?,
+) -> Position? {
+  hint.no_inline()
   @queue.clear()
   for bucket in buckets {
     @queue.push(Visit { bucket, parent: no_parent, from_slot: 0, tag: 0 })
   }
-}
 
-// Moves up to `wanted` entries out of the starting buckets, if one move each will do, and returns
-// how many it moved. This hashes each key once, where a search for each would hash them all again.
-fn Search.move_directly<K: Hashable, V: Storable>(
-  edit self,
-  edit store: Store<K, V>,
-  wanted: Int,
-  closed: u8,
-) -> Int {
-  start_count = @queue.size
-  for parent in 0..start_count { @queue_ways_out(store, u32(parent), closed) }
-  for visit in @queue[start_count..] { store.prefetch_tags(visit.bucket) }
-
-  var moved = 0
-  for visit in @queue[start_count..] {
-    if moved == wanted { break }
-    source = store.tags_at(@queue[visit.parent].bucket)
-    has_left = source[visit.from_slot] == tags.empty
-    if has_left or tags.room(store.tags_at(visit.bucket)) == 0 { continue }
-    _ = @shift(edit store, visit)
-    moved += 1
-  }
-
-  moved
+  @shift(edit store, try @find_room(store, closed))
 }
 
 // Returns a visit whose bucket has room, by a path that puts nothing in the `closed` subtable.

@@ -123,6 +123,5 @@ const high_bits: u64 = 0x8080_8080_8080_8080
 
 // Keeps the lowest bit in each byte of `ways`, if that byte of `holes` is 0.
 inline fn first_in_full_buckets(ways: u64, holes: u64) -> u64 {
-  full = (~(((holes & ~high_bits) +% ~high_bits) | holes) & high_bits) >> 7
-  ways & ~((ways | high_bits) -% low_bits) & (full *% 0xff)
+  ways & ~((ways | high_bits) -% low_bits) & (tags.zero_bytes(holes) *% 0xff)
 }

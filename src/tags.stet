@@ -57,3 +57,10 @@ pub inline fn bytes_of(words: [u64; 4]) -> [u8; 32] {
   for lane in 0..32 { bytes[lane] = u8.wrap(words[lane / 8] >> (8 * (lane % 8))) }
   bytes
 }
+
+const high_bits: u64 = 0x8080_8080_8080_8080
+
+// Returns a word whose byte is 1 wherever this one's is 0, and 0 elsewhere.
+pub inline fn zero_bytes(word: u64) -> u64 {
+  (~(((word & ~high_bits) +% ~high_bits) | word) & high_bits) >> 7
+}

@@ -6,6 +6,7 @@ test "a bucket's holes are its tags that are 0" (awkward: [Awkward; 8], slot: Sl
   for at, byte in awkward { tags[at] = byte }
   expect ((holes(tags) >> slot) & 1 == 1) == (tags[slot] == 0)
   expect room(tags) == tags.count(byte => byte == 0)
+  expect zero_bytes(tags.load_le64(0)).le_bytes().list() == tags.map(tag => u8(Int(tag == 0)))
   expect first_empty(tags) == tags.find(0)
 }
 
