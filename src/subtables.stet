@@ -2,13 +2,8 @@
 import ./tags { Slot, Tags, slots_per_bucket }
 import ./traits { Storable }
 
-// Two slots. A value is close enough to its key that one cache miss usually fetches both, and yet
-// there's little or no padding between them.
-data SlotPair<K: Storable, V: Storable> { keys: [K; 2], values: [V; 2] }
-
-const pairs_per_bucket = slots_per_bucket / 2
-
-type Bucket<K: Storable, V: Storable> = [SlotPair<K, V>; pairs_per_bucket]
+// Keys and values are in separate arrays, so that there's no padding between them.
+data Bucket<K: Storable, V: Storable> { keys: [K; slots_per_bucket], values: [V; slots_per_bucket] }
 
 pub data Entry<K: Storable, V: Storable> { tag: u8, key: K, value: V }
 
@@ -25,8 +20,7 @@ pub const header_bytes = 64
 const tag_bytes = 1
 
 pub fn row_bytes<K: Storable, V: Storable>() -> Int {
-  pair_bytes = (2 * (K.slot_bytes + V.slot_bytes)).round_up(max(K.alignment, V.alignment))
-  slots_per_bucket * tag_bytes + pairs_per_bucket * pair_bytes
+  slots_per_bucket * (tag_bytes + K.slot_bytes + V.slot_bytes)
 }
 
 pub fn Subtable.new(rows: Size) -> Subtable<K, V> {
@@ -35,36 +29,29 @@ pub fn Subtable.new(rows: Size) -> Subtable<K, V> {
 
   Subtable {
     tags: List.filled(rows, tags.all_empty),
-    buckets: List.filled_by(rows, _ => blank_bucket<K, V>()),
+    buckets: List.filled_by(rows, _ => Bucket { keys: blanks<K>(), values: blanks<V>() }),
     last_row: rows - 1,
     vacancies: rows * slots_per_bucket,
   }
 }
 
-// A repeat such as `[x; 4]` would only work for types that can be copied.
-inline fn blank_bucket<K: Storable, V: Storable>() -> Bucket<K, V> {
-  [blank_pair<K, V>(), blank_pair<K, V>(), blank_pair<K, V>(), blank_pair<K, V>()]
-}
-
-inline fn blank_pair<K: Storable, V: Storable>() -> SlotPair<K, V> {
-  SlotPair { keys: [K.blank(), K.blank()], values: [V.blank(), V.blank()] }
+// A repeat such as `[x; 8]` would only work for types that can be copied.
+inline fn blanks<T: Storable>() -> [T; slots_per_bucket] {
+  [T.blank(), T.blank(), T.blank(), T.blank(), T.blank(), T.blank(), T.blank(), T.blank()]
 }
 
 pub inline fn Subtable.rows(self) -> Size { @tags.size }
 
-pub inline fn Subtable.key(self, row: Size, slot: Slot) -> read K {
-  @buckets[row][slot >> 1].keys[slot & 1]
-}
+pub inline fn Subtable.key(self, row: Size, slot: Slot) -> read K { @buckets[row].keys[slot] }
 
-pub inline fn Subtable.value(self, row: Size, slot: Slot) -> edit V {
-  @buckets[row][slot >> 1].values[slot & 1]
-}
+pub inline fn Subtable.value(self, row: Size, slot: Slot) -> edit V { @buckets[row].values[slot] }
 
 // Starts loading a row's keys and values into the cache.
 pub inline fn Subtable.prefetch(self, row: Size) { @buckets.prefetch(row) }
 
 pub inline fn Subtable.prefetch_slot(self, row: Size, slot: Slot) {
-  @buckets[row].prefetch(slot >> 1)
+  @buckets[row].keys.prefetch(slot)
+  @buckets[row].values.prefetch(slot)
 }
 
 pub inline fn Subtable.fill(edit self, row: Size, slot: Slot, take entry: Entry<K, V>) {
@@ -72,19 +59,19 @@ pub inline fn Subtable.fill(edit self, row: Size, slot: Slot, take entry: Entry<
 
   @tags[row][slot] = entry.tag
   @vacancies -= 1
-  edit pair = @buckets[row][slot >> 1]
-  pair.keys[slot & 1] = entry.key
-  pair.values[slot & 1] = entry.value
+  edit bucket = @buckets[row]
+  bucket.keys[slot] = entry.key
+  bucket.values[slot] = entry.value
 }
 
 pub inline fn Subtable.vacate(edit self, row: Size, slot: Slot) -> Entry<K, V> {
   tag = replace(edit @tags[row][slot], tags.empty)
   @vacancies += 1
-  edit pair = @buckets[row][slot >> 1]
+  edit bucket = @buckets[row]
   Entry {
     tag,
-    key: replace(edit pair.keys[slot & 1], K.blank()),
-    value: replace(edit pair.values[slot & 1], V.blank()),
+    key: replace(edit bucket.keys[slot], K.blank()),
+    value: replace(edit bucket.values[slot], V.blank()),
   }
 }
 
@@ -94,8 +81,8 @@ pub inline fn Subtable.retain_row(edit self, row: Size, keep: fn(K, edit V) -> B
   var removed = 0
   for slot in 0..slots_per_bucket {
     if @tags[row][slot] == tags.empty { continue }
-    edit pair = @buckets[row][slot >> 1]
-    if keep(pair.keys[slot & 1], edit pair.values[slot & 1]) { continue }
+    edit bucket = @buckets[row]
+    if keep(bucket.keys[slot], edit bucket.values[slot]) { continue }
     _ = @vacate(row, slot)
     removed += 1
   }
