@@ -13,12 +13,17 @@ import ./src/spreading
 import ./src/stores { Position, Store }
 import ./src/subtables { Entry }
 import ./src/targets { Band }
+import ./src/texts
 import ./src/thinning
 import ./src/traits
 
 pub trait Storable = traits.Storable
 pub trait Hashable = traits.Hashable
 pub type Percent = targets.Percent
+
+// Callers have no use for these two, but a signature with Text keys counts as exposing them.
+pub type PackedText = texts.PackedText
+pub type TextProbe = texts.TextProbe
 
 pub data Options {
   // The target for spare space. With 5, the map keeps at most 105 slots for every 100 entries. A
@@ -36,7 +41,7 @@ pub data Options {
 // It's unique because a silent copy of a huge map would be the very spike that it's meant to avoid.
 pub unique type SliverMap<K: Hashable, V: Storable> {
   options: Options,
-  store: Store<K, V>,
+  store: Store<K.Stored, V>,
   search: Search,
   pub readonly size: Size,
   band: Band,
@@ -57,7 +62,7 @@ pub unique type SliverMap<K: Hashable, V: Storable> {
 pub type Put<V> = added | grew_early(Int) | replaced(V)
 
 // The bytes are all that the map itself asks the heap for. They leave out what keys and values
-// point to, such as the characters of a Text.
+// point to, such as the items of a List. A Text key of up to 22 bytes points to nothing.
 pub data Memory {
   slots: Int,
   bytes: Int,
@@ -91,8 +96,16 @@ pub fn SliverMap.new(options: Options = Options {}) -> SliverMap<K, V> {
   }
 }
 
+inline fn SliverMap.probe(self, key: K) -> (Hash, ProbeOf<K, K.Stored>) {
+  (unmixed, probe) = K.Stored.probe(key, @store.seed)
+  (Hash(unmixed), probe)
+}
+
+type ProbeOf<K, Form: traits.KeyForm<K>> = Form.Probe
+
 inline fn SliverMap.find(self, key: K) -> Position? {
-  @store.find(@store.hash_of(key), stored => stored == key)
+  (hash, probe) = @probe(key)
+  @store.find(hash, stored => stored.is_key(key, probe))
 }
 
 // Returns the value itself and not a copy, so `if edit map.get(key) is some(value)` can change it.
@@ -101,24 +114,24 @@ pub inline fn SliverMap.get(self, key: K) -> edit V? { @store.value(try @find(ke
 pub inline fn SliverMap.has(self, key: K) -> Bool { @find(key) is not none }
 
 // Looks up a Text key by a Str. `get` accepts one too, but has to copy it into a Text first.
-pub fn get_by_str<V: Storable>(map: SliverMap<Text, V>, key: Str) -> edit V? {
-  hash = Hash(traits.hash_text(key, map.store.seed))
-  map.store.value(try map.store.find(hash, stored => stored == key))
+pub inline fn get_by_str<V: Storable>(map: SliverMap<Text, V>, key: Str) -> edit V? {
+  probe = TextProbe(key, map.store.seed)
+  map.store.value(try map.store.find(Hash(probe.hash), stored => probe.finds(stored, key)))
 }
 
 // Adds an entry, or replaces the value of the one that has this key.
 pub inline fn SliverMap.put(edit self, take key: K, take value: V) -> ignorable Put<V>
     fails NoRoom {
-  hash = @store.hash_of(key)
+  (hash, probe) = @probe(key)
 
   // A new key often has to move another, which would otherwise mean a second wait for memory.
   @store.prefetch(hash.bucket(0))
-  if @store.find(hash, stored => stored == key) is some(position) {
+  if @store.find(hash, stored => stored.is_key(key, probe)) is some(position) {
     return :replaced(replace(edit @store.value(position), value))
   }
 
   earlier_growths = @early_growths
-  _ = @add(hash, key, value)
+  _ = @add(hash, K.Stored.pack(key, probe), value)
   if @early_growths == earlier_growths {
     :added
   } else {
@@ -130,15 +143,16 @@ pub inline fn SliverMap.put(edit self, take key: K, take value: V) -> ignorable 
 // `counts.get_or_insert(key, 0) += 1`. If it grows early, `early_growths` shows that.
 pub inline fn SliverMap.get_or_insert(edit self, take key: K, take value: V) -> edit V
     fails NoRoom {
-  hash = @store.hash_of(key)
+  (hash, probe) = @probe(key)
   @store.prefetch_candidates(hash)
-  position = @store.find(hash, stored => stored == key) else @add(hash, key, value)
+  position = @store.find(hash, stored => stored.is_key(key, probe))
+    else @add(hash, K.Stored.pack(key, probe), value)
   @store.value(position)
 }
 
 // Adds an entry whose key isn't in the map. The usual case is kept short, since the fewer
 // instructions a call takes, the more calls the processor can overlap while it waits for memory.
-inline fn SliverMap.add(edit self, hash: Hash, take key: K, take value: V) -> Position
+inline fn SliverMap.add(edit self, hash: Hash, take key: K.Stored, take value: V) -> Position
     fails NoRoom {
   // Growth that isn't reported leaves the map within its target.
   tested claim if @early_growths == old @early_growths and @store.shape != old @store.shape {
@@ -193,9 +207,9 @@ fn SliverMap.grow_early(edit self, hash: Hash) fails NoRoom {
 
 // Removes an entry and returns its value, or returns none if the key isn't there.
 pub inline fn SliverMap.remove(edit self, key: K) -> ignorable V? {
-  hash = @store.hash_of(key)
+  (hash, probe) = @probe(key)
   @store.prefetch_candidates(hash)
-  entry = @store.vacate(try @store.find(hash, stored => stored == key))
+  entry = @store.vacate(try @store.find(hash, stored => stored.is_key(key, probe)))
   @size -= 1
   if @size < @band.shrinks_below or @shrink_delay > 0 { @shrink_after(removals: 1) }
   entry.value
@@ -203,7 +217,12 @@ pub inline fn SliverMap.remove(edit self, key: K) -> ignorable V? {
 
 // Lets `keep` change each value, and removes the entries for which it returns false.
 pub fn SliverMap.retain(edit self, keep: fn(K, edit V) -> Bool) {
-  removals = @store.retain(keep)
+  var scratch = K.blank()
+  removals = @store.retain((stored, edit value) => {
+    stored.unpack(edit scratch)
+    keep(stored.lend(scratch), edit value)
+  })
+
   @size -= removals
   @shrink_after(removals)
 }
@@ -227,12 +246,16 @@ fn SliverMap.shrink_after(edit self, removals: Size) {
 
 // Calls `visit` with each entry, in no particular order. It stops at the first call that fails.
 pub fn SliverMap.each<K: Hashable, V: Storable, E>(self, visit: fn(K, V) fails E) fails E {
-  @store.each(visit)
+  var scratch = K.blank()
+  @store.each((stored, value) => {
+    stored.unpack(edit scratch)
+    visit(stored.lend(scratch), value)
+  })
 }
 
 pub fn SliverMap.memory(self) -> Memory {
   fixed_bytes = subtable_count * subtables.header_bytes + searches.queue_bytes
-  row_bytes = subtables.row_bytes<K, V>()
+  row_bytes = subtables.row_bytes<K.Stored, V>()
   Memory {
     slots: @store.shape.slots(),
     bytes: fixed_bytes + @store.shape.rows() * row_bytes,

@@ -1,12 +1,13 @@
 // Fills large maps, and checks the peak that each reports against the process's own.
-import slivers { SliverMap, Storable }
+import slivers { Hashable, SliverMap, Storable }
 import unix { Process }
 
 fn main() {
   // The process's peak never falls, so each map is kept while the next ones are measured.
-  numbers = measured(12_000_000, 7)
-  packed = measured(4_000_000, ((u8(1), u32(2)), u8(3)))
-  padded = measured<(Text, Bool)>(2_000_000, ("", true))
+  numbers = measured(12_000_000, n => n, 7)
+  packed = measured(4_000_000, n => n, ((u8(1), u32(2)), u8(3)))
+  padded = measured<Int, (Text, Bool)>(2_000_000, n => n, ("", true))
+  words = measured<Text, u16>(3_000_000, n => "word number {n}", 1)
 
   // 12 million entries of 17 bytes, with 5% to spare and one subtable being copied.
   if numbers.memory().peak_bytes > 12_000_000 * 17 * 1055 / 1000 { panic("it's over its target") }
@@ -14,13 +15,17 @@ fn main() {
     if numbers.get(key) != 7 { panic("key {key} was lost") }
   }
 
-  Console.print("kept {numbers.size + packed.size + padded.size} entries")
+  Console.print("kept {numbers.size + packed.size + padded.size + words.size} entries")
 }
 
-fn measured<V: Storable + Copy>(count: Int, value: V) -> SliverMap<Int, V> {
+fn measured<K: Hashable, V: Storable + Copy>(
+  count: Int,
+  key_of: fn(Int) -> K,
+  value: V,
+) -> SliverMap<K, V> {
   before = process_peak_bytes()
-  var map = SliverMap<Int, V>.new()
-  for key in 0..count { map.put(key, value) }
+  var map = SliverMap<K, V>.new()
+  for n in 0..count { map.put(key_of(n), value) }
   used = process_peak_bytes() - before
   reported = map.memory().peak_bytes
   Console.print("{count} entries: reported {reported} bytes, and the process grew by {used}")

@@ -3,7 +3,7 @@ import hint
 import ./hashes { Address, Hash, candidate_count }
 import ./stores { Position, Store }
 import ./tags { Slot, slots_per_bucket }
-import ./traits { Hashable, Storable }
+import ./traits { SlotKey, Storable }
 
 // A search gives up after it has tried to move the entries of this many buckets. Each has 16 ways
 // out, so it has then looked for room in 8,192 places, up to three moves away.
@@ -34,7 +34,7 @@ pub fn Search.new() -> Search {
 
 // Frees a slot in one of the hash's candidate buckets, which are all full. If it can't, it moves
 // nothing.
-pub inline fn Search.make_room<K: Hashable, V: Storable>(
+pub inline fn Search.make_room<K: SlotKey, V: Storable>(
   edit self,
   edit store: Store<K, V>,
   hash: Hash,
@@ -48,7 +48,7 @@ pub inline fn Search.make_room<K: Hashable, V: Storable>(
 const ways_to_prefetch = 4
 
 // Starts loading what `move_one_out` is likely to read.
-pub inline fn prefetch_ways_out<K: Hashable, V: Storable>(store: Store<K, V>, bucket: Address) {
+pub inline fn prefetch_ways_out<K: SlotKey, V: Storable>(store: Store<K, V>, bucket: Address) {
   store.prefetch(bucket)
   is_exact = store.is_among_largest(bucket)
   for slot in 0..ways_to_prefetch {
@@ -60,7 +60,7 @@ pub inline fn prefetch_ways_out<K: Hashable, V: Storable>(store: Store<K, V>, bu
 
 // Moves the first entry that it can out of a full bucket, and returns the slot that it freed. This
 // is a search's first visit, which seldom fails, so it's made without the queue.
-pub inline fn move_one_out<K: Hashable, V: Storable>(
+pub inline fn move_one_out<K: SlotKey, V: Storable>(
   edit store: Store<K, V>,
   full_bucket: Address,
   closed: u8?,
@@ -83,7 +83,7 @@ pub inline fn move_one_out<K: Hashable, V: Storable>(
 
 // Frees a slot in one of these buckets, by moves that put nothing in the `closed` subtable. If it
 // can't, it moves nothing.
-pub fn Search.free_slot_in<K: Hashable, V: Storable>(
+pub fn Search.free_slot_in<K: SlotKey, V: Storable>(
   edit self,
   edit store: Store<K, V>,
   buckets: [Address],
@@ -101,11 +101,7 @@ pub fn Search.free_slot_in<K: Hashable, V: Storable>(
 // Returns a visit whose bucket has room, by a path that puts nothing in the `closed` subtable.
 // Buckets may be queued more than once, but a shortest path never passes through one twice, so
 // there's no need to remember them.
-fn Search.find_room<K: Hashable, V: Storable>(
-  edit self,
-  store: Store<K, V>,
-  closed: u8?,
-) -> Visit? {
+fn Search.find_room<K: SlotKey, V: Storable>(edit self, store: Store<K, V>, closed: u8?) -> Visit? {
   require @queue.size <= max_visits
 
   var next = 0
@@ -133,7 +129,7 @@ fn Search.find_room<K: Hashable, V: Storable>(
 }
 
 // Queues each bucket that an entry of this visit's bucket could move to.
-fn Search.queue_ways_out<K: Hashable, V: Storable>(
+fn Search.queue_ways_out<K: SlotKey, V: Storable>(
   edit self,
   store: Store<K, V>,
   parent: u32,
@@ -153,7 +149,7 @@ fn Search.queue_ways_out<K: Hashable, V: Storable>(
 
 // Makes the moves that lead to `last`, and returns the slot that they free. It starts at the end
 // that has room, so each entry goes straight to an empty slot.
-fn Search.shift<K: Hashable, V: Storable>(self, edit store: Store<K, V>, last: Visit) -> Position {
+fn Search.shift<K: SlotKey, V: Storable>(self, edit store: Store<K, V>, last: Visit) -> Position {
   slot = tags.first_empty(store.tags_at(last.bucket)) else panic("the path ends in a full bucket")
   var hole = Position { bucket: last.bucket, slot }, visit = last
   while visit.parent != no_parent {

@@ -7,7 +7,7 @@ import masks
 import ./hashes { Address, subtable_count }
 import ./stores { Position, Store }
 import ./tags { Tags }
-import ./traits { Hashable, Storable }
+import ./traits { SlotKey, Storable }
 
 // Finding the entries means reading every tag in the map, so it's done for this many subtables at
 // once. It's a power of two.
@@ -29,7 +29,7 @@ const entry_lead = 24
 const tag_lead = 512
 
 // If the subtable that doubled last completes a group, this spreads the room in that group.
-pub simd fn spread_room<K: Hashable, V: Storable>(edit store: Store<K, V>) {
+pub simd fn spread_room<K: SlotKey, V: Storable>(edit store: Store<K, V>) {
   newest = store.shape.last_doubled()
   if newest % group_size != group_size - 1 or store.shape.small_rows < min_rows { return }
   var surplus = 0
@@ -47,7 +47,7 @@ pub simd fn spread_room<K: Hashable, V: Storable>(edit store: Store<K, V>) {
 }
 
 // Moves entries from one subtable into `newest`'s group, and returns how many.
-inline fn drain<K: Hashable, V: Storable>(
+inline fn drain<K: SlotKey, V: Storable>(
   edit store: Store<K, V>,
   source: u8,
   newest: u8,

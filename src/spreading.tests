@@ -1,5 +1,6 @@
 import ./searches { Search }
 import ./subtables { Entry }
+import ./traits { Whole }
 
 test "only the first way out of each full bucket is kept" (ways: [u8; 8], holes: [u8; 8]) {
   kept = first_in_full_buckets(ways.load_le64(0), holes.load_le64(0)).le_bytes()
@@ -8,18 +9,22 @@ test "only the first way out of each full bucket is kept" (ways: [u8; 8], holes:
   }
 }
 
-fn buckets_with_room(store: Store<Int, Int>, first: Size, end: Size) -> Int {
+fn buckets_with_room(store: Store<Whole<Int>, Int>, first: Size, end: Size) -> Int {
   store.subtables[first..end].sum(subtable => subtable.tags.count(row => row.has(tags.empty)))
 }
 
 test "spreading gives full buckets a hole each, fills no new bucket, and loses nothing" {
-  var store = Store<Int, Int>.new(u64(each(0..2)) << 32), search = Search.new()
+  var store = Store<Whole<Int>, Int>.new(u64(each(0..2)) << 32), search = Search.new()
   while store.shape.small_rows < min_rows { store.grow() }
   count = store.shape.slots() * 97 / 100
   for key in 0..count {
-    hash = store.hash_of(key)
+    hash = store.hash_of(Whole { key })
     position = store.vacancy(hash) else search.make_room(edit store, hash) else panic("no room")
-    store.fill(position, Entry { tag: hash.tag_in(position.bucket), key, value: -key })
+    store.fill(position, Entry {
+      tag: hash.tag_in(position.bucket),
+      key: Whole { key },
+      value: -key,
+    })
   }
 
   for _ in 0..group_size { store.grow() }
@@ -32,7 +37,8 @@ test "spreading gives full buckets a hole each, fills no new bucket, and loses n
   expect buckets_with_room(store, group_size, subtable_count)
     >= in_others + 4 * min_rows * group_size
   for key in 0..count {
-    position = store.find(store.hash_of(key), stored => stored == key) else panic("{key} was lost")
+    position = store.find(store.hash_of(Whole { key }), stored => stored.key == key)
+      else panic("{key} was lost")
     expect store.value(position) == -key
   }
 }

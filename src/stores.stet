@@ -5,12 +5,12 @@ import ./hashes { Address, Hash, candidate_count, subtable_count }
 import ./shapes { Shape }
 import ./subtables { Entry, Subtable }
 import ./tags { Slot, Tags, slots_per_bucket }
-import ./traits { Hashable, Storable }
+import ./traits { SlotKey, Storable, Whole }
 
 // Where an entry is, or could go.
 pub data Position { bucket: Address, slot: Slot }
 
-pub type Store<K: Hashable, V: Storable> {
+pub type Store<K: SlotKey, V: Storable> {
   pub readonly subtables: List<Subtable<K, V>>,
   pub readonly shape: Shape,
   pub readonly seed: u64,
@@ -22,7 +22,7 @@ pub type Store<K: Hashable, V: Storable> {
     @subtables[number].rows() == @shape.rows_of(u8(number))
   }
 
-pub proof fn none_is_more_than_twice_another(store: Store<Int, Int>, a: u8, b: u8) {
+pub proof fn none_is_more_than_twice_another(store: Store<Whole<Int>, Int>, a: u8, b: u8) {
   claim store.subtables[a].rows() <= 2 * store.subtables[b].rows()
 }
 
@@ -35,7 +35,7 @@ pub fn Store.new(seed: u64) -> Store<K, V> {
   }
 }
 
-pub inline fn Store.hash_of(self, key: K) -> Hash { Hash(key.hash(@seed)) }
+pub inline fn Store.hash_of(self, key: K) -> Hash { Hash(key.slot_hash(@seed)) }
 
 pub inline fn Store.row_of(self, bucket: Address) -> Size {
   bucket.row(@subtables[bucket.subtable()].last_row)
@@ -148,7 +148,7 @@ pub inline fn Store.move(edit self, from: Position, to: Position, tag: u8) {
   @fill(to, Entry { tag, key, value })
 }
 
-pub fn Store.each<K: Hashable, V: Storable, E>(self, visit: fn(K, V) fails E) fails E {
+pub fn Store.each<K: SlotKey, V: Storable, E>(self, visit: fn(K, V) fails E) fails E {
   @shape.sweep((subtable, row) => {
     source = @subtables[subtable]
     for slot in 0..slots_per_bucket {
@@ -200,7 +200,7 @@ fn Store.reshape(edit self, shape: Shape, subtable: u8) {
   @peak_rows = max(@peak_rows, @shape.rows() + rows)
   seed = @seed
   @subtables[subtable].resize(rows, (key, tag) => {
-    Hash(key.hash(seed)).starting_at(tag).bucket(0).row(rows - 1) >= rows / 2
+    Hash(key.slot_hash(seed)).starting_at(tag).bucket(0).row(rows - 1) >= rows / 2
   })
 
   @shape = shape

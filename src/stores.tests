@@ -3,7 +3,7 @@ test "a lookup examines the 24 slots of its candidate buckets, and no others" (
   bits: u64,
   growths: u8,
 ) {
-  var store = Store<Int, Int>.new(0), count = 0
+  var store = Store<Whole<Int>, Int>.new(0), count = 0
   for _ in 0..2 * Int(growths) { store.grow() }
   hash = Hash(bits)
   candidates = [0, 1, 2].map(choice => hash.bucket(choice))
@@ -17,7 +17,7 @@ test "a lookup examines the 24 slots of its candidate buckets, and no others" (
 
       for slot in 0..8 {
         tag = hash.tag(choice else (slot % 3))
-        store.fill(Position { bucket, slot }, Entry { tag, key: count, value: 0 })
+        store.fill(Position { bucket, slot }, Entry { tag, key: Whole { key: count }, value: 0 })
         if choice is not none { expected.push(count) }
         count += 1
       }
@@ -25,18 +25,20 @@ test "a lookup examines the 24 slots of its candidate buckets, and no others" (
   }
 
   var examined = List<Int>()
-  found = store.find(hash, key => {
-    examined.push(key)
+  found = store.find(hash, stored => {
+    examined.push(stored.key)
     false
   })
 
   expect found is none and examined.size == 24 and examined.sorted() == expected
 }
 
-fn sizes(store: Store<Int, Int>) -> List<Size> { store.subtables.map(subtable => subtable.rows()) }
+fn sizes(store: Store<Whole<Int>, Int>) -> List<Size> {
+  store.subtables.map(subtable => subtable.rows())
+}
 
 test "each step resizes one subtable, and leaves none more than twice another" {
-  var store = Store<Int, Int>.new(0)
+  var store = Store<Whole<Int>, Int>.new(0)
   for step in 0..1200 {
     before = sizes(store)
     if step < 600 { store.grow() } else { store.shrink() }

@@ -8,7 +8,7 @@ import ./hashes { Address, Choice, Hash }
 import ./searches { Search }
 import ./stores { Position, Store }
 import ./tags { slots_per_bucket }
-import ./traits { Hashable, Storable }
+import ./traits { SlotKey, Storable }
 
 const pairs_per_block = 16
 
@@ -27,7 +27,7 @@ inline fn Pair.position(self, lane: Int) -> Position {
 
 // Thins out the subtable that doubled last, and returns whether that worked. Either way every entry
 // stays in the store, so there's nothing to undo.
-pub simd fn thin_out<K: Hashable, V: Storable>(
+pub simd fn thin_out<K: SlotKey, V: Storable>(
   edit store: Store<K, V>,
   edit search: Search,
 ) -> Bool {
@@ -58,7 +58,7 @@ pub simd fn thin_out<K: Hashable, V: Storable>(
 }
 
 // Returns a bit for each of the pair's lanes that has an entry.
-inline fn occupied<K: Hashable, V: Storable>(store: Store<K, V>, pair: Pair) -> u16 {
+inline fn occupied<K: SlotKey, V: Storable>(store: Store<K, V>, pair: Pair) -> u16 {
   store.subtables[pair.subtable].occupied_in_pair(pair.row)
 }
 
@@ -66,13 +66,13 @@ inline fn occupied<K: Hashable, V: Storable>(store: Store<K, V>, pair: Pair) -> 
 inline fn excess(lanes: u16) -> Int { lanes.count_ones() - slots_per_bucket }
 
 // The subtable that doubled last is among the largest, so its keys needn't be read.
-inline fn candidates_of<K: Hashable, V: Storable>(store: Store<K, V>, at: Position) -> Hash {
+inline fn candidates_of<K: SlotKey, V: Storable>(store: Store<K, V>, at: Position) -> Hash {
   Hash.inferred(at.bucket, store.tag(at))
 }
 
 // Visits a pair's 32 ways out. Way n takes lane n to its next candidate, and way 16 + n takes it to
 // its other one. An empty lane's ways mean nothing, but skipping them would cost more.
-inline fn each_way<K: Hashable, V: Storable>(
+inline fn each_way<K: SlotKey, V: Storable>(
   store: Store<K, V>,
   pair: Pair,
   visit: fn(Int, Address),
@@ -87,14 +87,14 @@ inline fn each_way<K: Hashable, V: Storable>(
   }
 }
 
-inline fn prefetch_ways<K: Hashable, V: Storable>(store: Store<K, V>, pair: Pair) {
+inline fn prefetch_ways<K: SlotKey, V: Storable>(store: Store<K, V>, pair: Pair) {
   if excess(occupied(store, pair)) <= 0 { return }
   for side in 0..2 { store.prefetch(pair.bucket(side)) }
   each_way(store, pair, (_, bucket) => store.prefetch_tags(bucket))
 }
 
 // Moves entries to buckets that have room, until enough have left or no more can.
-inline fn move_directly<K: Hashable, V: Storable>(edit store: Store<K, V>, pair: Pair) {
+inline fn move_directly<K: SlotKey, V: Storable>(edit store: Store<K, V>, pair: Pair) {
   lanes = occupied(store, pair)
   var wanted = excess(lanes)
   if wanted <= 0 { return }
@@ -127,14 +127,14 @@ inline fn each_leaver(lanes: u16, visit: fn(Int)) {
   }
 }
 
-inline fn prefetch_detours<K: Hashable, V: Storable>(store: Store<K, V>, pair: Pair) {
+inline fn prefetch_detours<K: SlotKey, V: Storable>(store: Store<K, V>, pair: Pair) {
   each_leaver(occupied(store, pair), lane => {
     searches.prefetch_ways_out(store, candidates_of(store, pair.position(lane)).bucket(1))
   })
 }
 
 // An entry that couldn't move directly usually can, once one other entry has moved aside.
-inline fn take_detours<K: Hashable, V: Storable>(edit store: Store<K, V>, pair: Pair) {
+inline fn take_detours<K: SlotKey, V: Storable>(edit store: Store<K, V>, pair: Pair) {
   each_leaver(occupied(store, pair), lane => {
     from = pair.position(lane)
     hash = candidates_of(store, from)

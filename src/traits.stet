@@ -2,6 +2,7 @@
 import splitmix
 import type_parts { Array }
 import xxh
+import ./texts { PackedText }
 
 // A type that a slot can hold.
 pub trait Storable: Owned {
@@ -22,6 +23,45 @@ pub trait Hashable: Storable + Equal {
   // Equal keys must have the same hash, and different keys should seldom share one. The bits don't
   // have to look random, since the map mixes them.
   hash(self, seed: u64) -> u64
+
+  // What a slot holds for such a key. A type outside this package leaves it as it is.
+  type Stored: SlotKey + KeyForm<Self> = Whole<Self>
+}
+
+// A key as a slot holds it. This is all that's needed to move it.
+pub trait SlotKey: Storable { slot_hash(self, seed: u64) -> u64 }
+
+// A form in which a slot can hold a key of type K.
+pub trait KeyForm<K> {
+  // What a call works out about its key just once.
+  type Probe: Plain
+
+  // Also returns the `slot_hash` that the key would have.
+  probe(key: K, seed: u64) -> (u64, Self.Probe)
+  is_key(self, key: K, probe: Self.Probe) -> Bool
+  pack(take key: K, probe: Self.Probe) -> Self
+
+  // These two give the key back. A form that has no K to lend rebuilds one in `scratch` first.
+  unpack(self, edit scratch: K)
+  lend(self, scratch: K) -> read K
+}
+
+// Holds a key just as it was given.
+pub data Whole<K: Owned> { key: K }
+pub data NoProbe {}
+
+pub Whole<K: Hashable> is Storable, SlotKey, KeyForm<K> {
+  slot_bytes = K.slot_bytes
+  alignment = K.alignment
+  Probe = NoProbe
+
+  fn blank() -> Whole<K> { Whole { key: K.blank() } }
+  fn slot_hash(self, seed: u64) -> u64 { @key.hash(seed) }
+  fn probe(key: K, seed: u64) -> (u64, NoProbe) { (key.hash(seed), NoProbe {}) }
+  fn is_key(self, key: K, _probe: NoProbe) -> Bool { @key == key }
+  fn pack(take key: K, _probe: NoProbe) -> Whole<K> { Whole { key } }
+  fn unpack(self, edit _scratch: K) {}
+  fn lend(self, _scratch: K) -> read K { @key }
 }
 
 Int is Storable, Hashable {
@@ -90,6 +130,7 @@ Bool is Storable {
 Text is Storable, Hashable {
   slot_bytes = 24
   alignment = 8
+  Stored = PackedText
   fn blank() -> Text { "" }
   fn hash(self, seed: u64) -> u64 { hash_text(self, seed) }
 }
