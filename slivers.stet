@@ -150,6 +150,20 @@ pub inline fn SliverMap.get_or_insert(edit self, take key: K, take value: V) -> 
   @store.value(position)
 }
 
+// Is `get_or_insert` for Text keys, without copying a Str into a Text unless it's both new and
+// long.
+pub inline fn get_or_insert_by_str<V: Storable>(
+  edit map: SliverMap<Text, V>,
+  key: Str,
+  take value: V,
+) -> edit V fails NoRoom {
+  probe = TextProbe(key, map.store.seed)
+  hash = Hash(probe.hash)
+  position = map.store.find(hash, stored => probe.finds(stored, key))
+    else map.add(hash, probe.pack(key), value)
+  map.store.value(position)
+}
+
 // Adds an entry whose key isn't in the map. The usual case is kept short, since the fewer
 // instructions a call takes, the more calls the processor can overlap while it waits for memory.
 inline fn SliverMap.add(edit self, hash: Hash, take key: K.Stored, take value: V) -> Position

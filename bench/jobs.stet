@@ -21,7 +21,8 @@ fn main() -> u8 {
   if size < 20 { return usage() }
   match args[0] {
     "numbers" => time_numbers(size)
-    "words" => time_words(size)
+    "words" => time_words(size, is_by_str: false)
+    "words-by-str" => time_words(size, is_by_str: true)
     else => return usage()
   }
 
@@ -31,7 +32,7 @@ fn main() -> u8 {
 }
 
 fn usage() -> u8 {
-  Log.line("usage: jobs numbers|words [SIZE], where SIZE is at least 20")
+  Log.line("usage: jobs numbers|words|words-by-str [SIZE], where SIZE is at least 20")
   2
 }
 
@@ -73,7 +74,7 @@ fn scattered(n: Int) -> Int { Int.wrap(splitmix.mix(u64.wrap(n))) }
 // The multiplier is a prime above any size that fits in memory here, so no two numbers meet.
 fn shuffled(n: Int, size: Int) -> Int { n * 2_147_483_647 % size }
 
-fn time_words(size: Int) {
+fn time_words(size: Int, is_by_str: Bool) {
   var counts = SliverMap<Text, Int>.new(), rng = random.new(1), counting = 0s, text = ""
   vocabulary = size * 3 / 20
   for start in 0..size by batch_size {
@@ -86,7 +87,11 @@ fn time_words(size: Int) {
 
     words = text.words().list()
     counting += time(() => {
-      for word in words { counts.get_or_insert(word, 0) += 1 }
+      if is_by_str {
+        for word in words { slivers.get_or_insert_by_str(edit counts, word, 0) += 1 }
+      } else {
+        for word in words { counts.get_or_insert(word, 0) += 1 }
+      }
     })
   }
 

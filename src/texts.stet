@@ -83,13 +83,21 @@ pub inline fn TextProbe.new(text: Str, seed: u64) -> TextProbe {
   TextProbe { hash: short.hash(seed), short }
 }
 
-// `text` is the one that the probe was made from.
+// In each of these, `text` is the one that the probe was made from.
 pub inline fn TextProbe.finds(self, stored: PackedText, text: Str) -> Bool {
   match stored.form {
     :short(size, last_piece, fifth_piece, first, second) =>
       Short { first, second, fifth_piece, last_piece, size } == @short
     :long(hash, whole) => hash == @hash and whole.value == text
   }
+}
+
+pub inline fn TextProbe.pack(self, text: Str) -> PackedText {
+  if text.size <= max_short_size { @short.packed() } else { @boxed(text) }
+}
+
+fn TextProbe.boxed(self, take text: Text) -> PackedText {
+  PackedText { form: :long(@hash, Box.of(text)) }
 }
 
 pub PackedText is Storable, SlotKey, KeyForm<Text> {
@@ -115,8 +123,7 @@ pub PackedText is Storable, SlotKey, KeyForm<Text> {
   inline fn is_key(self, key: Text, probe: TextProbe) -> Bool { probe.finds(self, key) }
 
   inline fn pack(take key: Text, probe: TextProbe) -> PackedText {
-    if key.size <= max_short_size { return probe.short.packed() }
-    PackedText { form: :long(probe.hash, Box.of(key)) }
+    if key.size <= max_short_size { probe.short.packed() } else { probe.boxed(key) }
   }
 
   fn unpack(self, edit scratch: Text) {

@@ -48,7 +48,12 @@ test "words are counted and retained as in a plain map" {
   var counts = SliverMap<Text, Int>.new(), plain = Map<Text, Int>(), rng = random.new(1)
   for _ in 0..100_000 {
     word = word_of(rng.below(1 + rng.below(80_000)))
-    counts.get_or_insert(word, 0) += 1
+    if rng.chance(0.5) {
+      counts.get_or_insert(word, 0) += 1
+    } else {
+      slivers.get_or_insert_by_str(edit counts, word, 0) += 1
+    }
+
     plain.get_or_insert(word, 0) += 1
   }
 
