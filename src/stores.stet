@@ -151,6 +151,7 @@ pub inline fn Store.move(edit self, from: Position, to: Position, tag: u8) {
 pub fn Store.each<K: SlotKey, V: Storable, E>(self, visit: fn(K, V) fails E) fails E {
   @shape.sweep((subtable, row) => {
     source = @subtables[subtable]
+    source.prefetch_ahead_of(row)
     for slot in 0..slots_per_bucket {
       if source.tags[row][slot] != tags.empty {
         visit(source.key(row, slot), source.value(row, slot))
@@ -163,7 +164,11 @@ pub fn Store.each<K: SlotKey, V: Storable, E>(self, visit: fn(K, V) fails E) fai
 pub fn Store.retain(edit self, keep: fn(K, edit V) -> Bool) -> Size {
   var removed = 0
   shape = copy @shape
-  shape.sweep((subtable, row) => { removed += @subtables[subtable].retain_row(row, keep) })
+  shape.sweep((subtable, row) => {
+    @subtables[subtable].prefetch_ahead_of(row)
+    removed += @subtables[subtable].retain_row(row, keep)
+  })
+
   removed
 }
 

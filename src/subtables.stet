@@ -49,6 +49,12 @@ pub inline fn Subtable.value(self, row: Size, slot: Slot) -> edit V { @buckets[r
 // Starts loading a row's keys and values into the cache.
 pub inline fn Subtable.prefetch(self, row: Size) { @buckets.prefetch(row) }
 
+// A sweep reads 256 subtables in turn, which is more streams than the processor follows by itself.
+pub inline fn Subtable.prefetch_ahead_of(self, row: Size) {
+  @buckets.prefetch(row + 2)
+  @tags.prefetch(row + 2)
+}
+
 pub inline fn Subtable.prefetch_slot(self, row: Size, slot: Slot) {
   @buckets[row].keys.prefetch(slot)
   @buckets[row].values.prefetch(slot)
