@@ -3,6 +3,7 @@
 // The 255 tags form 85 cycles of three, and a key uses one cycle. Each candidate's address is the
 // key's hash XORed with a fixed offset for its tag. So an entry's tag and place say where else it
 // could go, and a search seldom has to read its key.
+import masks
 import splitmix
 import ./tags
 
@@ -67,8 +68,7 @@ pub type Hash { bits: u64, first_tag: u8 }
 
 // Mixes the bits first, so that a key's own hash only has to differ from those of other keys.
 pub inline fn Hash.new(unmixed: u64) -> Hash {
-  odd: u64 = 0xbf58_476d_1ce4_e5b9
-  bits = fold(fold(unmixed, odd), odd) *% odd
+  bits = fold(unmixed, 0xbf58_476d_1ce4_e5b9) *% 0x94d0_49bb_1331_11eb
   Hash { bits, first_tag: u8.wrap(bits >> (8 * tag_byte)) }
 }
 
@@ -86,6 +86,12 @@ pub inline fn Hash.starting_at(self, tag: u8) -> Hash { Hash { bits: @bits, firs
 
 pub inline fn Hash.bucket(self, choice: Choice) -> Address {
   Address { bits: @bits ^ offsets[@first_tag][choice] }
+}
+
+// Returns the candidate that a lane of `pattern` is for. The last eight lanes are padding, which no
+// caller passes, but allowing them saves each lookup a guard.
+pub inline fn Hash.bucket_of_lane(self, lane: masks.Lane32) -> Address {
+  Address { bits: @bits ^ offsets[@first_tag][lane >> 3] }
 }
 
 pub inline fn Hash.tag(self, choice: Choice) -> u8 {

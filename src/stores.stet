@@ -116,7 +116,7 @@ pub inline fn Store.vacancy(self, hash: Hash) -> Position? {
 
 // The lanes are the 24 slots of the hash's candidates, in order.
 inline fn position_of(hash: Hash, lane: Int) -> Position {
-  Position { bucket: hash.bucket(lane >> 3), slot: lane & 7 }
+  Position { bucket: hash.bucket_of_lane(lane), slot: lane & 7 }
 }
 
 // Whether keys with this very hash fill all of its candidate buckets. They'd do so at any size.
