@@ -5,7 +5,6 @@
 
 pub module
 
-import hint
 import ./src/hashes { Hash, subtable_count }
 import ./src/searches { Search }
 import ./src/shapes
@@ -150,8 +149,7 @@ pub inline fn SliverMap.get_or_insert(edit self, take key: K, take value: V) -> 
   @store.value(position)
 }
 
-// Is `get_or_insert` for Text keys, without copying a Str into a Text unless it's both new and
-// long.
+// Is `get_or_insert` for Text keys. It only copies the Str into a Text if it's both new and long.
 pub inline fn get_or_insert_by_str<V: Storable>(
   edit map: SliverMap<Text, V>,
   key: Str,
@@ -169,23 +167,20 @@ pub inline fn get_or_insert_by_str<V: Storable>(
 inline fn SliverMap.add(edit self, hash: Hash, take key: K.Stored, take value: V) -> Position
     fails NoRoom {
   // Growth that isn't reported leaves the map within its target.
-  tested claim if @early_growths == old @early_growths and @store.shape != old @store.shape {
+  claim if @early_growths == old @early_growths and @store.shape != old @store.shape {
     100 * @store.shape.slots() <= (100 + @options.spare_percent) * @size
   }
 
-  if @size >= @band.grows_from { @grow_to_target() }
+  if @size >= @band.grows_from
+      and targets.is_time_to_grow(@store.shape, @size, @options.spare_percent) {
+    @grow()
+    @keeps_room_above = none
+  }
+
   position = @store.vacancy(hash) else @make_room(hash)
   @store.fill(position, Entry { tag: hash.tag_in(position.bucket), key, value })
   @size += 1
   position
-}
-
-fn SliverMap.grow_to_target(edit self) {
-  require targets.is_time_to_grow(@store.shape, @size, @options.spare_percent)
-
-  hint.no_inline()
-  @grow()
-  @keeps_room_above = none
 }
 
 fn SliverMap.grow(edit self) {
@@ -199,7 +194,6 @@ simd fn SliverMap.make_room(edit self, hash: Hash) -> Position fails NoRoom {
   claim @early_growths >= old @early_growths
   claim @early_growths > old @early_growths or @store.shape == old @store.shape
 
-  hint.no_inline()
   loop {
     if @search.make_room(edit @store, hash) is some(position) { return position }
     @grow_early(hash)
@@ -243,7 +237,6 @@ pub fn SliverMap.retain(edit self, keep: fn(K, edit V) -> Bool) {
 
 // Halves subtables, one after another, until the map is back at its target.
 fn SliverMap.shrink_after(edit self, removals: Size) {
-  hint.no_inline()
   @shrink_delay = max(@shrink_delay - removals, 0)
   if @keeps_room_above is some(size) and @size > size { return }
   @keeps_room_above = none

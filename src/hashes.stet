@@ -22,7 +22,7 @@ pub type Address { bits: u64 }
 
 pub inline fn Address.new(subtable: u8, row: Size) -> Address {
   require row < 1 << (8 * subtable_byte)
-  tested claim result.subtable() == subtable and result.row((1 << 56) - 1) == row
+  claim result.subtable() == subtable and result.row((1 << 56) - 1) == row
 
   Address { bits: (u64(subtable) << (8 * subtable_byte)) | u64(row) }
 }
@@ -31,7 +31,7 @@ pub inline fn Address.subtable(self) -> u8 { u8(@bits >> (8 * subtable_byte)) }
 
 // `last_row` is one less than a power of two.
 pub inline fn Address.row(self, last_row: Size) -> Size {
-  tested claim result <= last_row
+  claim result <= last_row
 
   Int(@bits & u64(last_row))
 }
@@ -95,7 +95,7 @@ pub inline fn Hash.bucket_of_lane(self, lane: masks.Lane32) -> Address {
 }
 
 pub inline fn Hash.tag(self, choice: Choice) -> u8 {
-  tested claim result != tags.empty
+  claim result != tags.empty
 
   u8.wrap(offsets[@first_tag][choice] >> (8 * tag_byte))
 }

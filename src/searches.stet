@@ -1,5 +1,4 @@
 // A breadth-first search for the fewest moves that free a slot in a crowded bucket.
-import hint
 import ./hashes { Address, Hash, candidate_count }
 import ./stores { Position, Store }
 import ./tags { Slot, slots_per_bucket }
@@ -10,8 +9,9 @@ import ./traits { SlotKey, Storable }
 const max_visits = 512
 const ways_out = slots_per_bucket * (candidate_count - 1)
 
-// The entry in slot `from_slot` of visit number `parent` could move to `bucket`. A search's first
-// visits have no parent. The fields leave no padding, so a Visit has the same size in every build.
+// The entry in slot `from_slot` of visit number `parent` could move to `bucket`, where it would
+// have `tag`. A search's first visits have no parent. The fields leave no padding, so a Visit has
+// the same size in every build.
 data Visit { bucket: Address, parent: u32, from_slot: u16, tag: u16 }
 
 // How many visits ahead a bucket is fetched.
@@ -89,7 +89,6 @@ pub fn Search.free_slot_in<K: SlotKey, V: Storable>(
   buckets: [Address],
   closed: u8?,
 ) -> Position? {
-  hint.no_inline()
   @queue.clear()
   for bucket in buckets {
     @queue.push(Visit { bucket, parent: no_parent, from_slot: 0, tag: 0 })

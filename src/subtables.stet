@@ -25,7 +25,7 @@ pub fn row_bytes<K: Storable, V: Storable>() -> Int {
 
 pub fn Subtable.new(rows: Size) -> Subtable<K, V> {
   require rows.is_power_of_two()
-  tested claim result.rows() == rows
+  claim result.rows() == rows
 
   Subtable {
     tags: List.filled(rows, tags.all_empty),
@@ -102,7 +102,7 @@ pub inline fn Subtable.retain_row(edit self, row: Size, keep: fn(K, edit V) -> B
 // merge fit in one.
 pub fn Subtable.resize(edit self, rows: Size, is_upper: fn(K, u8) -> Bool) {
   require rows.is_power_of_two(), rows == 2 * @rows() or 2 * rows == @rows()
-  tested claim @rows() == rows
+  claim @rows() == rows
 
   var resized = Subtable<K, V>.new(rows)
   if rows > @rows() { @split_into(edit resized, is_upper) } else { @merge_into(edit resized) }

@@ -1,5 +1,5 @@
 // Each bucket has a row of tags, with one byte for each of its slots. A byte is 0 if the slot is
-// empty, and otherwise holds eight bits of its key's hash. So a whole bucket can be searched for a
+// empty, and otherwise comes from its key's hash. So a whole bucket can be searched for a
 // key, or for room, without reading any of its entries.
 import masks
 
@@ -13,7 +13,7 @@ pub const all_empty: Tags = [empty; slots_per_bucket]
 
 // Returns a bit for each empty slot. It compiles to one vector comparison.
 pub inline fn holes(tags: Tags) -> u8 {
-  tested claim every slot in 0..8 { ((result >> slot) & 1 == 1) == (tags[slot] == empty) }
+  claim every slot in 0..8 { ((result >> slot) & 1 == 1) == (tags[slot] == empty) }
 
   var found: u8 = 0
   for slot in 0..slots_per_bucket {
@@ -33,14 +33,14 @@ pub inline fn holes_in_three(first: Tags, second: Tags, third: Tags) -> u32 {
 
 // Counts the empty slots.
 pub inline fn room(tags: Tags) -> Int {
-  tested claim 0 <= result <= slots_per_bucket
-  tested claim (result == 0) == every slot in 0..8 { tags[slot] != empty }
+  claim 0 <= result <= slots_per_bucket
+  claim (result == 0) == every slot in 0..8 { tags[slot] != empty }
 
   holes(tags).count_ones()
 }
 
 pub inline fn first_empty(tags: Tags) -> Slot? {
-  tested claim if result is some(slot) { tags[slot] == empty } else { room(tags) == 0 }
+  claim if result is some(slot) { tags[slot] == empty } else { room(tags) == 0 }
 
   found = holes(tags)
   if found == 0 { none } else { found.trailing_zeros() }
