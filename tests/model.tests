@@ -104,3 +104,14 @@ test "it answers as a plain map does" (
     both.expect_agreement()
   }
 }
+
+// New room is only spread in a map of over 65,536 slots, which those steps never reach.
+test "a large map with a poor hash answers as a plain map does" {
+  set_time_limit(120s)
+  options = Options { overshoot_percent: 100 }
+  var both = Both { map: SliverMap.new(options), options, sharing: each(4, 10) }
+  for number in 0..75_000 { both.put(number, "{number}") }
+  both.expect_agreement()
+  both.take_step(:drop_multiples_of(2))
+  both.expect_agreement()
+}
