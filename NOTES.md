@@ -7,6 +7,10 @@
   entries need. So removals halve subtables, one at a time.
 - **What if growing can't make room?** Keys that share one hash have the same candidate buckets at
   every size. The map refuses such a key, and doesn't grow until the job is killed.
+- **Must each move toward new room wait for a key that needs it?** It's taken not to. In a map of over
+  65,536 slots, every second doubling is followed by a search's first move for many full buckets at
+  once, so that call reads up to all of the map's tags. A key whose buckets are still full gets a
+  breadth-first search of its own.
 
 ## Rules that must always hold
 1. No entry is lost, doubled or changed, however it's moved: the map answers as a plain map would.
@@ -21,10 +25,12 @@
 - The target is for the map at rest. The peak is higher by the one subtable that was being copied.
 - A subtable is halved only once the map would still be over its target without it. So after
   removals the map may be over by up to a 256th, and one key coming and going never resizes it twice.
-- After early growth, or a shrink that found no room, the map doesn't shrink again until a sliver's
-  worth of entries has been removed. A sliver is the slots that the next doubling would add.
+- After early growth, the map doesn't shrink until it has lost a sliver's worth of entries overall, or
+  has since grown on target. A sliver is the slots that the next doubling would add.
+- After a shrink that found no room, the next waits for a sliver's worth of removals.
 - A search gives up after 512 buckets' entries have been tried, which is at most three moves deep.
 - A map with fewer than 2,048 entries measures its overshoot as if it had 2,048.
 - A refused `put` drops its key and value. Any early growth that it tried stays, and is counted.
 - A map can't be copied. Filling another from `each` or `retain` must work, even with the same seed.
+  With a target below the default, that order may make the second map grow early.
 - `retain` may halve many subtables in one call, but one after another.
