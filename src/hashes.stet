@@ -7,6 +7,8 @@ import masks
 import splitmix
 import ./tags
 
+part proofs/hashes
+
 pub const subtable_count = 256
 pub const candidate_count = 3
 
@@ -32,8 +34,16 @@ pub inline fn Address.subtable(self) -> u8 { u8(@bits >> (8 * subtable_byte)) }
 // `last_row` is one less than a power of two.
 pub inline fn Address.row(self, last_row: Size) -> Size {
   claim result <= last_row
+  claim if last_row < 1 << 55 and (last_row + 1).is_power_of_two() {
+    result == @bits % (last_row + 1)
+  }
 
   Int(@bits & u64(last_row))
+}
+
+// Whether two addresses name the same bucket, if their subtable has this last row.
+pub spec fn Address.agrees_with(self, other: Address, last_row: Size) -> Bool {
+  @subtable() == other.subtable() and @row(last_row) == other.row(last_row)
 }
 
 // Returns the other of the two buckets that this one becomes when this many rows are doubled.
@@ -91,6 +101,9 @@ pub inline fn Hash.bucket(self, choice: Choice) -> Address {
 // Returns the candidate that a lane of `pattern` is for. The last eight lanes are padding, which no
 // caller passes, but allowing them saves each lookup a guard.
 pub inline fn Hash.bucket_of_lane(self, lane: masks.Lane32) -> Address {
+  claim if lane < 24 { result == @bucket(lane / 8) }
+  claim if lane >= 24 { result == @bucket(0) }
+
   Address { bits: @bits ^ offsets[@first_tag][lane >> 3] }
 }
 
@@ -102,6 +115,10 @@ pub inline fn Hash.tag(self, choice: Choice) -> u8 {
 
 // Returns the tag for a bucket that `bucket` returned.
 pub inline fn Hash.tag_in(self, candidate: Address) -> u8 {
+  claim every choice in 0..3 {
+    if candidate == @bucket(choice) { result == @tag(choice) }
+  }
+
   u8.wrap((@bits ^ candidate.bits) >> (8 * tag_byte))
 }
 
@@ -117,4 +134,38 @@ pub proof fn candidates_are_in_different_subtables(hash: Hash) {
   claim hash.bucket(0).subtable() != hash.bucket(1).subtable()
   claim hash.bucket(0).subtable() != hash.bucket(2).subtable()
   claim hash.bucket(1).subtable() != hash.bucket(2).subtable()
+}
+
+// Starting from a candidate's tag gives the same three buckets and tags, in the same cycle.
+pub proof fn starting_at_only_renumbers(hash: Hash, choice: Choice, step: Choice) {
+  spec renumbered = hash.starting_at(hash.tag(choice))
+
+  claim renumbered.bucket(step) == hash.bucket((choice + step) % 3)
+  claim renumbered.tag(step) == hash.tag((choice + step) % 3)
+
+  offsets_form_cycles(hash.first_tag, choice, step)
+}
+
+// An entry's place and tag name the same candidates as its key, in any subtable that's no larger
+// than its own.
+pub proof fn inferred_candidates_are_the_keys(
+  hash: Hash,
+  choice: Choice,
+  place: Address,
+  last_row: Size,
+  step: Choice,
+  other_last_row: Size,
+) {
+  spec inferred = Hash.inferred(place, hash.tag(choice))
+
+  require place.agrees_with(hash.bucket(choice), last_row)
+  require other_last_row & last_row == other_last_row
+
+  claim inferred.bucket(step).agrees_with(hash.bucket((choice + step) % 3), other_last_row)
+  claim inferred.tag(step) == hash.tag((choice + step) % 3)
+
+  starting_at_only_renumbers(hash, choice, 0)
+  starting_at_only_renumbers(hash, choice, step)
+  spec row = offsets[hash.tag(choice)]
+  offsets_keep_agreement(place, hash.bits, row[0], row[step], last_row, other_last_row)
 }
