@@ -98,6 +98,10 @@ pub inline fn Hash.bucket(self, choice: Choice) -> Address {
   Address { bits: @bits ^ offsets[@first_tag][choice] }
 }
 
+pub spec fn Hash.has_candidate(self, bucket: Address) -> Bool {
+  bucket == @bucket(0) or bucket == @bucket(1) or bucket == @bucket(2)
+}
+
 // Returns the candidate that a lane of `pattern` is for. The last eight lanes are padding, which no
 // caller passes, but allowing them saves each lookup a guard.
 pub inline fn Hash.bucket_of_lane(self, lane: masks.Lane32) -> Address {
@@ -124,6 +128,11 @@ pub inline fn Hash.tag_in(self, candidate: Address) -> u8 {
 
 // Returns each candidate's tag eight times over, to be compared with `tags.joined`.
 pub inline fn Hash.pattern(self) -> [u8; 32] {
+  claim every lane in 0..24 { result[lane] == @tag(lane / 8) }
+
+  // The padding of `tags.joined` is empty, so it never matches.
+  claim every lane in 24..32 { result[lane] != tags.empty }
+
   bytes = tags.bytes_of(offsets[@first_tag])
   var pattern = [u8(0); 32]
   for lane in 0..32 { pattern[lane] = bytes[lane / 8 * 8 + tag_byte] }

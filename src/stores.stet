@@ -91,11 +91,35 @@ pub inline fn Store.value(self, at: Position) -> edit V {
 
 // Searches the hash's candidate buckets for a key that passes the test.
 pub inline fn Store.find(self, hash: Hash, is_wanted: fn(K) -> Bool) -> Position? {
+  // It finds a key that passes, if there's one in a candidate bucket with that candidate's tag.
+  claim if result is some(at) {
+    hash.has_candidate(at.bucket) and @tag(at) == hash.tag_in(at.bucket) and is_wanted(@key(at))
+  }
+
+  claim if result is none {
+    every lane in 0..24 {
+      not (@matches(hash, lane) and is_wanted(@key(position_of(hash, lane))))
+    }
+  }
+
+  // It reads nothing outside the candidates. A tag or a key is only reached through `row_of`.
+  claim before Store.row_of(_, bucket) { hash.has_candidate(bucket) }
+
   // No branch could predict which bucket has the key, so all three are matched at once.
   found = tags.joined(@tags_at(hash.bucket(0)), @tags_at(hash.bucket(1)), @tags_at(hash.bucket(2)))
   wanted = hash.pattern()
   var hits = masks.bitmask_x32(lane => found[lane] == wanted[lane])
   while hits != 0 {
+    invariant every lane in 0..32 {
+      if has_bit32(hits, lane) { lane < 24 and @matches(hash, lane) }
+    }
+
+    invariant every lane in 0..24 {
+      if @matches(hash, lane) and not has_bit32(hits, lane) {
+        not is_wanted(@key(position_of(hash, lane)))
+      }
+    }
+
     position = position_of(hash, hits.trailing_zeros())
     if is_wanted(@key(position)) { return position }
     hits &= hits - 1
@@ -104,17 +128,35 @@ pub inline fn Store.find(self, hash: Hash, is_wanted: fn(K) -> Bool) -> Position
   none
 }
 
+// Whether one of a hash's 24 slots has the tag that its key would have there.
+spec fn Store.matches(self, hash: Hash, lane: Int) -> Bool {
+  0 <= lane < 24 and @tags_at(hash.bucket(lane / 8))[lane % 8] == hash.tag(lane / 8)
+}
+
 // Returns an empty slot in a candidate bucket. It avoids a bucket's last one if it can, to save
 // that for a key that has no other choice.
 pub inline fn Store.vacancy(self, hash: Hash) -> Position? {
+  claim if result is some(at) { hash.has_candidate(at.bucket) and @tag(at) == tags.empty }
+  claim (result is none) == @is_crowded(hash)
+
   holes = tags.holes_in_three(
     @tags_at(hash.bucket(0)),
     @tags_at(hash.bucket(1)),
     @tags_at(hash.bucket(2)),
   )
   if holes == 0 { return none }
+  prove holes >> 24 == (holes >> 16) & 0xff by bits
   spare_holes = holes & ((holes | 0x8080_8080) - 0x0101_0101)  // Each byte loses its lowest bit.
-  position_of(hash, (if spare_holes == 0 { holes } else { spare_holes }).trailing_zeros())
+  lane = (if spare_holes == 0 { holes } else { spare_holes }).trailing_zeros()
+  prove lane < 24 and has_bit32(holes, lane) by bits
+  position_of(hash, lane)
+}
+
+// Whether all of a hash's candidate buckets are full.
+pub spec fn Store.is_crowded(self, hash: Hash) -> Bool {
+  every choice in 0..candidate_count {
+    every slot in 0..slots_per_bucket { @tags_at(hash.bucket(choice))[slot] != tags.empty }
+  }
 }
 
 // The lanes are the 24 slots of the hash's candidates, in order.
