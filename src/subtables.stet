@@ -2,6 +2,8 @@
 import ./tags { Slot, Tags, slots_per_bucket }
 import ./traits { Storable }
 
+part proofs/subtables
+
 // Keys and values are in separate arrays, so that there's no padding between them.
 data Bucket<K: Storable, V: Storable> { keys: [K; slots_per_bucket], values: [V; slots_per_bucket] }
 
@@ -25,7 +27,7 @@ pub fn row_bytes<K: Storable, V: Storable>() -> Int {
 
 pub fn Subtable.new(rows: Size) -> Subtable<K, V> {
   require rows.is_power_of_two()
-  claim result.rows() == rows
+  claim result.rows() == rows and result.is_empty()
 
   Subtable {
     tags: List.filled(rows, tags.all_empty),
@@ -62,6 +64,12 @@ pub inline fn Subtable.prefetch_slot(self, row: Size, slot: Slot) {
 
 pub inline fn Subtable.fill(edit self, row: Size, slot: Slot, take entry: Entry<K, V>) {
   require @tags[row][slot] == tags.empty
+  claim @differs_only_at(old self, row, slot) and identical(@entry(row, slot), entry)
+  claim every which: Which<K, V> {
+    @count(which) == (old self).count(which) + which.count_in(entry)
+  } by {
+    one_slot_changes_counts(old self, self, row, slot, which)
+  }
 
   @tags[row][slot] = entry.tag
   @vacancies -= 1
@@ -71,6 +79,14 @@ pub inline fn Subtable.fill(edit self, row: Size, slot: Slot, take entry: Entry<
 }
 
 pub inline fn Subtable.vacate(edit self, row: Size, slot: Slot) -> Entry<K, V> {
+  claim @differs_only_at(old self, row, slot) and @tags[row][slot] == tags.empty
+  claim identical(result, (old self).entry(row, slot))
+  claim every which: Which<K, V> {
+    @count(which) == (old self).count(which) - which.count_in(result)
+  } by {
+    one_slot_changes_counts(old self, self, row, slot, which)
+  }
+
   tag = replace(edit @tags[row][slot], tags.empty)
   @vacancies += 1
   edit bucket = @buckets[row]
@@ -104,16 +120,43 @@ pub fn Subtable.resize(edit self, rows: Size, is_upper: fn(K, u8) -> Bool) {
   require rows.is_power_of_two(), rows == 2 * @rows() or 2 * rows == @rows()
   claim @rows() == rows
 
+  // No entry is lost, doubled or changed, and each is in a row that came from its old one.
+  claim every which: Which<K, V> { @count(which) == (old self).count(which) }
+  claim if rows > old @rows() {
+    @is_split_from(old self, is_upper)
+  } else {
+    @is_merged_from(old self)
+  }
+
   var resized = Subtable<K, V>.new(rows)
+  prove every which: Which<K, V> { resized.count(which) == 0 } by {
+    empty_counts_nothing(resized, which)
+  }
+
   if rows > @rows() { @split_into(edit resized, is_upper) } else { @merge_into(edit resized) }
+  prove every which: Which<K, V> { @count(which) == 0 } by { empty_counts_nothing(self, which) }
   self = resized
 }
 
 // Each entry keeps its slot, so there's no need to look for room.
 fn Subtable.split_into(edit self, edit larger: Subtable<K, V>, is_upper: fn(K, u8) -> Bool) {
+  proved require larger.rows() == 2 * @rows()
+  proved require larger.is_empty() and has_same_total(self, larger, self)
+  claim @is_empty() and larger.is_split_from(old self, is_upper)
+  claim has_same_total(self, larger, old self)
+
   rows = @rows()
   for row in 0..rows {
+    invariant @is_left_from(old self) and @is_empty_in(0, row)
+    invariant larger.is_split_from(old self, is_upper)
+    invariant has_same_total(self, larger, old self)
+
     for slot in 0..slots_per_bucket {
+      invariant @is_left_from(old self) and @is_empty_in(0, row)
+      invariant every done in 0..slot { @tags[row][done] == tags.empty }
+      invariant larger.is_split_from(old self, is_upper)
+      invariant has_same_total(self, larger, old self)
+
       if @tags[row][slot] == tags.empty { continue }
       entry = @vacate(row, slot)
       larger.fill(row + rows * Int(is_upper(entry.key, entry.tag)), slot, entry)
@@ -122,10 +165,27 @@ fn Subtable.split_into(edit self, edit larger: Subtable<K, V>, is_upper: fn(K, u
 }
 
 fn Subtable.merge_into(edit self, edit smaller: Subtable<K, V>) {
+  proved require @rows() == 2 * smaller.rows()
+  proved require smaller.is_empty() and has_same_total(self, smaller, self)
+  claim @is_empty() and smaller.is_merged_from(old self)
+  claim has_same_total(self, smaller, old self)
+
   rows = smaller.rows()
   for row in 0..rows {
+    invariant @is_left_from(old self) and @is_empty_in(0, row) and @is_empty_in(rows, rows + row)
+    invariant smaller.is_merged_from(old self)
+    invariant has_same_total(self, smaller, old self)
+
     var occupied = @occupied_in_pair(row), slot = 0
     while occupied != 0 {
+      invariant @is_left_from(old self) and @is_empty_in(0, row) and @is_empty_in(rows, rows + row)
+      invariant smaller.is_merged_from(old self)
+      invariant has_same_total(self, smaller, old self)
+      invariant every s in 0..8 { has_bit(occupied, s) or @tags[row][s] == tags.empty }
+      invariant every s in 0..8 {
+        has_bit(occupied, 8 + s) or @tags[row + rows][s] == tags.empty
+      }
+
       lane = occupied.trailing_zeros()
       smaller.fill(row, slot, @vacate(row + rows * (lane >> 3), lane & 7))
       occupied &= occupied - 1
@@ -137,5 +197,126 @@ fn Subtable.merge_into(edit self, edit smaller: Subtable<K, V>) {
 // Returns a bit for each entry in a row of the lower half, and then in the row that halving would
 // merge with it.
 pub inline fn Subtable.occupied_in_pair(self, row: Size) -> u16 {
+  claim every slot in 0..8 { has_bit(result, slot) == (@tags[row][slot] != tags.empty) }
+  claim every slot in 0..8 {
+    has_bit(result, 8 + slot) == (@tags[row + @rows() / 2][slot] != tags.empty)
+  }
+
   ~(u16(tags.holes(@tags[row])) | (u16(tags.holes(@tags[row + (@rows() >> 1)])) << 8))
+}
+
+// The claims above are written in these terms, which are never compiled.
+
+// The entries that a claim counts. If none of these counts changes, then no entry has been lost,
+// doubled or changed.
+pub spec type Which<K: Storable, V: Storable> = all | with_key(K) | exactly(K, V)
+
+// Returns 1 if a slot holds such an entry, and otherwise 0.
+pub spec fn Which.count_in(self, entry: Entry<K, V>) -> Int {
+  claim 0 <= result <= 1
+
+  is_picked = match self {
+    :all => true
+    :with_key(key) => identical(key, entry.key)
+    :exactly(key, value) => identical(key, entry.key) and identical(value, entry.value)
+  }
+
+  if entry.tag != tags.empty and is_picked { 1 } else { 0 }
+}
+
+// What a slot holds.
+pub spec fn Subtable.entry(self, row: Int, slot: Slot) -> Entry<K, V> {
+  require 0 <= row < @tags.size
+
+  Entry { tag: @tags[row][slot], key: @buckets[row].keys[slot], value: @buckets[row].values[slot] }
+}
+
+pub spec fn Subtable.count(self, which: Which<K, V>) -> Int {
+  opaque
+
+  range_list(0, @tags.size).sum(row => @count_in_row(row, which))
+}
+
+spec fn Subtable.count_in_row(self, row: Int, which: Which<K, V>) -> Int {
+  opaque
+
+  claim result >= 0
+
+  if not (0 <= row < @tags.size) { return 0 }
+  range_list(0, slots_per_bucket).sum(slot => which.count_in(@entry(row, slot)))
+}
+
+// Whether two subtables are the same, apart from what's in one slot.
+pub spec fn Subtable.differs_only_at(self, other: Subtable<K, V>, row: Int, slot: Slot) -> Bool {
+  @tags.size == other.tags.size and 0 <= row < @tags.size and every r in 0..@tags.size {
+    every s in 0..slots_per_bucket {
+      (r == row and s == slot) or identical(@entry(r, s), other.entry(r, s))
+    }
+  }
+}
+
+pub spec fn Subtable.is_empty(self) -> Bool {
+  every row in 0..@tags.size {
+    every slot in 0..slots_per_bucket { @tags[row][slot] == tags.empty }
+  }
+}
+
+// Whether each entry had the same slot in the smaller subtable, and is in the half that it should
+// be.
+pub spec fn Subtable.is_split_from(
+  self,
+  smaller: Subtable<K, V>,
+  is_upper: fn(K, u8) -> Bool,
+) -> Bool {
+  half = smaller.tags.size
+  @tags.size == 2 * half and every row in 0..@tags.size {
+    every slot in 0..slots_per_bucket {
+      entry = @entry(row, slot)
+      entry.tag == tags.empty
+        or (identical(entry, smaller.entry(if row < half { row } else { row - half }, slot))
+          and is_upper(entry.key, entry.tag) == (row >= half))
+    }
+  }
+}
+
+// Whether each entry was in one of the two rows of the larger subtable that merge into its own.
+pub spec fn Subtable.is_merged_from(self, larger: Subtable<K, V>) -> Bool {
+  larger.tags.size == 2 * @tags.size and every row in 0..@tags.size {
+    every slot in 0..slots_per_bucket {
+      entry = @entry(row, slot)
+      entry.tag == tags.empty
+        or larger.row_has(row, entry)
+        or larger.row_has(row + @tags.size, entry)
+    }
+  }
+}
+
+pub spec fn Subtable.row_has(self, row: Int, entry: Entry<K, V>) -> Bool {
+  0 <= row < @tags.size and any slot in 0..slots_per_bucket { identical(@entry(row, slot), entry) }
+}
+
+// Whether every entry that's left is still where it was.
+pub spec fn Subtable.is_left_from(self, before: Subtable<K, V>) -> Bool {
+  @tags.size == before.tags.size and every row in 0..@tags.size {
+    every slot in 0..slots_per_bucket {
+      @tags[row][slot] == tags.empty or identical(@entry(row, slot), before.entry(row, slot))
+    }
+  }
+}
+
+spec fn Subtable.is_empty_in(self, start: Int, end: Int) -> Bool {
+  every row in 0..@tags.size {
+    every slot in 0..slots_per_bucket {
+      if start <= row < end { @tags[row][slot] == tags.empty }
+    }
+  }
+}
+
+// Whether two subtables together have just the entries of a third.
+spec fn has_same_total<K: Storable, V: Storable>(
+  a: Subtable<K, V>,
+  b: Subtable<K, V>,
+  whole: Subtable<K, V>,
+) -> Bool {
+  every which: Which<K, V> { a.count(which) + b.count(which) == whole.count(which) }
 }
