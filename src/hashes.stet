@@ -145,6 +145,10 @@ pub proof fn candidates_are_in_different_subtables(hash: Hash) {
   claim hash.bucket(1).subtable() != hash.bucket(2).subtable()
 }
 
+pub proof fn candidates_have_different_tags(hash: Hash) {
+  claim hash.tag(0) != hash.tag(1) and hash.tag(0) != hash.tag(2) and hash.tag(1) != hash.tag(2)
+}
+
 // Starting from a candidate's tag gives the same three buckets and tags, in the same cycle.
 pub proof fn starting_at_only_renumbers(hash: Hash, choice: Choice, step: Choice) {
   spec renumbered = hash.starting_at(hash.tag(choice))

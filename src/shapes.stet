@@ -1,6 +1,6 @@
 // The sizes of all the subtables. They double in turn from the first to the last, and halve in the
 // opposite order, so two numbers describe them all.
-import ./hashes { subtable_count }
+import ./hashes { Address, Hash, subtable_count }
 import ./tags { slots_per_bucket }
 
 // At this limit a map would have 2^51 slots, which is more than a process can address.
@@ -71,5 +71,32 @@ pub inline fn Shape.sweep<E>(self, visit: fn(u8, Size) fails E) fails E {
       share = if subtable < @large_count { 2 } else { 1 }
       for row in share * round..share * (round + 1) { visit(subtable, row) }
     }
+  }
+}
+
+// Claims say where an entry belongs in these terms, which are never compiled.
+
+// Many addresses name the same bucket, but it has only one Place.
+pub spec data Place { subtable: u8, row: Int }
+
+pub spec fn Shape.place(self, bucket: Address) -> Place {
+  Place { subtable: bucket.subtable(), row: bucket.row(@rows_of(bucket.subtable()) - 1) }
+}
+
+// Whether a lookup of this hash would look for this tag in this place.
+pub spec fn Shape.is_home(self, hash: Hash, place: Place, tag: u8) -> Bool {
+  opaque
+
+  claim if result { tag != tags.empty }
+
+  any choice in 0..3 {
+    tag == hash.tag(choice) and place == @place(hash.bucket(choice))
+  }
+}
+
+// Whether two hashes have the same candidates and tags, in the same order.
+pub spec fn Shape.is_alike(self, a: Hash, b: Hash) -> Bool {
+  every choice in 0..3 {
+    @place(a.bucket(choice)) == @place(b.bucket(choice)) and a.tag(choice) == b.tag(choice)
   }
 }

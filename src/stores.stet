@@ -2,10 +2,12 @@
 // opinion on when to grow.
 import masks
 import ./hashes { Address, Hash, candidate_count, subtable_count }
-import ./shapes { Shape }
-import ./subtables { Entry, Subtable }
+import ./shapes { Place, Shape }
+import ./subtables { Entry, Subtable, Which }
 import ./tags { Slot, Tags, slots_per_bucket }
 import ./traits { SlotKey, Storable, Whole }
+
+part proofs/stores
 
 // Where an entry is, or could go.
 pub data Position { bucket: Address, slot: Slot }
@@ -27,6 +29,9 @@ pub proof fn none_is_more_than_twice_another(store: Store<Whole<Int>, Int>, a: u
 }
 
 pub fn Store.new(seed: u64) -> Store<K, V> {
+  claim result.shape == shapes.smallest and result.seed == seed and result.is_sound()
+  claim every cell: Cell { result.held(cell) is none }
+
   Store {
     subtables: List.filled_by(subtable_count, _ => Subtable<K, V>.new(1)),
     shape: shapes.smallest,
@@ -38,6 +43,8 @@ pub fn Store.new(seed: u64) -> Store<K, V> {
 pub inline fn Store.hash_of(self, key: K) -> Hash { Hash(key.slot_hash(@seed)) }
 
 pub inline fn Store.row_of(self, bucket: Address) -> Size {
+  claim result == @shape.place(bucket).row and result < @subtables[bucket.subtable()].rows()
+
   bucket.row(@subtables[bucket.subtable()].last_row)
 }
 
@@ -52,6 +59,10 @@ pub inline fn Store.is_among_largest(self, bucket: Address) -> Bool {
 
 // Returns a stored entry's candidates, with its present bucket as choice 0.
 pub inline fn Store.candidates_of(self, at: Position) -> Hash {
+  claim if @is_sound() { @are_candidates(result, @cell(at)) }
+
+  proof inferring_is_exact(self, at)
+  proof renumbering_is_exact(self, at)
   tag = @tag(at)
   if @is_among_largest(at.bucket) {
     Hash.inferred(at.bucket, tag)
@@ -61,10 +72,16 @@ pub inline fn Store.candidates_of(self, at: Position) -> Hash {
 }
 
 pub inline fn Store.tag(self, at: Position) -> u8 {
+  claim result == if @held(@cell(at)) is some(entry) { entry.tag } else { tags.empty }
+
   @subtables[at.bucket.subtable()].tags[@row_of(at.bucket)][at.slot]
 }
 
 pub inline fn Store.tags_at(self, bucket: Address) -> Tags {
+  claim every slot in 0..slots_per_bucket {
+    (result[slot] == tags.empty) == (@held(@cell(Position { bucket, slot })) is none)
+  }
+
   @subtables[bucket.subtable()].tags[@row_of(bucket)]
 }
 
@@ -178,17 +195,47 @@ pub fn Store.is_saturated(self, hash: Hash) -> Bool {
 }
 
 pub inline fn Store.fill(edit self, at: Position, take entry: Entry<K, V>) {
+  claim @differs_only_at(old self, @cell(at)) and (old self).held(@cell(at)) is none
+  claim if entry.tag != tags.empty { identical(@held(@cell(at)), some(entry)) }
+  claim every which: Which<K, V> {
+    @count(which) == (old self).count(which) + which.count_in(entry)
+  }
+
+  claim if (old self).is_sound() and @is_home(entry.key, @shape.place(at.bucket), entry.tag) {
+    @is_sound()
+  }
+
   row = @row_of(at.bucket)
   @subtables[at.bucket.subtable()].fill(row, at.slot, entry)
+  proof one_slot_changed(old self, self, @cell(at))
 }
 
 pub inline fn Store.vacate(edit self, at: Position) -> Entry<K, V> {
+  claim @differs_only_at(old self, @cell(at)) and @held(@cell(at)) is none
+  claim if (old self).held(@cell(at)) is some(entry) { identical(result, entry) }
+  claim every which: Which<K, V> {
+    @count(which) == (old self).count(which) - which.count_in(result)
+  }
+
+  claim if (old self).is_sound() { @is_sound() }
+
   row = @row_of(at.bucket)
-  @subtables[at.bucket.subtable()].vacate(row, at.slot)
+  entry = @subtables[at.bucket.subtable()].vacate(row, at.slot)
+  proof one_slot_changed(old self, self, @cell(at))
+  entry
 }
 
 // Moves an entry to an empty slot in another of its candidates, where it has this tag.
 pub inline fn Store.move(edit self, from: Position, to: Position, tag: u8) {
+  claim @has_frame_of(old self)
+  claim if (old self).may_move(@cell(from), @shape.place(to.bucket), tag) { @rearranges(old self) }
+  claim every cell: Cell {
+    cell == @cell(from) or cell == @cell(to) or identical(@held(cell), (old self).held(cell))
+  }
+
+  claim @cell(from) == @cell(to)
+    or (@held(@cell(from)) is none and (old self).held(@cell(to)) is none)
+
   Entry { key, value, .. } = @vacate(from)
   @fill(to, Entry { tag, key, value })
 }
@@ -254,4 +301,81 @@ fn Store.reshape(edit self, shape: Shape, subtable: u8) {
   })
 
   @shape = shape
+}
+
+// The claims above are written in these terms, which are never compiled.
+
+// Many Positions name the same slot, but it has only one Cell.
+pub spec data Cell { place: Place, slot: Slot }
+
+pub spec fn Store.cell(self, at: Position) -> Cell {
+  Cell { place: @shape.place(at.bucket), slot: at.slot }
+}
+
+// The entry in a slot, or none if it's empty or there's no such slot.
+pub spec fn Store.held(self, cell: Cell) -> Entry<K, V>? {
+  opaque
+
+  subtable = @subtables[cell.place.subtable]
+  if not (0 <= cell.place.row < subtable.rows()) { return none }
+  entry = subtable.entry(cell.place.row, cell.slot)
+  if entry.tag == tags.empty { none } else { entry }
+}
+
+pub spec fn Store.count(self, which: Which<K, V>) -> Int {
+  opaque
+
+  @subtables.sum(subtable => subtable.count(which))
+}
+
+pub spec fn Store.is_home(self, key: K, place: Place, tag: u8) -> Bool {
+  @shape.is_home(Hash(key.slot_hash(@seed)), place, tag)
+}
+
+// Whether every entry is where a lookup of its key would find it.
+pub spec fn Store.is_sound(self) -> Bool {
+  opaque
+
+  every cell: Cell {
+    if @held(cell) is some(entry) { @is_home(entry.key, cell.place, entry.tag) }
+  }
+}
+
+// Whether this hash has the candidates of the slot's key, with the slot's own bucket first.
+pub spec fn Store.are_candidates(self, hash: Hash, cell: Cell) -> Bool {
+  if @held(cell) is some(entry) {
+    @shape.is_alike(hash, @hash_of(entry.key).starting_at(entry.tag))
+      and @shape.place(hash.bucket(0)) == cell.place
+      and every choice in 0..candidate_count {
+        @is_home(entry.key, @shape.place(hash.bucket(choice)), hash.tag(choice))
+      }
+  }
+}
+
+// Whether a slot has an entry that belongs in this place too, if it's given this tag.
+pub spec fn Store.may_move(self, from: Cell, to: Place, tag: u8) -> Bool {
+  if @is_sound() { @held(from) is some(entry) and @is_home(entry.key, to, tag) }
+}
+
+// Whether nothing has changed but what the slots hold.
+pub spec fn Store.has_frame_of(self, before: Store<K, V>) -> Bool {
+  @shape == before.shape and @seed == before.seed and @peak_rows == before.peak_rows
+}
+
+pub spec fn Store.differs_only_at(self, before: Store<K, V>, changed: Cell) -> Bool {
+  @has_frame_of(before)
+    and every cell: Cell { cell == changed or identical(@held(cell), before.held(cell)) }
+}
+
+// Whether a store that was sound still is, and has lost, doubled and changed no entry.
+pub spec fn Store.keeps_entries_of(self, before: Store<K, V>) -> Bool {
+  @seed == before.seed
+    and if before.is_sound() {
+      @is_sound() and every which: Which<K, V> { @count(which) == before.count(which) }
+    }
+}
+
+// The same, and no subtable has been resized.
+pub spec fn Store.rearranges(self, before: Store<K, V>) -> Bool {
+  @has_frame_of(before) and @keeps_entries_of(before)
 }

@@ -213,7 +213,10 @@ pub spec type Which<K: Storable, V: Storable> = all | with_key(K) | exactly(K, V
 
 // Returns 1 if a slot holds such an entry, and otherwise 0.
 pub spec fn Which.count_in(self, entry: Entry<K, V>) -> Int {
+  opaque
+
   claim 0 <= result <= 1
+  claim if entry.tag == tags.empty { result == 0 }
 
   is_picked = match self {
     :all => true
@@ -243,7 +246,9 @@ spec fn Subtable.count_in_row(self, row: Int, which: Which<K, V>) -> Int {
   claim result >= 0
 
   if not (0 <= row < @tags.size) { return 0 }
-  range_list(0, slots_per_bucket).sum(slot => which.count_in(@entry(row, slot)))
+  var total = 0
+  for slot in 0..slots_per_bucket { total += which.count_in(@entry(row, slot)) }
+  total
 }
 
 // Whether two subtables are the same, apart from what's in one slot.

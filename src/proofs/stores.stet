@@ -1,0 +1,129 @@
+part of stores
+
+proof fn one_slot_changed<K: SlotKey, V: Storable>(
+  before: Store<K, V>,
+  after: Store<K, V>,
+  cell: Cell,
+) {
+  spec number = cell.place.subtable
+
+  require after.has_frame_of(before)
+  require every other in 0..subtable_count {
+    other == number or identical(after.subtables[other], before.subtables[other])
+  }
+
+  require after.subtables[number].differs_only_at(
+    before.subtables[number],
+    cell.place.row,
+    cell.slot,
+  )
+
+  claim after.differs_only_at(before, cell)
+  claim every which: Which<K, V> {
+    after.count(which) - before.count(which)
+      == after.subtables[number].count(which) - before.subtables[number].count(which)
+  } by {
+    unfold after.count(which)
+    unfold before.count(which)
+  }
+
+  claim if before.is_sound()
+      and (if after.held(cell) is some(entry) { after.is_home(entry.key, cell.place, entry.tag) }) {
+    after.is_sound()
+  }
+
+  prove every other: Cell {
+    other == cell or identical(after.held(other), before.held(other))
+  } by {
+    unfold after.held(other)
+    unfold before.held(other)
+  }
+
+  unfold after.is_sound()
+  unfold before.is_sound()
+}
+
+// In a sound store, an entry's key and tag name its candidates.
+pub proof fn renumbering_is_exact<K: SlotKey, V: Storable>(store: Store<K, V>, at: Position) {
+  claim if store.is_sound() and store.held(store.cell(at)) is some(entry) {
+    store.are_candidates(store.hash_of(entry.key).starting_at(entry.tag), store.cell(at))
+  }
+
+  unfold store.is_sound()
+  if store.is_sound() and store.held(store.cell(at)) is some(entry) {
+    home_names_all_homes(store.shape, store.hash_of(entry.key), store.cell(at).place, entry.tag)
+  }
+}
+
+// So do its place and tag, in one of the largest subtables.
+pub proof fn inferring_is_exact<K: SlotKey, V: Storable>(store: Store<K, V>, at: Position) {
+  claim if store.is_sound() and store.is_among_largest(at.bucket) {
+    store.are_candidates(Hash.inferred(at.bucket, store.tag(at)), store.cell(at))
+  }
+
+  unfold store.is_sound()
+  renumbering_is_exact(store, at)
+  if store.is_sound()
+      and store.is_among_largest(at.bucket)
+      and store.held(store.cell(at)) is some(entry) {
+    largest_home_names_all_homes(store.shape, store.hash_of(entry.key), at.bucket, entry.tag)
+  }
+}
+
+proof fn home_names_all_homes(shape: Shape, hash: Hash, place: Place, tag: u8) {
+  spec renumbered = hash.starting_at(tag)
+
+  require shape.is_home(hash, place, tag)
+
+  claim shape.place(renumbered.bucket(0)) == place
+  claim every step in 0..3 {
+    shape.is_home(hash, shape.place(renumbered.bucket(step)), renumbered.tag(step))
+  } by {
+    hashes.starting_at_only_renumbers(hash, choice_of(hash, tag), step)
+    unfold shape.is_home(hash, shape.place(renumbered.bucket(step)), renumbered.tag(step))
+  }
+
+  home_is_chosen(shape, hash, place, tag)
+  hashes.starting_at_only_renumbers(hash, choice_of(hash, tag), 0)
+}
+
+spec fn choice_of(hash: Hash, tag: u8) -> hashes.Choice {
+  if tag == hash.tag(0) { 0 } else if tag == hash.tag(1) { 1 } else { 2 }
+}
+
+proof fn home_is_chosen(shape: Shape, hash: Hash, place: Place, tag: u8) {
+  spec choice = choice_of(hash, tag)
+
+  require shape.is_home(hash, place, tag)
+
+  claim tag == hash.tag(choice) and place == shape.place(hash.bucket(choice))
+
+  unfold shape.is_home(hash, place, tag)
+  hashes.candidates_have_different_tags(hash)
+  cases choice
+}
+
+proof fn largest_home_names_all_homes(shape: Shape, hash: Hash, bucket: Address, tag: u8) {
+  require shape.is_home(hash, shape.place(bucket), tag)
+  require every other: u8 { shape.rows_of(other) <= shape.rows_of(bucket.subtable()) }
+  claim shape.is_alike(Hash.inferred(bucket, tag), hash.starting_at(tag))
+
+  home_is_chosen(shape, hash, shape.place(bucket), tag)
+  spec choice = choice_of(hash, tag)
+  spec rows = shape.rows_of(bucket.subtable())
+  prove every step in 0..3 {
+    shape.place(Hash.inferred(bucket, tag).bucket(step))
+        == shape.place(hash.starting_at(tag).bucket(step))
+      and Hash.inferred(bucket, tag).tag(step) == hash.starting_at(tag).tag(step)
+  } by {
+    spec other_rows = shape.rows_of(hash.bucket((choice + step) % 3).subtable())
+    masks_nest(other_rows, rows)
+    hashes.starting_at_only_renumbers(hash, choice, step)
+    hashes.inferred_candidates_are_the_keys(hash, choice, bucket, rows - 1, step, other_rows - 1)
+  }
+}
+
+proof fn masks_nest(fewer: Size, more: Size) {
+  require fewer.is_power_of_two(), more.is_power_of_two(), fewer <= more
+  claim (fewer - 1) & (more - 1) == fewer - 1 by bits
+}
