@@ -182,3 +182,9 @@ pub proof fn inferred_candidates_are_the_keys(
   spec row = offsets[hash.tag(choice)]
   offsets_keep_agreement(place, hash.bits, row[0], row[step], last_row, other_last_row)
 }
+
+pub proof fn doubling_splits_a_row_in_two(bucket: Address, rows: Size) {
+  require rows.is_power_of_two(), rows <= 1 << 48
+  claim bucket.row(2 * rows - 1) == bucket.row(rows - 1)
+    or bucket.row(2 * rows - 1) == bucket.row(rows - 1) + rows by bits
+}

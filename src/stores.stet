@@ -266,7 +266,7 @@ pub fn Store.retain(edit self, keep: fn(K, edit V) -> Bool) -> Size {
 
 // Doubles the subtable whose turn it is.
 pub fn Store.grow(edit self) {
-  claim @shape == (old @shape).grown()
+  claim @shape == (old @shape).grown() and @keeps_entries_of(old self)
   claim every other: u8 {
     other == (old @shape).next_to_double()
       or identical(@subtables[other], (old self).subtables[other])
@@ -277,7 +277,7 @@ pub fn Store.grow(edit self) {
 
 // Halves the subtable that doubled last. Each two of its rows that merge must fit in one.
 pub fn Store.shrink(edit self) {
-  claim @shape.grown() == old @shape
+  claim @shape.grown() == old @shape and @keeps_entries_of(old self)
   claim every other: u8 {
     other == (old @shape).last_doubled()
       or identical(@subtables[other], (old self).subtables[other])
@@ -293,14 +293,23 @@ fn Store.reshape(edit self, shape: Shape, subtable: u8) {
     other == subtable or shape.rows_of(other) == @shape.rows_of(other)
   }
 
+  claim @shape == shape and @keeps_entries_of(old self)
+  claim every other: u8 {
+    other == subtable or identical(@subtables[other], (old self).subtables[other])
+  }
+
   rows = shape.rows_of(subtable)
   @peak_rows = max(@peak_rows, @shape.rows() + rows)
   seed = @seed
-  @subtables[subtable].resize(rows, (key, tag) => {
-    Hash(key.slot_hash(seed)).starting_at(tag).bucket(0).row(rows - 1) >= rows / 2
-  })
-
+  @subtables[subtable].resize(rows, (key, tag) => is_in_upper_half(key, tag, seed, rows))
   @shape = shape
+  proof resizing_keeps_entries(old self, self, subtable)
+}
+
+inline fn is_in_upper_half<K: SlotKey>(key: K, tag: u8, seed: u64, rows: Size) -> Bool {
+  require rows > 0
+
+  Hash(key.slot_hash(seed)).starting_at(tag).bucket(0).row(rows - 1) >= rows / 2
 }
 
 // The claims above are written in these terms, which are never compiled.

@@ -127,3 +127,126 @@ proof fn masks_nest(fewer: Size, more: Size) {
   require fewer.is_power_of_two(), more.is_power_of_two(), fewer <= more
   claim (fewer - 1) & (more - 1) == fewer - 1 by bits
 }
+
+proof fn resizing_keeps_entries<K: SlotKey, V: Storable>(
+  before: Store<K, V>,
+  after: Store<K, V>,
+  number: u8,
+) {
+  spec was = before.subtables[number]
+  spec now = after.subtables[number]
+
+  require after.seed == before.seed
+  require every other: u8 {
+    other == number or identical(after.subtables[other], before.subtables[other])
+  }
+
+  require every which: Which<K, V> { now.count(which) == was.count(which) }
+  require now.is_merged_from(was)
+    or now.is_split_from(was, (key, tag) => is_in_upper_half(key, tag, after.seed, now.rows()))
+
+  claim after.keeps_entries_of(before)
+
+  prove every which: Which<K, V> { after.count(which) == before.count(which) } by {
+    unfold after.count(which)
+    unfold before.count(which)
+  }
+
+  if before.is_sound() {
+    prove every cell: Cell {
+      if after.held(cell) is some(entry) { after.is_home(entry.key, cell.place, entry.tag) }
+    } by {
+      unfold after.held(cell)
+      if after.held(cell) is some(entry) {
+        spec hash = before.hash_of(entry.key)
+        spec row = cell.place.row
+        if cell.place.subtable != number {
+          row_is_home(before, cell.place, cell.slot, entry)
+          home_stays(before.shape, after.shape, hash, cell.place, entry.tag)
+        } else if now.rows() > was.rows() {
+          spec lower = Place {
+            subtable: number,
+            row: if row < was.rows() { row } else { row - was.rows() },
+          }
+
+          row_is_home(before, lower, cell.slot, entry)
+          home_splits(before.shape, after.shape, hash, lower, cell.place, entry.tag)
+        } else {
+          spec source = Place {
+            subtable: number,
+            row: if was.row_has(row, entry) { row } else { row + now.rows() },
+          }
+
+          prove was.row_has(source.row, entry)
+          prove every slot in 0..8 {
+            if identical(was.entry(source.row, slot), entry) {
+              before.is_home(entry.key, source, entry.tag)
+            }
+          } by {
+            row_is_home(before, source, slot, entry)
+          }
+
+          home_merges(before.shape, after.shape, hash, source, cell.place, entry.tag)
+        }
+      }
+    }
+
+    unfold after.is_sound()
+  }
+}
+
+proof fn row_is_home<K: SlotKey, V: Storable>(
+  store: Store<K, V>,
+  place: Place,
+  slot: Slot,
+  entry: Entry<K, V>,
+) {
+  require store.is_sound(), 0 <= place.row < store.subtables[place.subtable].rows()
+  require entry.tag != tags.empty,
+    identical(store.subtables[place.subtable].entry(place.row, slot), entry)
+  claim store.is_home(entry.key, place, entry.tag)
+
+  unfold store.is_sound()
+  unfold store.held(Cell { place, slot })
+}
+
+proof fn home_stays(before: Shape, after: Shape, hash: Hash, place: Place, tag: u8) {
+  require before.is_home(hash, place, tag),
+    after.rows_of(place.subtable) == before.rows_of(place.subtable)
+  claim after.is_home(hash, place, tag)
+
+  home_is_chosen(before, hash, place, tag)
+  unfold after.is_home(hash, place, tag)
+}
+
+proof fn home_splits(before: Shape, after: Shape, hash: Hash, from: Place, to: Place, tag: u8) {
+  spec half = before.rows_of(from.subtable)
+
+  require before.is_home(hash, from, tag),
+    to.subtable == from.subtable,
+    after.rows_of(from.subtable) == 2 * half
+  require to.row
+    == from.row + if hash.starting_at(tag).bucket(0).row(2 * half - 1) >= half { half } else { 0 }
+
+  claim after.is_home(hash, to, tag)
+
+  home_is_chosen(before, hash, from, tag)
+  hashes.starting_at_only_renumbers(hash, choice_of(hash, tag), 0)
+  hashes.doubling_splits_a_row_in_two(hash.bucket(choice_of(hash, tag)), half)
+  unfold after.is_home(hash, to, tag)
+}
+
+proof fn home_merges(before: Shape, after: Shape, hash: Hash, from: Place, to: Place, tag: u8) {
+  spec half = after.rows_of(from.subtable)
+
+  require before.is_home(hash, from, tag),
+    to.subtable == from.subtable,
+    before.rows_of(from.subtable) == 2 * half
+  require 0 <= to.row < half, from.row == to.row or from.row == to.row + half
+
+  claim after.is_home(hash, to, tag)
+
+  home_is_chosen(before, hash, from, tag)
+  hashes.doubling_splits_a_row_in_two(hash.bucket(choice_of(hash, tag)), half)
+  unfold after.is_home(hash, to, tag)
+}
