@@ -1,8 +1,11 @@
 // A breadth-first search for the fewest moves that free a slot in a crowded bucket.
 import ./hashes { Address, Hash, candidate_count }
-import ./stores { Position, Store }
+import ./shapes { Place, Shape }
+import ./stores { Cell, Position, Store }
 import ./tags { Slot, slots_per_bucket }
 import ./traits { SlotKey, Storable }
+
+part proofs/searches
 
 // A search gives up after it has tried to move the entries of this many buckets. Each has 16 ways
 // out, so it has then looked for room in 8,192 places, up to three moves away.
@@ -21,6 +24,8 @@ const no_parent: u32 = 0xffff_ffff
 
 // Holds the queue between searches, so that they don't allocate.
 pub type Search { queue: List<Visit> }
+  // So the queue never outgrows the bytes that are reported for it.
+  claim @queue.size <= queue_capacity
 
 const queue_capacity = max_visits + ways_out
 const visit_bytes = 16
@@ -39,6 +44,13 @@ pub inline fn Search.make_room<K: SlotKey, V: Storable>(
   edit store: Store<K, V>,
   hash: Hash,
 ) -> Position? {
+  claim store.rearranges(old store)
+  claim if result is some(freed) {
+    hash.has_candidate(freed.bucket)
+  } else {
+    identical(store, old store)
+  }
+
   prefetch_ways_out(store, hash.bucket(0))
   if move_one_out(edit store, hash.bucket(0), closed: none) is some(freed) { return freed }
   @free_slot_in(edit store, [hash.bucket(0), hash.bucket(1), hash.bucket(2)], closed: none)
@@ -66,8 +78,22 @@ pub inline fn move_one_out<K: SlotKey, V: Storable>(
   closed: u8?,
 ) -> Position? {
   require tags.holes(store.tags_at(full_bucket)) == 0
+  claim store.rearranges(old store)
+  claim if result is some(freed) {
+    freed.bucket == full_bucket
+  } else {
+    identical(store, old store)
+  }
+
+  claim every cell: Cell {
+    if closed == cell.place.subtable and closed != full_bucket.subtable() {
+      identical(store.held(cell), (old store).held(cell))
+    }
+  }
 
   for way in 0..ways_out {
+    invariant identical(store, old store)
+
     from = Position { bucket: full_bucket, slot: way & 7 }
     choice = 1 + (way >> 3)
     hash = store.candidates_of(from)
@@ -89,8 +115,15 @@ pub fn Search.free_slot_in<K: SlotKey, V: Storable>(
   buckets: [Address],
   closed: u8?,
 ) -> Position? {
+  require buckets.size <= candidate_count
+  claim store.rearranges(old store)
+  claim if result is some(freed) { buckets.has(freed.bucket) } else { identical(store, old store) }
+
   @queue.clear()
-  for bucket in buckets {
+  for at, bucket in buckets {
+    invariant @queue.size == at
+    invariant every visit in @queue { visit.parent == no_parent and buckets.has(visit.bucket) }
+
     @queue.push(Visit { bucket, parent: no_parent, from_slot: 0, tag: 0 })
   }
 
@@ -102,25 +135,51 @@ pub fn Search.free_slot_in<K: SlotKey, V: Storable>(
 // there's no need to remember them.
 fn Search.find_room<K: SlotKey, V: Storable>(edit self, store: Store<K, V>, closed: u8?) -> Visit? {
   require @queue.size <= max_visits
+  proved require every visit in @queue { visit.parent == no_parent }
+  claim has_only_roots_of(@queue, old @queue)
+  claim if result is some(last) { is_path(@queue, store, last) }
 
   var next = 0
   while next < @queue.size {
     decreases max_visits - next
-    invariant @queue.size <= max_visits
+    invariant 0 <= next <= @queue.size <= max_visits and is_tree(@queue, store)
+    invariant has_only_roots_of(@queue, old @queue)
+    invariant if store.is_sound() {
+      is_explored(@queue, store, next, closed) and has_no_detours(@queue, store.shape, @queue.size)
+    }
 
     if @queue.get(next + prefetch_distance) is some(later) { store.prefetch(later.bucket) }
+    spec before = @queue
     first_new = @queue.size
     @queue_ways_out(store, u32(next), closed)
 
     // The emptiest is likely to be in the subtable that doubled last.
     var most_room = 0, best = 0
     for at in first_new..@queue.size {
+      invariant if most_room > 0 {
+        first_new <= best < at and not is_full(store, @queue[best].place(store.shape))
+      } else {
+        most_room == 0
+          and every done in first_new..at { is_full(store, @queue[done].place(store.shape)) }
+      }
+
+      proof room_shows_fullness(store, @queue[at].bucket)
       room = tags.room(store.tags_at(@queue[at].bucket))
       if room > most_room { (most_room, best) = (room, at) }
     }
 
-    if most_room > 0 { return @queue[best] }
+    proof stays_a_tree(before, @queue, store, next)
+    if most_room > 0 {
+      proof if store.is_sound() {
+        room_is_found_by_a_first_visit(before, @queue, store, next, closed, best)
+      }
+
+      return @queue[best]
+    }
+
+    spec longer = @queue
     @queue.truncate(max_visits)
+    proof if store.is_sound() { stays_explored(before, longer, @queue, store, next, closed) }
     next += 1
   }
 
@@ -134,11 +193,42 @@ fn Search.queue_ways_out<K: SlotKey, V: Storable>(
   parent: u32,
   closed: u8?,
 ) {
+  proved require parent < @queue.size <= max_visits
+  claim adds_children(old @queue, @queue, store, parent)
+  claim if store.is_sound() {
+    adds_places(
+      old @queue,
+      @queue,
+      store.shape,
+      exits(store, (old @queue)[parent].place(store.shape), closed, ways_out),
+    )
+  }
+
   from = @queue[parent].bucket
+  spec place = store.shape.place(from)
   for slot in 0..slots_per_bucket {
+    invariant @queue.size <= old @queue.size + 2 * slot
+    invariant adds_children(old @queue, @queue, store, parent)
+    invariant if store.is_sound() {
+      adds_places(old @queue, @queue, store.shape, exits(store, place, closed, 2 * slot))
+    }
+
+    proof empty_slot_has_no_exits(store, Cell { place, slot }, closed)
     if store.tags_at(from)[slot] == tags.empty { continue }
     hash = store.candidates_of(Position { bucket: from, slot })
     for choice in 1..candidate_count {
+      invariant @queue.size <= old @queue.size + 2 * slot + choice - 1
+      invariant adds_children(old @queue, @queue, store, parent)
+      invariant if store.is_sound() {
+        adds_places(
+          old @queue,
+          @queue,
+          store.shape,
+          exits(store, place, closed, 2 * slot + choice - 1),
+        )
+      }
+
+      proof next_exit(store, Cell { place, slot }, closed, hash, choice)
       bucket = hash.bucket(choice)
       if closed == bucket.subtable() { continue }
       @queue.push(Visit { bucket, parent, from_slot: u16(slot), tag: hash.tag(choice) })
@@ -149,11 +239,29 @@ fn Search.queue_ways_out<K: SlotKey, V: Storable>(
 // Makes the moves that lead to `last`, and returns the slot that they free. It starts at the end
 // that has room, so each entry goes straight to an empty slot.
 fn Search.shift<K: SlotKey, V: Storable>(self, edit store: Store<K, V>, last: Visit) -> Position {
+  proved require is_path(@queue, store, last)
+  claim store.rearranges(old store)
+  claim any root in @queue { root.parent == no_parent and root.bucket == result.bucket }
+
   slot = tags.first_empty(store.tags_at(last.bucket)) else panic("the path ends in a full bucket")
   var hole = Position { bucket: last.bucket, slot }, visit = last
   while visit.parent != no_parent {
+    invariant store.rearranges(old store) and hole.bucket == visit.bucket
+    invariant if visit.parent == no_parent {
+      @queue.has(visit)
+    } else {
+      is_path(@queue, old store, visit)
+    }
+
+    // No move so far has touched an entry that the rest of the path relies on.
+    invariant if visit.parent != no_parent and (old store).is_sound() {
+      is_untouched(@queue, visit.parent, old store, store)
+    }
+
+    spec before = store
     from = Position { bucket: @queue[visit.parent].bucket, slot: Slot(visit.from_slot) }
     store.move(from, hole, u8(visit.tag))
+    proof path_goes_on(@queue, old store, before, store, visit, store.cell(hole))
     hole = from
     visit = @queue[visit.parent]
   }
