@@ -5,9 +5,12 @@
 // entry leaves each full bucket that has a way into the new room.
 import masks
 import ./hashes { Address, subtable_count }
-import ./stores { Position, Store }
+import ./shapes { Place }
+import ./stores { Cell, Position, Store }
 import ./tags { Tags }
 import ./traits { SlotKey, Storable }
+
+part proofs/spreading
 
 // Finding the entries means reading every tag in the map, so it's done for this many subtables at
 // once. It's a power of two.
@@ -30,6 +33,8 @@ const tag_lead = 512
 
 // If the subtable that doubled last completes a group, this spreads the room in that group.
 pub simd fn spread_room<K: SlotKey, V: Storable>(edit store: Store<K, V>) {
+  claim store.rearranges(old store)
+
   newest = store.shape.last_doubled()
   if newest % group_size != group_size - 1 or store.shape.small_rows < min_rows { return }
   var surplus = 0
@@ -41,6 +46,8 @@ pub simd fn spread_room<K: SlotKey, V: Storable>(edit store: Store<K, V>) {
   // It starts with the subtables that doubled longest ago, which are the fullest.
   var movers = [u16(0); rows_per_block]
   for turn in 1..=subtable_count - group_size {
+    invariant store.rearranges(old store)
+
     if surplus <= 0 { return }
     surplus -= drain(edit store, newest +% u8(turn), newest, edit movers)
   }
@@ -53,11 +60,24 @@ inline fn drain<K: SlotKey, V: Storable>(
   newest: u8,
   edit movers: [u16],
 ) -> Int {
+  claim store.rearranges(old store)
+
   var moved = 0
   rows = store.subtables[source].rows()
   for start in 0..rows by rows_per_block {
+    invariant store.rearranges(old store)
+
     count = find_movers(store.subtables[source].tags[start..], source ^ newest, edit movers)
+    prove every at in 0..count { store.held(cell_of(source, start, movers[at])) is not none } by {
+      unfold store.held(cell_of(source, start, movers[at]))
+    }
+
     for next in -entry_lead..count {
+      invariant store.rearranges(old store)
+      invariant every at in max(next, 0)..count {
+        store.held(cell_of(source, start, movers[at])) is not none
+      }
+
       if next + entry_lead < count {
         later = Int(movers[next + entry_lead])
         store.subtables[source].prefetch_slot(start + (later >> 3), later & 7)
@@ -66,6 +86,11 @@ inline fn drain<K: SlotKey, V: Storable>(
       if next < 0 { continue }
       mover = Int(movers[next])
       from = Position { bucket: Address(source, start + (mover >> 3)), slot: mover & 7 }
+      prove store.cell(from) == cell_of(source, start, movers[next]) by {
+        stores.address_is_of_its_row(store.shape, source, start + (mover >> 3))
+      }
+
+      proof stores.renumbering_is_exact(store, from)
       tag = store.tag(from)
       hash = store.hash_of(store.key(from)).starting_at(tag)
       choice = 1 + Int(source ^ tag ^ newest >= group_size)
@@ -83,16 +108,32 @@ inline fn drain<K: SlotKey, V: Storable>(
 // Lists slots in the first block of these rows, at most one in each full bucket, whose entries
 // could move to the group of subtables that's this far away. Returns how many it listed.
 inline fn find_movers(rows: [Tags], distance: u8, edit movers: [u16]) -> Int {
+  claim lists_entries(movers, result, rows, 8 * rows.size)
+
   var count = 0
   for row in 0..min(rows.size, rows_per_block) by rows_per_scan {
+    invariant lists_entries(movers, count, rows, 8 * row)
+
     rows.prefetch(row + tag_lead)
     scanned = rows[row..row + rows_per_scan]
     (low_ways, low_holes) = scan(scanned[..4], distance)
     (high_ways, high_holes) = scan(scanned[4..], distance)
     var found = first_in_full_buckets(low_ways | (high_ways << 32), low_holes | (high_holes << 32))
 
+    prove every lane in 0..64 {
+      if has_bit(found, lane) { rows[row + lane / 8][lane % 8] != tags.empty }
+    } by {
+      halves_join(low_holes, high_holes)
+    }
+
     // There's about one, so taking up to two without a branch is faster than taking all.
     for _ in 0..2 {
+      invariant lists_entries(movers, count, rows, 8 * row + found.trailing_zeros())
+      invariant every lane in 0..64 {
+        if has_bit(found, lane) { rows[row + lane / 8][lane % 8] != tags.empty }
+      }
+
+      proof lowest_bit_goes(found)
       movers[count] = u16(8 * row + found.trailing_zeros())
       count += Int(found != 0)
       found &= found -% 1
@@ -105,6 +146,12 @@ inline fn find_movers(rows: [Tags], distance: u8, edit movers: [u16]) -> Int {
 // Returns a bit for each slot of four buckets that has a way to the group, and for each that's
 // empty.
 inline fn scan(rows: [Tags], distance: u8) -> (u64, u64) {
+  require rows.size == 4
+  claim result.1 < 1 << 32
+  claim every lane in 0..32 {
+    has_bit(result.1, lane) == (rows[lane / 8][lane % 8] == tags.empty)
+  }
+
   bytes = tags.bytes_of([
     rows[0].load_le64(0),
     rows[1].load_le64(0),
@@ -123,5 +170,7 @@ const high_bits: u64 = 0x8080_8080_8080_8080
 
 // Keeps the lowest bit in each byte of `ways`, if that byte of `holes` is 0.
 inline fn first_in_full_buckets(ways: u64, holes: u64) -> u64 {
+  claim every lane in 0..64 { not (has_bit(result, lane) and has_bit(holes, lane)) }
+
   ways & ~((ways | high_bits) -% low_bits) & (tags.zero_bytes(holes) *% 0xff)
 }

@@ -250,3 +250,8 @@ proof fn home_merges(before: Shape, after: Shape, hash: Hash, from: Place, to: P
   hashes.doubling_splits_a_row_in_two(hash.bucket(choice_of(hash, tag)), half)
   unfold after.is_home(hash, to, tag)
 }
+
+pub proof fn address_is_of_its_row(shape: Shape, subtable: u8, row: Size) {
+  require row < shape.rows_of(subtable)
+  claim shape.place(Address(subtable, row)) == Place { subtable, row }
+}
