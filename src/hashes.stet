@@ -88,6 +88,8 @@ pub inline fn fold(a: u64, b: u64) -> u64 { a.mul_high(b) ^ (a *% b) }
 // Works out a stored entry's candidates, with its present bucket as choice 0. A candidate's row is
 // only right if its subtable is no larger than that bucket's.
 pub inline fn Hash.inferred(bucket: Address, tag: u8) -> Hash {
+  claim result.bucket(0) == bucket
+
   Hash { bits: bucket.bits ^ offsets[tag][0], first_tag: tag }
 }
 

@@ -6,9 +6,12 @@
 import masks
 import ./hashes { Address, Choice, Hash }
 import ./searches { Search }
-import ./stores { Position, Store }
+import ./shapes { Place, Shape }
+import ./stores { Cell, Position, Store }
 import ./tags { slots_per_bucket }
 import ./traits { SlotKey, Storable }
+
+part proofs/thinning
 
 const pairs_per_block = 16
 
@@ -31,11 +34,17 @@ pub simd fn thin_out<K: SlotKey, V: Storable>(
   edit store: Store<K, V>,
   edit search: Search,
 ) -> Bool {
+  claim store.rearranges(old store)
+
   subtable = store.shape.last_doubled()
   half = store.shape.rows_of(subtable) / 2
   for start in 0..half by pairs_per_block {
+    invariant store.rearranges(old store)
+
     end = min(start + pairs_per_block, half)
     for row in start..end {
+      invariant store.rearranges(old store)
+
       if row + prefetch_distance < half {
         prefetch_ways(store, Pair { subtable, row: row + prefetch_distance, half })
       }
@@ -45,9 +54,13 @@ pub simd fn thin_out<K: SlotKey, V: Storable>(
 
     for row in start..end { prefetch_detours(store, Pair { subtable, row, half }) }
     for row in start..end {
+      invariant store.rearranges(old store)
+
       pair = Pair { subtable, row, half }
       take_detours(edit store, pair)
       for _ in 0..excess(occupied(store, pair)) {
+        invariant store.rearranges(old store)
+
         buckets = [pair.bucket(0), pair.bucket(1)]
         if search.free_slot_in(edit store, buckets, closed: subtable) is none { return false }
       }
@@ -95,6 +108,10 @@ inline fn prefetch_ways<K: SlotKey, V: Storable>(store: Store<K, V>, pair: Pair)
 
 // Moves entries to buckets that have room, until enough have left or no more can.
 inline fn move_directly<K: SlotKey, V: Storable>(edit store: Store<K, V>, pair: Pair) {
+  proved require pair.is_in(store.shape)
+  claim store.rearranges(old store)
+
+  proof occupied_is_exact(store, pair)
   lanes = occupied(store, pair)
   var wanted = excess(lanes)
   if wanted <= 0 { return }
@@ -103,8 +120,16 @@ inline fn move_directly<K: SlotKey, V: Storable>(edit store: Store<K, V>, pair: 
   each_way(store, pair, (way, bucket) => { words[way] = store.tags_at(bucket).load_le64(0) })
   both_ways: u32 = 0x1_0001
   var open = masks.bitmask_x32(way => tags.zero_bytes(words[way]) != 0) & (u32(lanes) * both_ways)
+  proof ways_are_of_lanes(lanes)
   while open != 0 and wanted > 0 {
+    invariant store.rearranges(old store)
+    invariant every way in 0..32 {
+      if has_bit32(open, way) { store.held(pair.cell(way % 16)) is not none }
+    }
+
     way = open.trailing_zeros()
+    prove way < 32 and has_bit32(open, way) and way & 15 == way % 16 by bits
+    proof lane_is_ready(store, pair, way & 15)
     open &= open - 1
     from = pair.position(way & 15)
     hash = candidates_of(store, from)
@@ -112,7 +137,9 @@ inline fn move_directly<K: SlotKey, V: Storable>(edit store: Store<K, V>, pair: 
 
     // Another entry of this pair may have taken the hole.
     slot = tags.first_empty(store.tags_at(hash.bucket(choice))) else continue
+    prove store.may_move(store.cell(from), store.shape.place(hash.bucket(choice)), hash.tag(choice))
     store.move(from, Position { bucket: hash.bucket(choice), slot }, hash.tag(choice))
+    proof both_ways_close(open, way & 15)
     open &= ~(both_ways << (way & 15))
     wanted -= 1
   }
@@ -121,7 +148,10 @@ inline fn move_directly<K: SlotKey, V: Storable>(edit store: Store<K, V>, pair: 
 // Visits as many of these lanes as have to leave.
 inline fn each_leaver(lanes: u16, visit: fn(Int)) {
   var rest = lanes
-  for _ in 0..excess(lanes) {
+  for done in 0..excess(lanes) {
+    invariant rest.count_ones() == lanes.count_ones() - done and rest & lanes == rest
+
+    proof lowest_lane_goes(rest, lanes)
     visit(rest.trailing_zeros())
     rest &= rest - 1
   }
@@ -135,7 +165,18 @@ inline fn prefetch_detours<K: SlotKey, V: Storable>(store: Store<K, V>, pair: Pa
 
 // An entry that couldn't move directly usually can, once one other entry has moved aside.
 inline fn take_detours<K: SlotKey, V: Storable>(edit store: Store<K, V>, pair: Pair) {
-  each_leaver(occupied(store, pair), lane => {
+  proved require pair.is_in(store.shape)
+  claim store.rearranges(old store)
+
+  proof occupied_is_exact(store, pair)
+  lanes = occupied(store, pair)
+  each_leaver(lanes, lane => {
+    invariant store.rearranges(old store)
+    invariant every later in lane..16 {
+      if later >= 0 and has_bit(lanes, later) { store.held(pair.cell(later)) is not none }
+    }
+
+    proof lane_is_ready(store, pair, lane)
     from = pair.position(lane)
     hash = candidates_of(store, from)
     freed = searches.move_one_out(edit store, hash.bucket(1), closed: pair.subtable) else return
