@@ -1,6 +1,7 @@
 // How a slot holds a Text key. A short one is packed into the slot itself, which saves an
 // allocation for each entry and a cache miss for each lookup.
 import ./hashes
+import ./tags { byte_of }
 import ./traits { SlotKey, KeyForm, Storable }
 
 // This is all that fits beside a size and a case, in the 24 bytes that a Text would take.
@@ -14,6 +15,7 @@ inline fn piece_start(piece: Int, size: Size) -> Int { min(4 * piece, size - 4) 
 
 inline fn Short.new(bytes: [u8]) -> Short {
   require bytes.size <= max_short_size
+  claim result.spells(bytes)
 
   size = u8(bytes.size)
   if size < 4 {
@@ -41,6 +43,10 @@ inline fn Short.hash(self, seed: u64) -> u64 {
 }
 
 fn Short.unpack(self, edit text: Text) {
+  claim every original: List<u8> {
+    if @spells(original) { text == original }
+  }
+
   var bytes = [u8(0); max_short_size]
   if @size < 4 {
     bytes.store_le64(0, @first)
@@ -57,12 +63,19 @@ fn Short.unpack(self, edit text: Text) {
 }
 
 pub type PackedText { form: Form }
+  // So each text has just one packed form.
+  claim match @form {
+    :short(size, _, _, _, _) => size <= max_short_size
+    :long(_, whole) => whole.value.size > max_short_size
+  }
 
 // `short` has a Short's fields, since a whole one would be padded to 32 bytes. A long text keeps
 // its hash, so that moving it needn't read it.
 type Form = short(u8, u16, u32, u64, u64) | long(u64, Box<Text>)
 
 inline fn Short.packed(self) -> PackedText {
+  require @size <= max_short_size
+
   PackedText { form: :short(@size, @last_piece, @fifth_piece, @first, @second) }
 }
 
@@ -97,6 +110,8 @@ pub inline fn TextProbe.pack(self, text: Str) -> PackedText {
 }
 
 fn TextProbe.boxed(self, take text: Text) -> PackedText {
+  proved require text.size > max_short_size
+
   PackedText { form: :long(@hash, Box.of(text)) }
 }
 
@@ -126,6 +141,8 @@ pub PackedText is Storable, SlotKey, KeyForm<Text> {
     if key.size <= max_short_size { probe.short.packed() } else { probe.boxed(key) }
   }
 
+  spec fn packed_form(key: Text, probe: TextProbe) -> PackedText { probe.pack(key) }
+
   fn unpack(self, edit scratch: Text) {
     if @form is :short(size, last_piece, fifth_piece, first, second) {
       Short { first, second, fifth_piece, last_piece, size }.unpack(edit scratch)
@@ -136,3 +153,32 @@ pub PackedText is Storable, SlotKey, KeyForm<Text> {
     if @form is :long(_, whole) { whole.value } else { scratch }
   }
 }
+
+// The rest is only for proofs.
+
+// Whether each piece has the bytes of this text that it should.
+spec fn Short.spells(self, bytes: [u8]) -> Bool {
+  @size == bytes.size
+    and @size <= max_short_size
+    and if @size < 4 {
+      every at in 0..@size { byte_of(@first, at) == bytes[at] }
+    } else {
+      has_piece(bytes, piece_start(0, @size), @first)
+        and has_piece(bytes, piece_start(1, @size), @first >> 32)
+        and has_piece(bytes, piece_start(2, @size), @second)
+        and has_piece(bytes, piece_start(3, @size), @second >> 32)
+        and has_piece(bytes, piece_start(4, @size), u64(@fifth_piece))
+        and bytes.load_le16(@size - 2) == @last_piece
+    }
+}
+
+spec fn has_piece(bytes: [u8], start: Int, bits: u64) -> Bool {
+  0 <= start <= bytes.size - 4 and bytes.load_le32(start) == u32.wrap(bits)
+}
+
+pub proof fn short_texts_never_pack_alike(a: Str, b: Str) {
+  require a.size <= max_short_size, b.size <= max_short_size
+  claim (Short(a) == Short(b)) == (a == b)
+}
+
+pub proof fn text_keys_are_lawful(seed: u64) { claim traits.is_lawful<Text>(seed) }

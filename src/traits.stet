@@ -39,7 +39,12 @@ pub trait KeyForm<K> {
   // Also returns the `slot_hash` that the key would have.
   probe(key: K, seed: u64) -> (u64, Self.Probe)
   is_key(self, key: K, probe: Self.Probe) -> Bool
+
   pack(take key: K, probe: Self.Probe) -> Self
+    claim identical(result, Self.packed_form(key, probe))
+
+  // Claims can't call `pack`, since it takes its key, so they use this.
+  spec packed_form(key: K, probe: Self.Probe) -> Self
 
   // These two give the key back. A form that has no K to lend rebuilds one in `scratch` first.
   unpack(self, edit scratch: K)
@@ -60,6 +65,7 @@ pub Whole<K: Hashable> is Storable, SlotKey, KeyForm<K> {
   fn probe(key: K, seed: u64) -> (u64, NoProbe) { (key.hash(seed), NoProbe {}) }
   fn is_key(self, key: K, _probe: NoProbe) -> Bool { @key == key }
   fn pack(take key: K, _probe: NoProbe) -> Whole<K> { Whole { key } }
+  spec fn packed_form(key: K, _probe: NoProbe) -> Whole<K> { Whole { key } }
   fn unpack(self, edit _scratch: K) {}
   fn lend(self, _scratch: K) -> read K { @key }
 }
@@ -174,4 +180,31 @@ Pair<A: Storable, B: Storable> is Storable {
 
 Pair<A: Hashable, B: Hashable> is Hashable {
   fn hash(self, seed: u64) -> u64 { self.1.hash(splitmix.mix(self.0.hash(seed))) }
+}
+
+// What a slot holds for this key.
+pub spec fn stored_form<K: Hashable>(key: K, seed: u64) -> K.Stored {
+  K.Stored.packed_form(key, K.Stored.probe(key, seed).1)
+}
+
+// What the map's proofs need of a type of key. A key is found by the hash that it's moved by, it
+// matches its own stored form and no other, and no other key has that form.
+pub spec fn is_lawful<K: Hashable>(seed: u64) -> Bool {
+  opaque
+
+  every key: K {
+    (hash, probe) = K.Stored.probe(key, seed)
+    form = stored_form(key, seed)
+    form.slot_hash(seed) == hash
+      and (every stored: K.Stored { stored.is_key(key, probe) == identical(stored, form) })
+      and every other: K {
+        identical(stored_form(other, seed), form) == identical(other, key)
+      }
+  }
+}
+
+pub proof fn int_keys_are_lawful(seed: u64) {
+  claim is_lawful<Int>(seed)
+
+  unfold is_lawful<Int>(seed)
 }
