@@ -16,6 +16,8 @@ import ./src/texts
 import ./src/thinning
 import ./src/traits
 
+part src/proofs/slivers
+
 pub trait Storable = traits.Storable
 pub trait Hashable = traits.Hashable
 pub type Percent = targets.Percent
@@ -83,6 +85,10 @@ NoRoom is Shown {
 }
 
 pub fn SliverMap.new(options: Options = Options {}) -> SliverMap<K, V> {
+  claim result.size == 0 and result.early_growths == 0
+  claim if traits.is_lawful<K>(options.seed) { result.is_valid() } by { starts_empty(result) }
+  claim every key: K { result.value_of(key) is none } by { starts_empty(result) }
+
   SliverMap {
     options,
     store: Store.new(options.seed),
@@ -102,20 +108,43 @@ inline fn SliverMap.probe(self, key: K) -> (Hash, ProbeOf<K, K.Stored>) {
 
 type ProbeOf<K, Form: traits.KeyForm<K>> = Form.Probe
 
-inline fn SliverMap.find(self, key: K) -> Position? {
-  (hash, probe) = @probe(key)
+// `hash` and `probe` are the key's.
+inline fn SliverMap.find(self, key: K, hash: Hash, probe: ProbeOf<K, K.Stored>) -> Position? {
+  proved require identical((hash, probe), @probe(key))
+  claim if @is_valid() { @is_at(key, result) } by { found_is_value(self, key, result) }
+
+  proof lawful_key(self, key)
   @store.find(hash, stored => stored.is_key(key, probe))
 }
 
-// Returns the value itself and not a copy, so `if edit map.get(key) is some(value)` can change it.
-pub inline fn SliverMap.get(self, key: K) -> edit V? { @store.value(try @find(key)) }
+inline fn find_by_str<V: Storable>(
+  map: SliverMap<Text, V>,
+  key: Str,
+  probe: TextProbe,
+) -> Position? {
+  proved require identical(probe, TextProbe(key, map.store.seed))
+  claim if map.is_valid() { map.is_at(key, result) } by { found_is_value(map, key, result) }
 
-pub inline fn SliverMap.has(self, key: K) -> Bool { @find(key) is not none }
+  proof lawful_key(map, key)
+  map.store.find(Hash(probe.hash), stored => probe.finds(stored, key))
+}
+
+// Returns the value itself and not a copy, so `if edit map.get(key) is some(value)` can change it.
+pub inline fn SliverMap.get(self, key: K) -> edit V? {
+  (hash, probe) = @probe(key)
+  @store.value(try @find(key, hash, probe))
+}
+
+pub inline fn SliverMap.has(self, key: K) -> Bool {
+  claim if @is_valid() { result == (@value_of(key) is not none) }
+
+  (hash, probe) = @probe(key)
+  @find(key, hash, probe) is not none
+}
 
 // Looks up a Text key by a Str. `get` accepts one too, but has to copy it into a Text first.
 pub inline fn get_by_str<V: Storable>(map: SliverMap<Text, V>, key: Str) -> edit V? {
-  probe = TextProbe(key, map.store.seed)
-  map.store.value(try map.store.find(Hash(probe.hash), stored => probe.finds(stored, key)))
+  map.store.value(try find_by_str(map, key, TextProbe(key, map.store.seed)))
 }
 
 // Adds an entry, or replaces the value of the one that has this key.
@@ -125,7 +154,7 @@ pub inline fn SliverMap.put(edit self, take key: K, take value: V) -> ignorable 
 
   // A new key often has to move another, which would otherwise mean a second wait for memory.
   @store.prefetch(hash.bucket(0))
-  if @store.find(hash, stored => stored.is_key(key, probe)) is some(position) {
+  if @find(key, hash, probe) is some(position) {
     return :replaced(replace(edit @store.value(position), value))
   }
 
@@ -144,8 +173,7 @@ pub inline fn SliverMap.get_or_insert(edit self, take key: K, take value: V) -> 
     fails NoRoom {
   (hash, probe) = @probe(key)
   @store.prefetch_candidates(hash)
-  position = @store.find(hash, stored => stored.is_key(key, probe))
-    else @add(hash, K.Stored.pack(key, probe), value)
+  position = @find(key, hash, probe) else @add(hash, K.Stored.pack(key, probe), value)
   @store.value(position)
 }
 
@@ -156,9 +184,7 @@ pub inline fn get_or_insert_by_str<V: Storable>(
   take value: V,
 ) -> edit V fails NoRoom {
   probe = TextProbe(key, map.store.seed)
-  hash = Hash(probe.hash)
-  position = map.store.find(hash, stored => probe.finds(stored, key))
-    else map.add(hash, probe.pack(key), value)
+  position = find_by_str(map, key, probe) else map.add(Hash(probe.hash), probe.pack(key), value)
   map.store.value(position)
 }
 
@@ -217,7 +243,7 @@ fn SliverMap.grow_early(edit self, hash: Hash) fails NoRoom {
 pub inline fn SliverMap.remove(edit self, key: K) -> ignorable V? {
   (hash, probe) = @probe(key)
   @store.prefetch_candidates(hash)
-  entry = @store.vacate(try @store.find(hash, stored => stored.is_key(key, probe)))
+  entry = @store.vacate(try @find(key, hash, probe))
   @size -= 1
   if @size < @band.shrinks_below or @shrink_delay > 0 { @shrink_after(removals: 1) }
   entry.value
@@ -268,4 +294,38 @@ pub fn SliverMap.memory(self) -> Memory {
     bytes: fixed_bytes + @store.shape.rows() * row_bytes,
     peak_bytes: fixed_bytes + @store.peak_rows * row_bytes,
   }
+}
+
+// A function that lends a place can't have claims, so these have them instead.
+pub proof fn get_gives_the_value<K: Hashable, V: Storable>(map: SliverMap<K, V>, key: K) {
+  claim if map.is_valid() { identical(map.get(key), map.value_of(key)) }
+}
+
+pub proof fn get_by_str_gives_the_value<V: Storable>(map: SliverMap<Text, V>, key: Text) {
+  claim if map.is_valid() { identical(get_by_str(map, key), map.value_of(key)) }
+}
+
+// The claims above are written in these terms, which are never compiled.
+
+// Whether each key is in just one slot, where a lookup would find it, and `size` counts them. It's
+// true of a new map if its type of key is lawful, and every call keeps it true.
+pub spec fn SliverMap.is_valid(self) -> Bool {
+  traits.is_lawful<K>(@store.seed)
+    and @store.is_sound()
+    and @store.has_no_key_twice()
+    and @size == @store.count(:all)
+}
+
+// What `get` returns for this key.
+pub spec fn SliverMap.value_of(self, key: K) -> V? { @store.value_of(@form_of(key)) }
+
+spec fn SliverMap.form_of(self, key: K) -> K.Stored { traits.stored_form(key, @store.seed) }
+
+// Whether the key is at this position, or is nowhere if that's none.
+spec fn SliverMap.is_at(self, key: K, position: Position?) -> Bool {
+  at = position else return @value_of(key) is none
+  @store.held(@store.cell(at)) is some(entry)
+    and identical(entry.key, @form_of(key))
+    and identical(@value_of(key), some(entry.value))
+    and identical(@store.value(at), entry.value)
 }

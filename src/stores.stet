@@ -7,7 +7,7 @@ import ./subtables { Entry, Subtable, Which }
 import ./tags { Slot, Tags, slots_per_bucket }
 import ./traits { SlotKey, Storable, Whole }
 
-part proofs/stores
+part proofs/counts, proofs/stores
 
 // Where an entry is, or could go.
 pub data Position { bucket: Address, slot: Slot }
@@ -119,6 +119,17 @@ pub inline fn Store.find(self, hash: Hash, is_wanted: fn(K) -> Bool) -> Position
     }
   }
 
+  // So in a sound store, a test for just one key finds that key if it's anywhere at all.
+  claim every key: K {
+    if @is_sound()
+        and hash == @hash_of(key)
+        and every stored: K { is_wanted(stored) == identical(stored, key) } {
+      if result is some(at) { @has_key_in(@cell(at), key) } else { @count(:with_key(key)) == 0 }
+    }
+  } by {
+    search_is_complete(self, key, result)
+  }
+
   // It reads nothing outside the candidates. A tag or a key is only reached through `row_of`.
   claim before Store.row_of(_, bucket) { hash.has_candidate(bucket) }
 
@@ -146,7 +157,7 @@ pub inline fn Store.find(self, hash: Hash, is_wanted: fn(K) -> Bool) -> Position
 }
 
 // Whether one of a hash's 24 slots has the tag that its key would have there.
-spec fn Store.matches(self, hash: Hash, lane: Int) -> Bool {
+pub spec fn Store.matches(self, hash: Hash, lane: Int) -> Bool {
   0 <= lane < 24 and @tags_at(hash.bucket(lane / 8))[lane % 8] == hash.tag(lane / 8)
 }
 
@@ -334,7 +345,33 @@ pub spec fn Store.held(self, cell: Cell) -> Entry<K, V>? {
 pub spec fn Store.count(self, which: Which<K, V>) -> Int {
   opaque
 
+  claim result >= 0
+
   @subtables.sum(subtable => subtable.count(which))
+}
+
+// Whether the key is in just one slot and has this value, or is in no slot if that's none.
+pub spec fn Store.maps(self, key: K, value: V?) -> Bool {
+  @count(:with_key(key)) == (if value is none { 0 } else { 1 }) and every other: V {
+    @count(:exactly(key, other)) == if identical(value, some(other)) { 1 } else { 0 }
+  }
+}
+
+// A plain lookup, which goes through the key's 24 slots and ignores the tags.
+pub spec fn Store.value_of(self, key: K) -> V? {
+  opaque
+
+  lane =
+    try range_list(0, 24).first_where(lane => @has_key_in(@cell_of_lane(@hash_of(key), lane), key))
+  @held(@cell_of_lane(@hash_of(key), lane))?.value
+}
+
+spec fn Store.cell_of_lane(self, hash: Hash, lane: Int) -> Cell {
+  Cell { place: @shape.place(hash.bucket((lane / 8).clamp(0, 2))), slot: lane.floor_mod(8) }
+}
+
+pub spec fn Store.has_key_in(self, cell: Cell, key: K) -> Bool {
+  @held(cell) is some(entry) and identical(entry.key, key)
 }
 
 pub spec fn Store.is_home(self, key: K, place: Place, tag: u8) -> Bool {
@@ -348,6 +385,10 @@ pub spec fn Store.is_sound(self) -> Bool {
   every cell: Cell {
     if @held(cell) is some(entry) { @is_home(entry.key, cell.place, entry.tag) }
   }
+}
+
+pub spec fn Store.has_no_key_twice(self) -> Bool {
+  every key: K { @count(:with_key(key)) <= 1 }
 }
 
 // Whether this hash has the candidates of the slot's key, with the slot's own bucket first.

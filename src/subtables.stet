@@ -130,11 +130,11 @@ pub fn Subtable.resize(edit self, rows: Size, is_upper: fn(K, u8) -> Bool) {
 
   var resized = Subtable<K, V>.new(rows)
   prove every which: Which<K, V> { resized.count(which) == 0 } by {
-    empty_counts_nothing(resized, which)
+    counts_only_slots(resized, which)
   }
 
   if rows > @rows() { @split_into(edit resized, is_upper) } else { @merge_into(edit resized) }
-  prove every which: Which<K, V> { @count(which) == 0 } by { empty_counts_nothing(self, which) }
+  prove every which: Which<K, V> { @count(which) == 0 } by { counts_only_slots(self, which) }
   self = resized
 }
 
@@ -209,7 +209,7 @@ pub inline fn Subtable.occupied_in_pair(self, row: Size) -> u16 {
 
 // The entries that a claim counts. If none of these counts changes, then no entry has been lost,
 // doubled or changed.
-pub spec type Which<K: Storable, V: Storable> = all | with_key(K) | exactly(K, V)
+pub spec type Which<K: Storable, V: Storable> = nothing | all | with_key(K) | exactly(K, V)
 
 // Returns 1 if a slot holds such an entry, and otherwise 0.
 pub spec fn Which.count_in(self, entry: Entry<K, V>) -> Int {
@@ -219,6 +219,7 @@ pub spec fn Which.count_in(self, entry: Entry<K, V>) -> Int {
   claim if entry.tag == tags.empty { result == 0 }
 
   is_picked = match self {
+    :nothing => false
     :all => true
     :with_key(key) => identical(key, entry.key)
     :exactly(key, value) => identical(key, entry.key) and identical(value, entry.value)
@@ -236,6 +237,8 @@ pub spec fn Subtable.entry(self, row: Int, slot: Slot) -> Entry<K, V> {
 
 pub spec fn Subtable.count(self, which: Which<K, V>) -> Int {
   opaque
+
+  claim result >= 0
 
   range_list(0, @tags.size).sum(row => @count_in_row(row, which))
 }

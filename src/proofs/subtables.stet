@@ -48,16 +48,64 @@ proof fn one_slot_changes_row<K: Storable, V: Storable>(
   cases slot
 }
 
-pub proof fn empty_counts_nothing<K: Storable, V: Storable>(
+pub proof fn counts_each_slot<K: Storable, V: Storable>(
+  subtable: Subtable<K, V>,
+  row: Int,
+  slot: Slot,
+  which: Which<K, V>,
+) {
+  require 0 <= row < subtable.rows()
+  claim subtable.count(which) >= which.count_in(subtable.entry(row, slot))
+
+  prove subtable.count_in_row(row, which) >= which.count_in(subtable.entry(row, slot)) by {
+    unfold subtable.count_in_row(row, which)
+    cases slot
+  }
+
+  unfold subtable.count(which)
+  sum_without(range_list(0, subtable.rows()), row, other => subtable.count_in_row(other, which))
+}
+
+pub proof fn counts_only_slots<K: Storable, V: Storable>(
   subtable: Subtable<K, V>,
   which: Which<K, V>,
 ) {
-  require subtable.is_empty()
+  require every row in 0..subtable.rows() {
+    every slot in 0..slots_per_bucket { which.count_in(subtable.entry(row, slot)) == 0 }
+  }
+
   claim subtable.count(which) == 0
 
-  prove every row in 0..subtable.tags.size { subtable.count_in_row(row, which) == 0 } by {
+  prove every row in 0..subtable.rows() { subtable.count_in_row(row, which) == 0 } by {
     unfold subtable.count_in_row(row, which)
   }
 
   unfold subtable.count(which)
+}
+
+// If every entry is counted by `whole` as often as by the other two, so are all of them.
+pub proof fn parts_fit_in_whole<K: Storable, V: Storable>(
+  subtable: Subtable<K, V>,
+  a: Which<K, V>,
+  b: Which<K, V>,
+  whole: Which<K, V>,
+) {
+  require every entry: Entry<K, V> {
+    a.count_in(entry) + b.count_in(entry) <= whole.count_in(entry)
+  }
+
+  claim subtable.count(a) + subtable.count(b) <= subtable.count(whole)
+
+  prove every row in 0..subtable.rows() {
+    subtable.count_in_row(row, a) + subtable.count_in_row(row, b)
+      <= subtable.count_in_row(row, whole)
+  } by {
+    unfold subtable.count_in_row(row, a)
+    unfold subtable.count_in_row(row, b)
+    unfold subtable.count_in_row(row, whole)
+  }
+
+  unfold subtable.count(a)
+  unfold subtable.count(b)
+  unfold subtable.count(whole)
 }

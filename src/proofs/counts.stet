@@ -1,0 +1,174 @@
+// Ties the counts of entries, which moves keep, to what a lookup finds.
+part of stores
+
+pub proof fn counts_each_cell<K: SlotKey, V: Storable>(
+  store: Store<K, V>,
+  cell: Cell,
+  which: Which<K, V>,
+) {
+  claim if store.held(cell) is some(entry) { store.count(which) >= which.count_in(entry) }
+
+  unfold store.held(cell)
+  if store.held(cell) is not none {
+    subtables.counts_each_slot(
+      store.subtables[cell.place.subtable],
+      cell.place.row,
+      cell.slot,
+      which,
+    )
+    unfold store.count(which)
+    sum_without(store.subtables, cell.place.subtable, subtable => subtable.count(which))
+  }
+}
+
+pub proof fn counts_only_cells<K: SlotKey, V: Storable>(store: Store<K, V>, which: Which<K, V>) {
+  require every cell: Cell {
+    if store.held(cell) is some(entry) { which.count_in(entry) == 0 }
+  }
+
+  claim store.count(which) == 0
+
+  prove every number in 0..subtable_count { store.subtables[number].count(which) == 0 } by {
+    spec subtable = store.subtables[number]
+    prove every row in 0..subtable.rows() {
+      every slot in 0..slots_per_bucket { which.count_in(subtable.entry(row, slot)) == 0 }
+    } by {
+      unfold store.held(Cell { place: Place { subtable: u8(number), row }, slot })
+    }
+
+    subtables.counts_only_slots(subtable, which)
+  }
+
+  unfold store.count(which)
+}
+
+proof fn values_fit_in_key<K: SlotKey, V: Storable>(
+  store: Store<K, V>,
+  key: K,
+  value: V,
+  other: V?,
+) {
+  spec second = if other is some(different) {
+    Which<K, V>.exactly(key, different)
+  } else {
+    Which<K, V>.nothing
+  }
+
+  require not identical(other, some(value))
+
+  claim store.count(:exactly(key, value)) + store.count(second) <= store.count(:with_key(key))
+
+  spec first: Which<K, V> = :exactly(key, value)
+  spec whole: Which<K, V> = :with_key(key)
+  prove every entry: Entry<K, V> {
+    first.count_in(entry) + second.count_in(entry) <= whole.count_in(entry)
+  } by {
+    unfold first.count_in(entry)
+    unfold second.count_in(entry)
+    unfold whole.count_in(entry)
+  }
+
+  prove every subtable in store.subtables {
+    subtable.count(first) + subtable.count(second) <= subtable.count(whole)
+  } by {
+    subtables.parts_fit_in_whole(subtable, first, second, whole)
+  }
+
+  unfold store.count(first)
+  unfold store.count(second)
+  unfold store.count(whole)
+}
+
+pub proof fn held_key_maps<K: SlotKey, V: Storable>(store: Store<K, V>, cell: Cell) {
+  require store.has_no_key_twice()
+  claim if store.held(cell) is some(entry) { store.maps(entry.key, some(entry.value)) }
+
+  if store.held(cell) is some(entry) {
+    spec exactly: Which<K, V> = :exactly(entry.key, entry.value)
+    counts_each_cell(store, cell, exactly)
+    unfold exactly.count_in(entry)
+    unfold store.held(cell)
+    values_fit_in_key(store, entry.key, entry.value, none)
+    prove every other: V {
+      identical(other, entry.value) or store.count(:exactly(entry.key, other)) == 0
+    } by {
+      values_fit_in_key(store, entry.key, entry.value, some(other))
+    }
+  }
+}
+
+// In a sound store, a key is either in one of its 24 slots, with that slot's tag, or nowhere.
+proof fn is_in_a_lane<K: SlotKey, V: Storable>(store: Store<K, V>, cell: Cell, key: K) {
+  spec hash = store.hash_of(key)
+
+  require store.is_sound(), store.has_key_in(cell, key)
+
+  claim any lane in 0..24 {
+    store.cell_of_lane(hash, lane) == cell
+      and store.matches(hash, lane)
+      and identical(store.key(position_of(hash, lane)), key)
+  }
+
+  unfold store.is_sound()
+  if store.held(cell) is some(entry) {
+    home_is_chosen(store.shape, hash, cell.place, entry.tag)
+    spec lane = 8 * choice_of(hash, entry.tag) + cell.slot
+    unfold store.held(cell)
+    prove store.cell_of_lane(hash, lane) == cell
+    prove store.cell(position_of(hash, lane)) == cell
+    prove store.matches(hash, lane) and identical(store.key(position_of(hash, lane)), key)
+  }
+}
+
+proof fn absent_key_counts_nothing<K: SlotKey, V: Storable>(store: Store<K, V>, key: K) {
+  require every cell: Cell { not store.has_key_in(cell, key) }
+  claim store.count(:with_key(key)) == 0
+
+  counts_only_cells(store, :with_key(key))
+}
+
+proof fn search_is_complete<K: SlotKey, V: Storable>(store: Store<K, V>, key: K, found: Position?) {
+  spec hash = store.hash_of(key)
+  spec is_missed = every lane in 0..24 {
+    not (store.matches(hash, lane) and identical(store.key(position_of(hash, lane)), key))
+  }
+
+  claim if store.is_sound() and is_missed { store.count(:with_key(key)) == 0 }
+  claim if found is some(at) and store.tag(at) != tags.empty and identical(store.key(at), key) {
+    store.has_key_in(store.cell(at), key)
+  }
+
+  if found is some(at) { unfold store.held(store.cell(at)) }
+  if store.is_sound() and is_missed {
+    prove every cell: Cell { not store.has_key_in(cell, key) } by { is_in_a_lane(store, cell, key) }
+    absent_key_counts_nothing(store, key)
+  }
+}
+
+// The plain lookup agrees with the counts.
+pub proof fn value_of_maps<K: SlotKey, V: Storable>(store: Store<K, V>, key: K) {
+  require store.is_sound(), store.has_no_key_twice()
+  claim store.maps(key, store.value_of(key))
+
+  spec hash = store.hash_of(key)
+  unfold store.value_of(key)
+  if range_list(0, 24).first_where(lane => store.has_key_in(store.cell_of_lane(hash, lane), key))
+      is some(lane) {
+    held_key_maps(store, store.cell_of_lane(hash, lane))
+  } else {
+    prove every lane in 0..24 { not store.has_key_in(store.cell_of_lane(hash, lane), key) }
+    prove every cell: Cell { not store.has_key_in(cell, key) } by { is_in_a_lane(store, cell, key) }
+    absent_key_counts_nothing(store, key)
+    prove every value: V { store.count(:exactly(key, value)) == 0 } by {
+      values_fit_in_key(store, key, value, none)
+    }
+  }
+}
+
+pub proof fn maps_one_value<K: SlotKey, V: Storable>(store: Store<K, V>, key: K, value: V?) {
+  require store.is_sound(), store.has_no_key_twice(), store.maps(key, value)
+  claim identical(store.value_of(key), value)
+
+  value_of_maps(store, key)
+  if value is some(held) { prove store.count(:exactly(key, held)) == 1 }
+}
