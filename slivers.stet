@@ -150,16 +150,32 @@ pub inline fn get_by_str<V: Storable>(map: SliverMap<Text, V>, key: Str) -> edit
 // Adds an entry, or replaces the value of the one that has this key.
 pub inline fn SliverMap.put(edit self, take key: K, take value: V) -> ignorable Put<V>
     fails NoRoom {
+  spec earlier = (old self).value_of(old key)
+
+  claim if (old self).is_valid() and succeeds {
+    @is_update_of(old self, key, some(value))
+      and identical(earlier, if result is :replaced(replaced) { some(replaced) } else { none })
+  }
+
+  // Only a new key is ever refused, and then every entry is still there.
+  claim if (old self).is_valid() and fails { earlier is none and @has_entries_of(old self) } by {
+    no_key_changed(old self, self)
+  }
+
   (hash, probe) = @probe(key)
 
   // A new key often has to move another, which would otherwise mean a second wait for memory.
   @store.prefetch(hash.bucket(0))
   if @find(key, hash, probe) is some(position) {
-    return :replaced(replace(edit @store.value(position), value))
+    replaced = @store.replace_value(position, value)
+    proof value_was_replaced(old self, self, old key, position, old value)
+    return :replaced(replaced)
   }
 
   earlier_growths = @early_growths
+  proof lawful_key(self, key)
   _ = @add(hash, K.Stored.pack(key, probe), value)
+  proof one_key_changed(old self, self, old key, some(old value))
   if @early_growths == earlier_growths {
     :added
   } else {
@@ -171,10 +187,28 @@ pub inline fn SliverMap.put(edit self, take key: K, take value: V) -> ignorable 
 // `counts.get_or_insert(key, 0) += 1`. If it grows early, `early_growths` shows that.
 pub inline fn SliverMap.get_or_insert(edit self, take key: K, take value: V) -> edit V
     fails NoRoom {
+  position = @find_or_add(key, value)
+  @store.value(position)
+}
+
+inline fn SliverMap.find_or_add(edit self, take key: K, take value: V) -> Position fails NoRoom {
+  spec earlier = (old self).value_of(old key)
+
+  claim if (old self).is_valid() and succeeds {
+    @is_update_of(old self, key, some(earlier else value)) and @is_at(key, result)
+  }
+
+  claim if (old self).is_valid() and fails { earlier is none and @has_entries_of(old self) } by {
+    no_key_changed(old self, self)
+  }
+
   (hash, probe) = @probe(key)
   @store.prefetch_candidates(hash)
-  position = @find(key, hash, probe) else @add(hash, K.Stored.pack(key, probe), value)
-  @store.value(position)
+  if @find(key, hash, probe) is some(position) { return position }
+  proof lawful_key(self, key)
+  position = @add(hash, K.Stored.pack(key, probe), value)
+  proof key_was_added(old self, self, old key, old value, position)
+  position
 }
 
 // Is `get_or_insert` for Text keys. It only copies the Str into a Text if it's both new and long.
@@ -183,15 +217,48 @@ pub inline fn get_or_insert_by_str<V: Storable>(
   key: Str,
   take value: V,
 ) -> edit V fails NoRoom {
-  probe = TextProbe(key, map.store.seed)
-  position = find_by_str(map, key, probe) else map.add(Hash(probe.hash), probe.pack(key), value)
+  position = find_or_add_by_str(edit map, key, value)
   map.store.value(position)
+}
+
+inline fn find_or_add_by_str<V: Storable>(
+  edit map: SliverMap<Text, V>,
+  key: Str,
+  take value: V,
+) -> Position fails NoRoom {
+  spec earlier = (old map).value_of(key)
+
+  claim if (old map).is_valid() and succeeds {
+    map.is_update_of(old map, key, some(earlier else value)) and map.is_at(key, result)
+  }
+
+  claim if (old map).is_valid() and fails { earlier is none and map.has_entries_of(old map) } by {
+    no_key_changed(old map, map)
+  }
+
+  probe = TextProbe(key, map.store.seed)
+  if find_by_str(map, key, probe) is some(position) { return position }
+  proof lawful_key(map, key)
+  position = map.add(Hash(probe.hash), probe.pack(key), value)
+  proof key_was_added(old map, map, key, old value, position)
+  position
 }
 
 // Adds an entry whose key isn't in the map. The usual case is kept short, since the fewer
 // instructions a call takes, the more calls the processor can overlap while it waits for memory.
 inline fn SliverMap.add(edit self, hash: Hash, take key: K.Stored, take value: V) -> Position
     fails NoRoom {
+  claim if succeeds {
+    @size == old @size + 1
+  } else {
+    @size == old @size and @store.keeps_entries_of(old @store)
+  }
+
+  claim if succeeds and (old @store).is_sound() and hash == (old @store).hash_of(key) {
+    @store.changes_key(old @store, key, none, some(value))
+      and @store.has_key_in(@store.cell(result), key)
+  }
+
   // Growth that isn't reported leaves the map within its target.
   claim if @early_growths == old @early_growths and @store.shape != old @store.shape {
     100 * @store.shape.slots() <= (100 + @options.spare_percent) * @size
@@ -204,12 +271,15 @@ inline fn SliverMap.add(edit self, hash: Hash, take key: K.Stored, take value: V
   }
 
   position = @store.vacancy(hash) else @make_room(hash)
+  proof stores.candidate_is_home(@store.shape, hash, position.bucket)
   @store.fill(position, Entry { tag: hash.tag_in(position.bucket), key, value })
   @size += 1
   position
 }
 
 fn SliverMap.grow(edit self) {
+  claim @store.keeps_entries_of(old @store) and @store.shape == (old @store.shape).grown()
+
   @store.grow()
   spreading.spread_room(edit @store)
   @band = targets.band(@store.shape, @options.spare_percent)
@@ -217,10 +287,14 @@ fn SliverMap.grow(edit self) {
 
 // Frees a slot for a key whose candidate buckets are all full.
 simd fn SliverMap.make_room(edit self, hash: Hash) -> Position fails NoRoom {
+  claim @store.keeps_entries_of(old @store)
+  claim if succeeds { hash.has_candidate(result.bucket) }
   claim @early_growths >= old @early_growths
   claim @early_growths > old @early_growths or @store.shape == old @store.shape
 
   loop {
+    invariant @store.keeps_entries_of(old @store)
+
     if @search.make_room(edit @store, hash) is some(position) { return position }
     @grow_early(hash)
     if @store.vacancy(hash) is some(position) { return position }
@@ -241,11 +315,16 @@ fn SliverMap.grow_early(edit self, hash: Hash) fails NoRoom {
 
 // Removes an entry and returns its value, or returns none if the key isn't there.
 pub inline fn SliverMap.remove(edit self, key: K) -> ignorable V? {
+  claim if (old self).is_valid() {
+    identical(result, (old self).value_of(key)) and @is_update_of(old self, key, none)
+  }
+
   (hash, probe) = @probe(key)
   @store.prefetch_candidates(hash)
   entry = @store.vacate(try @find(key, hash, probe))
   @size -= 1
   if @size < @band.shrinks_below or @shrink_delay > 0 { @shrink_after(removals: 1) }
+  proof one_key_changed(old self, self, key, none)
   entry.value
 }
 
@@ -263,11 +342,15 @@ pub fn SliverMap.retain(edit self, keep: fn(K, edit V) -> Bool) {
 
 // Halves subtables, one after another, until the map is back at its target.
 fn SliverMap.shrink_after(edit self, removals: Size) {
+  claim @store.keeps_entries_of(old @store)
+
   @shrink_delay = max(@shrink_delay - removals, 0)
   if @keeps_room_above is some(size) and @size > size { return }
   @keeps_room_above = none
   while @shrink_delay == 0
       and targets.is_time_to_shrink(@store.shape, @size, @options.spare_percent) {
+    invariant @store.keeps_entries_of(old @store)
+
     if thinning.thin_out(edit @store, edit @search) {
       @store.shrink()
       @band = targets.band(@store.shape, @options.spare_percent)
@@ -318,6 +401,26 @@ pub spec fn SliverMap.is_valid(self) -> Bool {
 
 // What `get` returns for this key.
 pub spec fn SliverMap.value_of(self, key: K) -> V? { @store.value_of(@form_of(key)) }
+
+// Whether the map is valid, this key now has this value or is absent, and every other key has what
+// it had before.
+pub spec fn SliverMap.is_update_of(self, before: SliverMap<K, V>, key: K, value: V?) -> Bool {
+  @is_valid()
+    and @size == before.size - Int(before.value_of(key) is not none) + Int(value is not none)
+    and every other: K {
+      identical(
+        @value_of(other),
+        if identical(other, key) { value } else { before.value_of(other) },
+      )
+    }
+}
+
+// Whether the map is valid, and every key has what it had before.
+pub spec fn SliverMap.has_entries_of(self, before: SliverMap<K, V>) -> Bool {
+  @is_valid()
+    and @size == before.size
+    and every key: K { identical(@value_of(key), before.value_of(key)) }
+}
 
 spec fn SliverMap.form_of(self, key: K) -> K.Stored { traits.stored_form(key, @store.seed) }
 

@@ -236,6 +236,12 @@ pub inline fn Store.vacate(edit self, at: Position) -> Entry<K, V> {
   entry
 }
 
+pub inline fn Store.replace_value(edit self, at: Position, take value: V) -> V {
+  claim identical(result, (old self).value(at)) and @changes_value_at(old self, at, value)
+
+  replace(edit @value(at), value)
+}
+
 // Moves an entry to an empty slot in another of its candidates, where it has this tag.
 pub inline fn Store.move(edit self, from: Position, to: Position, tag: u8) {
   claim @has_frame_of(old self)
@@ -415,6 +421,26 @@ pub spec fn Store.has_frame_of(self, before: Store<K, V>) -> Bool {
 pub spec fn Store.differs_only_at(self, before: Store<K, V>, changed: Cell) -> Bool {
   @has_frame_of(before)
     and every cell: Cell { cell == changed or identical(@held(cell), before.held(cell)) }
+}
+
+// Whether a slot has been given this value, and nothing else has changed.
+pub spec fn Store.changes_value_at(self, before: Store<K, V>, at: Position, value: V) -> Bool {
+  Place { subtable, row } = @shape.place(at.bucket)
+  (was, now) = (before.subtables[subtable], @subtables[subtable])
+  @has_frame_of(before)
+    and (every other in 0..subtable_count {
+      other == subtable or identical(@subtables[other], before.subtables[other])
+    })
+    and now.differs_only_at(was, row, at.slot)
+    and identical(now.entry(row, at.slot), Entry { ..was.entry(row, at.slot), value })
+}
+
+// Whether one key's value has gone from `was` to `now`, where none means that the key is absent,
+// and every other entry has been kept.
+pub spec fn Store.changes_key(self, before: Store<K, V>, key: K, was: V?, now: V?) -> Bool {
+  @seed == before.seed and @is_sound() and every which: Which<K, V> {
+    @count(which) == before.count(which) - which.count_of(key, was) + which.count_of(key, now)
+  }
 }
 
 // Whether a store that was sound still is, and has lost, doubled and changed no entry.

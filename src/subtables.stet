@@ -211,21 +211,29 @@ pub inline fn Subtable.occupied_in_pair(self, row: Size) -> u16 {
 // doubled or changed.
 pub spec type Which<K: Storable, V: Storable> = nothing | all | with_key(K) | exactly(K, V)
 
-// Returns 1 if a slot holds such an entry, and otherwise 0.
-pub spec fn Which.count_in(self, entry: Entry<K, V>) -> Int {
+// Returns 1 if this is such an entry, and otherwise 0. With no value, there's no entry.
+pub spec fn Which.count_of(self, key: K, value: V?) -> Int {
   opaque
 
   claim 0 <= result <= 1
-  claim if entry.tag == tags.empty { result == 0 }
+  claim if value is none { result == 0 }
 
   is_picked = match self {
     :nothing => false
     :all => true
-    :with_key(key) => identical(key, entry.key)
-    :exactly(key, value) => identical(key, entry.key) and identical(value, entry.value)
+    :with_key(wanted) => identical(wanted, key)
+    :exactly(wanted, its_value) => identical(wanted, key) and identical(some(its_value), value)
   }
 
-  if entry.tag != tags.empty and is_picked { 1 } else { 0 }
+  if value is not none and is_picked { 1 } else { 0 }
+}
+
+pub spec fn Which.count_in(self, entry: Entry<K, V>) -> Int {
+  opaque
+
+  claim result == if entry.tag == tags.empty { 0 } else { @count_of(entry.key, some(entry.value)) }
+
+  if entry.tag == tags.empty { 0 } else { @count_of(entry.key, some(entry.value)) }
 }
 
 // What a slot holds.

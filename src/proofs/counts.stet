@@ -63,9 +63,9 @@ proof fn values_fit_in_key<K: SlotKey, V: Storable>(
   prove every entry: Entry<K, V> {
     first.count_in(entry) + second.count_in(entry) <= whole.count_in(entry)
   } by {
-    unfold first.count_in(entry)
-    unfold second.count_in(entry)
-    unfold whole.count_in(entry)
+    unfold first.count_of(entry.key, some(entry.value))
+    unfold second.count_of(entry.key, some(entry.value))
+    unfold whole.count_of(entry.key, some(entry.value))
   }
 
   prove every subtable in store.subtables {
@@ -86,7 +86,7 @@ pub proof fn held_key_maps<K: SlotKey, V: Storable>(store: Store<K, V>, cell: Ce
   if store.held(cell) is some(entry) {
     spec exactly: Which<K, V> = :exactly(entry.key, entry.value)
     counts_each_cell(store, cell, exactly)
-    unfold exactly.count_in(entry)
+    unfold exactly.count_of(entry.key, some(entry.value))
     unfold store.held(cell)
     values_fit_in_key(store, entry.key, entry.value, none)
     prove every other: V {
@@ -171,4 +171,106 @@ pub proof fn maps_one_value<K: SlotKey, V: Storable>(store: Store<K, V>, key: K,
 
   value_of_maps(store, key)
   if value is some(held) { prove store.count(:exactly(key, held)) == 1 }
+}
+
+pub proof fn new_value_changes_key<K: SlotKey, V: Storable>(
+  before: Store<K, V>,
+  after: Store<K, V>,
+  at: Position,
+  value: V,
+) {
+  require before.is_sound(), after.changes_value_at(before, at, value)
+  claim if before.held(before.cell(at)) is some(entry) {
+    after.changes_key(before, entry.key, some(entry.value), some(value))
+  }
+
+  spec cell = before.cell(at)
+  spec number = cell.place.subtable
+  one_slot_changed(before, after, cell)
+  unfold before.held(cell)
+  unfold after.held(cell)
+  unfold before.is_sound()
+  if before.held(cell) is some(entry) {
+    prove every which: Which<K, V> {
+      after.count(which)
+        == before.count(which)
+          - which.count_of(entry.key, some(entry.value))
+          + which.count_of(entry.key, some(value))
+    } by {
+      subtables.one_slot_changes_counts(
+        before.subtables[number],
+        after.subtables[number],
+        cell.place.row,
+        cell.slot,
+        which,
+      )
+    }
+  }
+}
+
+pub proof fn only_that_key_changes<K: SlotKey, V: Storable>(
+  before: Store<K, V>,
+  after: Store<K, V>,
+  key: K,
+  now: V?,
+) {
+  spec was = before.value_of(key)
+
+  require before.is_sound(), before.has_no_key_twice(), after.changes_key(before, key, was, now)
+
+  claim after.has_no_key_twice()
+  claim after.count(:all) == before.count(:all) - Int(was is not none) + Int(now is not none)
+  claim every other: K {
+    identical(
+      after.value_of(other),
+      if identical(other, key) { now } else { before.value_of(other) },
+    )
+  } by {
+    key_maps_anew(before, after, key, now, other)
+    maps_one_value(after, other, if identical(other, key) { now } else { before.value_of(other) })
+  }
+
+  prove every other: K { after.count(:with_key(other)) <= 1 } by {
+    key_maps_anew(before, after, key, now, other)
+  }
+
+  unfold Which<K, V>.all.count_of(key, was)
+  unfold Which<K, V>.all.count_of(key, now)
+}
+
+proof fn key_maps_anew<K: SlotKey, V: Storable>(
+  before: Store<K, V>,
+  after: Store<K, V>,
+  key: K,
+  now: V?,
+  other: K,
+) {
+  spec was = before.value_of(key)
+  spec expected = if identical(other, key) { now } else { before.value_of(other) }
+
+  require before.is_sound(), before.has_no_key_twice(), after.changes_key(before, key, was, now)
+
+  claim after.maps(other, expected)
+
+  value_of_maps(before, other)
+  unfold Which<K, V>.with_key(other).count_of(key, was)
+  unfold Which<K, V>.with_key(other).count_of(key, now)
+  prove every value: V {
+    after.count(:exactly(other, value)) == if identical(expected, some(value)) { 1 } else { 0 }
+  } by {
+    unfold Which<K, V>.exactly(other, value).count_of(key, was)
+    unfold Which<K, V>.exactly(other, value).count_of(key, now)
+  }
+}
+
+pub proof fn no_key_changes<K: SlotKey, V: Storable>(
+  before: Store<K, V>,
+  after: Store<K, V>,
+  key: K,
+) {
+  require before.is_sound(), before.has_no_key_twice(), after.keeps_entries_of(before)
+  claim identical(after.value_of(key), before.value_of(key))
+
+  value_of_maps(before, key)
+  maps_one_value(after, key, before.value_of(key))
 }

@@ -43,3 +43,78 @@ proof fn found_is_value<K: Hashable, V: Storable>(map: SliverMap<K, V>, key: K, 
     unfold map.store.held(map.store.cell(at))
   }
 }
+
+proof fn one_key_changed<K: Hashable, V: Storable>(
+  before: SliverMap<K, V>,
+  after: SliverMap<K, V>,
+  key: K,
+  now: V?,
+) {
+  spec was = before.value_of(key)
+
+  claim if before.is_valid()
+      and after.store.changes_key(before.store, before.form_of(key), was, now)
+      and after.size == before.size - Int(was is not none) + Int(now is not none) {
+    after.is_update_of(before, key, now)
+  }
+
+  if before.is_valid() and after.store.changes_key(before.store, before.form_of(key), was, now) {
+    stores.only_that_key_changes(before.store, after.store, before.form_of(key), now)
+    unfold traits.is_lawful<K>(before.store.seed)
+  }
+}
+
+proof fn no_key_changed<K: Hashable, V: Storable>(before: SliverMap<K, V>, after: SliverMap<K, V>) {
+  claim if before.is_valid()
+      and after.store.keeps_entries_of(before.store)
+      and after.size == before.size {
+    after.has_entries_of(before)
+  }
+
+  if before.is_valid() and after.store.keeps_entries_of(before.store) {
+    prove every key: K { identical(after.value_of(key), before.value_of(key)) } by {
+      stores.no_key_changes(before.store, after.store, before.form_of(key))
+    }
+  }
+}
+
+proof fn value_was_replaced<K: Hashable, V: Storable>(
+  before: SliverMap<K, V>,
+  after: SliverMap<K, V>,
+  key: K,
+  at: Position,
+  value: V,
+) {
+  require after.store.changes_value_at(before.store, at, value), after.size == before.size
+  claim if before.is_valid() and before.is_at(key, at) {
+    after.is_update_of(before, key, some(value))
+  }
+
+  if before.is_valid() {
+    stores.new_value_changes_key(before.store, after.store, at, value)
+  }
+
+  one_key_changed(before, after, key, some(value))
+}
+
+proof fn key_was_added<K: Hashable, V: Storable>(
+  before: SliverMap<K, V>,
+  after: SliverMap<K, V>,
+  key: K,
+  value: V,
+  at: Position,
+) {
+  spec form = before.form_of(key)
+  spec was_added = before.is_valid()
+    and before.value_of(key) is none
+    and after.size == before.size + 1
+    and after.store.changes_key(before.store, form, none, some(value))
+    and after.store.has_key_in(after.store.cell(at), form)
+
+  claim if was_added {
+    after.is_update_of(before, key, some(value)) and after.is_at(key, at)
+  }
+
+  one_key_changed(before, after, key, some(value))
+  if was_added { found_is_value(after, key, at) }
+}

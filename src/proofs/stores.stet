@@ -255,3 +255,10 @@ pub proof fn address_is_of_its_row(shape: Shape, subtable: u8, row: Size) {
   require row < shape.rows_of(subtable)
   claim shape.place(Address(subtable, row)) == Place { subtable, row }
 }
+
+pub proof fn candidate_is_home(shape: Shape, hash: Hash, bucket: Address) {
+  require hash.has_candidate(bucket)
+  claim shape.is_home(hash, shape.place(bucket), hash.tag_in(bucket))
+
+  unfold shape.is_home(hash, shape.place(bucket), hash.tag_in(bucket))
+}
