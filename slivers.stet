@@ -57,6 +57,10 @@ pub unique type SliverMap<K: Hashable, V: Storable> {
   // After a shrink has found no room, the next one waits for this many removals.
   shrink_delay: Int,
 }
+  // This also covers any method that's added later. The two that lend a value are in proved.stet.
+  claim every pub method except [get, get_or_insert] {
+    if (old self).is_valid() { @is_valid() }
+  }
 
 // What `put` did. `grew_early` means that it added the entry, but had to grow ahead of the target
 // first. It holds the number of subtables that were doubled for that.
@@ -330,6 +334,16 @@ pub inline fn SliverMap.remove(edit self, key: K) -> ignorable V? {
 
 // Lets `keep` change each value, and removes the entries for which it returns false.
 pub fn SliverMap.retain(edit self, keep: fn(K, edit V) -> Bool) {
+  // Whatever `keep` does, no key is added or doubled, and those that are left can still be found.
+  claim if (old self).is_valid() { @is_valid() }
+  claim if (old self).is_valid() {
+    every key: K {
+      if (old self).value_of(key) is none { @value_of(key) is none }
+    }
+  } by {
+    absent_keys_stay_absent(old self, self)
+  }
+
   var scratch = K.blank()
   removals = @store.retain((stored, edit value) => {
     stored.unpack(edit scratch)

@@ -271,11 +271,18 @@ pub fn Store.each<K: SlotKey, V: Storable, E>(self, visit: fn(K, V) fails E) fai
 
 // Returns the number of entries that it removed.
 pub fn Store.retain(edit self, keep: fn(K, edit V) -> Bool) -> Size {
+  claim @has_some_keys_of(old self, removed: result)
+
   var removed = 0
   shape = copy @shape
   shape.sweep((subtable, row) => {
+    invariant @has_some_keys_of(old self, removed)
+
+    spec before = self
     @subtables[subtable].prefetch_ahead_of(row)
-    removed += @subtables[subtable].retain_row(row, keep)
+    from_row = @subtables[subtable].retain_row(row, keep)
+    proof retaining_keeps_keys(old self, before, self, subtable, removed, from_row)
+    removed += from_row
   })
 
   removed
@@ -418,6 +425,12 @@ pub spec fn Store.has_frame_of(self, before: Store<K, V>) -> Bool {
   @shape == before.shape and @seed == before.seed and @peak_rows == before.peak_rows
 }
 
+pub spec fn Store.differs_only_in(self, before: Store<K, V>, subtable: u8) -> Bool {
+  @has_frame_of(before) and every other in 0..subtable_count {
+    other == subtable or identical(@subtables[other], before.subtables[other])
+  }
+}
+
 pub spec fn Store.differs_only_at(self, before: Store<K, V>, changed: Cell) -> Bool {
   @has_frame_of(before)
     and every cell: Cell { cell == changed or identical(@held(cell), before.held(cell)) }
@@ -427,10 +440,7 @@ pub spec fn Store.differs_only_at(self, before: Store<K, V>, changed: Cell) -> B
 pub spec fn Store.changes_value_at(self, before: Store<K, V>, at: Position, value: V) -> Bool {
   Place { subtable, row } = @shape.place(at.bucket)
   (was, now) = (before.subtables[subtable], @subtables[subtable])
-  @has_frame_of(before)
-    and (every other in 0..subtable_count {
-      other == subtable or identical(@subtables[other], before.subtables[other])
-    })
+  @differs_only_in(before, subtable)
     and now.differs_only_at(was, row, at.slot)
     and identical(now.entry(row, at.slot), Entry { ..was.entry(row, at.slot), value })
 }
@@ -454,4 +464,12 @@ pub spec fn Store.keeps_entries_of(self, before: Store<K, V>) -> Bool {
 // The same, and no subtable has been resized.
 pub spec fn Store.rearranges(self, before: Store<K, V>) -> Bool {
   @has_frame_of(before) and @keeps_entries_of(before)
+}
+
+// Whether this many entries have gone, no key has come, and a store that was sound still is.
+pub spec fn Store.has_some_keys_of(self, before: Store<K, V>, removed: Int) -> Bool {
+  @has_frame_of(before)
+    and @count(:all) == before.count(:all) - removed
+    and (every key: K { @count(:with_key(key)) <= before.count(:with_key(key)) })
+    and if before.is_sound() { @is_sound() }
 }

@@ -100,12 +100,21 @@ pub inline fn Subtable.vacate(edit self, row: Size, slot: Slot) -> Entry<K, V> {
 // Lets `keep` change the values of a row, and removes the entries for which it returns false.
 // Returns how many those were.
 pub inline fn Subtable.retain_row(edit self, row: Size, keep: fn(K, edit V) -> Bool) -> Size {
+  claim @has_some_keys_of(old self, removed: result)
+
   var removed = 0
   for slot in 0..slots_per_bucket {
+    invariant @has_some_keys_of(old self, removed)
+
     if @tags[row][slot] == tags.empty { continue }
+    spec before = self
     edit bucket = @buckets[row]
-    if keep(bucket.keys[slot], edit bucket.values[slot]) { continue }
+    is_kept = keep(bucket.keys[slot], edit bucket.values[slot])
+    proof new_value_keeps_keys(old self, before, self, row, slot, removed)
+    if is_kept { continue }
+    spec edited = self
     _ = @vacate(row, slot)
+    proof removal_keeps_other_keys(old self, edited, self, row, slot, removed)
     removed += 1
   }
 
@@ -318,6 +327,19 @@ pub spec fn Subtable.is_left_from(self, before: Subtable<K, V>) -> Bool {
       @tags[row][slot] == tags.empty or identical(@entry(row, slot), before.entry(row, slot))
     }
   }
+}
+
+// Whether this many entries have gone, and the rest have the same slots, tags and keys.
+pub spec fn Subtable.has_some_keys_of(self, before: Subtable<K, V>, removed: Int) -> Bool {
+  @tags.size == before.tags.size
+    and @count(:all) == before.count(:all) - removed
+    and (every key: K { @count(:with_key(key)) <= before.count(:with_key(key)) })
+    and every row in 0..@tags.size {
+      every slot in 0..slots_per_bucket {
+        (now, was) = (@entry(row, slot), before.entry(row, slot))
+        now.tag == tags.empty or (now.tag == was.tag and identical(now.key, was.key))
+      }
+    }
 }
 
 spec fn Subtable.is_empty_in(self, start: Int, end: Int) -> Bool {

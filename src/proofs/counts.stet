@@ -274,3 +274,36 @@ pub proof fn no_key_changes<K: SlotKey, V: Storable>(
   value_of_maps(before, key)
   maps_one_value(after, key, before.value_of(key))
 }
+
+proof fn retaining_keeps_keys<K: SlotKey, V: Storable>(
+  start: Store<K, V>,
+  before: Store<K, V>,
+  after: Store<K, V>,
+  number: u8,
+  removed: Int,
+  more: Int,
+) {
+  require before.has_some_keys_of(start, removed), after.differs_only_in(before, number)
+  require after.subtables[number].has_some_keys_of(before.subtables[number], more)
+  claim after.has_some_keys_of(start, removed + more)
+
+  prove every which: Which<K, V> {
+    after.count(which) - before.count(which)
+      == after.subtables[number].count(which) - before.subtables[number].count(which)
+  } by {
+    unfold after.count(which)
+    unfold before.count(which)
+  }
+
+  prove every cell: Cell {
+    if after.held(cell) is some(now) {
+      before.held(cell) is some(was) and now.tag == was.tag and identical(now.key, was.key)
+    }
+  } by {
+    unfold after.held(cell)
+    unfold before.held(cell)
+  }
+
+  unfold before.is_sound()
+  unfold after.is_sound()
+}

@@ -118,3 +118,20 @@ proof fn key_was_added<K: Hashable, V: Storable>(
   one_key_changed(before, after, key, some(value))
   if was_added { found_is_value(after, key, at) }
 }
+
+proof fn absent_keys_stay_absent<K: Hashable, V: Storable>(
+  before: SliverMap<K, V>,
+  after: SliverMap<K, V>,
+) {
+  require before.is_valid(), after.is_valid(), after.store.seed == before.store.seed
+  require every key: K.Stored {
+    after.store.count(:with_key(key)) <= before.store.count(:with_key(key))
+  }
+
+  claim every key: K {
+    if before.value_of(key) is none { after.value_of(key) is none }
+  } by {
+    stores.value_of_maps(before.store, before.form_of(key))
+    stores.value_of_maps(after.store, before.form_of(key))
+  }
+}

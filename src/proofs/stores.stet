@@ -7,11 +7,7 @@ proof fn one_slot_changed<K: SlotKey, V: Storable>(
 ) {
   spec number = cell.place.subtable
 
-  require after.has_frame_of(before)
-  require every other in 0..subtable_count {
-    other == number or identical(after.subtables[other], before.subtables[other])
-  }
-
+  require after.differs_only_in(before, number)
   require after.subtables[number].differs_only_at(
     before.subtables[number],
     cell.place.row,

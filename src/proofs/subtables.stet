@@ -109,3 +109,48 @@ pub proof fn parts_fit_in_whole<K: Storable, V: Storable>(
   unfold subtable.count(b)
   unfold subtable.count(whole)
 }
+
+proof fn new_value_keeps_keys<K: Storable, V: Storable>(
+  start: Subtable<K, V>,
+  before: Subtable<K, V>,
+  after: Subtable<K, V>,
+  row: Int,
+  slot: Slot,
+  removed: Int,
+) {
+  require before.has_some_keys_of(start, removed), after.differs_only_at(before, row, slot)
+  require after.tags[row][slot] == before.tags[row][slot]
+  require identical(after.entry(row, slot).key, before.entry(row, slot).key)
+  claim after.has_some_keys_of(start, removed)
+
+  spec was = before.entry(row, slot)
+  spec now = after.entry(row, slot)
+  one_slot_changes_counts(before, after, row, slot, :all)
+  unfold Which<K, V>.all.count_of(was.key, some(was.value))
+  unfold Which<K, V>.all.count_of(now.key, some(now.value))
+  prove every key: K { after.count(:with_key(key)) == before.count(:with_key(key)) } by {
+    one_slot_changes_counts(before, after, row, slot, :with_key(key))
+    unfold Which<K, V>.with_key(key).count_of(was.key, some(was.value))
+    unfold Which<K, V>.with_key(key).count_of(now.key, some(now.value))
+  }
+}
+
+proof fn removal_keeps_other_keys<K: Storable, V: Storable>(
+  start: Subtable<K, V>,
+  before: Subtable<K, V>,
+  after: Subtable<K, V>,
+  row: Int,
+  slot: Slot,
+  removed: Int,
+) {
+  require before.has_some_keys_of(start, removed), after.differs_only_at(before, row, slot)
+  require before.tags[row][slot] != tags.empty, after.tags[row][slot] == tags.empty
+  claim after.has_some_keys_of(start, removed + 1)
+
+  spec was = before.entry(row, slot)
+  one_slot_changes_counts(before, after, row, slot, :all)
+  unfold Which<K, V>.all.count_of(was.key, some(was.value))
+  prove every key: K { after.count(:with_key(key)) <= before.count(:with_key(key)) } by {
+    one_slot_changes_counts(before, after, row, slot, :with_key(key))
+  }
+}
