@@ -1,5 +1,6 @@
 // Laws about several calls, each written as a function that makes them. This file is only here for
 // its proofs, and the package's users can't import it.
+import ./slivers { Hashable, Options, SliverMap }
 import ./src/texts { PackedText }
 import ./src/traits
 
@@ -12,4 +13,104 @@ pub fn text_comes_back(key: Text, seed: u64, edit scratch: Text) -> Bool {
   stored = PackedText.pack(key, probe)
   stored.unpack(edit scratch)
   stored.lend(scratch) == key
+}
+
+// A call that lends a value can't have claims, so these three make such a call and write to it.
+fn set_by_get<K: Hashable>(edit map: SliverMap<K, Int>, key: K, value: Int) {
+  proved require map.is_valid()
+  claim if (old map).value_of(key) is none {
+    identical(map, old map)
+  } else {
+    map.is_update_of(old map, key, some(value))
+  }
+
+  if edit map.get(key) is some(lent) {
+    lent = value
+    proof slivers.writing_changes_one_key(old map, map, key, value)
+  }
+}
+
+fn add_one<K: Hashable + Copy>(edit map: SliverMap<K, Int>, key: K) fails slivers.NoRoom {
+  spec count = ((old map).value_of(key) else 0) + 1
+
+  proved require map.is_valid()
+  claim if succeeds {
+    map.value_of(key) is some(now) and now == count and map.is_update_of(old map, key, some(now))
+  } else {
+    map.has_entries_of(old map)
+  }
+
+  edit lent = map.get_or_insert(key, 0)
+  spec inserted = map
+  lent += 1
+  proof slivers.writing_changes_one_key(inserted, map, key, lent)
+}
+
+pub fn add_one_by_str(edit map: SliverMap<Text, Int>, key: Str) fails slivers.NoRoom {
+  spec count = ((old map).value_of(key) else 0) + 1
+
+  proved require map.is_valid()
+  claim if succeeds {
+    map.value_of(key) is some(now) and now == count and map.is_update_of(old map, key, some(now))
+  } else {
+    map.has_entries_of(old map)
+  }
+
+  edit lent = slivers.get_or_insert_by_str(edit map, key, 0)
+  spec inserted = map
+  lent += 1
+  proof slivers.writing_changes_one_key(inserted, map, key, lent)
+}
+
+pub type Step<K> = put(K, Int) | set(K, Int) | add_one(K) | remove(K) | get(K)
+
+// Takes any steps on a new map and on the prelude's Map, and returns whether they gave the same
+// answers.
+fn agrees_with_a_plain_map<K: Hashable + Key + Copy>(options: Options, steps: [Step<K>]) -> Bool {
+  proved require traits.is_lawful<K>(options.seed)
+  claim result
+
+  var map = SliverMap<K, Int>.new(options), plain = Map<K, Int>()
+  for step in steps {
+    invariant map.is_valid() and map.size == plain.size
+    invariant every key: K { map.value_of(key) == plain.get(key) }
+
+    match step {
+      :put(key, value) => {
+        outcome = map.put(key, value) catch _ { continue }
+        replaced = if outcome is :replaced(earlier) { some(earlier) } else { none }
+        if replaced != plain.put(key, value) { return false }
+      }
+      :set(key, value) => {
+        set_by_get(edit map, key, value)
+        if plain.has(key) { plain[key] = value }
+      }
+      :add_one(key) => {
+        add_one(edit map, key) catch _ { continue }
+        plain[key] = (plain.get(key) else 0) + 1
+      }
+      :remove(key) => if map.remove(key) != plain.swap_remove(key) { return false }
+      :get(key) => if map.get(key) != plain.get(key) or map.has(key) != plain.has(key) {
+        return false
+      }
+    }
+
+    if map.size != plain.size { return false }
+  }
+
+  true
+}
+
+pub fn int_keys_agree(options: Options, steps: [Step<Int>]) -> Bool {
+  claim result
+
+  proof traits.integer_keys_are_lawful(options.seed)
+  agrees_with_a_plain_map(options, steps)
+}
+
+pub fn text_keys_agree(options: Options, steps: [Step<Text>]) -> Bool {
+  claim result
+
+  proof texts.text_keys_are_lawful(options.seed)
+  agrees_with_a_plain_map(options, steps)
 }

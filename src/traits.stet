@@ -203,8 +203,20 @@ pub spec fn is_lawful<K: Hashable>(seed: u64) -> Bool {
   }
 }
 
-pub proof fn int_keys_are_lawful(seed: u64) {
+pub proof fn integer_keys_are_lawful(seed: u64) {
   claim is_lawful<Int>(seed)
+    and is_lawful<i32>(seed)
+    and is_lawful<i16>(seed)
+    and is_lawful<i8>(seed)
+  claim is_lawful<u64>(seed)
+    and is_lawful<u32>(seed)
+    and is_lawful<u16>(seed)
+    and is_lawful<u8>(seed)
+}
 
-  unfold is_lawful<Int>(seed)
+// A proof is for one type at a time, so these stand for the pairs, Lists and arrays.
+pub proof fn compound_keys_are_lawful(seed: u64) {
+  claim is_lawful<(Int, Int)>(seed)
+  claim is_lawful<List<u8>>(seed)
+  claim is_lawful<[u8; 16]>(seed)
 }

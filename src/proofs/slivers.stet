@@ -135,3 +135,28 @@ proof fn absent_keys_stay_absent<K: Hashable, V: Storable>(
     stores.value_of_maps(after.store, before.form_of(key))
   }
 }
+
+// Whether this value has been written to the place that `get` lends for this key.
+pub spec fn SliverMap.is_written_from(self, before: SliverMap<K, V>, key: K, value: V) -> Bool {
+  @size == before.size and any at: Position {
+    before.is_at(key, at) and @store.changes_value_at(before.store, at, value)
+  }
+}
+
+pub proof fn writing_changes_one_key<K: Hashable, V: Storable>(
+  before: SliverMap<K, V>,
+  after: SliverMap<K, V>,
+  key: K,
+  value: V,
+) {
+  require before.is_valid(), after.is_written_from(before, key, value)
+  claim after.is_update_of(before, key, some(value))
+
+  prove every at: Position {
+    if before.is_at(key, at) and after.store.changes_value_at(before.store, at, value) {
+      after.is_update_of(before, key, some(value))
+    }
+  } by {
+    value_was_replaced(before, after, key, at, value)
+  }
+}
