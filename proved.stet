@@ -1,6 +1,7 @@
 // Laws about several calls, each written as a function that makes them. This file is only here for
 // its proofs, and the package's users can't import it.
 import ./slivers { Hashable, Options, SliverMap }
+import ./src/searches { Search }
 import ./src/texts { PackedText }
 import ./src/traits
 
@@ -113,4 +114,23 @@ pub fn text_keys_agree(options: Options, steps: [Step<Text>]) -> Bool {
 
   proof texts.text_keys_are_lawful(options.seed)
   agrees_with_a_plain_map(options, steps)
+}
+
+// Each early doubling follows a failed search of its own. A claim about calls can't be proved for
+// every type of key at once, since a key's own hash could call anything.
+pub fn grows_early_only_after_a_failed_search(
+  edit numbers: SliverMap<Int, Int>,
+  edit words: SliverMap<Text, Int>,
+  number: Int,
+  word: Text,
+) fails slivers.NoRoom {
+  claim before SliverMap.grow_early {
+    last Search.make_room returned none
+      and SliverMap.grow_early.calls.size < Search.make_room.calls.size
+  }
+
+  numbers.put(number, 0)
+  _ = numbers.get_or_insert(number +% 1, 0)
+  words.put(word, 0)
+  _ = slivers.get_or_insert_by_str(edit words, word + "s", 0)
 }

@@ -57,10 +57,16 @@ pub unique type SliverMap<K: Hashable, V: Storable> {
   // After a shrink has found no room, the next one waits for this many removals.
   shrink_delay: Int,
 }
+  claim @band == targets.band(@store.shape, @options.spare_percent)
+
   // This also covers any method that's added later. The two that lend a value are in proved.stet.
   claim every pub method except [get, get_or_insert] {
-    if (old self).is_valid() { @is_valid() }
+    @grew_fairly_from(old self) and if (old self).is_valid() { @is_valid() }
   }
+
+// A subtable only doubles for a key that's being added, and only early if `make_room` says so.
+claim never uses Store.grow except [SliverMap.add]
+claim never uses SliverMap.grow_early except [SliverMap.make_room]
 
 // What `put` did. `grew_early` means that it added the entry, but had to grow ahead of the target
 // first. It holds the number of subtables that were doubled for that.
@@ -166,6 +172,14 @@ pub inline fn SliverMap.put(edit self, take key: K, take value: V) -> ignorable 
     no_key_changed(old self, self)
   }
 
+  // The result says how many doublings were early.
+  claim if succeeds {
+    early = @early_growths - old @early_growths
+    if result is :grew_early(count) { count == early and count > 0 } else { early == 0 }
+  }
+
+  claim if fails :overshoot_reached { not @may_overshoot() }
+
   (hash, probe) = @probe(key)
 
   // A new key often has to move another, which would otherwise mean a second wait for memory.
@@ -206,6 +220,8 @@ inline fn SliverMap.find_or_add(edit self, take key: K, take value: V) -> Positi
     no_key_changed(old self, self)
   }
 
+  claim @grew_fairly_from(old self)
+
   (hash, probe) = @probe(key)
   @store.prefetch_candidates(hash)
   if @find(key, hash, probe) is some(position) { return position }
@@ -240,6 +256,8 @@ inline fn find_or_add_by_str<V: Storable>(
     no_key_changed(old map, map)
   }
 
+  claim map.grew_fairly_from(old map)
+
   probe = TextProbe(key, map.store.seed)
   if find_by_str(map, key, probe) is some(position) { return position }
   proof lawful_key(map, key)
@@ -268,12 +286,22 @@ inline fn SliverMap.add(edit self, hash: Hash, take key: K.Stored, take value: V
     100 * @store.shape.slots() <= (100 + @options.spare_percent) * @size
   }
 
+  // It doubles one subtable as soon as the target allows, and counts any others as early. All of
+  // that holds for a key that's then refused, too.
+  claim @grew_fairly_from(old self)
+  claim @uncounted_doublings_since(old self)
+    == Int(targets.is_time_to_grow(old @store.shape, old @size, @options.spare_percent))
+  claim if fails :overshoot_reached { not @may_overshoot() }
+  claim if fails :too_many_with_same_hash { @store.is_saturated(hash) }
+
   if @size >= @band.grows_from
       and targets.is_time_to_grow(@store.shape, @size, @options.spare_percent) {
     @grow()
     @keeps_room_above = none
   }
 
+  prove @uncounted_doublings_since(old self)
+    == Int(targets.is_time_to_grow(old @store.shape, old @size, @options.spare_percent))
   position = @store.vacancy(hash) else @make_room(hash)
   proof stores.candidate_is_home(@store.shape, hash, position.bucket)
   @store.fill(position, Entry { tag: hash.tag_in(position.bucket), key, value })
@@ -291,13 +319,19 @@ fn SliverMap.grow(edit self) {
 
 // Frees a slot for a key whose candidate buckets are all full.
 simd fn SliverMap.make_room(edit self, hash: Hash) -> Position fails NoRoom {
+  proved require @store.is_crowded(hash)
   claim @store.keeps_entries_of(old @store)
   claim if succeeds { hash.has_candidate(result.bucket) }
   claim @early_growths >= old @early_growths
   claim @early_growths > old @early_growths or @store.shape == old @store.shape
+  claim @uncounted_doublings_since(old self) == 0 and @grew_fairly_from(old self)
+  claim if fails :overshoot_reached { not @may_overshoot() }
+  claim if fails :too_many_with_same_hash { @store.is_saturated(hash) }
 
   loop {
     invariant @store.keeps_entries_of(old @store)
+    invariant @store.is_crowded(hash)
+    invariant @uncounted_doublings_since(old self) == 0 and @grew_fairly_from(old self)
 
     if @search.make_room(edit @store, hash) is some(position) { return position }
     @grow_early(hash)
@@ -306,6 +340,10 @@ simd fn SliverMap.make_room(edit self, hash: Hash) -> Position fails NoRoom {
 }
 
 fn SliverMap.grow_early(edit self, hash: Hash) fails NoRoom {
+  // The map only grows early, or refuses a key, if the key's buckets are all full, and so is every
+  // bucket that one of their entries could move to.
+  proved require @store.is_crowded(hash) and searches.is_stuck(@store, hash)
+
   if @store.is_saturated(hash) { fail :too_many_with_same_hash }
   Options { spare_percent, overshoot_percent, .. } = @options
   if not targets.may_grow_early(@store.shape, @size, spare_percent, overshoot_percent) {
@@ -357,6 +395,7 @@ pub fn SliverMap.retain(edit self, keep: fn(K, edit V) -> Bool) {
 // Halves subtables, one after another, until the map is back at its target.
 fn SliverMap.shrink_after(edit self, removals: Size) {
   claim @store.keeps_entries_of(old @store)
+  claim @store.shape.doublings() <= (old @store.shape).doublings()
 
   @shrink_delay = max(@shrink_delay - removals, 0)
   if @keeps_room_above is some(size) and @size > size { return }
@@ -364,6 +403,7 @@ fn SliverMap.shrink_after(edit self, removals: Size) {
   while @shrink_delay == 0
       and targets.is_time_to_shrink(@store.shape, @size, @options.spare_percent) {
     invariant @store.keeps_entries_of(old @store)
+    invariant @store.shape.doublings() <= (old @store.shape).doublings()
 
     if thinning.thin_out(edit @store, edit @search) {
       @store.shrink()
@@ -434,6 +474,34 @@ pub spec fn SliverMap.has_entries_of(self, before: SliverMap<K, V>) -> Bool {
   @is_valid()
     and @size == before.size
     and every key: K { identical(@value_of(key), before.value_of(key)) }
+}
+
+// Whether all the growth since `before` has kept to the options. At most one doubling has gone
+// uncounted, and the target allowed it. If any was early, the map is within its overshoot.
+pub spec fn SliverMap.grew_fairly_from(self, before: SliverMap<K, V>) -> Bool {
+  Options { spare_percent, overshoot_percent, .. } = @options
+  was = before.store.shape
+  early = @early_growths - before.early_growths
+  uncounted = @uncounted_doublings_since(before)
+  @options == before.options
+    and early >= 0
+    and uncounted <= 1
+    and (uncounted <= 0
+      or 100 * (was.slots() + was.sliver()) <= (100 + spare_percent) * before.size)
+    and (early == 0
+      or 100 * @store.shape.slots()
+        <= (100 + spare_percent + overshoot_percent) * max(before.size, 2048))
+}
+
+spec fn SliverMap.uncounted_doublings_since(self, before: SliverMap<K, V>) -> Int {
+  @store.shape.doublings()
+    - before.store.shape.doublings()
+    - (@early_growths - before.early_growths)
+}
+
+// Whether one more doubling would leave the map within its overshoot.
+pub spec fn SliverMap.may_overshoot(self) -> Bool {
+  targets.may_grow_early(@store.shape, @size, @options.spare_percent, @options.overshoot_percent)
 }
 
 spec fn SliverMap.form_of(self, key: K) -> K.Stored { traits.stored_form(key, @store.seed) }

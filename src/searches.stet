@@ -51,6 +51,8 @@ pub inline fn Search.make_room<K: SlotKey, V: Storable>(
     identical(store, old store)
   }
 
+  claim if result is none { is_stuck(store, hash) }
+
   prefetch_ways_out(store, hash.bucket(0))
   if move_one_out(edit store, hash.bucket(0), closed: none) is some(freed) { return freed }
   @free_slot_in(edit store, [hash.bucket(0), hash.bucket(1), hash.bucket(2)], closed: none)
@@ -119,9 +121,13 @@ pub fn Search.free_slot_in<K: SlotKey, V: Storable>(
   claim store.rearranges(old store)
   claim if result is some(freed) { buckets.has(freed.bucket) } else { identical(store, old store) }
 
+  claim if result is none and store.is_sound() {
+    every bucket in buckets { has_no_way_out(store, store.shape.place(bucket), closed) }
+  }
+
   @queue.clear()
   for at, bucket in buckets {
-    invariant @queue.size == at
+    invariant @queue.size == at and every done in 0..at { @queue[done].bucket == buckets[done] }
     invariant every visit in @queue { visit.parent == no_parent and buckets.has(visit.bucket) }
 
     @queue.push(Visit { bucket, parent: no_parent, from_slot: 0, tag: 0 })
@@ -138,12 +144,19 @@ fn Search.find_room<K: SlotKey, V: Storable>(edit self, store: Store<K, V>, clos
   proved require every visit in @queue { visit.parent == no_parent }
   claim has_only_roots_of(@queue, old @queue)
   claim if result is some(last) { is_path(@queue, store, last) }
+  claim every root in old @queue {
+    if result is none and store.is_sound() {
+      has_no_way_out(store, root.place(store.shape), closed)
+    }
+  } by {
+    unfold are_known(@queue, store, exits(store, root.place(store.shape), closed, ways_out))
+  }
 
   var next = 0
   while next < @queue.size {
     decreases max_visits - next
     invariant 0 <= next <= @queue.size <= max_visits and is_tree(@queue, store)
-    invariant has_only_roots_of(@queue, old @queue)
+    invariant has_only_roots_of(@queue, old @queue) and starts_with(@queue, old @queue)
     invariant if store.is_sound() {
       is_explored(@queue, store, next, closed) and has_no_detours(@queue, store.shape, @queue.size)
     }
@@ -267,4 +280,22 @@ fn Search.shift<K: SlotKey, V: Storable>(self, edit store: Store<K, V>, last: Vi
   }
 
   hole
+}
+
+// Whether no entry in the hash's candidate buckets has another bucket with room. It's never
+// compiled.
+pub spec fn is_stuck<K: SlotKey, V: Storable>(store: Store<K, V>, hash: Hash) -> Bool {
+  if store.is_sound() {
+    has_no_way_out(store, store.shape.place(hash.bucket(0)), closed: none)
+      and has_no_way_out(store, store.shape.place(hash.bucket(1)), closed: none)
+      and has_no_way_out(store, store.shape.place(hash.bucket(2)), closed: none)
+  }
+}
+
+spec fn has_no_way_out<K: SlotKey, V: Storable>(
+  store: Store<K, V>,
+  from: Place,
+  closed: u8?,
+) -> Bool {
+  every place in exits(store, from, closed, ways_out) { is_full(store, place) }
 }

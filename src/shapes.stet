@@ -39,7 +39,7 @@ pub fn Shape.grown(self) -> Shape {
       == @rows_of(subtable) * if subtable == @next_to_double() { 2 } else { 1 }
   }
 
-  claim result.slots() == @slots() + @sliver()
+  claim result.slots() == @slots() + @sliver() and result.doublings() == @doublings() + 1
 
   if @large_count == subtable_count - 1 {
     Shape { small_rows: 2 * @small_rows, large_count: 0 }
@@ -74,7 +74,12 @@ pub inline fn Shape.sweep<E>(self, visit: fn(u8, Size) fails E) fails E {
   }
 }
 
-// Claims say where an entry belongs in these terms, which are never compiled.
+// The rest is only for proofs.
+
+// How many doublings lead from the smallest shape to this one.
+pub spec fn Shape.doublings(self) -> Int {
+  subtable_count * @small_rows.trailing_zeros() + @large_count
+}
 
 // Many addresses name the same bucket, but it has only one Place.
 pub spec data Place { subtable: u8, row: Int }

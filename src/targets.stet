@@ -19,6 +19,9 @@ pub fn is_time_to_grow(shape: Shape, entries: Size, spare: Percent) -> Bool {
 // Whether a map whose search has failed may grow ahead of its target. A map with few entries is
 // measured against its starting size, which is already beyond any target.
 pub fn may_grow_early(shape: Shape, entries: Size, spare: Percent, overshoot: Percent) -> Bool {
+  claim result
+    == (100 * (shape.slots() + shape.sliver()) <= (100 + spare + overshoot) * max(entries, 2048))
+
   is_within(shape.slots() + shape.sliver(), max(entries, smallest.slots()), spare + overshoot)
 }
 
@@ -33,6 +36,9 @@ pub fn is_time_to_shrink(shape: Shape, entries: Size, spare: Percent) -> Bool {
     not is_time_to_grow(smaller, entries, spare)
   }
 
+  claim result
+    == (shape.shrunk() is some(smaller) and 100 * (smaller.slots() - entries) > spare * entries)
+
   smaller = shape.shrunk() else return false
   not is_within(smaller.slots(), entries, spare)
 }
@@ -42,6 +48,14 @@ pub fn is_time_to_shrink(shape: Shape, entries: Size, spare: Percent) -> Bool {
 pub data Band { shrinks_below: Int, grows_from: Int }
 
 pub fn band(shape: Shape, spare: Percent) -> Band {
+  claim every entries in 0..1 << 54 {
+    is_time_to_grow(shape, entries, spare) == (entries >= result.grows_from)
+  }
+
+  claim every entries in 0..1 << 54 {
+    is_time_to_shrink(shape, entries, spare) == (entries < result.shrinks_below)
+  }
+
   Band {
     shrinks_below: shape.shrunk().map(smaller => fewest_entries(smaller.slots(), spare)) else 0,
     grows_from: fewest_entries(shape.slots() + shape.sliver(), spare),
