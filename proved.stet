@@ -1,9 +1,12 @@
 // Laws about several calls, each written as a function that makes them. This file is only here for
 // its proofs, and the package's users can't import it.
+import cost
 import ./slivers { Hashable, Options, SliverMap }
 import ./src/searches { Search }
+import ./src/stores { Store }
+import ./src/subtables { Subtable }
 import ./src/texts { PackedText }
-import ./src/traits
+import ./src/traits { Whole }
 
 // A Text key of any size comes back as it was given. These are the calls that `put` and `each`
 // make.
@@ -133,4 +136,26 @@ pub fn grows_early_only_after_a_failed_search(
   _ = numbers.get_or_insert(number +% 1, 0)
   words.put(word, 0)
   _ = slivers.get_or_insert_by_str(edit words, word + "s", 0)
+}
+
+// However large the map is, a lookup searches once and does a fixed amount of work.
+pub fn lookup_is_bounded(map: SliverMap<Int, Int>, key: Int) -> Int? {
+  claim Store.find.calls.size == 1
+  claim cost.steps() <= 200
+  claim never allocates
+
+  map.get(key)
+}
+
+// Each doubling or halving makes just one new subtable.
+pub fn grows_by_one_copy(edit store: Store<Whole<Int>, Int>) {
+  claim Subtable.new.calls.size == 1
+
+  store.grow()
+}
+
+pub fn shrinks_by_one_copy(edit store: Store<Whole<Int>, Int>) {
+  claim Subtable.new.calls.size == 1
+
+  store.shrink()
 }

@@ -68,6 +68,9 @@ pub unique type SliverMap<K: Hashable, V: Storable> {
 claim never uses Store.grow except [SliverMap.add]
 claim never uses SliverMap.grow_early except [SliverMap.make_room]
 
+// Once a map is made, only `reshape` makes a subtable, so the peak counts each one.
+claim never uses subtables.Subtable.new except [Store.new, Store.reshape]
+
 // What `put` did. `grew_early` means that it added the entry, but had to grow ahead of the target
 // first. It holds the number of subtables that were doubled for that.
 pub type Put<V> = added | grew_early(Int) | replaced(V)
@@ -424,6 +427,14 @@ pub fn SliverMap.each<K: Hashable, V: Storable, E>(self, visit: fn(K, V) fails E
 }
 
 pub fn SliverMap.memory(self) -> Memory {
+  // The report is worked out from the shape, and agrees with the subtables that are really there.
+  claim result.slots == 8 * @store.real_rows() by { stores.shape_counts_the_rows(@store) }
+  claim result.bytes == bytes_for<K, V>(@store.real_rows()) by {
+    stores.shape_counts_the_rows(@store)
+  }
+
+  claim result.peak_bytes == bytes_for<K, V>(@store.peak_rows)
+
   fixed_bytes = subtable_count * subtables.header_bytes + searches.queue_bytes
   row_bytes = subtables.row_bytes<K.Stored, V>()
   Memory {
@@ -513,4 +524,11 @@ spec fn SliverMap.is_at(self, key: K, position: Position?) -> Bool {
     and identical(entry.key, @form_of(key))
     and identical(@value_of(key), some(entry.value))
     and identical(@store.value(at), entry.value)
+}
+
+// A slot has a tag, a key and a value. There are also the subtables' headers and a search's queue.
+spec fn bytes_for<K: Hashable, V: Storable>(rows: Int) -> Int {
+  8 * rows * (1 + K.Stored.slot_bytes + V.slot_bytes)
+    + 256 * subtables.header_bytes
+    + searches.queue_bytes
 }

@@ -24,12 +24,22 @@ pub type Store<K: SlotKey, V: Storable> {
     @subtables[number].rows() == @shape.rows_of(u8(number))
   }
 
+  claim @peak_rows >= @shape.rows()
+
 pub proof fn none_is_more_than_twice_another(store: Store<Whole<Int>, Int>, a: u8, b: u8) {
   claim store.subtables[a].rows() <= 2 * store.subtables[b].rows()
 }
 
+// The shape's two numbers give the true total.
+pub proof fn shape_counts_the_rows<K: SlotKey, V: Storable>(store: Store<K, V>) {
+  claim store.shape.rows() == store.real_rows()
+
+  first_subtables_have_their_rows(store, subtable_count)
+}
+
 pub fn Store.new(seed: u64) -> Store<K, V> {
   claim result.shape == shapes.smallest and result.seed == seed and result.is_sound()
+  claim result.peak_rows == result.shape.rows()
   claim every cell: Cell { result.held(cell) is none }
 
   Store {
@@ -138,6 +148,7 @@ pub inline fn Store.find(self, hash: Hash, is_wanted: fn(K) -> Bool) -> Position
   wanted = hash.pattern()
   var hits = masks.bitmask_x32(lane => found[lane] == wanted[lane])
   while hits != 0 {
+    decreases hits.count_ones()
     invariant every lane in 0..32 {
       if has_bit32(hits, lane) { lane < 24 and @matches(hash, lane) }
     }
@@ -291,6 +302,7 @@ pub fn Store.retain(edit self, keep: fn(K, edit V) -> Bool) -> Size {
 // Doubles the subtable whose turn it is.
 pub fn Store.grow(edit self) {
   claim @shape == (old @shape).grown() and @keeps_entries_of(old self)
+  claim @peak_rows == @peak_after_copying(old self, (old @shape).next_to_double())
   claim every other: u8 {
     other == (old @shape).next_to_double()
       or identical(@subtables[other], (old self).subtables[other])
@@ -302,6 +314,7 @@ pub fn Store.grow(edit self) {
 // Halves the subtable that doubled last. Each two of its rows that merge must fit in one.
 pub fn Store.shrink(edit self) {
   claim @shape.grown() == old @shape and @keeps_entries_of(old self)
+  claim @peak_rows == @peak_after_copying(old self, (old @shape).last_doubled())
   claim every other: u8 {
     other == (old @shape).last_doubled()
       or identical(@subtables[other], (old self).subtables[other])
@@ -317,7 +330,9 @@ fn Store.reshape(edit self, shape: Shape, subtable: u8) {
     other == subtable or shape.rows_of(other) == @shape.rows_of(other)
   }
 
+  proved require shape.rows() <= @shape.rows() + shape.rows_of(subtable)
   claim @shape == shape and @keeps_entries_of(old self)
+  claim @peak_rows == @peak_after_copying(old self, subtable)
   claim every other: u8 {
     other == subtable or identical(@subtables[other], (old self).subtables[other])
   }
@@ -472,4 +487,11 @@ pub spec fn Store.has_some_keys_of(self, before: Store<K, V>, removed: Int) -> B
     and @count(:all) == before.count(:all) - removed
     and (every key: K { @count(:with_key(key)) <= before.count(:with_key(key)) })
     and if before.is_sound() { @is_sound() }
+}
+
+pub spec fn Store.real_rows(self) -> Int { @subtables.sum(subtable => subtable.rows()) }
+
+// While a subtable is copied, all the old rows exist beside its new ones.
+spec fn Store.peak_after_copying(self, before: Store<K, V>, subtable: u8) -> Int {
+  max(before.peak_rows, before.shape.rows() + @subtables[subtable].rows())
 }

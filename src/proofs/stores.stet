@@ -258,3 +258,12 @@ pub proof fn candidate_is_home(shape: Shape, hash: Hash, bucket: Address) {
 
   unfold shape.is_home(hash, shape.place(bucket), hash.tag_in(bucket))
 }
+
+proof fn first_subtables_have_their_rows<K: SlotKey, V: Storable>(store: Store<K, V>, count: Int) {
+  require 0 <= count <= subtable_count
+  decreases count
+  claim store.subtables[..count].sum(subtable => subtable.rows())
+    == store.shape.small_rows * (count + min(count, store.shape.large_count))
+
+  if count > 0 { first_subtables_have_their_rows(store, count - 1) }
+}
