@@ -252,3 +252,26 @@ test "a steady turnover of keys needs no more memory" {
 
   expect map.memory() == before
 }
+
+test "a Text key asks the heap for nothing up to 22 bytes, and then for its size and 24 more" {
+  size = each(0..=64)
+  var map = SliverMap<Text, Int>.new()
+  (key, before) = ("k".repeat(size), map.memory())
+  allocated = sim.bytes_allocated(() => { get_or_insert_by_str(edit map, key, 0) += 1 })
+  expect allocated == (if size <= 22 { 0 } else { size + 24 }) and map.memory() == before
+}
+
+test "a halving allocates one subtable, and the peak counts it beside the old one" {
+  var map = SliverMap<Int, u32>.new(), halvings = 0
+  for key in 0..9000 { map.put(key, 1) }
+  for key in 0..9000 {
+    before = map.memory()
+    allocated = sim.bytes_allocated(() => map.remove(key))
+    after = map.memory()
+    expect after.bytes == before.bytes - allocated and allocated <= before.bytes / 256
+    expect after.peak_bytes == max(before.peak_bytes, before.bytes + allocated)
+    halvings += Int(allocated > 0)
+  }
+
+  expect halvings > 500
+}
