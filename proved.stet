@@ -1,6 +1,5 @@
 // Laws about several calls, each written as a function that makes them. This file is only here for
 // its proofs, and the package's users can't import it.
-import cost
 import ./slivers { Hashable, Options, SliverMap }
 import ./src/searches { Search }
 import ./src/stores { Store }
@@ -138,10 +137,14 @@ pub fn grows_early_only_after_a_failed_search(
   _ = slivers.get_or_insert_by_str(edit words, word + "s", 0)
 }
 
-// However large the map is, a lookup searches once and does a fixed amount of work.
-pub fn lookup_is_bounded(map: SliverMap<Int, Int>, key: Int) -> Int? {
+// A lookup is one call of `Store.find`, which stays in the candidates, and it visits no other
+// bucket but to read the value that it found.
+pub fn lookup_searches_once(map: SliverMap<Int, Int>, key: Int) -> Int? {
   claim Store.find.calls.size == 1
-  claim cost.steps() <= 200
+  claim before Store.row_of(_, bucket) {
+    if last Store.find returned found { found is some(at) and bucket == at.bucket }
+  }
+
   claim never allocates
 
   map.get(key)

@@ -98,7 +98,7 @@ NoRoom is Shown {
 }
 
 pub fn SliverMap.new(options: Options = Options {}) -> SliverMap<K, V> {
-  claim result.size == 0 and result.early_growths == 0
+  claim result.size == 0 and result.early_growths == 0 and result.options == options
   claim if traits.is_lawful<K>(options.seed) { result.is_valid() } by { starts_empty(result) }
   claim every key: K { result.value_of(key) is none } by { starts_empty(result) }
 

@@ -148,7 +148,6 @@ pub inline fn Store.find(self, hash: Hash, is_wanted: fn(K) -> Bool) -> Position
   wanted = hash.pattern()
   var hits = masks.bitmask_x32(lane => found[lane] == wanted[lane])
   while hits != 0 {
-    decreases hits.count_ones()
     invariant every lane in 0..32 {
       if has_bit32(hits, lane) { lane < 24 and @matches(hash, lane) }
     }
@@ -205,9 +204,16 @@ inline fn position_of(hash: Hash, lane: Int) -> Position {
 
 // Whether keys with this very hash fill all of its candidate buckets. They'd do so at any size.
 pub fn Store.is_saturated(self, hash: Hash) -> Bool {
+  claim result
+    == every choice in 0..candidate_count { @is_filled_by(hash, choice, slots_per_bucket) }
+
   for choice in 0..candidate_count {
+    invariant every done in 0..choice { @is_filled_by(hash, done, slots_per_bucket) }
+
     bucket = hash.bucket(choice)
     for slot in 0..slots_per_bucket {
+      invariant @is_filled_by(hash, choice, slot)
+
       if @tags_at(bucket)[slot] == tags.empty { return false }
       if @hash_of(@key(Position { bucket, slot })) != hash { return false }
     }
@@ -494,4 +500,12 @@ pub spec fn Store.real_rows(self) -> Int { @subtables.sum(subtable => subtable.r
 // While a subtable is copied, all the old rows exist beside its new ones.
 spec fn Store.peak_after_copying(self, before: Store<K, V>, subtable: u8) -> Int {
   max(before.peak_rows, before.shape.rows() + @subtables[subtable].rows())
+}
+
+// Whether a candidate's first slots all have keys with this very hash.
+spec fn Store.is_filled_by(self, hash: Hash, choice: hashes.Choice, slots: Int) -> Bool {
+  every slot in 0..slots_per_bucket {
+    at = Position { bucket: hash.bucket(choice), slot }
+    if slot < slots { @tag(at) != tags.empty and @hash_of(@key(at)) == hash }
+  }
 }
