@@ -51,6 +51,7 @@ pub fn Shape.grown(self) -> Shape {
 // Undoes the last doubling.
 pub fn Shape.shrunk(self) -> Shape? {
   claim if result is some(smaller) { smaller.grown() == self } else { self == smallest }
+  claim if result is some(smaller) { smaller.doublings() == @doublings() - 1 }
 
   if @large_count > 0 {
     Shape { small_rows: @small_rows, large_count: @large_count - 1 }
@@ -78,6 +79,8 @@ pub inline fn Shape.sweep<E>(self, visit: fn(u8, Size) fails E) fails E {
 
 // How many doublings lead from the smallest shape to this one.
 pub spec fn Shape.doublings(self) -> Int {
+  opaque
+
   subtable_count * @small_rows.trailing_zeros() + @large_count
 }
 

@@ -319,6 +319,7 @@ pub fn Store.grow(edit self) {
 
 // Halves the subtable that doubled last. Each two of its rows that merge must fit in one.
 pub fn Store.shrink(edit self) {
+  claim @shape.doublings() == (old @shape).doublings() - 1
   claim @shape.grown() == old @shape and @keeps_entries_of(old self)
   claim @peak_rows == @peak_after_copying(old self, (old @shape).last_doubled())
   claim every other: u8 {

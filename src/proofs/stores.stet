@@ -152,43 +152,105 @@ proof fn resizing_keeps_entries<K: SlotKey, V: Storable>(
     prove every cell: Cell {
       if after.held(cell) is some(entry) { after.is_home(entry.key, cell.place, entry.tag) }
     } by {
-      unfold after.held(cell)
-      if after.held(cell) is some(entry) {
-        spec hash = before.hash_of(entry.key)
-        spec row = cell.place.row
-        if cell.place.subtable != number {
-          row_is_home(before, cell.place, cell.slot, entry)
-          home_stays(before.shape, after.shape, hash, cell.place, entry.tag)
-        } else if now.rows() > was.rows() {
-          spec lower = Place {
-            subtable: number,
-            row: if row < was.rows() { row } else { row - was.rows() },
-          }
-
-          row_is_home(before, lower, cell.slot, entry)
-          home_splits(before.shape, after.shape, hash, lower, cell.place, entry.tag)
-        } else {
-          spec source = Place {
-            subtable: number,
-            row: if was.row_has(row, entry) { row } else { row + now.rows() },
-          }
-
-          prove was.row_has(source.row, entry)
-          prove every slot in 0..8 {
-            if identical(was.entry(source.row, slot), entry) {
-              before.is_home(entry.key, source, entry.tag)
-            }
-          } by {
-            row_is_home(before, source, slot, entry)
-          }
-
-          home_merges(before.shape, after.shape, hash, source, cell.place, entry.tag)
-        }
+      if cell.place.subtable != number {
+        other_entry_is_home(before, after, cell)
+      } else if now.is_merged_from(was) {
+        merged_entry_is_home(before, after, cell)
+      } else {
+        split_entry_is_home(before, after, cell)
       }
     }
 
     unfold after.is_sound()
   }
+}
+
+proof fn other_entry_is_home<K: SlotKey, V: Storable>(
+  before: Store<K, V>,
+  after: Store<K, V>,
+  cell: Cell,
+) {
+  require before.is_sound(), after.seed == before.seed
+  require identical(after.subtables[cell.place.subtable], before.subtables[cell.place.subtable])
+  claim if after.held(cell) is some(entry) { after.is_home(entry.key, cell.place, entry.tag) }
+
+  unfold after.held(cell)
+  if after.held(cell) is some(entry) {
+    row_is_home(before, cell.place, cell.slot, entry)
+    home_stays(before.shape, after.shape, before.hash_of(entry.key), cell.place, entry.tag)
+  }
+}
+
+proof fn merged_entry_is_home<K: SlotKey, V: Storable>(
+  before: Store<K, V>,
+  after: Store<K, V>,
+  cell: Cell,
+) {
+  spec was = before.subtables[cell.place.subtable]
+  spec now = after.subtables[cell.place.subtable]
+
+  require before.is_sound(), after.seed == before.seed, now.is_merged_from(was)
+
+  claim if after.held(cell) is some(entry) { after.is_home(entry.key, cell.place, entry.tag) }
+
+  unfold after.held(cell)
+  if after.held(cell) is some(entry) {
+    spec row = cell.place.row
+    spec source = Place {
+      ..cell.place,
+      row: if was.row_has(row, entry) { row } else { row + now.rows() },
+    }
+
+    prove was.row_has(source.row, entry)
+    prove every slot in 0..8 {
+      if identical(was.entry(source.row, slot), entry) {
+        before.is_home(entry.key, source, entry.tag)
+      }
+    } by {
+      row_is_home(before, source, slot, entry)
+    }
+
+    home_merges(before.shape, after.shape, before.hash_of(entry.key), source, cell.place, entry.tag)
+  }
+}
+
+proof fn split_entry_is_home<K: SlotKey, V: Storable>(
+  before: Store<K, V>,
+  after: Store<K, V>,
+  cell: Cell,
+) {
+  spec was = before.subtables[cell.place.subtable]
+  spec now = after.subtables[cell.place.subtable]
+
+  require before.is_sound(), after.seed == before.seed
+  require now.is_split_from(was, (key, tag) => is_in_upper_half(key, tag, after.seed, now.rows()))
+
+  claim if after.held(cell) is some(entry) { after.is_home(entry.key, cell.place, entry.tag) }
+
+  unfold after.held(cell)
+  if after.held(cell) is some(entry) {
+    spec row = cell.place.row
+    spec half = before.shape.rows_of(cell.place.subtable)
+    spec hash = before.hash_of(entry.key)
+    spec lower = Place { ..cell.place, row: if row < half { row } else { row - half } }
+
+    prove was.rows() == half and now.rows() == 2 * half
+    prove is_in_upper_half(entry.key, entry.tag, after.seed, 2 * half) == (row >= half)
+    upper_half_follows_the_hash(before, entry.key, entry.tag, half)
+    row_is_home(before, lower, cell.slot, entry)
+    home_splits(before.shape, after.shape, hash, lower, cell.place, entry.tag)
+  }
+}
+
+proof fn upper_half_follows_the_hash<K: SlotKey, V: Storable>(
+  store: Store<K, V>,
+  key: K,
+  tag: u8,
+  half: Size,
+) {
+  require 0 < half <= 1 << 48
+  claim is_in_upper_half(key, tag, store.seed, 2 * half)
+    == (store.hash_of(key).starting_at(tag).bucket(0).row(2 * half - 1) >= half)
 }
 
 proof fn row_is_home<K: SlotKey, V: Storable>(
