@@ -107,7 +107,6 @@ fn agrees_with_a_plain_map<K: Hashable + Key + Copy>(options: Options, steps: [S
 pub fn int_keys_agree(options: Options, steps: [Step<Int>]) -> Bool {
   claim result
 
-  proof traits.integer_keys_are_lawful(options.seed)
   agrees_with_a_plain_map(options, steps)
 }
 

@@ -100,7 +100,7 @@ NoRoom is Shown {
 pub fn SliverMap.new(options: Options = Options {}) -> SliverMap<K, V> {
   claim result.size == 0 and result.early_growths == 0 and result.options == options
   claim if traits.is_lawful<K>(options.seed) { result.is_valid() } by { starts_empty(result) }
-  claim every key: K { result.value_of(key) is none } by { starts_empty(result) }
+  claim every key: K { result.value_of(key) is none }
 
   SliverMap {
     options,
@@ -138,7 +138,6 @@ inline fn find_by_str<V: Storable>(
   proved require identical(probe, TextProbe(key, map.store.seed))
   claim if map.is_valid() { map.is_at(key, result) } by { found_is_value(map, key, result) }
 
-  proof lawful_key(map, key)
   map.store.find(Hash(probe.hash), stored => probe.finds(stored, key))
 }
 
@@ -194,7 +193,6 @@ pub inline fn SliverMap.put(edit self, take key: K, take value: V) -> ignorable 
   }
 
   earlier_growths = @early_growths
-  proof lawful_key(self, key)
   _ = @add(hash, K.Stored.pack(key, probe), value)
   proof one_key_changed(old self, self, old key, some(old value))
   if @early_growths == earlier_growths {
@@ -228,7 +226,6 @@ inline fn SliverMap.find_or_add(edit self, take key: K, take value: V) -> Positi
   (hash, probe) = @probe(key)
   @store.prefetch_candidates(hash)
   if @find(key, hash, probe) is some(position) { return position }
-  proof lawful_key(self, key)
   position = @add(hash, K.Stored.pack(key, probe), value)
   proof key_was_added(old self, self, old key, old value, position)
   position
@@ -405,9 +402,6 @@ fn SliverMap.shrink_after(edit self, removals: Size) {
   @keeps_room_above = none
   while @shrink_delay == 0
       and targets.is_time_to_shrink(@store.shape, @size, @options.spare_percent) {
-    invariant @store.keeps_entries_of(old @store)
-    invariant @store.shape.doublings() <= (old @store.shape).doublings()
-
     if thinning.thin_out(edit @store, edit @search) {
       @store.shrink()
       @band = targets.band(@store.shape, @options.spare_percent)
@@ -429,9 +423,7 @@ pub fn SliverMap.each<K: Hashable, V: Storable, E>(self, visit: fn(K, V) fails E
 pub fn SliverMap.memory(self) -> Memory {
   // The report is worked out from the shape, and agrees with the subtables that are really there.
   claim result.slots == 8 * @store.real_rows() by { stores.shape_counts_the_rows(@store) }
-  claim result.bytes == bytes_for<K, V>(@store.real_rows()) by {
-    stores.shape_counts_the_rows(@store)
-  }
+  claim result.bytes == bytes_for<K, V>(@store.real_rows())
 
   claim result.peak_bytes == bytes_for<K, V>(@store.peak_rows)
 

@@ -128,7 +128,6 @@ pub fn Search.free_slot_in<K: SlotKey, V: Storable>(
   @queue.clear()
   for at, bucket in buckets {
     invariant @queue.size == at and every done in 0..at { @queue[done].bucket == buckets[done] }
-    invariant every visit in @queue { visit.parent == no_parent and buckets.has(visit.bucket) }
 
     @queue.push(Visit { bucket, parent: no_parent, from_slot: 0, tag: 0 })
   }
@@ -157,6 +156,8 @@ fn Search.find_room<K: SlotKey, V: Storable>(edit self, store: Store<K, V>, clos
     decreases max_visits - next
     invariant 0 <= next <= @queue.size <= max_visits and is_tree(@queue, store)
     invariant has_only_roots_of(@queue, old @queue) and starts_with(@queue, old @queue)
+
+    // A second visit to a bucket can only find what the first did, so no path goes through one.
     invariant if store.is_sound() {
       is_explored(@queue, store, next, closed) and has_no_detours(@queue, store.shape, @queue.size)
     }
@@ -221,7 +222,6 @@ fn Search.queue_ways_out<K: SlotKey, V: Storable>(
   spec place = store.shape.place(from)
   for slot in 0..slots_per_bucket {
     invariant @queue.size <= old @queue.size + 2 * slot
-    invariant adds_children(old @queue, @queue, store, parent)
     invariant if store.is_sound() {
       adds_places(old @queue, @queue, store.shape, exits(store, place, closed, 2 * slot))
     }
@@ -230,8 +230,6 @@ fn Search.queue_ways_out<K: SlotKey, V: Storable>(
     if store.tags_at(from)[slot] == tags.empty { continue }
     hash = store.candidates_of(Position { bucket: from, slot })
     for choice in 1..candidate_count {
-      invariant @queue.size <= old @queue.size + 2 * slot + choice - 1
-      invariant adds_children(old @queue, @queue, store, parent)
       invariant if store.is_sound() {
         adds_places(
           old @queue,

@@ -46,8 +46,6 @@ pub simd fn spread_room<K: SlotKey, V: Storable>(edit store: Store<K, V>) {
   // It starts with the subtables that doubled longest ago, which are the fullest.
   var movers = [u16(0); rows_per_block]
   for turn in 1..=subtable_count - group_size {
-    invariant store.rearranges(old store)
-
     if surplus <= 0 { return }
     surplus -= drain(edit store, newest +% u8(turn), newest, edit movers)
   }
@@ -65,12 +63,7 @@ inline fn drain<K: SlotKey, V: Storable>(
   var moved = 0
   rows = store.subtables[source].rows()
   for start in 0..rows by rows_per_block {
-    invariant store.rearranges(old store)
-
     count = find_movers(store.subtables[source].tags[start..], source ^ newest, edit movers)
-    prove every at in 0..count { store.held(cell_of(source, start, movers[at])) is not none } by {
-      unfold store.held(cell_of(source, start, movers[at]))
-    }
 
     for next in -entry_lead..count {
       invariant store.rearranges(old store)
@@ -122,8 +115,6 @@ inline fn find_movers(rows: [Tags], distance: u8, edit movers: [u16]) -> Int {
 
     prove every lane in 0..64 {
       if has_bit(found, lane) { rows[row + lane / 8][lane % 8] != tags.empty }
-    } by {
-      halves_join(low_holes, high_holes)
     }
 
     // There's about one, so taking up to two without a branch is faster than taking all.

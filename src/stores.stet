@@ -183,7 +183,6 @@ pub inline fn Store.vacancy(self, hash: Hash) -> Position? {
     @tags_at(hash.bucket(2)),
   )
   if holes == 0 { return none }
-  prove holes >> 24 == (holes >> 16) & 0xff by bits
   spare_holes = holes & ((holes | 0x8080_8080) - 0x0101_0101)  // Each byte loses its lowest bit.
   lane = (if spare_holes == 0 { holes } else { spare_holes }).trailing_zeros()
   prove lane < 24 and has_bit32(holes, lane) by bits
@@ -208,8 +207,6 @@ pub fn Store.is_saturated(self, hash: Hash) -> Bool {
     == every choice in 0..candidate_count { @is_filled_by(hash, choice, slots_per_bucket) }
 
   for choice in 0..candidate_count {
-    invariant every done in 0..choice { @is_filled_by(hash, done, slots_per_bucket) }
-
     bucket = hash.bucket(choice)
     for slot in 0..slots_per_bucket {
       invariant @is_filled_by(hash, choice, slot)
@@ -293,8 +290,6 @@ pub fn Store.retain(edit self, keep: fn(K, edit V) -> Bool) -> Size {
   var removed = 0
   shape = copy @shape
   shape.sweep((subtable, row) => {
-    invariant @has_some_keys_of(old self, removed)
-
     spec before = self
     @subtables[subtable].prefetch_ahead_of(row)
     from_row = @subtables[subtable].retain_row(row, keep)

@@ -156,10 +156,6 @@ fn Subtable.split_into(edit self, edit larger: Subtable<K, V>, is_upper: fn(K, u
 
   rows = @rows()
   for row in 0..rows {
-    invariant @is_left_from(old self) and @is_empty_in(0, row)
-    invariant larger.is_split_from(old self, is_upper)
-    invariant has_same_total(self, larger, old self)
-
     for slot in 0..slots_per_bucket {
       invariant @is_left_from(old self) and @is_empty_in(0, row)
       invariant every done in 0..slot { @tags[row][done] == tags.empty }

@@ -39,12 +39,8 @@ pub simd fn thin_out<K: SlotKey, V: Storable>(
   subtable = store.shape.last_doubled()
   half = store.shape.rows_of(subtable) / 2
   for start in 0..half by pairs_per_block {
-    invariant store.rearranges(old store)
-
     end = min(start + pairs_per_block, half)
     for row in start..end {
-      invariant store.rearranges(old store)
-
       if row + prefetch_distance < half {
         prefetch_ways(store, Pair { subtable, row: row + prefetch_distance, half })
       }
@@ -54,13 +50,9 @@ pub simd fn thin_out<K: SlotKey, V: Storable>(
 
     for row in start..end { prefetch_detours(store, Pair { subtable, row, half }) }
     for row in start..end {
-      invariant store.rearranges(old store)
-
       pair = Pair { subtable, row, half }
       take_detours(edit store, pair)
       for _ in 0..excess(occupied(store, pair)) {
-        invariant store.rearranges(old store)
-
         buckets = [pair.bucket(0), pair.bucket(1)]
         if search.free_slot_in(edit store, buckets, closed: subtable) is none { return false }
       }
@@ -122,7 +114,6 @@ inline fn move_directly<K: SlotKey, V: Storable>(edit store: Store<K, V>, pair: 
   var open = masks.bitmask_x32(way => tags.zero_bytes(words[way]) != 0) & (u32(lanes) * both_ways)
   proof ways_are_of_lanes(lanes)
   while open != 0 and wanted > 0 {
-    invariant store.rearranges(old store)
     invariant every way in 0..32 {
       if has_bit32(open, way) { store.held(pair.cell(way % 16)) is not none }
     }
@@ -137,7 +128,6 @@ inline fn move_directly<K: SlotKey, V: Storable>(edit store: Store<K, V>, pair: 
 
     // Another entry of this pair may have taken the hole.
     slot = tags.first_empty(store.tags_at(hash.bucket(choice))) else continue
-    prove store.may_move(store.cell(from), store.shape.place(hash.bucket(choice)), hash.tag(choice))
     store.move(from, Position { bucket: hash.bucket(choice), slot }, hash.tag(choice))
     proof both_ways_close(open, way & 15)
     open &= ~(both_ways << (way & 15))

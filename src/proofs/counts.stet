@@ -8,7 +8,6 @@ pub proof fn counts_each_cell<K: SlotKey, V: Storable>(
 ) {
   claim if store.held(cell) is some(entry) { store.count(which) >= which.count_in(entry) }
 
-  unfold store.held(cell)
   if store.held(cell) is not none {
     subtables.counts_each_slot(
       store.subtables[cell.place.subtable],
@@ -16,8 +15,6 @@ pub proof fn counts_each_cell<K: SlotKey, V: Storable>(
       cell.slot,
       which,
     )
-    unfold store.count(which)
-    sum_without(store.subtables, cell.place.subtable, subtable => subtable.count(which))
   }
 }
 
@@ -38,8 +35,6 @@ pub proof fn counts_only_cells<K: SlotKey, V: Storable>(store: Store<K, V>, whic
 
     subtables.counts_only_slots(subtable, which)
   }
-
-  unfold store.count(which)
 }
 
 proof fn values_fit_in_key<K: SlotKey, V: Storable>(
@@ -60,23 +55,12 @@ proof fn values_fit_in_key<K: SlotKey, V: Storable>(
 
   spec first: Which<K, V> = :exactly(key, value)
   spec whole: Which<K, V> = :with_key(key)
-  prove every entry: Entry<K, V> {
-    first.count_in(entry) + second.count_in(entry) <= whole.count_in(entry)
-  } by {
-    unfold first.count_of(entry.key, some(entry.value))
-    unfold second.count_of(entry.key, some(entry.value))
-    unfold whole.count_of(entry.key, some(entry.value))
-  }
 
   prove every subtable in store.subtables {
     subtable.count(first) + subtable.count(second) <= subtable.count(whole)
   } by {
     subtables.parts_fit_in_whole(subtable, first, second, whole)
   }
-
-  unfold store.count(first)
-  unfold store.count(second)
-  unfold store.count(whole)
 }
 
 pub proof fn held_key_maps<K: SlotKey, V: Storable>(store: Store<K, V>, cell: Cell) {
@@ -86,8 +70,6 @@ pub proof fn held_key_maps<K: SlotKey, V: Storable>(store: Store<K, V>, cell: Ce
   if store.held(cell) is some(entry) {
     spec exactly: Which<K, V> = :exactly(entry.key, entry.value)
     counts_each_cell(store, cell, exactly)
-    unfold exactly.count_of(entry.key, some(entry.value))
-    unfold store.held(cell)
     values_fit_in_key(store, entry.key, entry.value, none)
     prove every other: V {
       identical(other, entry.value) or store.count(:exactly(entry.key, other)) == 0
@@ -109,11 +91,9 @@ proof fn is_in_a_lane<K: SlotKey, V: Storable>(store: Store<K, V>, cell: Cell, k
       and identical(store.key(position_of(hash, lane)), key)
   }
 
-  unfold store.is_sound()
   if store.held(cell) is some(entry) {
     home_is_chosen(store.shape, hash, cell.place, entry.tag)
     spec lane = 8 * choice_of(hash, entry.tag) + cell.slot
-    unfold store.held(cell)
     prove store.cell_of_lane(hash, lane) == cell
     prove store.cell(position_of(hash, lane)) == cell
     prove store.matches(hash, lane) and identical(store.key(position_of(hash, lane)), key)
@@ -138,7 +118,6 @@ proof fn search_is_complete<K: SlotKey, V: Storable>(store: Store<K, V>, key: K,
     store.has_key_in(store.cell(at), key)
   }
 
-  if found is some(at) { unfold store.held(store.cell(at)) }
   if store.is_sound() and is_missed {
     prove every cell: Cell { not store.has_key_in(cell, key) } by { is_in_a_lane(store, cell, key) }
     absent_key_counts_nothing(store, key)
@@ -235,7 +214,6 @@ pub proof fn only_that_key_changes<K: SlotKey, V: Storable>(
   }
 
   unfold Which<K, V>.all.count_of(key, was)
-  unfold Which<K, V>.all.count_of(key, now)
 }
 
 proof fn key_maps_anew<K: SlotKey, V: Storable>(

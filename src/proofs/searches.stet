@@ -164,9 +164,6 @@ proof fn empty_slot_has_no_exits<K: SlotKey, V: Storable>(
     exits(store, cell.place, closed, 2 * cell.slot + 2)
       == exits(store, cell.place, closed, 2 * cell.slot)
   }
-
-  unfold exits(store, cell.place, closed, 2 * cell.slot + 2)
-  unfold exits(store, cell.place, closed, 2 * cell.slot + 1)
 }
 
 proof fn next_exit<K: SlotKey, V: Storable>(
@@ -185,8 +182,6 @@ proof fn next_exit<K: SlotKey, V: Storable>(
       == exits(store, cell.place, closed, 2 * cell.slot + choice - 1)
         + if closed == to.subtable { [] } else { [to] }
   }
-
-  unfold exits(store, cell.place, closed, 2 * cell.slot + choice)
 }
 
 proof fn room_shows_fullness<K: SlotKey, V: Storable>(store: Store<K, V>, bucket: Address) {
@@ -207,12 +202,7 @@ proof fn stays_a_tree<K: SlotKey, V: Storable>(
 
 proof fn firsts_stay(before: [Visit], after: [Visit], shape: Shape) {
   require starts_with(after, before)
-  claim every at in 0..before.size {
-    is_first(after, shape, at) == is_first(before, shape, at)
-  } by {
-    unfold is_first(after, shape, at)
-    unfold is_first(before, shape, at)
-  }
+  claim every at in 0..before.size { is_first(after, shape, at) == is_first(before, shape, at) }
 }
 
 proof fn second_visit_finds_nothing<K: SlotKey, V: Storable>(
@@ -224,8 +214,6 @@ proof fn second_visit_finds_nothing<K: SlotKey, V: Storable>(
   require 0 <= next < queue.size, is_explored(queue, store, next, closed)
   claim is_first(queue, store.shape, next)
     or are_known(queue, store, exits(store, queue[next].place(store.shape), closed, ways_out))
-
-  unfold is_first(queue, store.shape, next)
 }
 
 proof fn room_is_found_by_a_first_visit<K: SlotKey, V: Storable>(
@@ -252,10 +240,7 @@ proof fn room_is_found_by_a_first_visit<K: SlotKey, V: Storable>(
 
   claim is_first(after, shape, next) and has_no_detours(after, shape, next + 1)
 
-  spec places = exits(store, before[next].place(shape), closed, ways_out)
   second_visit_finds_nothing(before, store, next, closed)
-  unfold are_known(before, store, places)
-  prove not is_full(store, places[best - before.size])
   firsts_stay(before, after, shape)
 }
 
@@ -267,15 +252,6 @@ proof fn known_places_stay<K: SlotKey, V: Storable>(
 ) {
   require starts_with(after, before), after.size <= max_visits, are_known(before, store, places)
   claim are_known(after, store, places)
-
-  unfold are_known(before, store, places)
-  unfold are_known(after, store, places)
-  prove every place in places {
-    if has_place(before, store.shape, place) { has_place(after, store.shape, place) }
-  } by {
-    unfold has_place(before, store.shape, place)
-    unfold has_place(after, store.shape, place)
-  }
 }
 
 proof fn stays_explored<K: SlotKey, V: Storable>(
@@ -304,16 +280,12 @@ proof fn stays_explored<K: SlotKey, V: Storable>(
   claim is_explored(after, store, next + 1, closed) and has_no_detours(after, shape, after.size)
 
   spec places = exits(store, before[next].place(shape), closed, ways_out)
-  prove starts_with(after, before)
   prove every at in 0..places.size {
     is_full(store, places[at]) and (after.size == max_visits or has_place(after, shape, places[at]))
   } by {
     prove longer[before.size + at].place(shape) == places[at]
-    prove after.size == max_visits or after[before.size + at].place(shape) == places[at]
-    unfold has_place(after, shape, places[at])
   }
 
-  prove are_known(after, store, places) by { unfold are_known(after, store, places) }
   prove every at in 0..next {
     are_known(after, store, exits(store, before[at].place(shape), closed, ways_out))
   } by {
@@ -325,10 +297,8 @@ proof fn stays_explored<K: SlotKey, V: Storable>(
   prove every at in before.size..after.size {
     is_first(before, shape, next) or not is_first(after, shape, at)
   } by {
-    unfold are_known(before, store, places)
     prove after[at].place(shape) == places[at - before.size]
     unfold has_place(before, shape, after[at].place(shape))
-    unfold is_first(after, shape, at)
   }
 }
 

@@ -3,9 +3,7 @@ part of slivers
 proof fn starts_empty<K: Hashable, V: Storable>(map: SliverMap<K, V>) {
   require every cell: stores.Cell { map.store.held(cell) is none }
   claim map.store.has_no_key_twice() and map.store.count(:all) == 0
-  claim every key: K { map.value_of(key) is none } by {
-    unfold map.store.value_of(map.form_of(key))
-  }
+  claim every key: K { map.value_of(key) is none }
 
   prove every which: subtables.Which<K.Stored, V> { map.store.count(which) == 0 } by {
     stores.counts_only_cells(map.store, which)
@@ -20,8 +18,6 @@ proof fn lawful_key<K: Hashable, V: Storable>(map: SliverMap<K, V>, key: K) {
       stored.is_key(key, probed.1) == identical(stored, map.form_of(key))
     }
   }
-
-  unfold traits.is_lawful<K>(map.store.seed)
 }
 
 proof fn found_is_value<K: Hashable, V: Storable>(map: SliverMap<K, V>, key: K, found: Position?) {
@@ -40,7 +36,6 @@ proof fn found_is_value<K: Hashable, V: Storable>(map: SliverMap<K, V>, key: K, 
   if found is some(at) and map.store.held(map.store.cell(at)) is some(entry) {
     stores.held_key_maps(map.store, map.store.cell(at))
     stores.maps_one_value(map.store, form, some(entry.value))
-    unfold map.store.held(map.store.cell(at))
   }
 }
 
@@ -60,7 +55,6 @@ proof fn one_key_changed<K: Hashable, V: Storable>(
 
   if before.is_valid() and after.store.changes_key(before.store, before.form_of(key), was, now) {
     stores.only_that_key_changes(before.store, after.store, before.form_of(key), now)
-    unfold traits.is_lawful<K>(before.store.seed)
   }
 }
 
@@ -132,7 +126,6 @@ proof fn absent_keys_stay_absent<K: Hashable, V: Storable>(
     if before.value_of(key) is none { after.value_of(key) is none }
   } by {
     stores.value_of_maps(before.store, before.form_of(key))
-    stores.value_of_maps(after.store, before.form_of(key))
   }
 }
 

@@ -18,14 +18,6 @@ spec fn cell_of(source: u8, start: Int, mover: u16) -> Cell {
   Cell { place: Place { subtable: source, row: start + mover / 8 }, slot: mover % 8 }
 }
 
-proof fn halves_join(low: u64, high: u64) {
-  require low < 1 << 32, high < 1 << 32
-  claim every lane in 0..32 { has_bit(low | (high <<% 32), lane) == has_bit(low, lane) } by bits
-  claim every lane in 32..64 {
-    has_bit(low | (high <<% 32), lane) == has_bit(high, lane - 32)
-  } by bits
-}
-
 proof fn lowest_bit_goes(mask: u64) {
   spec rest = mask & (mask -% 1)
 

@@ -30,13 +30,7 @@ proof fn one_slot_changed<K: SlotKey, V: Storable>(
 
   prove every other: Cell {
     other == cell or identical(after.held(other), before.held(other))
-  } by {
-    unfold after.held(other)
-    unfold before.held(other)
   }
-
-  unfold after.is_sound()
-  unfold before.is_sound()
 }
 
 // In a sound store, an entry's key and tag name its candidates.
@@ -45,7 +39,6 @@ pub proof fn renumbering_is_exact<K: SlotKey, V: Storable>(store: Store<K, V>, a
     store.are_candidates(store.hash_of(entry.key).starting_at(entry.tag), store.cell(at))
   }
 
-  unfold store.is_sound()
   if store.is_sound() and store.held(store.cell(at)) is some(entry) {
     home_names_all_homes(store.shape, store.hash_of(entry.key), store.cell(at).place, entry.tag)
   }
@@ -57,7 +50,6 @@ pub proof fn inferring_is_exact<K: SlotKey, V: Storable>(store: Store<K, V>, at:
     store.are_candidates(Hash.inferred(at.bucket, store.tag(at)), store.cell(at))
   }
 
-  unfold store.is_sound()
   renumbering_is_exact(store, at)
   if store.is_sound()
       and store.is_among_largest(at.bucket)
@@ -76,7 +68,6 @@ proof fn home_names_all_homes(shape: Shape, hash: Hash, place: Place, tag: u8) {
     shape.is_home(hash, shape.place(renumbered.bucket(step)), renumbered.tag(step))
   } by {
     hashes.starting_at_only_renumbers(hash, choice_of(hash, tag), step)
-    unfold shape.is_home(hash, shape.place(renumbered.bucket(step)), renumbered.tag(step))
   }
 
   home_is_chosen(shape, hash, place, tag)
@@ -94,9 +85,7 @@ proof fn home_is_chosen(shape: Shape, hash: Hash, place: Place, tag: u8) {
 
   claim tag == hash.tag(choice) and place == shape.place(hash.bucket(choice))
 
-  unfold shape.is_home(hash, place, tag)
   hashes.candidates_have_different_tags(hash)
-  cases choice
 }
 
 proof fn largest_home_names_all_homes(shape: Shape, hash: Hash, bucket: Address, tag: u8) {
@@ -160,8 +149,6 @@ proof fn resizing_keeps_entries<K: SlotKey, V: Storable>(
         split_entry_is_home(before, after, cell)
       }
     }
-
-    unfold after.is_sound()
   }
 }
 
@@ -174,7 +161,6 @@ proof fn other_entry_is_home<K: SlotKey, V: Storable>(
   require identical(after.subtables[cell.place.subtable], before.subtables[cell.place.subtable])
   claim if after.held(cell) is some(entry) { after.is_home(entry.key, cell.place, entry.tag) }
 
-  unfold after.held(cell)
   if after.held(cell) is some(entry) {
     row_is_home(before, cell.place, cell.slot, entry)
     home_stays(before.shape, after.shape, before.hash_of(entry.key), cell.place, entry.tag)
@@ -193,7 +179,6 @@ proof fn merged_entry_is_home<K: SlotKey, V: Storable>(
 
   claim if after.held(cell) is some(entry) { after.is_home(entry.key, cell.place, entry.tag) }
 
-  unfold after.held(cell)
   if after.held(cell) is some(entry) {
     spec row = cell.place.row
     spec source = Place {
@@ -201,7 +186,6 @@ proof fn merged_entry_is_home<K: SlotKey, V: Storable>(
       row: if was.row_has(row, entry) { row } else { row + now.rows() },
     }
 
-    prove was.row_has(source.row, entry)
     prove every slot in 0..8 {
       if identical(was.entry(source.row, slot), entry) {
         before.is_home(entry.key, source, entry.tag)
@@ -227,30 +211,16 @@ proof fn split_entry_is_home<K: SlotKey, V: Storable>(
 
   claim if after.held(cell) is some(entry) { after.is_home(entry.key, cell.place, entry.tag) }
 
-  unfold after.held(cell)
   if after.held(cell) is some(entry) {
     spec row = cell.place.row
     spec half = before.shape.rows_of(cell.place.subtable)
     spec hash = before.hash_of(entry.key)
     spec lower = Place { ..cell.place, row: if row < half { row } else { row - half } }
 
-    prove was.rows() == half and now.rows() == 2 * half
     prove is_in_upper_half(entry.key, entry.tag, after.seed, 2 * half) == (row >= half)
-    upper_half_follows_the_hash(before, entry.key, entry.tag, half)
     row_is_home(before, lower, cell.slot, entry)
     home_splits(before.shape, after.shape, hash, lower, cell.place, entry.tag)
   }
-}
-
-proof fn upper_half_follows_the_hash<K: SlotKey, V: Storable>(
-  store: Store<K, V>,
-  key: K,
-  tag: u8,
-  half: Size,
-) {
-  require 0 < half <= 1 << 48
-  claim is_in_upper_half(key, tag, store.seed, 2 * half)
-    == (store.hash_of(key).starting_at(tag).bucket(0).row(2 * half - 1) >= half)
 }
 
 proof fn row_is_home<K: SlotKey, V: Storable>(
@@ -264,7 +234,6 @@ proof fn row_is_home<K: SlotKey, V: Storable>(
     identical(store.subtables[place.subtable].entry(place.row, slot), entry)
   claim store.is_home(entry.key, place, entry.tag)
 
-  unfold store.is_sound()
   unfold store.held(Cell { place, slot })
 }
 
@@ -272,9 +241,6 @@ proof fn home_stays(before: Shape, after: Shape, hash: Hash, place: Place, tag: 
   require before.is_home(hash, place, tag),
     after.rows_of(place.subtable) == before.rows_of(place.subtable)
   claim after.is_home(hash, place, tag)
-
-  home_is_chosen(before, hash, place, tag)
-  unfold after.is_home(hash, place, tag)
 }
 
 proof fn home_splits(before: Shape, after: Shape, hash: Hash, from: Place, to: Place, tag: u8) {
@@ -306,7 +272,6 @@ proof fn home_merges(before: Shape, after: Shape, hash: Hash, from: Place, to: P
 
   home_is_chosen(before, hash, from, tag)
   hashes.doubling_splits_a_row_in_two(hash.bucket(choice_of(hash, tag)), half)
-  unfold after.is_home(hash, to, tag)
 }
 
 pub proof fn address_is_of_its_row(shape: Shape, subtable: u8, row: Size) {
@@ -317,8 +282,6 @@ pub proof fn address_is_of_its_row(shape: Shape, subtable: u8, row: Size) {
 pub proof fn candidate_is_home(shape: Shape, hash: Hash, bucket: Address) {
   require hash.has_candidate(bucket)
   claim shape.is_home(hash, shape.place(bucket), hash.tag_in(bucket))
-
-  unfold shape.is_home(hash, shape.place(bucket), hash.tag_in(bucket))
 }
 
 proof fn first_subtables_have_their_rows<K: SlotKey, V: Storable>(store: Store<K, V>, count: Int) {

@@ -18,8 +18,6 @@ pub proof fn one_slot_changes_counts<K: Storable, V: Storable>(
   }
 
   one_slot_changes_row(before, after, row, slot, which)
-  unfold after.count(which)
-  unfold before.count(which)
   sum_differs_at(
     range_list(0, before.rows()),
     row,
@@ -57,12 +55,8 @@ pub proof fn counts_each_slot<K: Storable, V: Storable>(
   require 0 <= row < subtable.rows()
   claim subtable.count(which) >= which.count_in(subtable.entry(row, slot))
 
-  prove subtable.count_in_row(row, which) >= which.count_in(subtable.entry(row, slot)) by {
-    unfold subtable.count_in_row(row, which)
-    cases slot
-  }
+  prove subtable.count_in_row(row, which) >= which.count_in(subtable.entry(row, slot))
 
-  unfold subtable.count(which)
   sum_without(range_list(0, subtable.rows()), row, other => subtable.count_in_row(other, which))
 }
 
@@ -123,15 +117,9 @@ proof fn new_value_keeps_keys<K: Storable, V: Storable>(
   require identical(after.entry(row, slot).key, before.entry(row, slot).key)
   claim after.has_some_keys_of(start, removed)
 
-  spec was = before.entry(row, slot)
-  spec now = after.entry(row, slot)
   one_slot_changes_counts(before, after, row, slot, :all)
-  unfold Which<K, V>.all.count_of(was.key, some(was.value))
-  unfold Which<K, V>.all.count_of(now.key, some(now.value))
   prove every key: K { after.count(:with_key(key)) == before.count(:with_key(key)) } by {
     one_slot_changes_counts(before, after, row, slot, :with_key(key))
-    unfold Which<K, V>.with_key(key).count_of(was.key, some(was.value))
-    unfold Which<K, V>.with_key(key).count_of(now.key, some(now.value))
   }
 }
 
@@ -147,9 +135,7 @@ proof fn removal_keeps_other_keys<K: Storable, V: Storable>(
   require before.tags[row][slot] != tags.empty, after.tags[row][slot] == tags.empty
   claim after.has_some_keys_of(start, removed + 1)
 
-  spec was = before.entry(row, slot)
   one_slot_changes_counts(before, after, row, slot, :all)
-  unfold Which<K, V>.all.count_of(was.key, some(was.value))
   prove every key: K { after.count(:with_key(key)) <= before.count(:with_key(key)) } by {
     one_slot_changes_counts(before, after, row, slot, :with_key(key))
   }

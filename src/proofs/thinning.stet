@@ -18,8 +18,6 @@ proof fn occupied_is_exact<K: SlotKey, V: Storable>(store: Store<K, V>, pair: Pa
   require pair.is_in(store.shape)
   claim every lane in 0..16 {
     has_bit(occupied(store, pair), lane) == (store.held(pair.cell(lane)) is not none)
-  } by {
-    unfold store.held(pair.cell(lane))
   }
 }
 
@@ -47,7 +45,6 @@ proof fn sides_are_the_two_rows(shape: Shape, pair: Pair) {
 
   twin_is_in_upper_half(pair.subtable, pair.row, pair.half)
   stores.address_is_of_its_row(shape, pair.subtable, pair.row)
-  prove pair.bucket(0) == Address(pair.subtable, pair.row)
 }
 
 proof fn twin_is_in_upper_half(subtable: u8, row: Size, half: Size) {
