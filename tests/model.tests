@@ -214,3 +214,28 @@ test "a refused key changes no entry, and the map stays within its overshoot" (
   expect slots <= 2048 * 110 / 100 and slots == 2048 + 8 * both.map.early_growths
   both.expect_agreement()
 }
+
+// The proofs leave out a key that's equal to others that aren't just like it.
+type Word { text: Text }
+
+Word is Equal {
+  fn equals(self, other: Word) -> Bool { @text.equals_no_case_ascii(other.text) }
+}
+
+Word is Storable, Hashable {
+  slot_bytes = 24
+  alignment = 8
+  fn blank() -> Word { Word { text: "" } }
+  fn hash(self, seed: u64) -> u64 { @text.lower_ascii().hash(seed) }
+}
+
+test "keys that are equal by their own test are one key" (seed: u64) {
+  var map = SliverMap<Word, Int>.new(Options { seed })
+  for n in 0..2500 { expect map.put(Word { text: "key {n}" }, n) is :added }
+  for n in 0..2500 {
+    expect map.put(Word { text: "KEY {n}" }, -n) is :replaced(earlier) and earlier == n
+  }
+
+  for n in 0..2500 { expect map.remove(Word { text: "Key {n}" }) == -n }
+  expect map.size == 0
+}
