@@ -28,7 +28,8 @@
 - After early growth, the map doesn't shrink until it has lost a sliver's worth of entries overall, or
   has since grown on target. A sliver is the slots that the next doubling would add.
 - After a shrink that found no room, the next waits for a sliver's worth of removals.
-- A search gives up after 512 buckets' entries have been tried, which is at most three moves deep.
+- A search gives up after 512 buckets' entries have been tried. For a new key, that's at most three
+  moves deep.
 - A map with fewer than 2,048 entries measures its overshoot as if it had 2,048.
 - A refused `put` drops its key and value. Any early growth that it tried stays, and is counted.
 - A map can't be copied. Filling another from `each` or `retain` must work, even with the same seed.
