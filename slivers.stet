@@ -294,6 +294,11 @@ inline fn SliverMap.add(edit self, hash: Hash, take key: K.Stored, take value: V
   claim if fails :overshoot_reached { not @may_overshoot() }
   claim if fails :too_many_with_same_hash { @store.is_saturated(hash) }
 
+  // A key that has a hole waiting for it is accepted, with no early growth.
+  claim if old @size < old @band.grows_from and not (old @store).is_crowded(hash) {
+    succeeds and @early_growths == old @early_growths
+  }
+
   if @size >= @band.grows_from
       and targets.is_time_to_grow(@store.shape, @size, @options.spare_percent) {
     @grow()
@@ -320,6 +325,7 @@ fn SliverMap.grow(edit self) {
 // Frees a slot for a key whose candidate buckets are all full.
 simd fn SliverMap.make_room(edit self, hash: Hash) -> Position fails NoRoom {
   proved require @store.is_crowded(hash)
+  claim never uses Store.grow except [SliverMap.grow_early]
   claim @store.keeps_entries_of(old @store)
   claim if succeeds { hash.has_candidate(result.bucket) }
   claim @early_growths >= old @early_growths
