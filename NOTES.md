@@ -33,5 +33,7 @@
 - A map with fewer than 2,048 entries measures its overshoot as if it had 2,048.
 - A refused `put` drops its key and value. Any early growth that it tried stays, and is counted.
 - A map can't be copied. Filling another from `each` or `retain` must work, even with the same seed.
-  With a target below the default, that order may make the second map grow early.
+  That order may make the second map grow early, though at the default target it very seldom does.
+- Dropping entries by their turn in `each` or `retain`, as a cache might, must not get keys refused.
+  It empties whole buckets, so the map may grow early, to about 5% spare, or 9% if it's small.
 - `retain` may halve many subtables in one call, but one after another.

@@ -56,6 +56,9 @@ pub unique type SliverMap<K: Hashable, V: Storable> {
 
   // After a shrink has found no room, the next one waits for this many removals.
   shrink_delay: Int,
+
+  // The sum of the hashes of all the keys that were ever added, which is only for `shuffle`.
+  added_hashes: u64,
 }
   claim @band == targets.band(@store.shape, @options.spare_percent)
 
@@ -111,6 +114,7 @@ pub fn SliverMap.new(options: Options = Options {}) -> SliverMap<K, V> {
     early_growths: 0,
     keeps_room_above: none,
     shrink_delay: 0,
+    added_hashes: 0,
   }
 }
 
@@ -311,6 +315,7 @@ inline fn SliverMap.add(edit self, hash: Hash, take key: K.Stored, take value: V
   proof stores.candidate_is_home(@store.shape, hash, position.bucket)
   @store.fill(position, Entry { tag: hash.tag_in(position.bucket), key, value })
   @size += 1
+  @added_hashes +%= hash.bits
   position
 }
 
@@ -389,7 +394,7 @@ pub fn SliverMap.retain(edit self, keep: fn(K, edit V) -> Bool) {
   }
 
   var scratch = K.blank()
-  removals = @store.retain((stored, edit value) => {
+  removals = @store.retain(@shuffle(), (stored, edit value) => {
     stored.unpack(edit scratch)
     keep(stored.lend(scratch), edit value)
   })
@@ -420,11 +425,16 @@ fn SliverMap.shrink_after(edit self, removals: Size) {
 // Calls `visit` with each entry, in no particular order. It stops at the first call that fails.
 pub fn SliverMap.each<K: Hashable, V: Storable, E>(self, visit: fn(K, V) fails E) fails E {
   var scratch = K.blank()
-  @store.each((stored, value) => {
+  @store.each(@shuffle(), (stored, value) => {
     stored.unpack(edit scratch)
     visit(stored.lend(scratch), value)
   })
 }
+
+// Chooses the order of `each` and `retain`, which has to change whenever the keys do. Otherwise a
+// caller that keeps dropping the first entries would always empty the same buckets. The rest would
+// fill with keys that have no way into those, until no search could find room.
+fn SliverMap.shuffle(self) -> u64 { @added_hashes +% u64(@size) }
 
 pub fn SliverMap.memory(self) -> Memory {
   // The report is worked out from the shape, and agrees with the subtables that are really there.

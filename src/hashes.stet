@@ -74,7 +74,7 @@ fn all_offsets() -> [[u64; 4]; 256] {
   all
 }
 
-pub type Hash { bits: u64, first_tag: u8 }
+pub type Hash { pub readonly bits: u64, first_tag: u8 }
 
 // Mixes the bits first, so that a key's own hash only has to differ from those of other keys.
 pub inline fn Hash.new(unmixed: u64) -> Hash {

@@ -1,5 +1,6 @@
 // The sizes of all the subtables. They double in turn from the first to the last, and halve in the
 // opposite order, so two numbers describe them all.
+import splitmix
 import ./hashes { Address, Hash, subtable_count }
 import ./tags { slots_per_bucket }
 
@@ -65,12 +66,29 @@ pub fn Shape.shrunk(self) -> Shape? {
 // Visits every row of every subtable, taking from all of the subtables in proportion to their
 // sizes. Going through one at a time would yield long runs of keys whose candidates are in the same
 // few subtables, and a second map that was filled in that order would have no room for them.
-pub inline fn Shape.sweep<E>(self, visit: fn(u8, Size) fails E) fails E {
+//
+// `shuffle` chooses the order of the subtables, and the row that each starts from. So the rows that
+// come early with one shuffle are no likelier than others to come early with another.
+pub inline fn Shape.sweep<E>(self, shuffle: u64, visit: fn(u8, Size) fails E) fails E {
+  var order = [u8(0); subtable_count]
+  for turn in 0..subtable_count { order[turn] = u8(turn) }
+
   for round in 0..@small_rows {
+    var state = shuffle  // Every round draws the same numbers.
     for turn in 0..subtable_count {
-      subtable = u8(turn).reverse_bits()
+      drawn = splitmix.next(edit state)
+
+      // The order is shuffled as it's needed, since a caller may only want one entry.
+      if round == 0 {
+        order.swap(turn, turn + Int(drawn.mul_high(u64(subtable_count - turn))))
+      }
+
+      subtable = order[turn]
       share = if subtable < @large_count { 2 } else { 1 }
-      for row in share * round..share * (round + 1) { visit(subtable, row) }
+      last_row = u64(share * @small_rows - 1)
+      for step in share * round..share * (round + 1) {
+        visit(subtable, Int((drawn +% u64(step)) & last_row))
+      }
     }
   }
 }

@@ -12,10 +12,10 @@ test "each doubling adds at most a 256th, and can be undone" {
   expect shape.slots() == 8 * 2048
 }
 
-test "a sweep visits each row once" (large_count: u8) {
-  shape = Shape { small_rows: 4, large_count }
+test "a sweep visits each row once" (large_count: u8, is_small: Bool, shuffle: u64) {
+  shape = Shape { small_rows: if is_small { 1 } else { 4 }, large_count }
   var seen = Set<(u8, Size)>()
-  shape.sweep((subtable, row) => {
+  shape.sweep(shuffle, (subtable, row) => {
     expect row < shape.rows_of(subtable) and not seen.has((subtable, row))
     seen.add((subtable, row))
   })

@@ -271,8 +271,8 @@ pub inline fn Store.move(edit self, from: Position, to: Position, tag: u8) {
   @fill(to, Entry { tag, key, value })
 }
 
-pub fn Store.each<K: SlotKey, V: Storable, E>(self, visit: fn(K, V) fails E) fails E {
-  @shape.sweep((subtable, row) => {
+pub fn Store.each<K: SlotKey, V: Storable, E>(self, shuffle: u64, visit: fn(K, V) fails E) fails E {
+  @shape.sweep(shuffle, (subtable, row) => {
     source = @subtables[subtable]
     source.prefetch_ahead_of(row)
     for slot in 0..slots_per_bucket {
@@ -284,12 +284,12 @@ pub fn Store.each<K: SlotKey, V: Storable, E>(self, visit: fn(K, V) fails E) fai
 }
 
 // Returns the number of entries that it removed.
-pub fn Store.retain(edit self, keep: fn(K, edit V) -> Bool) -> Size {
+pub fn Store.retain(edit self, shuffle: u64, keep: fn(K, edit V) -> Bool) -> Size {
   claim @has_some_keys_of(old self, removed: result)
 
   var removed = 0
   shape = copy @shape
-  shape.sweep((subtable, row) => {
+  shape.sweep(shuffle, (subtable, row) => {
     spec before = self
     @subtables[subtable].prefetch_ahead_of(row)
     from_row = @subtables[subtable].retain_row(row, keep)
