@@ -14,6 +14,7 @@ fn main() {
   longest_short = measured<Text, u16>(2_000_000, n => key_of_size(22, n), 1)
   shortest_long = measured<Text, u16>(2_000_000, n => key_of_size(23, n), 1, pointed_to: 32 + 32)
   long = measured<Text, u16>(2_000_000, n => key_of_size(64, n), 1, pointed_to: 64 + 32)
+  cut = measured<Text, u16>(500_000, n => key_cut_from_line(32, n), 1, pointed_to: 32 + 32)
 
   // 12 million entries of 17 bytes, with 5% to spare and one subtable being copied.
   if numbers.memory().peak_bytes > 12_000_000 * 17 * 1055 / 1000 { panic("it's over its target") }
@@ -21,12 +22,18 @@ fn main() {
     if numbers.get(key) != 7 { panic("key {key} was lost") }
   }
 
-  texts = words.size + longest_short.size + shortest_long.size + long.size
+  texts = words.size + longest_short.size + shortest_long.size + long.size + cut.size
   Console.print("kept {numbers.size + packed.size + padded.size + texts} entries")
 }
 
-// The copy has no spare capacity, which a long key would keep.
-fn key_of_size(size: Size, n: Int) -> Text { copy n.zero_pad(size)[..] }
+fn key_of_size(size: Size, n: Int) -> Text { n.zero_pad(size) }
+
+// The key still has room for the whole line.
+fn key_cut_from_line(size: Size, n: Int) -> Text {
+  var line = key_of_size(size, n).pad_end(2000)
+  line.truncate(size)
+  line
+}
 
 // `pointed_to` is the bytes that each key has outside its slot, which the map doesn't report.
 fn measured<K: Hashable, V: Storable + Copy>(
