@@ -109,10 +109,11 @@ pub inline fn TextProbe.pack(self, text: Str) -> PackedText {
   if text.size <= max_short_size { @short.packed() } else { @boxed(text) }
 }
 
-fn TextProbe.boxed(self, take text: Text) -> PackedText {
+// It copies the text, since the caller's own may have any amount of spare capacity.
+fn TextProbe.boxed(self, text: Str) -> PackedText {
   proved require text.size > max_short_size
 
-  PackedText { form: :long(@hash, Box.of(text)) }
+  PackedText { form: :long(@hash, Box.of(copy text)) }
 }
 
 pub PackedText is Storable, SlotKey, KeyForm<Text> {
@@ -137,9 +138,7 @@ pub PackedText is Storable, SlotKey, KeyForm<Text> {
 
   inline fn is_key(self, key: Text, probe: TextProbe) -> Bool { probe.finds(self, key) }
 
-  inline fn pack(take key: Text, probe: TextProbe) -> PackedText {
-    if key.size <= max_short_size { probe.short.packed() } else { probe.boxed(key) }
-  }
+  inline fn pack(take key: Text, probe: TextProbe) -> PackedText { probe.pack(key) }
 
   spec fn packed_form(key: Text, probe: TextProbe) -> PackedText { probe.pack(key) }
 
