@@ -170,6 +170,36 @@ test "a shrink that finds no room loses nothing, and is tried again later" {
   expect failed_shrinks > 0 and map.memory().slots == 2048
 }
 
+fn first_bucket(family: Int, seed: u64) -> hashes.Address { Hash(family.hash(seed)).bucket(0) }
+
+// Returns a family whose first bucket merges with family 0's when its subtable halves to this many
+// rows. If both have 24 members, that halving can't find room.
+fn rival_family(rows: Size, seed: u64) -> Int {
+  wanted = first_bucket(0, seed).twin(rows)
+  last_row = 2 * rows - 1
+  var family = 0
+  loop {
+    family += 1
+    bucket = first_bucket(family, seed)
+    if bucket.subtable() == wanted.subtable() and bucket.row(last_row) == wanted.row(last_row) {
+      return family
+    }
+  }
+}
+
+test "a map that's emptied soon after a shrink found no room gives its memory back" {
+  var map = SliverMap<Member, Int>.new(Options { spare_percent: 100 })
+  for n in 1..=17_000 { map.put(Member { family: -n, number: 0 }, 0) }
+  for family in [0, rival_family(rows: 8, seed: 0)] {
+    for number in 0..24 { map.put(Member { family, number }, 0) }
+  }
+
+  map.retain((member, edit _value) => member.family >= 0)
+  expect map.size == 48 and map.memory().slots > 8 * 2048
+  map.retain((_, edit _value) => false)
+  expect map.memory().slots == 2048
+}
+
 test "get_or_insert counts in place while the map grows" {
   var counts = SliverMap<Int, Int>.new()
   for n in 0..9000 { counts.get_or_insert(n % 3000, 10) += 1 }
