@@ -200,6 +200,39 @@ test "a map that's emptied soon after a shrink found no room gives its memory ba
   expect map.memory().slots == 2048
 }
 
+type Level = Int where 0 <= it <= 3
+type Leftover = Int where 0 <= it <= 40
+
+// The rivals make shrinks fail, and may make the map grow early or be refused.
+test "an emptied map is as small as a new one, whatever held it back" (
+  level: Level,
+  leftover: Leftover,
+  are_rivals_first: Bool,
+  is_by_retain: Bool,
+  seed: u64,
+) {
+  set_time_limit(120s)
+  rows: Size = 1 << level
+  families = [0, rival_family(rows, seed)]
+  rivals = List.filled_by(48, n => Member { family: families[n / 24], number: n })
+  loners = List.filled_by(2100 * rows, n => Member { family: -1 - n, number: 0 })
+  var map = SliverMap<Member, Int>.new(Options { spare_percent: 100, seed })
+  empty = map.memory()
+  for member in if are_rivals_first { rivals + loners } else { loners + rivals } {
+    _ = map.put(member, 0) catch :overshoot_reached { expect member.family >= 0 }
+  }
+
+  map.retain((member, edit _value) => member.family >= -leftover)
+  if is_by_retain {
+    map.retain((_, edit _value) => false)
+  } else {
+    for member in loners[..leftover] { map.remove(member) }
+    for member in rivals { map.remove(member) }
+  }
+
+  expect map.size == 0 and map.memory().bytes == empty.bytes
+}
+
 test "get_or_insert counts in place while the map grows" {
   var counts = SliverMap<Int, Int>.new()
   for n in 0..9000 { counts.get_or_insert(n % 3000, 10) += 1 }
