@@ -27,7 +27,8 @@
   removals the map may be over by up to a 256th, and one key coming and going never resizes it twice.
 - After early growth, the map doesn't shrink until it has lost a sliver's worth of entries overall, or
   has since grown on target. A sliver is the slots that the next doubling would add.
-- After a shrink that found no room, the next waits for a sliver's worth of removals.
+- After a shrink that found no room, the next waits for a sliver's worth of removals, or half as many
+  as there are entries if that's fewer. So a map that's been emptied is as small as a new one.
 - A search gives up after 512 buckets' entries have been tried. For a new key, that's at most three
   moves deep.
 - A map with fewer than 2,048 entries measures its overshoot as if it had 2,048.

@@ -417,7 +417,8 @@ fn SliverMap.shrink_after(edit self, removals: Size) {
       @store.shrink()
       @band = targets.band(@store.shape, @options.spare_percent)
     } else {
-      @shrink_delay = @store.shape.sliver()
+      // The wait has to end before the entries run out. There are some, or there'd have been room.
+      @shrink_delay = min(@store.shape.sliver(), @size.ceil_div(2))
     }
   }
 }

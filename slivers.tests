@@ -200,6 +200,14 @@ test "a map that's emptied soon after a shrink found no room gives its memory ba
   expect map.memory().slots == 2048
 }
 
+// A key with a hash of its own can still have the same three buckets as a family.
+fn is_shut_out_by_rivals(map: SliverMap<Member, Int>, member: Member) -> Bool {
+  (hash, _) = map.probe(member)
+  List
+    .filled_by(24, lane => Position { bucket: hash.bucket(lane / 8), slot: lane % 8 })
+    .all(at => map.store.key(at).key.family >= 0)
+}
+
 type Level = Int where 0 <= it <= 3
 type Leftover = Int where 0 <= it <= 40
 
@@ -219,7 +227,9 @@ test "an emptied map is as small as a new one, whatever held it back" (
   var map = SliverMap<Member, Int>.new(Options { spare_percent: 100, seed })
   empty = map.memory()
   for member in if are_rivals_first { rivals + loners } else { loners + rivals } {
-    _ = map.put(member, 0) catch :overshoot_reached { expect member.family >= 0 }
+    _ = map.put(member, 0) catch :overshoot_reached {
+      expect member.family >= 0 or is_shut_out_by_rivals(map, member)
+    }
   }
 
   map.retain((member, edit _value) => member.family >= -leftover)
