@@ -33,8 +33,9 @@ fn set_by_get<K: Hashable>(edit map: SliverMap<K, Int>, key: K, value: Int) {
   }
 }
 
-fn add_one<K: Hashable + Copy>(edit map: SliverMap<K, Int>, key: K) fails slivers.NoRoom {
-  spec count = ((old map).value_of(key) else 0) + 1
+fn add_one<K: Hashable + Copy>(edit map: SliverMap<K, Int>, key: K, start: Int)
+    fails slivers.NoRoom {
+  spec count = ((old map).value_of(key) else start) + 1
 
   proved require map.is_valid()
   claim if succeeds {
@@ -43,14 +44,14 @@ fn add_one<K: Hashable + Copy>(edit map: SliverMap<K, Int>, key: K) fails sliver
     map.has_entries_of(old map)
   }
 
-  edit lent = map.get_or_insert(key, 0)
+  edit lent = map.get_or_insert(key, start)
   spec inserted = map
   lent += 1
   proof slivers.writing_changes_one_key(inserted, map, key, lent)
 }
 
-pub fn add_one_by_str(edit map: SliverMap<Text, Int>, key: Str) fails slivers.NoRoom {
-  spec count = ((old map).value_of(key) else 0) + 1
+pub fn add_one_by_str(edit map: SliverMap<Text, Int>, key: Str, start: Int) fails slivers.NoRoom {
+  spec count = ((old map).value_of(key) else start) + 1
 
   proved require map.is_valid()
   claim if succeeds {
@@ -59,13 +60,13 @@ pub fn add_one_by_str(edit map: SliverMap<Text, Int>, key: Str) fails slivers.No
     map.has_entries_of(old map)
   }
 
-  edit lent = slivers.get_or_insert_by_str(edit map, key, 0)
+  edit lent = slivers.get_or_insert_by_str(edit map, key, start)
   spec inserted = map
   lent += 1
   proof slivers.writing_changes_one_key(inserted, map, key, lent)
 }
 
-pub type Step<K> = put(K, Int) | set(K, Int) | add_one(K) | remove(K) | get(K)
+pub type Step<K> = put(K, Int) | set(K, Int) | add_one(K, Int) | remove(K) | get(K)
 
 // Takes any steps on a new map and on the prelude's Map, and returns whether they gave the same
 // answers.
@@ -88,9 +89,9 @@ fn agrees_with_a_plain_map<K: Hashable + Key + Copy>(options: Options, steps: [S
         set_by_get(edit map, key, value)
         if plain.has(key) { plain[key] = value }
       }
-      :add_one(key) => {
-        add_one(edit map, key) catch _ { continue }
-        plain[key] = (plain.get(key) else 0) + 1
+      :add_one(key, start) => {
+        add_one(edit map, key, start) catch _ { continue }
+        plain[key] = (plain.get(key) else start) + 1
       }
       :remove(key) => if map.remove(key) != plain.swap_remove(key) { return false }
       :get(key) => if map.get(key) != plain.get(key) or map.has(key) != plain.has(key) {
