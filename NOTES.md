@@ -11,6 +11,11 @@
   65,536 slots, every second doubling is followed by a search's first move for many full buckets at
   once, so that call reads up to all of the map's tags. A key whose buckets are still full gets a
   breadth-first search of its own.
+- **Must the map stand up to keys that an attacker chooses?** It's taken not to, and the default seed
+  is 0. About 25 chosen Ints, found in 30 ms, push a map of 10,000 to its overshoot and get a key
+  refused. The alternative is a keyed hash and a random seed, which is slower and needs a port.
+- **Should a map with a target of 0 keep some room when it shrinks?** It's taken not to, so it may have
+  to grow again at once. The alternative is to shrink as if the target were 1.
 
 ## Rules that must always hold
 1. No entry is lost, doubled or changed, however it's moved: the map answers as a plain map would.
@@ -24,7 +29,8 @@
 - There's no `reserve`, since that would be growth ahead of the target with no failed search.
 - The target is for the map at rest. The peak is higher by the one subtable that was being copied.
 - A subtable is halved only once the map would still be over its target without it. So after
-  removals the map may be over by up to a 256th, and one key coming and going never resizes it twice.
+  removals the map may be over by up to a 256th, and one key coming and going only resizes it twice
+  if a search fails. With a target of 0, a halving may be undone by early growth at the next `put`.
 - After early growth, the map doesn't shrink until it has lost a sliver's worth of entries overall, or
   has since grown on target. A sliver is the slots that the next doubling would add.
 - After a shrink that found no room, the next waits for a sliver's worth of removals, or half as many
