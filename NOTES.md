@@ -1,21 +1,11 @@
 # Notes
 
 ## Open questions about the spec
-- **What is spare space a share of?** It's taken as a share of the entries: a target of 5% allows
-  105 slots for every 100 entries.
-- **Does the map shrink?** The spec only speaks of growing, but it asks for memory close to what the
-  entries need. So removals halve subtables, one at a time.
-- **What if growing can't make room?** Keys that share one hash have the same candidate buckets at
-  every size. The map refuses such a key, and doesn't grow until the job is killed.
-- **Must each move toward new room wait for a key that needs it?** It's taken not to. In a map of over
-  65,536 slots, every second doubling is followed by a search's first move for many full buckets at
-  once, so that call reads up to all of the map's tags. A key whose buckets are still full gets a
-  breadth-first search of its own.
-- **Must the map stand up to keys that an attacker chooses?** It's taken not to, and the default seed
-  is 0. About 25 chosen Ints, found in 30 ms, push a map of 10,000 to its overshoot and get a key
-  refused. The alternative is a keyed hash and a random seed, which is slower and needs a port.
-- **Should a map with a target of 0 keep some room when it shrinks?** It's taken not to, so it may have
-  to grow again at once. The alternative is to shrink as if the target were 1.
+- **Does the peak count a new key during the doubling that it causes?** It's taken not to, since the
+  key isn't stored until the copy is over. The doubling still needs room for both under a ceiling.
+- **Is it early growth if a search fails while a map is catching up?** It's taken to be, since catching
+  up is one doubling for each new key. So a second doubling for that key is reported as early, though
+  the map may still be behind its target.
 
 ## Rules that must always hold
 1. No entry is lost, doubled or changed, however it's moved: the map answers as a plain map would.
@@ -23,9 +13,24 @@
 3. No more than one subtable is being copied at any time.
 4. No subtable is more than twice the size of another.
 5. The map grows ahead of its target only after a placement search fails, and always reports it.
-6. The current and peak memory that the map reports are what it really holds and held.
+6. The current and peak memory that the map reports are what it really holds and held. The current
+   bytes are exactly those of the slots, the fixed parts and the keys that it holds now.
+7. While a ceiling is set, the counted bytes never pass it, even while a subtable is being copied.
+8. A refusal loses and changes no entry. A key is refused for the ceiling only if its bytes don't fit,
+   or its search failed and a doubling doesn't fit.
+9. Replacing, changing or removing an existing entry always works.
 
 ## Other rules that a user would notice
+- Spare space is a share of the entries: a target of 5% allows 105 slots for every 100 entries.
+- The map shrinks: removals halve subtables, one at a time.
+- Keys that share one hash have the same candidate buckets at every size, so the map refuses one that
+  growing can't make room for. Keys with a poor hash may crowd out another key too.
+- A move toward new room needn't wait for a key that needs it. In a map of over 65,536 slots, every
+  second doubling is followed by a search's first move for many full buckets at once, so that call
+  reads up to all of the map's tags. A key whose buckets are still full gets a search of its own.
+- The map needn't stand up to keys that an attacker chooses, and the default seed is 0. About 25 chosen
+  Ints push a map of 10,000 to its overshoot and get a key refused.
+- A map with a target of 0 keeps no room when it shrinks, so it may have to grow again at once.
 - There's no `reserve`, since that would be growth ahead of the target with no failed search.
 - The target is for the map at rest. The peak is higher by the one subtable that was being copied.
 - A subtable is halved only once the map would still be over its target without it. So after
@@ -38,7 +43,10 @@
 - A search gives up after 512 buckets' entries have been tried. For a new key, that's at most three
   moves deep.
 - A map with fewer than 2,048 entries measures its overshoot as if it had 2,048.
-- A refused `put` drops its key and value. Any early growth that it tried stays, and is counted.
+- A refused call drops its key and value, unless it's `put_or_hand_back`. Any early growth that it
+  tried stays, and is counted.
+- Setting, changing or lifting a ceiling resizes nothing. A doubling that was held back waits for a new
+  key, and a halving waits for a removal.
 - A map can't be copied. Filling another from `each` or `retain` must work, even with the same seed.
   That order may make the second map grow early, though at the default target it very seldom does.
 - Dropping entries by their turn in `each` or `retain`, as a cache might, must not get keys refused.
