@@ -24,6 +24,10 @@ pub trait Hashable: Storable + Equal {
   // have to look random, since the map mixes them.
   hash(self, seed: u64) -> u64
 
+  // The bytes that this key has on the heap, which the map counts for as long as it holds the key.
+  // It's asked when the key is added and when it's removed, and must give the same answer.
+  pointed_to_bytes(self) -> Size { 0 }
+
   // What a slot holds for such a key. A type outside this package leaves it as it is.
   type Stored: SlotKey + KeyForm<Self> = Whole<Self>
 }
@@ -139,7 +143,13 @@ Text is Storable, Hashable {
   Stored = PackedText
   fn blank() -> Text { "" }
   fn hash(self, seed: u64) -> u64 { hash_text(self, seed) }
+
+  // This is for a Text inside another key. One that's a key by itself is counted as a PackedText.
+  fn pointed_to_bytes(self) -> Size { allocation_bytes(@size) }
 }
+
+// What an allocation of this size is counted as.
+pub fn allocation_bytes(size: Size) -> Size { size.round_up(16) }
 
 pub fn hash_text(text: Str, seed: u64) -> u64 { xxh.xxh64(text, seed) }
 
@@ -151,6 +161,10 @@ List<T: Owned> is Storable {
 
 List<T: Hashable> is Hashable {
   fn hash(self, seed: u64) -> u64 { hash_items(self, seed) }
+
+  fn pointed_to_bytes(self) -> Size {
+    allocation_bytes(@size * T.slot_bytes) + pointed_to_by_items(self)
+  }
 }
 
 Array<T: Storable + Copy, n> is Storable {
@@ -161,6 +175,11 @@ Array<T: Storable + Copy, n> is Storable {
 
 Array<T: Hashable + Copy, n> is Hashable {
   fn hash(self, seed: u64) -> u64 { hash_items(self, seed) }
+  fn pointed_to_bytes(self) -> Size { pointed_to_by_items(self) }
+}
+
+fn pointed_to_by_items<T: Hashable>(items: [T]) -> Size {
+  items.sum(item => Int(item.pointed_to_bytes()))
 }
 
 // The size is mixed in so that lists of different sizes don't collide in a regular way.
@@ -180,6 +199,7 @@ Pair<A: Storable, B: Storable> is Storable {
 
 Pair<A: Hashable, B: Hashable> is Hashable {
   fn hash(self, seed: u64) -> u64 { self.1.hash(splitmix.mix(self.0.hash(seed))) }
+  fn pointed_to_bytes(self) -> Size { self.0.pointed_to_bytes() + self.1.pointed_to_bytes() }
 }
 
 // What a slot holds for this key.

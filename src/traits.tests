@@ -42,3 +42,19 @@ test "the seed changes every kind of hash" {
   expect depends_on_seed<Text>("") and depends_on_seed(List<u8>())
   expect depends_on_seed([1, 2]) and depends_on_seed((1, 2))
 }
+
+fn pointed_to<K: Hashable>(key: K) -> Size { key.pointed_to_bytes() }
+
+test "a List points to its items, rounded up, and to what they point to" {
+  expect pointed_to<List<Int>>([1, 2, 3]) == 32 and pointed_to(List<Int>()) == 0
+  expect pointed_to(List.filled(16, u8(0))) == 16 and pointed_to(List.filled(17, u8(0))) == 32
+  expect pointed_to<List<Text>>(["a", "", "abcdefghijklmnopq"]) == 80 + 16 + 0 + 32
+  expect pointed_to<List<List<u16>>>([[1], [], [2, 3]]) == 80 + 16 + 0 + 16
+}
+
+test "pairs and arrays point to what their parts do" {
+  expect pointed_to(7) == 0 and pointed_to((1, 2)) == 0 and pointed_to([1, 2, 3]) == 0
+  expect pointed_to<(Text, Int)>(("abc", 7)) == 16
+  expect pointed_to<(Text, List<Int>)>(("k".repeat(70), [1])) == 80 + 16
+  expect pointed_to<[Text; 2]>(["abc", "k".repeat(17)]) == 16 + 32
+}
