@@ -47,6 +47,10 @@ pub unique type SliverMap<K: Hashable, V: Storable> {
   pub readonly size: Size,
   band: Band,
 
+  // What the stored keys point to, which `bytes` adds to the slots and the fixed parts.
+  key_bytes: Size,
+  peak_bytes: Int,
+
   // How many times a subtable has doubled ahead of the target, because a search found no room.
   pub readonly early_growths: Int,
 
@@ -61,6 +65,7 @@ pub unique type SliverMap<K: Hashable, V: Storable> {
   added_hashes: u64,
 }
   claim @band == targets.band(@store.shape, @options.spare_percent)
+  claim @peak_bytes >= @bytes()
 
   // This also covers any method that's added later. The two that lend a value are in proved.stet.
   claim every pub method except [get, get_or_insert] {
@@ -71,15 +76,16 @@ pub unique type SliverMap<K: Hashable, V: Storable> {
 claim never uses Store.grow except [SliverMap.add]
 claim never uses SliverMap.grow_early except [SliverMap.make_room]
 
-// Once a map is made, only `reshape` makes a subtable, so the peak counts each one.
+// Once a map is made, only its `grow` and `shrink` make a subtable, so the peak counts each one.
 claim never uses subtables.Subtable.new except [Store.new, Store.reshape]
+claim never uses Store.reshape except [SliverMap.grow, SliverMap.shrink]
 
 // What `put` did. `grew_early` means that it added the entry, but had to grow ahead of the target
 // first. It holds the number of subtables that were doubled for that.
 pub type Put<V> = added | grew_early(Int) | replaced(V)
 
-// The bytes are all that the map itself asks the heap for. They leave out what keys and values
-// point to, such as the items of a List. A Text key of up to 22 bytes points to nothing.
+// The bytes are all that the map itself asks the heap for, and what its keys point to. They leave
+// out what values point to, such as the items of a List, and any spare capacity inside a key.
 pub data Memory {
   slots: Int,
   bytes: Int,
@@ -111,6 +117,8 @@ pub fn SliverMap.new(options: Options = Options {}) -> SliverMap<K, V> {
     search: Search.new(),
     size: 0,
     band: targets.band(shapes.smallest, options.spare_percent),
+    key_bytes: 0,
+    peak_bytes: fixed_bytes + bytes_of_rows<K, V>(shapes.smallest.rows()),
     early_growths: 0,
     keeps_room_above: none,
     shrink_delay: 0,
@@ -313,6 +321,12 @@ inline fn SliverMap.add(edit self, hash: Hash, take key: K.Stored, take value: V
     == Int(targets.is_time_to_grow(old @store.shape, old @size, @options.spare_percent))
   position = @store.vacancy(hash) else @make_room(hash)
   proof stores.candidate_is_home(@store.shape, hash, position.bucket)
+  key_bytes = key.pointed_to_bytes()
+  if key_bytes > 0 {
+    @raise_peak_for(key_bytes)
+    @key_bytes += key_bytes
+  }
+
   @store.fill(position, Entry { tag: hash.tag_in(position.bucket), key, value })
   @size += 1
   @added_hashes +%= hash.bits
@@ -321,7 +335,9 @@ inline fn SliverMap.add(edit self, hash: Hash, take key: K.Stored, take value: V
 
 fn SliverMap.grow(edit self) {
   claim @store.keeps_entries_of(old @store) and @store.shape == (old @store.shape).grown()
+  claim @peak_bytes == @peak_after_copying(old self, (old @store.shape).next_to_double())
 
+  @raise_peak_for(@doubling_bytes())
   @store.grow()
   spreading.spread_room(edit @store)
   @band = targets.band(@store.shape, @options.spare_percent)
@@ -376,6 +392,7 @@ pub inline fn SliverMap.remove(edit self, key: K) -> ignorable V? {
   @store.prefetch_candidates(hash)
   entry = @store.vacate(try @find(key, hash, probe))
   @size -= 1
+  @key_bytes -= entry.key.pointed_to_bytes()
   if @size < @band.shrinks_below or @shrink_delay > 0 { @shrink_after(removals: 1) }
   proof one_key_changed(old self, self, key, none)
   entry.value
@@ -394,13 +411,14 @@ pub fn SliverMap.retain(edit self, keep: fn(K, edit V) -> Bool) {
   }
 
   var scratch = K.blank()
-  removals = @store.retain(@shuffle(), (stored, edit value) => {
+  removed = @store.retain(@shuffle(), (stored, edit value) => {
     stored.unpack(edit scratch)
     keep(stored.lend(scratch), edit value)
   })
 
-  @size -= removals
-  @shrink_after(removals)
+  @size -= removed.entries
+  @key_bytes -= removed.key_bytes
+  @shrink_after(removed.entries)
 }
 
 // Halves subtables, one after another, until the map is back at its target.
@@ -414,13 +432,22 @@ fn SliverMap.shrink_after(edit self, removals: Size) {
   while @shrink_delay == 0
       and targets.is_time_to_shrink(@store.shape, @size, @options.spare_percent) {
     if thinning.thin_out(edit @store, edit @search) {
-      @store.shrink()
-      @band = targets.band(@store.shape, @options.spare_percent)
+      @shrink()
     } else {
       // The wait has to end before the entries run out. There are some, or there'd have been room.
       @shrink_delay = min(@store.shape.sliver(), @size.ceil_div(2))
     }
   }
+}
+
+fn SliverMap.shrink(edit self) {
+  claim @store.keeps_entries_of(old @store)
+  claim @store.shape.doublings() == (old @store.shape).doublings() - 1
+  claim @peak_bytes == @peak_after_copying(old self, (old @store.shape).last_doubled())
+
+  @raise_peak_for(@halving_bytes())
+  @store.shrink()
+  @band = targets.band(@store.shape, @options.spare_percent)
 }
 
 // Calls `visit` with each entry, in no particular order. It stops at the first call that fails.
@@ -440,17 +467,34 @@ fn SliverMap.shuffle(self) -> u64 { @added_hashes +% u64(@size) }
 pub fn SliverMap.memory(self) -> Memory {
   // The report is worked out from the shape, and agrees with the subtables that are really there.
   claim result.slots == 8 * @store.real_rows() by { stores.shape_counts_the_rows(@store) }
-  claim result.bytes == bytes_for<K, V>(@store.real_rows())
+  claim result.bytes == bytes_for<K, V>(@store.real_rows()) + @key_bytes
+  claim result.peak_bytes == @peak_bytes
 
-  claim result.peak_bytes == bytes_for<K, V>(@store.peak_rows)
+  Memory { slots: @store.shape.slots(), bytes: @bytes(), peak_bytes: @peak_bytes }
+}
 
-  fixed_bytes = subtable_count * subtables.header_bytes + searches.queue_bytes
-  row_bytes = subtables.row_bytes<K.Stored, V>()
-  Memory {
-    slots: @store.shape.slots(),
-    bytes: fixed_bytes + @store.shape.rows() * row_bytes,
-    peak_bytes: fixed_bytes + @store.peak_rows * row_bytes,
-  }
+const fixed_bytes = subtable_count * subtables.header_bytes + searches.queue_bytes
+
+fn bytes_of_rows<K: Hashable, V: Storable>(rows: Int) -> Int {
+  rows * subtables.row_bytes<K.Stored, V>()
+}
+
+fn SliverMap.bytes(self) -> Int {
+  fixed_bytes + bytes_of_rows<K, V>(@store.shape.rows()) + @key_bytes
+}
+
+// The bytes of the subtable that the next doubling would make.
+fn SliverMap.doubling_bytes(self) -> Int { bytes_of_rows<K, V>(2 * @store.shape.small_rows) }
+
+// The same for the next halving, or 0 if the map is at its smallest.
+fn SliverMap.halving_bytes(self) -> Int {
+  smaller = @store.shape.shrunk() else return 0
+  bytes_of_rows<K, V>(smaller.small_rows)
+}
+
+// This is called just before the map takes more memory, for a subtable or for a key.
+fn SliverMap.raise_peak_for(edit self, more_bytes: Int) {
+  @peak_bytes = max(@peak_bytes, @bytes() + more_bytes)
 }
 
 // A function that lends a place can't have claims, so these have them instead.
@@ -533,6 +577,12 @@ spec fn SliverMap.is_at(self, key: K, position: Position?) -> Bool {
     and identical(entry.key, @form_of(key))
     and identical(@value_of(key), some(entry.value))
     and identical(@store.value(at), entry.value)
+}
+
+// While a subtable is copied, all the old rows and keys exist beside its new rows.
+spec fn SliverMap.peak_after_copying(self, before: SliverMap<K, V>, subtable: u8) -> Int {
+  rows = before.store.shape.rows() + @store.subtables[subtable].rows()
+  max(before.peak_bytes, bytes_for<K, V>(rows) + before.key_bytes)
 }
 
 // A slot has a tag, a key and a value. There are also the subtables' headers and a search's queue.

@@ -331,7 +331,10 @@ test "a Text key asks the heap for nothing up to 22 bytes, and then for its size
   var map = SliverMap<Text, Int>.new()
   (key, before) = ("k".repeat(size), map.memory())
   allocated = sim.bytes_allocated(() => { get_or_insert_by_str(edit map, key, 0) += 1 })
-  expect allocated == (if size <= 22 { 0 } else { size + 24 }) and map.memory() == before
+  expect allocated == (if size <= 22 { 0 } else { size + 24 })
+
+  bytes = before.bytes + if size <= 22 { 0 } else { 16 * size.ceil_div(16) + 32 }
+  expect map.memory() == Memory { ..before, bytes, peak_bytes: bytes }
 }
 
 test "a halving allocates one subtable, and the peak counts it beside the old one" {

@@ -12,9 +12,10 @@ fn main() {
   // A key of 22 bytes is the longest that points to nothing. A longer one points to its
   // characters and to 24 bytes more, and the allocator rounds each up to a multiple of 16.
   longest_short = measured<Text, u16>(2_000_000, n => key_of_size(22, n), 1)
-  shortest_long = measured<Text, u16>(2_000_000, n => key_of_size(23, n), 1, pointed_to: 32 + 32)
-  long = measured<Text, u16>(2_000_000, n => key_of_size(64, n), 1, pointed_to: 64 + 32)
-  cut = measured<Text, u16>(500_000, n => key_cut_from_line(32, n), 1, pointed_to: 32 + 32)
+  shortest_long = measured<Text, u16>(2_000_000, n => key_of_size(23, n), 1)
+  long = measured<Text, u16>(2_000_000, n => key_of_size(64, n), 1)
+  cut = measured<Text, u16>(500_000, n => key_cut_from_line(32, n), 1)
+  lists = measured<List<Text>, u16>(1_000_000, n => ["a", "", key_of_size(17, n)], 1)
 
   // 12 million entries of 17 bytes, with 5% to spare and one subtable being copied.
   if numbers.memory().peak_bytes > 12_000_000 * 17 * 1055 / 1000 { panic("it's over its target") }
@@ -23,7 +24,7 @@ fn main() {
   }
 
   texts = words.size + longest_short.size + shortest_long.size + long.size + cut.size
-  Console.print("kept {numbers.size + packed.size + padded.size + texts} entries")
+  Console.print("kept {numbers.size + packed.size + padded.size + texts + lists.size} entries")
 }
 
 fn key_of_size(size: Size, n: Int) -> Text { n.zero_pad(size) }
@@ -35,12 +36,10 @@ fn key_cut_from_line(size: Size, n: Int) -> Text {
   line
 }
 
-// `pointed_to` is the bytes that each key has outside its slot, which the map doesn't report.
 fn measured<K: Hashable, V: Storable + Copy>(
   count: Int,
   key_of: fn(Int) -> K,
   value: V,
-  pointed_to: Int = 0,
 ) -> SliverMap<K, V> {
   before = process_peak_bytes()
   var map = SliverMap<K, V>.new()
@@ -50,9 +49,8 @@ fn measured<K: Hashable, V: Storable + Copy>(
   Console.print("{count} entries: reported {reported} bytes, and the process grew by {used}")
 
   // The allocator rounds sizes up, and keeps a few freed subtables, which the next map may reuse.
-  expected = reported + count * pointed_to
-  slack = expected / 25 + (4 << 20)
-  if (used - expected).abs() > slack { panic("the reported peak is wrong") }
+  slack = reported / 25 + (4 << 20)
+  if (used - reported).abs() > slack { panic("the reported peak is wrong") }
   if map.early_growths > 0 { panic("it grew early") }
   map
 }

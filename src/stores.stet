@@ -3,7 +3,7 @@
 import masks
 import ./hashes { Address, Hash, candidate_count, subtable_count }
 import ./shapes { Place, Shape }
-import ./subtables { Entry, Subtable, Which }
+import ./subtables { Entry, Removed, Subtable, Which }
 import ./tags { Slot, Tags, slots_per_bucket }
 import ./traits { SlotKey, Storable, Whole }
 
@@ -16,15 +16,10 @@ pub type Store<K: SlotKey, V: Storable> {
   pub readonly subtables: List<Subtable<K, V>>,
   pub readonly shape: Shape,
   pub readonly seed: u64,
-
-  // The most rows that there have been at once, counting both copies of a subtable being resized.
-  pub readonly peak_rows: Int,
 } where subtables.size == subtable_count
   claim every number in 0..subtable_count {
     @subtables[number].rows() == @shape.rows_of(u8(number))
   }
-
-  claim @peak_rows >= @shape.rows()
 
 pub proof fn none_is_more_than_twice_another(store: Store<Whole<Int>, Int>, a: u8, b: u8) {
   claim store.subtables[a].rows() <= 2 * store.subtables[b].rows()
@@ -39,14 +34,12 @@ pub proof fn shape_counts_the_rows<K: SlotKey, V: Storable>(store: Store<K, V>) 
 
 pub fn Store.new(seed: u64) -> Store<K, V> {
   claim result.shape == shapes.smallest and result.seed == seed and result.is_sound()
-  claim result.peak_rows == result.shape.rows()
   claim every cell: Cell { result.held(cell) is none }
 
   Store {
     subtables: List.filled_by(subtable_count, _ => Subtable<K, V>.new(1)),
     shape: shapes.smallest,
     seed,
-    peak_rows: shapes.smallest.rows(),
   }
 }
 
@@ -283,18 +276,19 @@ pub fn Store.each<K: SlotKey, V: Storable, E>(self, shuffle: u64, visit: fn(K, V
   })
 }
 
-// Returns the number of entries that it removed.
-pub fn Store.retain(edit self, shuffle: u64, keep: fn(K, edit V) -> Bool) -> Size {
+pub fn Store.retain(edit self, shuffle: u64, keep: fn(K, edit V) -> Bool) -> Removed {
   claim @has_some_keys_of(old self, removed: result)
 
-  var removed = 0
+  var removed = Removed {}
   shape = copy @shape
   shape.sweep(shuffle, (subtable, row) => {
     spec before = self
     @subtables[subtable].prefetch_ahead_of(row)
     from_row = @subtables[subtable].retain_row(row, keep)
-    proof retaining_keeps_keys(old self, before, self, subtable, removed, from_row)
-    removed += from_row
+    spec earlier = removed
+    removed.entries += from_row.entries
+    removed.key_bytes += from_row.key_bytes
+    proof retaining_keeps_keys(old self, before, self, subtable, earlier, from_row, removed)
   })
 
   removed
@@ -303,7 +297,6 @@ pub fn Store.retain(edit self, shuffle: u64, keep: fn(K, edit V) -> Bool) -> Siz
 // Doubles the subtable whose turn it is.
 pub fn Store.grow(edit self) {
   claim @shape == (old @shape).grown() and @keeps_entries_of(old self)
-  claim @peak_rows == @peak_after_copying(old self, (old @shape).next_to_double())
   claim every other: u8 {
     other == (old @shape).next_to_double()
       or identical(@subtables[other], (old self).subtables[other])
@@ -316,7 +309,6 @@ pub fn Store.grow(edit self) {
 pub fn Store.shrink(edit self) {
   claim @shape.doublings() == (old @shape).doublings() - 1
   claim @shape.grown() == old @shape and @keeps_entries_of(old self)
-  claim @peak_rows == @peak_after_copying(old self, (old @shape).last_doubled())
   claim every other: u8 {
     other == (old @shape).last_doubled()
       or identical(@subtables[other], (old self).subtables[other])
@@ -334,13 +326,11 @@ fn Store.reshape(edit self, shape: Shape, subtable: u8) {
 
   proved require shape.rows() <= @shape.rows() + shape.rows_of(subtable)
   claim @shape == shape and @keeps_entries_of(old self)
-  claim @peak_rows == @peak_after_copying(old self, subtable)
   claim every other: u8 {
     other == subtable or identical(@subtables[other], (old self).subtables[other])
   }
 
   rows = shape.rows_of(subtable)
-  @peak_rows = max(@peak_rows, @shape.rows() + rows)
   seed = @seed
   @subtables[subtable].resize(rows, (key, tag) => is_in_upper_half(key, tag, seed, rows))
   @shape = shape
@@ -439,7 +429,7 @@ pub spec fn Store.may_move(self, from: Cell, to: Place, tag: u8) -> Bool {
 
 // Whether nothing has changed but what the slots hold.
 pub spec fn Store.has_frame_of(self, before: Store<K, V>) -> Bool {
-  @shape == before.shape and @seed == before.seed and @peak_rows == before.peak_rows
+  @shape == before.shape and @seed == before.seed
 }
 
 pub spec fn Store.differs_only_in(self, before: Store<K, V>, subtable: u8) -> Bool {
@@ -483,20 +473,15 @@ pub spec fn Store.rearranges(self, before: Store<K, V>) -> Bool {
   @has_frame_of(before) and @keeps_entries_of(before)
 }
 
-// Whether this many entries have gone, no key has come, and a store that was sound still is.
-pub spec fn Store.has_some_keys_of(self, before: Store<K, V>, removed: Int) -> Bool {
+// Whether these entries have gone, no key has come, and a store that was sound still is.
+pub spec fn Store.has_some_keys_of(self, before: Store<K, V>, removed: Removed) -> Bool {
   @has_frame_of(before)
-    and @count(:all) == before.count(:all) - removed
+    and @count(:all) == before.count(:all) - removed.entries
     and (every key: K { @count(:with_key(key)) <= before.count(:with_key(key)) })
     and if before.is_sound() { @is_sound() }
 }
 
 pub spec fn Store.real_rows(self) -> Int { @subtables.sum(subtable => subtable.rows()) }
-
-// While a subtable is copied, all the old rows exist beside its new ones.
-spec fn Store.peak_after_copying(self, before: Store<K, V>, subtable: u8) -> Int {
-  max(before.peak_rows, before.shape.rows() + @subtables[subtable].rows())
-}
 
 // Whether a candidate's first slots all have keys with this very hash.
 spec fn Store.is_filled_by(self, hash: Hash, choice: hashes.Choice, slots: Int) -> Bool {

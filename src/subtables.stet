@@ -1,16 +1,16 @@
 // One subtable: a power-of-two number of rows, each of which is a bucket and its tags.
 import ./tags { Slot, Tags, slots_per_bucket }
-import ./traits { Storable }
+import ./traits { SlotKey, Storable }
 
 part proofs/subtables
 
 // Keys and values are in separate arrays, so that there's no padding between them.
-data Bucket<K: Storable, V: Storable> { keys: [K; slots_per_bucket], values: [V; slots_per_bucket] }
+data Bucket<K: SlotKey, V: Storable> { keys: [K; slots_per_bucket], values: [V; slots_per_bucket] }
 
-pub data Entry<K: Storable, V: Storable> { tag: u8, key: K, value: V }
+pub data Entry<K: SlotKey, V: Storable> { tag: u8, key: K, value: V }
 
 // The tags are apart from the buckets, since they're read far more often and fit in a cache sooner.
-pub type Subtable<K: Storable, V: Storable> {
+pub type Subtable<K: SlotKey, V: Storable> {
   pub readonly tags: List<Tags>,
   buckets: List<Bucket<K, V>>,
   pub readonly last_row: Size,
@@ -21,7 +21,7 @@ pub type Subtable<K: Storable, V: Storable> {
 pub const header_bytes = 64
 const tag_bytes = 1
 
-pub fn row_bytes<K: Storable, V: Storable>() -> Int {
+pub fn row_bytes<K: SlotKey, V: Storable>() -> Int {
   slots_per_bucket * (tag_bytes + K.slot_bytes + V.slot_bytes)
 }
 
@@ -97,12 +97,14 @@ pub inline fn Subtable.vacate(edit self, row: Size, slot: Slot) -> Entry<K, V> {
   }
 }
 
+// How many entries have been removed, and the bytes that their keys pointed to.
+pub data Removed { entries: Size = 0, key_bytes: Size = 0 }
+
 // Lets `keep` change the values of a row, and removes the entries for which it returns false.
-// Returns how many those were.
-pub inline fn Subtable.retain_row(edit self, row: Size, keep: fn(K, edit V) -> Bool) -> Size {
+pub inline fn Subtable.retain_row(edit self, row: Size, keep: fn(K, edit V) -> Bool) -> Removed {
   claim @has_some_keys_of(old self, removed: result)
 
-  var removed = 0
+  var removed = Removed {}
   for slot in 0..slots_per_bucket {
     invariant @has_some_keys_of(old self, removed)
 
@@ -113,9 +115,10 @@ pub inline fn Subtable.retain_row(edit self, row: Size, keep: fn(K, edit V) -> B
     proof new_value_keeps_keys(old self, before, self, row, slot, removed)
     if is_kept { continue }
     spec edited = self
-    _ = @vacate(row, slot)
-    proof removal_keeps_other_keys(old self, edited, self, row, slot, removed)
-    removed += 1
+    spec earlier = removed
+    removed.key_bytes += @vacate(row, slot).key.pointed_to_bytes()
+    removed.entries += 1
+    proof removal_keeps_other_keys(old self, edited, self, row, slot, earlier, removed)
   }
 
   removed
@@ -214,7 +217,7 @@ pub inline fn Subtable.occupied_in_pair(self, row: Size) -> u16 {
 
 // The entries that a claim counts. If none of these counts changes, then no entry has been lost,
 // doubled or changed.
-pub spec type Which<K: Storable, V: Storable> = nothing | all | with_key(K) | exactly(K, V)
+pub spec type Which<K: SlotKey, V: Storable> = nothing | all | with_key(K) | exactly(K, V)
 
 // Returns 1 if this is such an entry, and otherwise 0. With no value, there's no entry.
 pub spec fn Which.count_of(self, key: K, value: V?) -> Int {
@@ -325,10 +328,10 @@ pub spec fn Subtable.is_left_from(self, before: Subtable<K, V>) -> Bool {
   }
 }
 
-// Whether this many entries have gone, and the rest have the same slots, tags and keys.
-pub spec fn Subtable.has_some_keys_of(self, before: Subtable<K, V>, removed: Int) -> Bool {
+// Whether these entries have gone, and the rest have the same slots, tags and keys.
+pub spec fn Subtable.has_some_keys_of(self, before: Subtable<K, V>, removed: Removed) -> Bool {
   @tags.size == before.tags.size
-    and @count(:all) == before.count(:all) - removed
+    and @count(:all) == before.count(:all) - removed.entries
     and (every key: K { @count(:with_key(key)) <= before.count(:with_key(key)) })
     and every row in 0..@tags.size {
       every slot in 0..slots_per_bucket {
@@ -347,7 +350,7 @@ spec fn Subtable.is_empty_in(self, start: Int, end: Int) -> Bool {
 }
 
 // Whether two subtables together have just the entries of a third.
-spec fn has_same_total<K: Storable, V: Storable>(
+spec fn has_same_total<K: SlotKey, V: Storable>(
   a: Subtable<K, V>,
   b: Subtable<K, V>,
   whole: Subtable<K, V>,

@@ -73,6 +73,11 @@ pub type PackedText { form: Form }
 // its hash, so that moving it needn't read it.
 type Form = short(u8, u16, u32, u64, u64) | long(u64, Box<Text>)
 
+// A long text has one allocation for its characters, and one for its Box.
+fn long_bytes(size: Size) -> Size { traits.allocation_bytes(size) + box_bytes }
+
+const box_bytes = 32
+
 inline fn Short.packed(self) -> PackedText {
   require @size <= max_short_size
 
@@ -129,6 +134,10 @@ pub PackedText is Storable, SlotKey, KeyForm<Text> {
         Short { first, second, fifth_piece, last_piece, size }.hash(seed)
       :long(hash, _) => hash
     }
+  }
+
+  inline fn pointed_to_bytes(self) -> Size {
+    if @form is :long(_, whole) { long_bytes(whole.value.size) } else { 0 }
   }
 
   inline fn probe(key: Text, seed: u64) -> (u64, TextProbe) {

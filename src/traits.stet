@@ -32,8 +32,11 @@ pub trait Hashable: Storable + Equal {
   type Stored: SlotKey + KeyForm<Self> = Whole<Self>
 }
 
-// A key as a slot holds it. This is all that's needed to move it.
-pub trait SlotKey: Storable { slot_hash(self, seed: u64) -> u64 }
+// A key as a slot holds it. This is all that's needed to move it, and to count its memory.
+pub trait SlotKey: Storable {
+  slot_hash(self, seed: u64) -> u64
+  pointed_to_bytes(self) -> Size
+}
 
 // A form in which a slot can hold a key of type K.
 pub trait KeyForm<K> {
@@ -66,6 +69,7 @@ pub Whole<K: Hashable> is Storable, SlotKey, KeyForm<K> {
 
   fn blank() -> Whole<K> { Whole { key: K.blank() } }
   fn slot_hash(self, seed: u64) -> u64 { @key.hash(seed) }
+  fn pointed_to_bytes(self) -> Size { @key.pointed_to_bytes() }
   fn probe(key: K, seed: u64) -> (u64, NoProbe) { (key.hash(seed), NoProbe {}) }
   fn is_key(self, key: K, _probe: NoProbe) -> Bool { @key == key }
   fn pack(take key: K, _probe: NoProbe) -> Whole<K> { Whole { key } }

@@ -258,12 +258,14 @@ proof fn retaining_keeps_keys<K: SlotKey, V: Storable>(
   before: Store<K, V>,
   after: Store<K, V>,
   number: u8,
-  removed: Int,
-  more: Int,
+  earlier: Removed,
+  more: Removed,
+  removed: Removed,
 ) {
-  require before.has_some_keys_of(start, removed), after.differs_only_in(before, number)
+  require before.has_some_keys_of(start, earlier), after.differs_only_in(before, number)
   require after.subtables[number].has_some_keys_of(before.subtables[number], more)
-  claim after.has_some_keys_of(start, removed + more)
+  require removed.entries == earlier.entries + more.entries
+  claim after.has_some_keys_of(start, removed)
 
   prove every which: Which<K, V> {
     after.count(which) - before.count(which)

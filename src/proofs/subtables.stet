@@ -1,6 +1,6 @@
 part of subtables
 
-pub proof fn one_slot_changes_counts<K: Storable, V: Storable>(
+pub proof fn one_slot_changes_counts<K: SlotKey, V: Storable>(
   before: Subtable<K, V>,
   after: Subtable<K, V>,
   row: Int,
@@ -26,7 +26,7 @@ pub proof fn one_slot_changes_counts<K: Storable, V: Storable>(
   )
 }
 
-proof fn one_slot_changes_row<K: Storable, V: Storable>(
+proof fn one_slot_changes_row<K: SlotKey, V: Storable>(
   before: Subtable<K, V>,
   after: Subtable<K, V>,
   row: Int,
@@ -46,7 +46,7 @@ proof fn one_slot_changes_row<K: Storable, V: Storable>(
   cases slot
 }
 
-pub proof fn counts_each_slot<K: Storable, V: Storable>(
+pub proof fn counts_each_slot<K: SlotKey, V: Storable>(
   subtable: Subtable<K, V>,
   row: Int,
   slot: Slot,
@@ -60,7 +60,7 @@ pub proof fn counts_each_slot<K: Storable, V: Storable>(
   sum_without(range_list(0, subtable.rows()), row, other => subtable.count_in_row(other, which))
 }
 
-pub proof fn counts_only_slots<K: Storable, V: Storable>(
+pub proof fn counts_only_slots<K: SlotKey, V: Storable>(
   subtable: Subtable<K, V>,
   which: Which<K, V>,
 ) {
@@ -78,7 +78,7 @@ pub proof fn counts_only_slots<K: Storable, V: Storable>(
 }
 
 // If every entry is counted by `whole` as often as by the other two, so are all of them.
-pub proof fn parts_fit_in_whole<K: Storable, V: Storable>(
+pub proof fn parts_fit_in_whole<K: SlotKey, V: Storable>(
   subtable: Subtable<K, V>,
   a: Which<K, V>,
   b: Which<K, V>,
@@ -104,13 +104,13 @@ pub proof fn parts_fit_in_whole<K: Storable, V: Storable>(
   unfold subtable.count(whole)
 }
 
-proof fn new_value_keeps_keys<K: Storable, V: Storable>(
+proof fn new_value_keeps_keys<K: SlotKey, V: Storable>(
   start: Subtable<K, V>,
   before: Subtable<K, V>,
   after: Subtable<K, V>,
   row: Int,
   slot: Slot,
-  removed: Int,
+  removed: Removed,
 ) {
   require before.has_some_keys_of(start, removed), after.differs_only_at(before, row, slot)
   require after.tags[row][slot] == before.tags[row][slot]
@@ -123,17 +123,19 @@ proof fn new_value_keeps_keys<K: Storable, V: Storable>(
   }
 }
 
-proof fn removal_keeps_other_keys<K: Storable, V: Storable>(
+proof fn removal_keeps_other_keys<K: SlotKey, V: Storable>(
   start: Subtable<K, V>,
   before: Subtable<K, V>,
   after: Subtable<K, V>,
   row: Int,
   slot: Slot,
-  removed: Int,
+  earlier: Removed,
+  removed: Removed,
 ) {
-  require before.has_some_keys_of(start, removed), after.differs_only_at(before, row, slot)
+  require before.has_some_keys_of(start, earlier), after.differs_only_at(before, row, slot)
+  require removed.entries == earlier.entries + 1
   require before.tags[row][slot] != tags.empty, after.tags[row][slot] == tags.empty
-  claim after.has_some_keys_of(start, removed + 1)
+  claim after.has_some_keys_of(start, removed)
 
   one_slot_changes_counts(before, after, row, slot, :all)
   prove every key: K { after.count(:with_key(key)) <= before.count(:with_key(key)) } by {
