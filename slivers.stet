@@ -51,6 +51,9 @@ pub unique type SliverMap<K: Hashable, V: Storable> {
   key_bytes: Size,
   peak_bytes: Int,
 
+  // The most bytes that the map may take, if there's a limit.
+  pub readonly ceiling: Int?,
+
   // How many times a subtable has doubled ahead of the target, because a search found no room.
   pub readonly early_growths: Int,
 
@@ -66,6 +69,7 @@ pub unique type SliverMap<K: Hashable, V: Storable> {
 }
   claim @band == targets.band(@store.shape, @options.spare_percent)
   claim @peak_bytes >= @bytes()
+  claim if @ceiling is some(most) { @bytes() <= most }
 
   // This also covers any method that's added later. The two that lend a value are in proved.stet.
   claim every pub method except [get, get_or_insert] {
@@ -73,7 +77,7 @@ pub unique type SliverMap<K: Hashable, V: Storable> {
   }
 
 // A subtable only doubles for a key that's being added, and only early if `make_room` says so.
-claim never uses Store.grow except [SliverMap.add]
+claim never uses Store.grow except [SliverMap.admit]
 claim never uses SliverMap.grow_early except [SliverMap.make_room]
 
 // Once a map is made, only its `grow` and `shrink` make a subtable, so the peak counts each one.
@@ -95,15 +99,23 @@ pub data Memory {
 }
 
 // Why a new key was refused. The map still has all of its other entries.
-pub type NoRoom = too_many_with_same_hash | overshoot_reached
+pub type NoRoom = too_many_with_same_hash | overshoot_reached | ceiling_reached
 
 NoRoom is Shown {
   fn text(self) -> LogLine {
     match self {
       :too_many_with_same_hash => "the map already has 24 keys with this key's hash"
       :overshoot_reached => "there's no room for the key, and growing would pass overshoot_percent"
+      :ceiling_reached => "there's no room for the key under the map's ceiling"
     }
   }
+}
+
+// Why a ceiling was rejected. `least` is the lowest that the map would accept.
+pub data CeilingTooLow { least: Int }
+
+CeilingTooLow is Shown {
+  fn text(self) -> LogLine { "the map needs a ceiling of at least {@least} bytes" }
 }
 
 pub fn SliverMap.new(options: Options = Options {}) -> SliverMap<K, V> {
@@ -119,6 +131,7 @@ pub fn SliverMap.new(options: Options = Options {}) -> SliverMap<K, V> {
     band: targets.band(shapes.smallest, options.spare_percent),
     key_bytes: 0,
     peak_bytes: fixed_bytes + bytes_of_rows<K, V>(shapes.smallest.rows()),
+    ceiling: none,
     early_growths: 0,
     keeps_room_above: none,
     shrink_delay: 0,
@@ -205,7 +218,8 @@ pub inline fn SliverMap.put(edit self, take key: K, take value: V) -> ignorable 
   }
 
   earlier_growths = @early_growths
-  _ = @add(hash, K.Stored.pack(key, probe), value)
+  position = @admit(hash, K.Stored.bytes_once_packed(key))
+  @add(position, hash, K.Stored.pack(key, probe), value)
   proof one_key_changed(old self, self, old key, some(old value))
   if @early_growths == earlier_growths {
     :added
@@ -238,7 +252,8 @@ inline fn SliverMap.find_or_add(edit self, take key: K, take value: V) -> Positi
   (hash, probe) = @probe(key)
   @store.prefetch_candidates(hash)
   if @find(key, hash, probe) is some(position) { return position }
-  position = @add(hash, K.Stored.pack(key, probe), value)
+  position = @admit(hash, K.Stored.bytes_once_packed(key))
+  @add(position, hash, K.Stored.pack(key, probe), value)
   proof key_was_added(old self, self, old key, old value, position)
   position
 }
@@ -273,24 +288,20 @@ inline fn find_or_add_by_str<V: Storable>(
   probe = TextProbe(key, map.store.seed)
   if find_by_str(map, key, probe) is some(position) { return position }
   proof lawful_key(map, key)
-  position = map.add(Hash(probe.hash), probe.pack(key), value)
+  hash = Hash(probe.hash)
+  position = map.admit(hash, texts.packed_bytes(key))
+  map.add(position, hash, probe.pack(key), value)
   proof key_was_added(old map, map, key, old value, position)
   position
 }
 
-// Adds an entry whose key isn't in the map. The usual case is kept short, since the fewer
-// instructions a call takes, the more calls the processor can overlap while it waits for memory.
-inline fn SliverMap.add(edit self, hash: Hash, take key: K.Stored, take value: V) -> Position
-    fails NoRoom {
+// Returns an empty slot for a new key that points to this many bytes. The usual case is kept short,
+// since the fewer instructions a call takes, the more calls the processor can overlap while it
+// waits for memory.
+inline fn SliverMap.admit(edit self, hash: Hash, key_bytes: Size) -> Position fails NoRoom {
+  claim @store.keeps_entries_of(old @store)
   claim if succeeds {
-    @size == old @size + 1
-  } else {
-    @size == old @size and @store.keeps_entries_of(old @store)
-  }
-
-  claim if succeeds and (old @store).is_sound() and hash == (old @store).hash_of(key) {
-    @store.changes_key(old @store, key, none, some(value))
-      and @store.has_key_in(@store.cell(result), key)
+    hash.has_candidate(result.bucket) and @has_room_for(key_bytes)
   }
 
   // Growth that isn't reported leaves the map within its target.
@@ -298,42 +309,58 @@ inline fn SliverMap.add(edit self, hash: Hash, take key: K.Stored, take value: V
     100 * @store.shape.slots() <= (100 + @options.spare_percent) * @size
   }
 
-  // It doubles one subtable as soon as the target allows, and counts any others as early. All of
-  // that holds for a key that's then refused, too.
+  // It doubles one subtable as soon as the target and the ceiling allow, and counts any others as
+  // early. All of that holds for a key that's then refused, too.
   claim @grew_fairly_from(old self)
-  claim @uncounted_doublings_since(old self)
-    == Int(targets.is_time_to_grow(old @store.shape, old @size, @options.spare_percent))
+  claim @uncounted_doublings_since(old self) == Int((old self).is_due_to_grow(key_bytes))
   claim if fails :overshoot_reached { not @may_overshoot() }
   claim if fails :too_many_with_same_hash { @store.is_saturated(hash) }
 
-  // A key that has a hole waiting for it is accepted, with no early growth.
-  claim if old @size < old @band.grows_from and not (old @store).is_crowded(hash) {
+  // A key that fits and has a hole waiting for it is accepted, with no early growth.
+  claim if (old self).has_room_for(key_bytes)
+      and not (old self).is_due_to_grow(key_bytes)
+      and not (old @store).is_crowded(hash) {
     succeeds and @early_growths == old @early_growths
   }
 
-  if @size >= @band.grows_from
-      and targets.is_time_to_grow(@store.shape, @size, @options.spare_percent) {
+  if key_bytes > 0 and not @has_room_for(key_bytes) { fail :ceiling_reached }
+  if @size >= @band.grows_from and @is_due_to_grow(key_bytes) {
     @grow()
     @keeps_room_above = none
   }
 
-  prove @uncounted_doublings_since(old self)
-    == Int(targets.is_time_to_grow(old @store.shape, old @size, @options.spare_percent))
-  position = @store.vacancy(hash) else @make_room(hash)
-  proof stores.candidate_is_home(@store.shape, hash, position.bucket)
+  prove @uncounted_doublings_since(old self) == Int((old self).is_due_to_grow(key_bytes))
+  @store.vacancy(hash) else @make_room(hash, key_bytes)
+}
+
+// Adds an entry whose key isn't in the map, in the slot that `admit` returned for it.
+inline fn SliverMap.add(edit self, at: Position, hash: Hash, take key: K.Stored, take value: V) {
+  proved require hash.has_candidate(at.bucket) and @has_room_for(key.pointed_to_bytes())
+  claim @size == old @size + 1 and @store.shape == old @store.shape
+  claim if (old @store).is_sound() and hash == (old @store).hash_of(key) {
+    @store.changes_key(old @store, key, none, some(value))
+      and @store.has_key_in(@store.cell(at), key)
+  }
+
   key_bytes = key.pointed_to_bytes()
   if key_bytes > 0 {
     @raise_peak_for(key_bytes)
     @key_bytes += key_bytes
   }
 
-  @store.fill(position, Entry { tag: hash.tag_in(position.bucket), key, value })
+  proof stores.candidate_is_home(@store.shape, hash, at.bucket)
+  @store.fill(at, Entry { tag: hash.tag_in(at.bucket), key, value })
   @size += 1
   @added_hashes +%= hash.bits
-  position
+}
+
+fn SliverMap.is_due_to_grow(self, key_bytes: Size) -> Bool {
+  targets.is_time_to_grow(@store.shape, @size, @options.spare_percent)
+    and @has_room_to_double(key_bytes)
 }
 
 fn SliverMap.grow(edit self) {
+  proved require @has_room_for(@doubling_bytes())
   claim @store.keeps_entries_of(old @store) and @store.shape == (old @store.shape).grown()
   claim @peak_bytes == @peak_after_copying(old self, (old @store.shape).next_to_double())
 
@@ -344,11 +371,14 @@ fn SliverMap.grow(edit self) {
 }
 
 // Frees a slot for a key whose candidate buckets are all full.
-simd fn SliverMap.make_room(edit self, hash: Hash) -> Position fails NoRoom {
-  proved require @store.is_crowded(hash)
+simd fn SliverMap.make_room(edit self, hash: Hash, key_bytes: Size) -> Position fails NoRoom {
+  proved require @store.is_crowded(hash) and @has_room_for(key_bytes)
   claim never uses Store.grow except [SliverMap.grow_early]
   claim @store.keeps_entries_of(old @store)
-  claim if succeeds { hash.has_candidate(result.bucket) }
+  claim if succeeds {
+    hash.has_candidate(result.bucket) and @has_room_for(key_bytes)
+  }
+
   claim @early_growths >= old @early_growths
   claim @early_growths > old @early_growths or @store.shape == old @store.shape
   claim @uncounted_doublings_since(old self) == 0 and @grew_fairly_from(old self)
@@ -357,18 +387,18 @@ simd fn SliverMap.make_room(edit self, hash: Hash) -> Position fails NoRoom {
 
   loop {
     invariant @store.keeps_entries_of(old @store)
-    invariant @store.is_crowded(hash)
+    invariant @store.is_crowded(hash) and @has_room_for(key_bytes)
     invariant @uncounted_doublings_since(old self) == 0 and @grew_fairly_from(old self)
 
     if @search.make_room(edit @store, hash) is some(position) { return position }
-    @grow_early(hash)
+    @grow_early(hash, key_bytes)
     if @store.vacancy(hash) is some(position) { return position }
   }
 }
 
-fn SliverMap.grow_early(edit self, hash: Hash) fails NoRoom {
-  // The map only grows early, or refuses a key, if the key's buckets are all full, and so is every
-  // bucket that one of their entries could move to.
+fn SliverMap.grow_early(edit self, hash: Hash, key_bytes: Size) fails NoRoom {
+  // The map only grows early, or refuses a key whose bytes fit, if the key's buckets are all full,
+  // and so is every bucket that one of their entries could move to.
   proved require @store.is_crowded(hash) and searches.is_stuck(@store, hash)
 
   if @store.is_saturated(hash) { fail :too_many_with_same_hash }
@@ -377,6 +407,7 @@ fn SliverMap.grow_early(edit self, hash: Hash) fails NoRoom {
     fail :overshoot_reached
   }
 
+  if not @has_room_to_double(key_bytes) { fail :ceiling_reached }
   @grow()
   @early_growths += 1
   @keeps_room_above = max(@size - @store.shape.sliver(), 0)
@@ -418,10 +449,10 @@ pub fn SliverMap.retain(edit self, keep: fn(K, edit V) -> Bool) {
 
   @size -= removed.entries
   @key_bytes -= removed.key_bytes
-  @shrink_after(removed.entries)
+  if removed.entries > 0 { @shrink_after(removed.entries) }
 }
 
-// Halves subtables, one after another, until the map is back at its target.
+// Halves subtables, one after another, until the map is back at its target or a copy wouldn't fit.
 fn SliverMap.shrink_after(edit self, removals: Size) {
   claim @store.keeps_entries_of(old @store)
   claim @store.shape.doublings() <= (old @store.shape).doublings()
@@ -430,7 +461,8 @@ fn SliverMap.shrink_after(edit self, removals: Size) {
   if @keeps_room_above is some(size) and @size > size { return }
   @keeps_room_above = none
   while @shrink_delay == 0
-      and targets.is_time_to_shrink(@store.shape, @size, @options.spare_percent) {
+      and targets.is_time_to_shrink(@store.shape, @size, @options.spare_percent)
+      and @has_room_for(@halving_bytes()) {
     if thinning.thin_out(edit @store, edit @search) {
       @shrink()
     } else {
@@ -441,6 +473,7 @@ fn SliverMap.shrink_after(edit self, removals: Size) {
 }
 
 fn SliverMap.shrink(edit self) {
+  proved require @has_room_for(@halving_bytes())
   claim @store.keeps_entries_of(old @store)
   claim @store.shape.doublings() == (old @store.shape).doublings() - 1
   claim @peak_bytes == @peak_after_copying(old self, (old @store.shape).last_doubled())
@@ -473,6 +506,16 @@ pub fn SliverMap.memory(self) -> Memory {
   Memory { slots: @store.shape.slots(), bytes: @bytes(), peak_bytes: @peak_bytes }
 }
 
+// Keeps the map's bytes within this many from now on, by refusing new keys that it has no room for.
+// The ceiling has to leave room for the next halving's copy, or the map might never shrink.
+pub fn SliverMap.set_ceiling(edit self, bytes: Int) fails CeilingTooLow {
+  least = @bytes() + @halving_bytes()
+  if bytes < least { fail CeilingTooLow { least } }
+  @ceiling = bytes
+}
+
+pub fn SliverMap.lift_ceiling(edit self) { @ceiling = none }
+
 const fixed_bytes = subtable_count * subtables.header_bytes + searches.queue_bytes
 
 fn bytes_of_rows<K: Hashable, V: Storable>(rows: Int) -> Int {
@@ -492,8 +535,19 @@ fn SliverMap.halving_bytes(self) -> Int {
   bytes_of_rows<K, V>(smaller.small_rows)
 }
 
+fn SliverMap.has_room_for(self, more_bytes: Int) -> Bool {
+  most = @ceiling else return true
+  @bytes() + more_bytes <= most
+}
+
+fn SliverMap.has_room_to_double(self, key_bytes: Size) -> Bool {
+  @has_room_for(@doubling_bytes() + key_bytes)
+}
+
 // This is called just before the map takes more memory, for a subtable or for a key.
 fn SliverMap.raise_peak_for(edit self, more_bytes: Int) {
+  proved require @has_room_for(more_bytes)
+
   @peak_bytes = max(@peak_bytes, @bytes() + more_bytes)
 }
 

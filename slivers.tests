@@ -123,6 +123,8 @@ test "a poor hash can't make the map grow past its overshoot, or lose an entry" 
 test "each refusal says what's wrong" {
   expect "{NoRoom.too_many_with_same_hash}" == "the map already has 24 keys with this key's hash"
   expect "{NoRoom.overshoot_reached}".contains("overshoot_percent")
+  expect "{NoRoom.ceiling_reached}".contains("ceiling")
+  expect "{CeilingTooLow { least: 60 }}" == "the map needs a ceiling of at least 60 bytes"
 }
 
 test "the map shrinks as entries go, and stays within a sliver of its target" {
@@ -350,4 +352,20 @@ test "a halving allocates one subtable, and the peak counts it beside the old on
   }
 
   expect halvings > 500
+}
+
+test "after a failed search, the ceiling is the last reason that's given" {
+  overshoot_percent = each(0, 25)
+  var map = SliverMap<Member, Int>.new(Options { spare_percent: 1, overshoot_percent })
+  map.set_ceiling(map.memory().bytes + 3 * 8 * 25)  // This leaves room for two doublings.
+  for number in 0..24 { map.put(Member { family: 0, number }, 0) }
+  loop {
+    map.put(Member { family: map.size / 20, number: map.size }, 0) catch reason {
+      expect reason == if overshoot_percent == 0 { :overshoot_reached } else { :ceiling_reached }
+      break
+    }
+  }
+
+  expect map.memory().slots == 2064
+  expect map.put(Member { family: 0, number: 24 }, 0) fails :too_many_with_same_hash
 }

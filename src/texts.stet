@@ -73,8 +73,10 @@ pub type PackedText { form: Form }
 // its hash, so that moving it needn't read it.
 type Form = short(u8, u16, u32, u64, u64) | long(u64, Box<Text>)
 
-// A long text has one allocation for its characters, and one for its Box.
-fn long_bytes(size: Size) -> Size { traits.allocation_bytes(size) + box_bytes }
+// What a text points to once it's packed. A long one has its characters and its Box.
+pub inline fn packed_bytes(text: Str) -> Size {
+  if text.size <= max_short_size { 0 } else { traits.allocation_bytes(text.size) + box_bytes }
+}
 
 const box_bytes = 32
 
@@ -137,7 +139,7 @@ pub PackedText is Storable, SlotKey, KeyForm<Text> {
   }
 
   inline fn pointed_to_bytes(self) -> Size {
-    if @form is :long(_, whole) { long_bytes(whole.value.size) } else { 0 }
+    if @form is :long(_, whole) { packed_bytes(whole.value) } else { 0 }
   }
 
   inline fn probe(key: Text, seed: u64) -> (u64, TextProbe) {
@@ -148,6 +150,8 @@ pub PackedText is Storable, SlotKey, KeyForm<Text> {
   inline fn is_key(self, key: Text, probe: TextProbe) -> Bool { probe.finds(self, key) }
 
   inline fn pack(take key: Text, probe: TextProbe) -> PackedText { probe.pack(key) }
+
+  inline fn bytes_once_packed(key: Text) -> Size { packed_bytes(key) }
 
   spec fn packed_form(key: Text, probe: TextProbe) -> PackedText { probe.pack(key) }
 

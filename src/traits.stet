@@ -7,7 +7,7 @@ import ./texts { PackedText }
 // A type that a slot can hold.
 pub trait Storable: Owned {
   // The bytes that one value takes in a slot, without any memory that it points to. For a record
-  // that's the sum of its fields, rounded up to its alignment. It's only used to report memory.
+  // that's the sum of its fields, rounded up to its alignment. It's only used to count memory.
   const slot_bytes: Int
 
   // This is 8 for a type that holds a Text or a List. An optimized build doesn't pad the others.
@@ -29,7 +29,7 @@ pub trait Hashable: Storable + Equal {
   pointed_to_bytes(self) -> Size { 0 }
 
   // What a slot holds for such a key. A type outside this package leaves it as it is.
-  type Stored: SlotKey + KeyForm<Self> = Whole<Self>
+  type Stored: KeyForm<Self> = Whole<Self>
 }
 
 // A key as a slot holds it. This is all that's needed to move it, and to count its memory.
@@ -39,7 +39,7 @@ pub trait SlotKey: Storable {
 }
 
 // A form in which a slot can hold a key of type K.
-pub trait KeyForm<K> {
+pub trait KeyForm<K>: SlotKey {
   // What a call works out about its key just once.
   type Probe: Plain
 
@@ -49,6 +49,10 @@ pub trait KeyForm<K> {
 
   pack(take key: K, probe: Self.Probe) -> Self
     claim identical(result, Self.packed_form(key, probe))
+    claim result.pointed_to_bytes() == Self.bytes_once_packed(key)
+
+  // What the key would point to, so that one that doesn't fit is never packed.
+  bytes_once_packed(key: K) -> Size
 
   // Claims can't call `pack`, since it takes its key, so they use this.
   spec packed_form(key: K, probe: Self.Probe) -> Self
@@ -73,6 +77,7 @@ pub Whole<K: Hashable> is Storable, SlotKey, KeyForm<K> {
   fn probe(key: K, seed: u64) -> (u64, NoProbe) { (key.hash(seed), NoProbe {}) }
   fn is_key(self, key: K, _probe: NoProbe) -> Bool { @key == key }
   fn pack(take key: K, _probe: NoProbe) -> Whole<K> { Whole { key } }
+  fn bytes_once_packed(key: K) -> Size { key.pointed_to_bytes() }
   spec fn packed_form(key: K, _probe: NoProbe) -> Whole<K> { Whole { key } }
   fn unpack(self, edit _scratch: K) {}
   fn lend(self, _scratch: K) -> read K { @key }

@@ -1,0 +1,146 @@
+// A map under a ceiling, as a caller sees it.
+import sim
+import slivers { CeilingTooLow, Memory, Options, SliverMap }
+
+// Adds the keys 0, 1, 2 and so on, and returns the first that's refused for the ceiling.
+fn fill(edit map: SliverMap<Int, Int>) -> Int {
+  loop {
+    key = map.size
+    map.put(key, -key) catch :ceiling_reached { return key }
+  }
+}
+
+fn long_key(number: Int) -> Text { number.zero_pad(70) }
+
+test "a new map's least ceiling is its own bytes, and it then fills the slots that it has" {
+  var map = SliverMap<Int, Int>.new()
+  for low in [59_647, 0, Int.min_value()] {
+    expect map.set_ceiling(low) fails CeilingTooLow { least: 59_648 }
+  }
+
+  expect map.ceiling is none
+  map.set_ceiling(59_648)
+  expect map.ceiling == 59_648 and fill(edit map) >= 2000 and map.early_growths == 0
+  expect map.memory() == Memory { slots: 2048, bytes: 59_648, peak_bytes: 59_648 }
+}
+
+test "a map fills its spare slots before it refuses, and carries on under a higher ceiling" {
+  set_time_limit(120s)
+  var map = SliverMap<Int, Int>.new()
+  map.set_ceiling(10_000_000)
+  refused = fill(edit map)
+  expect map.memory() == Memory { slots: 583_680, bytes: 9_947_392, peak_bytes: 9_982_208 }
+  expect 100 * map.size >= 99 * 583_680 and map.early_growths == 0
+  for key in 0..refused { expect map.get(key) == -key }
+  expect not map.has(refused) and map.put(0, 1) is :replaced(0)
+
+  map.set_ceiling(20_000_000)
+  for key in refused..1_000_000 { expect map.put(key, -key) is :added }
+  expect map.memory() == Memory { slots: 1_048_576, bytes: 17_850_624, peak_bytes: 17_885_440 }
+  expect map.early_growths == 0
+}
+
+test "a ceiling has to leave room for a halving, so a full map can still be emptied" {
+  set_time_limit(120s)
+  var map = SliverMap<Int, Int>.new()
+  map.set_ceiling(10_000_000)
+  refused = fill(edit map)
+  expect map.set_ceiling(9_982_207) fails CeilingTooLow { least: 9_982_208 }
+  expect map.ceiling == 10_000_000
+  map.set_ceiling(9_982_208)
+  for key in 0..refused { expect map.remove(key) == -key }
+  expect map.memory() == Memory { slots: 2048, bytes: 59_648, peak_bytes: 9_982_208 }
+}
+
+test "a ceiling below the peak leaves the peak as it is" {
+  var map = SliverMap<Text, Int>.new()
+  map.put(long_key(1), 0)
+  map.remove(long_key(1))
+  map.set_ceiling(92_416)
+  expect map.memory().peak_bytes == 92_528
+}
+
+test "a key whose bytes don't fit is refused, however it's added, until others make way" {
+  var map = SliverMap<Text, Int>.new()
+  map.set_ceiling(92_640)
+  for number in [1, 2] { map.put(long_key(number), 1) }
+  third = long_key(3)
+  expect map.put(third, 1) fails :ceiling_reached
+  expect map.get_or_insert(third, 1) fails :ceiling_reached
+  expect slivers.get_or_insert_by_str(edit map, third, 1) fails :ceiling_reached
+  expect map.size == 2 and not map.has(third)
+
+  expect map.put("cat", 1) is :added
+  map.get_or_insert(long_key(1), 0) += 1
+  slivers.get_or_insert_by_str(edit map, long_key(1), 0) += 1
+  expect map.put(long_key(1), 0) is :replaced(3)
+  map.remove(long_key(2))
+  expect map.put(third, 1) is :added and map.memory().peak_bytes == 92_640
+}
+
+test "a key whose bytes don't fit is never copied, and the map doesn't grow for it" {
+  var map = SliverMap<Text, Int>.new()
+  map.set_ceiling(200_000)
+  huge = "k".repeat(110_000)
+  for number in 0..2100 {
+    map.put("{number}", 0)
+    var is_refused = false
+    allocated = sim.bytes_allocated(() => {
+      _ = slivers.get_or_insert_by_str(edit map, huge, 0) catch :ceiling_reached {
+        is_refused = true
+      }
+    })
+
+    expect is_refused and allocated == 0
+  }
+}
+
+test "a doubling needs room for the whole new subtable and the new key together" {
+  lacking = each(0, 1)
+  var map = SliverMap<Text, Int>.new()
+  for number in 0..1959 { map.put("{number}", 0) }
+  map.set_ceiling(92_416 + 2 * 8 * 33 + 112 - lacking)
+  expect map.put(long_key(1), 0) is :added
+  expect map.memory().slots == if lacking == 0 { 2056 } else { 2048 }
+}
+
+test "early growth stops at the ceiling too" {
+  var map = SliverMap<Int, Int>.new(Options { spare_percent: 0 })
+  ceiling = 59_648 + 11 * 136
+  map.set_ceiling(ceiling)
+  _ = fill(edit map)
+  expect map.early_growths == 10 and map.memory().peak_bytes == ceiling
+}
+
+test "a map that was held back catches up by one doubling for each new key" {
+  var held = SliverMap<Int, Int>.new(), free = SliverMap<Int, Int>.new()
+  held.set_ceiling(59_648)
+  refused = fill(edit held)
+  for key in 0..refused { free.put(key, 0) }
+  if each(false, true) { held.lift_ceiling() } else { held.set_ceiling(Int.max_value()) }
+  expect held.put(0, 0) is :replaced(0) and held.memory().slots == 2048
+
+  for key in refused..refused + 40 {
+    slots = held.memory().slots
+    expect held.put(key, 0) is :added and free.put(key, 0) is :added
+    expect held.memory().slots == min(slots + 8, free.memory().slots)
+  }
+
+  expect held.memory() == free.memory()
+}
+
+test "a halving that wouldn't fit waits for a removal after which it does" {
+  var map = SliverMap<Text, Int>.new()
+  for number in 0..3000 { map.put("{number}", 0) }
+  full = map.memory()
+  ceiling = full.bytes + 3 * 112
+  map.set_ceiling(ceiling)
+  for number in 0..3 { map.put(long_key(number), 0) }
+
+  // The copy takes 264 bytes, which is more than two of the long keys give back.
+  map.retain((key, edit _value) => key.size == 70)
+  for number in 0..2 { map.remove(long_key(number)) }
+  expect map.size == 1 and map.memory().slots == full.slots
+  if each(false, true) { map.remove(long_key(2)) } else { map.retain((_, edit _value) => false) }
+  expect map.memory() == Memory { slots: 2048, bytes: 92_416, peak_bytes: ceiling }
+}
