@@ -111,6 +111,13 @@ NoRoom is Shown {
   }
 }
 
+// An entry that `put_or_hand_back` didn't add, just as it was given.
+pub data Refused<K: Owned, V: Owned> { reason: NoRoom, key: K, value: V }
+
+Refused<K: Owned, V: Owned> is Shown {
+  fn text(self) -> LogLine { "{@reason}" }
+}
+
 // Why a ceiling was rejected. `least` is the lowest that the map would accept.
 pub data CeilingTooLow { least: Int }
 
@@ -207,6 +214,30 @@ pub inline fn SliverMap.put(edit self, take key: K, take value: V) -> ignorable 
 
   claim if fails :overshoot_reached { not @may_overshoot() }
 
+  @put_or_hand_back(key, value) catch refused { fail refused.reason }
+}
+
+// Is `put`, but a refusal holds the key and the value, so the caller needn't copy them first.
+pub inline fn SliverMap.put_or_hand_back(edit self, take key: K, take value: V) -> ignorable Put<V>
+    fails Refused<K, V> {
+  spec earlier = (old self).value_of(old key)
+
+  claim if (old self).is_valid() and succeeds {
+    @is_update_of(old self, key, some(value))
+      and identical(earlier, if result is :replaced(replaced) { some(replaced) } else { none })
+  }
+
+  // Only a new key is ever refused, and then every entry is still there.
+  claim if (old self).is_valid() and fails { earlier is none and @has_entries_of(old self) } by {
+    no_key_changed(old self, self)
+  }
+
+  // The result says how many doublings were early.
+  claim if succeeds {
+    early = @early_growths - old @early_growths
+    if result is :grew_early(count) { count == early and count > 0 } else { early == 0 }
+  }
+
   (hash, probe) = @probe(key)
 
   // A new key often has to move another, which would otherwise mean a second wait for memory.
@@ -218,7 +249,10 @@ pub inline fn SliverMap.put(edit self, take key: K, take value: V) -> ignorable 
   }
 
   earlier_growths = @early_growths
-  position = @admit(hash, K.Stored.bytes_once_packed(key))
+  position = @admit(hash, K.Stored.bytes_once_packed(key)) catch reason {
+    fail Refused { reason, key, value }
+  }
+
   @add(position, hash, K.Stored.pack(key, probe), value)
   proof one_key_changed(old self, self, old key, some(old value))
   if @early_growths == earlier_growths {

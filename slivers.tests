@@ -369,3 +369,16 @@ test "after a failed search, the ceiling is the last reason that's given" {
   expect map.memory().slots == 2064
   expect map.put(Member { family: 0, number: 24 }, 0) fails :too_many_with_same_hash
 }
+
+test "an entry is handed back for the other two reasons too" {
+  (sharing, reason) = each((30, NoRoom.too_many_with_same_hash), (20, NoRoom.overshoot_reached))
+  var map = SliverMap<Member, Text>.new()
+  loop {
+    member = Member { family: map.size / sharing, number: map.size }
+    map.put_or_hand_back(member, "{member.number}") catch refused {
+      expect refused == Refused { reason, key: member, value: "{member.number}" }
+      expect "{refused}" == "{reason}" and not map.has(member)
+      return
+    }
+  }
+}

@@ -1,6 +1,6 @@
 // A map under a ceiling, as a caller sees it.
 import sim
-import slivers { CeilingTooLow, Memory, Options, SliverMap }
+import slivers { CeilingTooLow, Memory, Options, Refused, SliverMap }
 
 // Adds the keys 0, 1, 2 and so on, and returns the first that's refused for the ceiling.
 fn fill(edit map: SliverMap<Int, Int>) -> Int {
@@ -66,6 +66,7 @@ test "a key whose bytes don't fit is refused, however it's added, until others m
   for number in [1, 2] { map.put(long_key(number), 1) }
   third = long_key(3)
   expect map.put(third, 1) fails :ceiling_reached
+  expect map.put_or_hand_back(third, 1) fails Refused { reason: :ceiling_reached, .. }
   expect map.get_or_insert(third, 1) fails :ceiling_reached
   expect slivers.get_or_insert_by_str(edit map, third, 1) fails :ceiling_reached
   expect map.size == 2 and not map.has(third)
@@ -143,4 +144,25 @@ test "a halving that wouldn't fit waits for a removal after which it does" {
   expect map.size == 1 and map.memory().slots == full.slots
   if each(false, true) { map.remove(long_key(2)) } else { map.retain((_, edit _value) => false) }
   expect map.memory() == Memory { slots: 2048, bytes: 92_416, peak_bytes: ceiling }
+}
+
+test "a refused entry is handed back with no copy, and can be put once there's room" {
+  var map = SliverMap<Text, List<Int>>.new()
+  expect map.memory().bytes == 125_184
+  map.set_ceiling(125_184)
+  var key = long_key(1), value: List<Int> = [1, 2, 3], reason: slivers.NoRoom? = none
+  allocated = sim.bytes_allocated(() => {
+    _ = map.put_or_hand_back(replace(edit key, ""), replace(edit value, [])) catch refused {
+      reason = refused.reason
+      key = take refused.key
+      value = take refused.value
+    }
+  })
+
+  expect reason == :ceiling_reached and key == long_key(1) and value == [1, 2, 3]
+  expect allocated == 0 and map.size == 0
+  map.lift_ceiling()
+  expect map.ceiling is none and map.put_or_hand_back(key, value) is :added
+  expect map.memory().bytes == 125_296
+  expect map.put_or_hand_back(long_key(1), []) is :replaced([1, 2, 3])
 }
