@@ -1,0 +1,175 @@
+// Takes generated steps under a changing ceiling, and checks each call against a plain Map and a
+// count of bytes that's worked out from the ticket's words.
+import slivers { CeilingTooLow, Options, SliverMap }
+
+type Hundreds = Int where 0 <= it <= 30
+type Slack = Int where -2 <= it <= 20_000
+type Divisor = Int where 1 <= it <= 4
+type Step = add(Hundreds) | remove(Hundreds) | drop_multiples_of(Divisor) | set(Slack) | lift
+type Steps = List<Step> where it.size <= 10
+
+// About a third are short, and a few are larger than a subtable.
+fn key_of(number: Int) -> Text {
+  number.zero_pad(if number % 97 == 0 { 700 } else { number % 60 })
+}
+
+fn bytes_of(key: Str) -> Int {
+  if key.size <= 22 { 0 } else { (key.size + 15) / 16 * 16 + 32 }
+}
+
+const slot_bytes = 33
+const fixed_bytes = 92_416 - 2048 * slot_bytes
+
+// The slots in the smallest subtable of a map that has this many.
+fn smallest_subtable(slots: Int) -> Int {
+  var size = 8
+  while 256 * 2 * size <= slots { size *= 2 }
+  size
+}
+
+type Model {
+  numbers: Set<Int> = Set(),
+  slots: Int = 2048,
+  key_bytes: Int = 0,
+  peak_bytes: Int = 92_416,
+  ceiling: Int? = none,
+}
+
+fn Model.bytes(self) -> Int { fixed_bytes + @slots * slot_bytes + @key_bytes }
+fn Model.fits(self, more: Int) -> Bool { @ceiling is not some(most) or @bytes() + more <= most }
+fn Model.doubled(self) -> Int { 2 * smallest_subtable(@slots) * slot_bytes }
+
+fn Model.halved(self) -> Int {
+  if @slots == 2048 { 0 } else { smallest_subtable(@slots - 1) * slot_bytes }
+}
+
+fn Model.allocate(edit self, bytes: Int) {
+  expect @fits(bytes)
+  @peak_bytes = max(@peak_bytes, @bytes() + bytes)
+}
+
+// Makes the copies that would take the map to this many slots, each of which has to fit.
+fn Model.resize_to(edit self, slots: Int, new_key_bytes: Int = 0) {
+  while @slots < slots {
+    expect @fits(@doubled() + new_key_bytes)
+    @allocate(@doubled())
+    @slots += smallest_subtable(@slots)
+  }
+
+  while @slots > slots {
+    @allocate(@halved())
+    @slots -= smallest_subtable(@slots - 1)
+  }
+}
+
+type Both { map: SliverMap<Text, Int>, model: Model, spare_percent: Int }
+
+// Returns whether the key is now in the map.
+fn Both.add(edit self, number: Int) -> Bool {
+  key = key_of(number)
+  is_new = not @model.numbers.has(number)
+  bytes = if is_new { bytes_of(key) } else { 0 }
+  grown = @model.slots + smallest_subtable(@model.slots)
+  is_due = is_new
+    and 100 * grown <= (100 + @spare_percent) * @map.size
+    and @model.fits(@model.doubled() + bytes)
+
+  var is_taken = true
+  add_somehow(edit @map, key, number) catch :ceiling_reached { is_taken = false }
+  @model.resize_to(@map.memory().slots, bytes)
+  if is_due { expect @model.slots >= grown }
+  if is_taken {
+    @model.allocate(bytes)
+    @model.key_bytes += bytes
+    @model.numbers.add(number)
+  } else {
+    is_all_but_full = 100 * @map.size >= 98 * @model.slots
+    expect is_new and not @map.has(key)
+    expect not @model.fits(bytes) or (is_all_but_full and not @model.fits(@model.doubled() + bytes))
+  }
+
+  @expect_same_memory()
+  is_taken
+}
+
+fn add_somehow(edit map: SliverMap<Text, Int>, key: Str, number: Int) {
+  match number % 7 {
+    0 => map.put(key, number)
+    1 | 2 => map.put_or_hand_back(key, number) catch refused { fail refused.reason }
+    3 | 4 => _ = map.get_or_insert(key, number)
+    else => _ = slivers.get_or_insert_by_str(edit map, key, number)
+  }
+}
+
+// Stops after a few refusals, since each may take a whole search.
+fn Both.add_from(edit self, start: Int) {
+  var refusals = 0
+  for number in start..start + 2500 {
+    if not @add(number) { refusals += 1 }
+    if refusals == 20 { return }
+  }
+}
+
+fn Model.forget(edit self, number: Int) {
+  if @numbers.has(number) { @key_bytes -= bytes_of(key_of(number)) }
+  _ = @numbers.swap_remove(number)
+}
+
+fn Both.take_step(edit self, step: Step) {
+  match step {
+    :add(start) => @add_from(100 * start)
+    :remove(start) => for number in 100 * start..100 * start + 1500 {
+      expect @map.remove(key_of(number))
+        == if @model.numbers.has(number) { some(number) } else { none }
+      @model.forget(number)
+      @expect_same_memory()
+    }
+    :drop_multiples_of(divisor) => {
+      @map.retain((_, edit number) => number % divisor != 0)
+      for number in @model.numbers.keys() {
+        if number % divisor == 0 { @model.forget(number) }
+      }
+    }
+    :set(slack) => {
+      least = @model.bytes() + @model.halved()
+      if slack < 0 {
+        expect @map.set_ceiling(least + slack) fails CeilingTooLow { least: given }
+          and given == least
+      } else {
+        @map.set_ceiling(least + slack)
+        @model.ceiling = least + slack
+      }
+    }
+    :lift => {
+      @map.lift_ceiling()
+      @model.ceiling = none
+    }
+  }
+
+  @expect_same_memory()
+  expect @map.ceiling == @model.ceiling and @map.size == @model.numbers.size
+  for number in @model.numbers { expect @map.get(key_of(number)) == number }
+}
+
+fn Both.expect_same_memory(edit self) {
+  memory = @map.memory()
+  @model.resize_to(memory.slots)
+  expect memory.bytes == @model.bytes() and memory.peak_bytes == @model.peak_bytes
+}
+
+test "under any ceilings, the bytes are exact, every copy fits and no refusal is needless" (
+  slack: Slack,
+  steps: Steps,
+  spare_percent: slivers.Percent,
+  seed: u64,
+) {
+  set_time_limit(120s)
+  map = SliverMap<Text, Int>.new(Options { spare_percent, seed })
+  var both = Both { map, model: Model {}, spare_percent }
+
+  // It starts past the smallest size and up against a ceiling, so that even a few steps meet one.
+  for step in [Step.add(0), :set(slack), :add(25)] { both.take_step(step) }
+  for step in steps { both.take_step(step) }
+  both.take_step(:drop_multiples_of(1))
+  expect both.map.memory().bytes == 92_416
+}
