@@ -5,6 +5,7 @@
 
 pub module
 
+import ./src/budgets { Budget }
 import ./src/hashes { Hash, subtable_count }
 import ./src/searches { Search }
 import ./src/shapes
@@ -46,13 +47,7 @@ pub unique type SliverMap<K: Hashable, V: Storable> {
   search: Search,
   pub readonly size: Size,
   band: Band,
-
-  // What the stored keys point to, which `bytes` adds to the slots and the fixed parts.
-  key_bytes: Size,
-  peak_bytes: Int,
-
-  // The most bytes that the map may take, if there's a limit.
-  pub readonly ceiling: Int?,
+  budget: Budget,
 
   // How many times a subtable has doubled ahead of the target, because a search found no room.
   pub readonly early_growths: Int,
@@ -68,8 +63,7 @@ pub unique type SliverMap<K: Hashable, V: Storable> {
   added_hashes: u64,
 }
   claim @band == targets.band(@store.shape, @options.spare_percent)
-  claim @peak_bytes >= @bytes()
-  claim if @ceiling is some(most) { @bytes() <= most }
+  claim @budget.table_bytes == bytes_for<K, V>(@store.shape.rows())
 
   // This also covers any method that's added later. The two that lend a value are in proved.stet.
   claim every pub method except [get, get_or_insert] {
@@ -136,9 +130,7 @@ pub fn SliverMap.new(options: Options = Options {}) -> SliverMap<K, V> {
     search: Search.new(),
     size: 0,
     band: targets.band(shapes.smallest, options.spare_percent),
-    key_bytes: 0,
-    peak_bytes: fixed_bytes + bytes_of_rows<K, V>(shapes.smallest.rows()),
-    ceiling: none,
+    budget: Budget.new(fixed_bytes + subtable_bytes<K, V>(shapes.smallest.rows())),
     early_growths: 0,
     keeps_room_above: none,
     shrink_delay: 0,
@@ -335,7 +327,7 @@ inline fn find_or_add_by_str<V: Storable>(
 inline fn SliverMap.admit(edit self, hash: Hash, key_bytes: Size) -> Position fails NoRoom {
   claim @store.keeps_entries_of(old @store)
   claim if succeeds {
-    hash.has_candidate(result.bucket) and @has_room_for(key_bytes)
+    hash.has_candidate(result.bucket) and @budget.has_room_for(key_bytes)
   }
 
   // Growth that isn't reported leaves the map within its target.
@@ -351,14 +343,16 @@ inline fn SliverMap.admit(edit self, hash: Hash, key_bytes: Size) -> Position fa
   claim if fails :too_many_with_same_hash { @store.is_saturated(hash) }
 
   // A key that fits and has a hole waiting for it is accepted, with no early growth.
-  claim if (old self).has_room_for(key_bytes)
+  claim if (old @budget).has_room_for(key_bytes)
       and not (old self).is_due_to_grow(key_bytes)
       and not (old @store).is_crowded(hash) {
     succeeds and @early_growths == old @early_growths
   }
 
-  if key_bytes > 0 and not @has_room_for(key_bytes) { fail :ceiling_reached }
-  if @size >= @band.grows_from and @is_due_to_grow(key_bytes) {
+  if key_bytes > 0 and not @budget.fits(key_bytes) { fail :ceiling_reached }
+  if @size >= @band.grows_from
+      and targets.is_time_to_grow(@store.shape, @size, @options.spare_percent)
+      and @fits_doubling(key_bytes) {
     @grow()
     @keeps_room_above = none
   }
@@ -369,48 +363,39 @@ inline fn SliverMap.admit(edit self, hash: Hash, key_bytes: Size) -> Position fa
 
 // Adds an entry whose key isn't in the map, in the slot that `admit` returned for it.
 inline fn SliverMap.add(edit self, at: Position, hash: Hash, take key: K.Stored, take value: V) {
-  proved require hash.has_candidate(at.bucket) and @has_room_for(key.pointed_to_bytes())
+  proved require hash.has_candidate(at.bucket) and @budget.has_room_for(key.pointed_to_bytes())
   claim @size == old @size + 1 and @store.shape == old @store.shape
   claim if (old @store).is_sound() and hash == (old @store).hash_of(key) {
     @store.changes_key(old @store, key, none, some(value))
       and @store.has_key_in(@store.cell(at), key)
   }
 
-  key_bytes = key.pointed_to_bytes()
-  if key_bytes > 0 {
-    @raise_peak_for(key_bytes)
-    @key_bytes += key_bytes
-  }
-
+  @budget.add_key(key.pointed_to_bytes())
   proof stores.candidate_is_home(@store.shape, hash, at.bucket)
   @store.fill(at, Entry { tag: hash.tag_in(at.bucket), key, value })
   @size += 1
   @added_hashes +%= hash.bits
 }
 
-fn SliverMap.is_due_to_grow(self, key_bytes: Size) -> Bool {
-  targets.is_time_to_grow(@store.shape, @size, @options.spare_percent)
-    and @has_room_to_double(key_bytes)
-}
-
 fn SliverMap.grow(edit self) {
-  proved require @has_room_for(@doubling_bytes())
+  proved require @has_room_to_double(key_bytes: 0)
   claim @store.keeps_entries_of(old @store) and @store.shape == (old @store.shape).grown()
-  claim @peak_bytes == @peak_after_copying(old self, (old @store.shape).next_to_double())
+  claim @counted_copy(old self, (old @store.shape).next_to_double())
 
-  @raise_peak_for(@doubling_bytes())
+  @budget.replace_subtable(old_bytes: @sliver_bytes(), new_bytes: 2 * @sliver_bytes())
   @store.grow()
+  proof doubling_adds_a_sliver<K, V>(old @store.shape, @store.shape)
   spreading.spread_room(edit @store)
   @band = targets.band(@store.shape, @options.spare_percent)
 }
 
 // Frees a slot for a key whose candidate buckets are all full.
 simd fn SliverMap.make_room(edit self, hash: Hash, key_bytes: Size) -> Position fails NoRoom {
-  proved require @store.is_crowded(hash) and @has_room_for(key_bytes)
+  proved require @store.is_crowded(hash) and @budget.has_room_for(key_bytes)
   claim never uses Store.grow except [SliverMap.grow_early]
   claim @store.keeps_entries_of(old @store)
   claim if succeeds {
-    hash.has_candidate(result.bucket) and @has_room_for(key_bytes)
+    hash.has_candidate(result.bucket) and @budget.has_room_for(key_bytes)
   }
 
   claim @early_growths >= old @early_growths
@@ -421,7 +406,7 @@ simd fn SliverMap.make_room(edit self, hash: Hash, key_bytes: Size) -> Position 
 
   loop {
     invariant @store.keeps_entries_of(old @store)
-    invariant @store.is_crowded(hash) and @has_room_for(key_bytes)
+    invariant @store.is_crowded(hash) and @budget.has_room_for(key_bytes)
     invariant @uncounted_doublings_since(old self) == 0 and @grew_fairly_from(old self)
 
     if @search.make_room(edit @store, hash) is some(position) { return position }
@@ -441,7 +426,7 @@ fn SliverMap.grow_early(edit self, hash: Hash, key_bytes: Size) fails NoRoom {
     fail :overshoot_reached
   }
 
-  if not @has_room_to_double(key_bytes) { fail :ceiling_reached }
+  if not @fits_doubling(key_bytes) { fail :ceiling_reached }
   @grow()
   @early_growths += 1
   @keeps_room_above = max(@size - @store.shape.sliver(), 0)
@@ -457,7 +442,7 @@ pub inline fn SliverMap.remove(edit self, key: K) -> ignorable V? {
   @store.prefetch_candidates(hash)
   entry = @store.vacate(try @find(key, hash, probe))
   @size -= 1
-  @key_bytes -= entry.key.pointed_to_bytes()
+  @budget.remove_keys(entry.key.pointed_to_bytes())
   if @size < @band.shrinks_below or @shrink_delay > 0 { @shrink_after(removals: 1) }
   proof one_key_changed(old self, self, key, none)
   entry.value
@@ -482,7 +467,7 @@ pub fn SliverMap.retain(edit self, keep: fn(K, edit V) -> Bool) {
   })
 
   @size -= removed.entries
-  @key_bytes -= removed.key_bytes
+  @budget.remove_keys(removed.key_bytes)
   if removed.entries > 0 { @shrink_after(removed.entries) }
 }
 
@@ -496,7 +481,7 @@ fn SliverMap.shrink_after(edit self, removals: Size) {
   @keeps_room_above = none
   while @shrink_delay == 0
       and targets.is_time_to_shrink(@store.shape, @size, @options.spare_percent)
-      and @has_room_for(@halving_bytes()) {
+      and @budget.fits(@halving_bytes()) {
     if thinning.thin_out(edit @store, edit @search) {
       @shrink()
     } else {
@@ -507,13 +492,14 @@ fn SliverMap.shrink_after(edit self, removals: Size) {
 }
 
 fn SliverMap.shrink(edit self) {
-  proved require @has_room_for(@halving_bytes())
+  proved require @budget.has_room_for(@bytes_to_halve())
   claim @store.keeps_entries_of(old @store)
   claim @store.shape.doublings() == (old @store.shape).doublings() - 1
-  claim @peak_bytes == @peak_after_copying(old self, (old @store.shape).last_doubled())
+  claim @counted_copy(old self, (old @store.shape).last_doubled())
 
-  @raise_peak_for(@halving_bytes())
+  @budget.replace_subtable(old_bytes: 2 * @halving_bytes(), new_bytes: @halving_bytes())
   @store.shrink()
+  proof doubling_adds_a_sliver<K, V>(@store.shape, old @store.shape)
   @band = targets.band(@store.shape, @options.spare_percent)
 }
 
@@ -534,55 +520,48 @@ fn SliverMap.shuffle(self) -> u64 { @added_hashes +% u64(@size) }
 pub fn SliverMap.memory(self) -> Memory {
   // The report is worked out from the shape, and agrees with the subtables that are really there.
   claim result.slots == 8 * @store.real_rows() by { stores.shape_counts_the_rows(@store) }
-  claim result.bytes == bytes_for<K, V>(@store.real_rows()) + @key_bytes
-  claim result.peak_bytes == @peak_bytes
+  claim result.bytes == bytes_for<K, V>(@store.real_rows()) + @budget.key_bytes
+  claim result.peak_bytes == @budget.peak_bytes
 
-  Memory { slots: @store.shape.slots(), bytes: @bytes(), peak_bytes: @peak_bytes }
+  Memory { slots: @store.shape.slots(), bytes: @budget.bytes(), peak_bytes: @budget.peak_bytes }
 }
+
+// The most bytes that the map may take, or none if there's no limit.
+pub fn SliverMap.ceiling(self) -> Int? { @budget.ceiling }
 
 // Keeps the map's bytes within this many from now on, by refusing new keys that it has no room for.
 // The ceiling has to leave room for the next halving's copy, or the map might never shrink.
 pub fn SliverMap.set_ceiling(edit self, bytes: Int) fails CeilingTooLow {
-  least = @bytes() + @halving_bytes()
+  least = @budget.bytes() + @halving_bytes()
   if bytes < least { fail CeilingTooLow { least } }
-  @ceiling = bytes
+  @budget.set_ceiling(bytes)
 }
 
-pub fn SliverMap.lift_ceiling(edit self) { @ceiling = none }
+pub fn SliverMap.lift_ceiling(edit self) { @budget.set_ceiling(none) }
 
 const fixed_bytes = subtable_count * subtables.header_bytes + searches.queue_bytes
 
-fn bytes_of_rows<K: Hashable, V: Storable>(rows: Int) -> Int {
+fn subtable_bytes<K: Hashable, V: Storable>(rows: Size) -> Size {
+  claim result == bytes_of_rows<K, V>(rows) by { unfold bytes_of_rows<K, V>(rows) }
+
   rows * subtables.row_bytes<K.Stored, V>()
 }
 
-fn SliverMap.bytes(self) -> Int {
-  fixed_bytes + bytes_of_rows<K, V>(@store.shape.rows()) + @key_bytes
+// The bytes of the subtable that's next to double.
+fn SliverMap.sliver_bytes(self) -> Size { subtable_bytes<K, V>(@store.shape.small_rows) }
+
+fn SliverMap.fits_doubling(self, key_bytes: Size) -> Bool {
+  claim result == @has_room_to_double(key_bytes)
+
+  @budget.fits(2 * Int(@sliver_bytes()) + key_bytes)
 }
 
-// The bytes of the subtable that the next doubling would make.
-fn SliverMap.doubling_bytes(self) -> Int { bytes_of_rows<K, V>(2 * @store.shape.small_rows) }
+// The bytes of the subtable that the next halving would make, or 0 if the map is at its smallest.
+fn SliverMap.halving_bytes(self) -> Size {
+  claim result == @bytes_to_halve()
 
-// The same for the next halving, or 0 if the map is at its smallest.
-fn SliverMap.halving_bytes(self) -> Int {
   smaller = @store.shape.shrunk() else return 0
-  bytes_of_rows<K, V>(smaller.small_rows)
-}
-
-fn SliverMap.has_room_for(self, more_bytes: Int) -> Bool {
-  most = @ceiling else return true
-  @bytes() + more_bytes <= most
-}
-
-fn SliverMap.has_room_to_double(self, key_bytes: Size) -> Bool {
-  @has_room_for(@doubling_bytes() + key_bytes)
-}
-
-// This is called just before the map takes more memory, for a subtable or for a key.
-fn SliverMap.raise_peak_for(edit self, more_bytes: Int) {
-  proved require @has_room_for(more_bytes)
-
-  @peak_bytes = max(@peak_bytes, @bytes() + more_bytes)
+  subtable_bytes<K, V>(smaller.small_rows)
 }
 
 // A function that lends a place can't have claims, so these have them instead.
@@ -667,15 +646,41 @@ spec fn SliverMap.is_at(self, key: K, position: Position?) -> Bool {
     and identical(@store.value(at), entry.value)
 }
 
-// While a subtable is copied, all the old rows and keys exist beside its new rows.
-spec fn SliverMap.peak_after_copying(self, before: SliverMap<K, V>, subtable: u8) -> Int {
-  rows = before.store.shape.rows() + @store.subtables[subtable].rows()
-  max(before.peak_bytes, bytes_for<K, V>(rows) + before.key_bytes)
+// Whether a doubled subtable and a new key's bytes both fit beside all that the map holds now.
+spec fn SliverMap.has_room_to_double(self, key_bytes: Int) -> Bool {
+  @budget.has_room_for(2 * bytes_of_rows<K, V>(@store.shape.small_rows) + key_bytes)
 }
 
-// A slot has a tag, a key and a value. There are also the subtables' headers and a search's queue.
-spec fn bytes_for<K: Hashable, V: Storable>(rows: Int) -> Int {
+// Whether the target and the ceiling both allow a doubling for a new key.
+spec fn SliverMap.is_due_to_grow(self, key_bytes: Int) -> Bool {
+  targets.is_time_to_grow(@store.shape, @size, @options.spare_percent)
+    and @has_room_to_double(key_bytes)
+}
+
+spec fn SliverMap.bytes_to_halve(self) -> Int {
+  if @store.shape.shrunk() is some(smaller) { bytes_of_rows<K, V>(smaller.small_rows) } else { 0 }
+}
+
+// While a subtable is copied, all the old rows and keys exist beside its new rows.
+spec fn SliverMap.bytes_while_copying(self, before: SliverMap<K, V>, subtable: u8) -> Int {
+  before.budget.bytes() + bytes_of_rows<K, V>(@store.subtables[subtable].rows())
+}
+
+// Whether the copy of this subtable was within the ceiling, and the peak counts it.
+spec fn SliverMap.counted_copy(self, before: SliverMap<K, V>, subtable: u8) -> Bool {
+  bytes = @bytes_while_copying(before, subtable)
+  @budget.peak_bytes == max(before.budget.peak_bytes, bytes)
+    and if @budget.ceiling is some(most) { bytes <= most }
+}
+
+// A slot has a tag, a key and a value.
+spec fn bytes_of_rows<K: Hashable, V: Storable>(rows: Int) -> Int {
+  opaque
+
   8 * rows * (1 + K.Stored.slot_bytes + V.slot_bytes)
-    + 256 * subtables.header_bytes
-    + searches.queue_bytes
+}
+
+// There are also the subtables' headers and a search's queue.
+spec fn bytes_for<K: Hashable, V: Storable>(rows: Int) -> Int {
+  bytes_of_rows<K, V>(rows) + 256 * subtables.header_bytes + searches.queue_bytes
 }

@@ -147,7 +147,7 @@ fn Both.take_step(edit self, step: Step) {
   }
 
   @expect_same_memory()
-  expect @map.ceiling == @model.ceiling and @map.size == @model.numbers.size
+  expect @map.ceiling() == @model.ceiling and @map.size == @model.numbers.size
   for number in @model.numbers { expect @map.get(key_of(number)) == number }
 }
 

@@ -18,9 +18,9 @@ test "a new map's least ceiling is its own bytes, and it then fills the slots th
     expect map.set_ceiling(low) fails CeilingTooLow { least: 59_648 }
   }
 
-  expect map.ceiling is none
+  expect map.ceiling() is none
   map.set_ceiling(59_648)
-  expect map.ceiling == 59_648 and fill(edit map) >= 2000 and map.early_growths == 0
+  expect map.ceiling() == 59_648 and fill(edit map) >= 2000 and map.early_growths == 0
   expect map.memory() == Memory { slots: 2048, bytes: 59_648, peak_bytes: 59_648 }
 }
 
@@ -46,7 +46,7 @@ test "a ceiling has to leave room for a halving, so a full map can still be empt
   map.set_ceiling(10_000_000)
   refused = fill(edit map)
   expect map.set_ceiling(9_982_207) fails CeilingTooLow { least: 9_982_208 }
-  expect map.ceiling == 10_000_000
+  expect map.ceiling() == 10_000_000
   map.set_ceiling(9_982_208)
   for key in 0..refused { expect map.remove(key) == -key }
   expect map.memory() == Memory { slots: 2048, bytes: 59_648, peak_bytes: 9_982_208 }
@@ -162,7 +162,7 @@ test "a refused entry is handed back with no copy, and can be put once there's r
   expect reason == :ceiling_reached and key == long_key(1) and value == [1, 2, 3]
   expect allocated == 0 and map.size == 0
   map.lift_ceiling()
-  expect map.ceiling is none and map.put_or_hand_back(key, value) is :added
+  expect map.ceiling() is none and map.put_or_hand_back(key, value) is :added
   expect map.memory().bytes == 125_296
   expect map.put_or_hand_back(long_key(1), []) is :replaced([1, 2, 3])
 }

@@ -153,3 +153,16 @@ pub proof fn writing_changes_one_key<K: Hashable, V: Storable>(
     value_was_replaced(before, after, key, at, value)
   }
 }
+
+proof fn doubling_adds_a_sliver<K: Hashable, V: Storable>(
+  smaller: shapes.Shape,
+  larger: shapes.Shape,
+) {
+  require larger.rows() == smaller.rows() + smaller.small_rows
+  claim bytes_of_rows<K, V>(larger.rows())
+    == bytes_of_rows<K, V>(smaller.rows()) + bytes_of_rows<K, V>(smaller.small_rows)
+
+  unfold bytes_of_rows<K, V>(larger.rows())
+  unfold bytes_of_rows<K, V>(smaller.rows())
+  unfold bytes_of_rows<K, V>(smaller.small_rows)
+}
