@@ -66,7 +66,14 @@ pub fn add_one_by_str(edit map: SliverMap<Text, Int>, key: Str, start: Int) fail
   proof slivers.writing_changes_one_key(inserted, map, key, lent)
 }
 
-pub type Step<K> = put(K, Int) | set(K, Int) | add_one(K, Int) | remove(K) | get(K)
+pub type Step<K> =
+  | put(K, Int)
+  | set(K, Int)
+  | add_one(K, Int)
+  | remove(K)
+  | get(K)
+  | set_ceiling(Int)
+  | lift_ceiling
 
 // Takes any steps on a new map and on the prelude's Map, and returns whether they gave the same
 // answers.
@@ -97,6 +104,8 @@ fn agrees_with_a_plain_map<K: Hashable + Key + Copy>(options: Options, steps: [S
       :get(key) => if map.get(key) != plain.get(key) or map.has(key) != plain.has(key) {
         return false
       }
+      :set_ceiling(bytes) => map.set_ceiling(bytes) catch _ { continue }
+      :lift_ceiling => map.lift_ceiling()
     }
 
     if map.size != plain.size { return false }

@@ -70,6 +70,10 @@ pub unique type SliverMap<K: Hashable, V: Storable> {
     @grew_fairly_from(old self) and if (old self).is_valid() { @is_valid() }
   }
 
+  claim every pub method except [get, get_or_insert, set_ceiling, lift_ceiling] {
+    @budget.keeps_ceiling_of(old @budget)
+  }
+
 // A subtable only doubles for a key that's being added, and only early if `make_room` says so.
 claim never uses Store.grow except [SliverMap.admit]
 claim never uses SliverMap.grow_early except [SliverMap.make_room]
@@ -121,6 +125,7 @@ CeilingTooLow is Shown {
 
 pub fn SliverMap.new(options: Options = Options {}) -> SliverMap<K, V> {
   claim result.size == 0 and result.early_growths == 0 and result.options == options
+  claim result.ceiling() is none and result.budget.peak_bytes == result.budget.bytes()
   claim if traits.is_lawful<K>(options.seed) { result.is_valid() } by { starts_empty(result) }
   claim every key: K { result.value_of(key) is none }
 
@@ -205,6 +210,7 @@ pub inline fn SliverMap.put(edit self, take key: K, take value: V) -> ignorable 
   }
 
   claim if fails :overshoot_reached { not @may_overshoot() }
+  claim if fails :ceiling_reached { @ceiling_shuts_out(key) }
 
   @put_or_hand_back(key, value) catch refused { fail refused.reason }
 }
@@ -229,6 +235,14 @@ pub inline fn SliverMap.put_or_hand_back(edit self, take key: K, take value: V) 
     early = @early_growths - old @early_growths
     if result is :grew_early(count) { count == early and count > 0 } else { early == 0 }
   }
+
+  claim if fails refused {
+    identical(refused.key, key)
+      and identical(refused.value, value)
+      and if refused.reason is :overshoot_reached { not @may_overshoot() }
+  }
+
+  claim if fails refused and refused.reason is :ceiling_reached { @ceiling_shuts_out(key) }
 
   (hash, probe) = @probe(key)
 
@@ -273,7 +287,8 @@ inline fn SliverMap.find_or_add(edit self, take key: K, take value: V) -> Positi
     no_key_changed(old self, self)
   }
 
-  claim @grew_fairly_from(old self)
+  claim @grew_fairly_from(old self) and @budget.keeps_ceiling_of(old @budget)
+  claim if fails :ceiling_reached { @ceiling_shuts_out(key) }
 
   (hash, probe) = @probe(key)
   @store.prefetch_candidates(hash)
@@ -309,7 +324,8 @@ inline fn find_or_add_by_str<V: Storable>(
     no_key_changed(old map, map)
   }
 
-  claim map.grew_fairly_from(old map)
+  claim map.grew_fairly_from(old map) and map.budget.keeps_ceiling_of(old map.budget)
+  claim if fails :ceiling_reached { map.ceiling_shuts_out(key) }
 
   probe = TextProbe(key, map.store.seed)
   if find_by_str(map, key, probe) is some(position) { return position }
@@ -342,6 +358,15 @@ inline fn SliverMap.admit(edit self, hash: Hash, key_bytes: Size) -> Position fa
   claim if fails :overshoot_reached { not @may_overshoot() }
   claim if fails :too_many_with_same_hash { @store.is_saturated(hash) }
 
+  // A key whose own bytes don't fit is refused at once. Any other refusal follows a failed search.
+  claim if not (old @budget).has_room_for(key_bytes) {
+    fails :ceiling_reached and identical(self, old self)
+  } else if fails reason {
+    @is_out_of_room(hash, key_bytes, reason)
+  }
+
+  claim @budget.keeps_ceiling_of(old @budget) and @budget.key_bytes == old @budget.key_bytes
+
   // A key that fits and has a hole waiting for it is accepted, with no early growth.
   claim if (old @budget).has_room_for(key_bytes)
       and not (old self).is_due_to_grow(key_bytes)
@@ -353,7 +378,7 @@ inline fn SliverMap.admit(edit self, hash: Hash, key_bytes: Size) -> Position fa
   if @size >= @band.grows_from
       and targets.is_time_to_grow(@store.shape, @size, @options.spare_percent)
       and @fits_doubling(key_bytes) {
-    @grow()
+    @grow(key_bytes)
     @keeps_room_above = none
   }
 
@@ -365,6 +390,8 @@ inline fn SliverMap.admit(edit self, hash: Hash, key_bytes: Size) -> Position fa
 inline fn SliverMap.add(edit self, at: Position, hash: Hash, take key: K.Stored, take value: V) {
   proved require hash.has_candidate(at.bucket) and @budget.has_room_for(key.pointed_to_bytes())
   claim @size == old @size + 1 and @store.shape == old @store.shape
+  claim @budget.key_bytes == old @budget.key_bytes + key.pointed_to_bytes()
+  claim @budget.peak_bytes == max(old @budget.peak_bytes, @budget.bytes())
   claim if (old @store).is_sound() and hash == (old @store).hash_of(key) {
     @store.changes_key(old @store, key, none, some(value))
       and @store.has_key_in(@store.cell(at), key)
@@ -377,10 +404,14 @@ inline fn SliverMap.add(edit self, at: Position, hash: Hash, take key: K.Stored,
   @added_hashes +%= hash.bits
 }
 
-fn SliverMap.grow(edit self) {
-  proved require @has_room_to_double(key_bytes: 0)
+// Doubles a subtable for a new key that points to this many bytes.
+fn SliverMap.grow(edit self, key_bytes: Size) {
+  proved require @has_room_to_double(key_bytes)
   claim @store.keeps_entries_of(old @store) and @store.shape == (old @store.shape).grown()
   claim @counted_copy(old self, (old @store.shape).next_to_double())
+  claim @store.shape.is_a_sliver_more_than(old @store.shape)
+  claim @budget.keeps_ceiling_of(old @budget) and @budget.key_bytes == old @budget.key_bytes
+  claim @budget.has_room_for(key_bytes)
 
   @budget.replace_subtable(old_bytes: @sliver_bytes(), new_bytes: 2 * @sliver_bytes())
   @store.grow()
@@ -401,10 +432,11 @@ simd fn SliverMap.make_room(edit self, hash: Hash, key_bytes: Size) -> Position 
   claim @early_growths >= old @early_growths
   claim @early_growths > old @early_growths or @store.shape == old @store.shape
   claim @uncounted_doublings_since(old self) == 0 and @grew_fairly_from(old self)
-  claim if fails :overshoot_reached { not @may_overshoot() }
-  claim if fails :too_many_with_same_hash { @store.is_saturated(hash) }
+  claim @budget.keeps_ceiling_of(old @budget) and @budget.key_bytes == old @budget.key_bytes
+  claim if fails reason { @is_out_of_room(hash, key_bytes, reason) }
 
   loop {
+    invariant @budget.keeps_ceiling_of(old @budget) and @budget.key_bytes == old @budget.key_bytes
     invariant @store.keeps_entries_of(old @store)
     invariant @store.is_crowded(hash) and @budget.has_room_for(key_bytes)
     invariant @uncounted_doublings_since(old self) == 0 and @grew_fairly_from(old self)
@@ -419,6 +451,17 @@ fn SliverMap.grow_early(edit self, hash: Hash, key_bytes: Size) fails NoRoom {
   // The map only grows early, or refuses a key whose bytes fit, if the key's buckets are all full,
   // and so is every bucket that one of their entries could move to.
   proved require @store.is_crowded(hash) and searches.is_stuck(@store, hash)
+  claim @store.keeps_entries_of(old @store) and @uncounted_doublings_since(old self) == 0
+  claim @budget.keeps_ceiling_of(old @budget) and @budget.key_bytes == old @budget.key_bytes
+  claim if succeeds {
+    @early_growths == old @early_growths + 1
+      and @grew_fairly_from(old self)
+      and @budget.has_room_for(key_bytes)
+  } else {
+    identical(self, old self)
+  }
+
+  claim if fails reason { @is_out_of_room(hash, key_bytes, reason) }
 
   if @store.is_saturated(hash) { fail :too_many_with_same_hash }
   Options { spare_percent, overshoot_percent, .. } = @options
@@ -427,7 +470,7 @@ fn SliverMap.grow_early(edit self, hash: Hash, key_bytes: Size) fails NoRoom {
   }
 
   if not @fits_doubling(key_bytes) { fail :ceiling_reached }
-  @grow()
+  @grow(key_bytes)
   @early_growths += 1
   @keeps_room_above = max(@size - @store.shape.sliver(), 0)
 }
@@ -475,6 +518,7 @@ pub fn SliverMap.retain(edit self, keep: fn(K, edit V) -> Bool) {
 fn SliverMap.shrink_after(edit self, removals: Size) {
   claim @store.keeps_entries_of(old @store)
   claim @store.shape.doublings() <= (old @store.shape).doublings()
+  claim @budget.keeps_ceiling_of(old @budget) and @budget.key_bytes == old @budget.key_bytes
 
   @shrink_delay = max(@shrink_delay - removals, 0)
   if @keeps_room_above is some(size) and @size > size { return }
@@ -496,6 +540,7 @@ fn SliverMap.shrink(edit self) {
   claim @store.keeps_entries_of(old @store)
   claim @store.shape.doublings() == (old @store.shape).doublings() - 1
   claim @counted_copy(old self, (old @store.shape).last_doubled())
+  claim @budget.keeps_ceiling_of(old @budget) and @budget.key_bytes == old @budget.key_bytes
 
   @budget.replace_subtable(old_bytes: 2 * @halving_bytes(), new_bytes: @halving_bytes())
   @store.shrink()
@@ -521,6 +566,10 @@ pub fn SliverMap.memory(self) -> Memory {
   // The report is worked out from the shape, and agrees with the subtables that are really there.
   claim result.slots == 8 * @store.real_rows() by { stores.shape_counts_the_rows(@store) }
   claim result.bytes == bytes_for<K, V>(@store.real_rows()) + @budget.key_bytes
+  claim if @is_valid() {
+    result.bytes == bytes_for<K, V>(@store.real_rows()) + @store.count(:key_bytes)
+  }
+
   claim result.peak_bytes == @budget.peak_bytes
 
   Memory { slots: @store.shape.slots(), bytes: @budget.bytes(), peak_bytes: @budget.peak_bytes }
@@ -532,12 +581,24 @@ pub fn SliverMap.ceiling(self) -> Int? { @budget.ceiling }
 // Keeps the map's bytes within this many from now on, by refusing new keys that it has no room for.
 // The ceiling has to leave room for the next halving's copy, or the map might never shrink.
 pub fn SliverMap.set_ceiling(edit self, bytes: Int) fails CeilingTooLow {
+  spec needed = (old @budget).bytes() + (old self).bytes_to_halve()
+
+  claim if bytes < needed {
+    fails too_low and too_low.least == needed and identical(self, old self)
+  } else {
+    succeeds and @ceiling() == bytes and @memory() == (old self).memory()
+  }
+
   least = @budget.bytes() + @halving_bytes()
   if bytes < least { fail CeilingTooLow { least } }
   @budget.set_ceiling(bytes)
 }
 
-pub fn SliverMap.lift_ceiling(edit self) { @budget.set_ceiling(none) }
+pub fn SliverMap.lift_ceiling(edit self) {
+  claim @ceiling() is none and @memory() == (old self).memory()
+
+  @budget.set_ceiling(none)
+}
 
 const fixed_bytes = subtable_count * subtables.header_bytes + searches.queue_bytes
 
@@ -575,13 +636,15 @@ pub proof fn get_by_str_gives_the_value<V: Storable>(map: SliverMap<Text, V>, ke
 
 // The claims above are written in these terms, which are never compiled.
 
-// Whether each key is in just one slot, where a lookup would find it, and `size` counts them. It's
-// true of a new map if its type of key is lawful, and every call keeps it true.
+// Whether each key is in just one slot, where a lookup would find it, and the map has counted them
+// and their bytes. It's true of a new map if its type of key is lawful, and every call keeps it
+// true.
 pub spec fn SliverMap.is_valid(self) -> Bool {
   traits.is_lawful<K>(@store.seed)
     and @store.is_sound()
     and @store.has_no_key_twice()
     and @size == @store.count(:all)
+    and @budget.key_bytes == @store.count(:key_bytes)
 }
 
 // What `get` returns for this key.
@@ -654,21 +717,34 @@ spec fn SliverMap.has_room_to_double(self, key_bytes: Int) -> Bool {
 // Whether the target and the ceiling both allow a doubling for a new key.
 spec fn SliverMap.is_due_to_grow(self, key_bytes: Int) -> Bool {
   targets.is_time_to_grow(@store.shape, @size, @options.spare_percent)
+    and @budget.has_room_for(key_bytes)
     and @has_room_to_double(key_bytes)
+}
+
+// Whether the key's own bytes don't fit, or else its search has failed and a doubling doesn't.
+spec fn SliverMap.ceiling_shuts_out(self, key: K) -> Bool {
+  key_bytes = K.Stored.bytes_once_packed(key)
+  not @budget.has_room_for(key_bytes) or @is_out_of_room(@probe(key).0, key_bytes, :ceiling_reached)
+}
+
+// Whether a search finds no room for this hash, and this is the first reason not to grow for it.
+spec fn SliverMap.is_out_of_room(self, hash: Hash, key_bytes: Int, reason: NoRoom) -> Bool {
+  is_saturated = @store.is_saturated(hash)
+  @store.is_crowded(hash) and searches.is_stuck(@store, hash) and match reason {
+    :too_many_with_same_hash => is_saturated
+    :overshoot_reached => not is_saturated and not @may_overshoot()
+    :ceiling_reached => not is_saturated and @may_overshoot() and not @has_room_to_double(key_bytes)
+  }
 }
 
 spec fn SliverMap.bytes_to_halve(self) -> Int {
   if @store.shape.shrunk() is some(smaller) { bytes_of_rows<K, V>(smaller.small_rows) } else { 0 }
 }
 
-// While a subtable is copied, all the old rows and keys exist beside its new rows.
-spec fn SliverMap.bytes_while_copying(self, before: SliverMap<K, V>, subtable: u8) -> Int {
-  before.budget.bytes() + bytes_of_rows<K, V>(@store.subtables[subtable].rows())
-}
-
-// Whether the copy of this subtable was within the ceiling, and the peak counts it.
+// Whether the copy of this subtable was within the ceiling, and the peak counts it. While it's
+// made, all the old rows and keys exist beside its new rows.
 spec fn SliverMap.counted_copy(self, before: SliverMap<K, V>, subtable: u8) -> Bool {
-  bytes = @bytes_while_copying(before, subtable)
+  bytes = before.budget.bytes() + bytes_of_rows<K, V>(@store.subtables[subtable].rows())
   @budget.peak_bytes == max(before.budget.peak_bytes, bytes)
     and if @budget.ceiling is some(most) { bytes <= most }
 }

@@ -41,6 +41,7 @@ pub fn Shape.grown(self) -> Shape {
   }
 
   claim result.slots() == @slots() + @sliver() and result.doublings() == @doublings() + 1
+  claim result.is_a_sliver_more_than(self)
 
   if @large_count == subtable_count - 1 {
     Shape { small_rows: 2 * @small_rows, large_count: 0 }
@@ -53,6 +54,7 @@ pub fn Shape.grown(self) -> Shape {
 pub fn Shape.shrunk(self) -> Shape? {
   claim if result is some(smaller) { smaller.grown() == self } else { self == smallest }
   claim if result is some(smaller) { smaller.doublings() == @doublings() - 1 }
+  claim if result is some(smaller) { @is_a_sliver_more_than(smaller) }
 
   if @large_count > 0 {
     Shape { small_rows: @small_rows, large_count: @large_count - 1 }
@@ -100,6 +102,13 @@ pub spec fn Shape.doublings(self) -> Int {
   opaque
 
   subtable_count * @small_rows.trailing_zeros() + @large_count
+}
+
+// What one doubling does to the totals. Unlike `grown`, this can't panic.
+pub spec fn Shape.is_a_sliver_more_than(self, smaller: Shape) -> Bool {
+  @rows() == smaller.rows() + smaller.small_rows
+    and @doublings() == smaller.doublings() + 1
+    and @rows_of(smaller.next_to_double()) == 2 * smaller.small_rows
 }
 
 // Many addresses name the same bucket, but it has only one Place.

@@ -297,6 +297,7 @@ pub fn Store.retain(edit self, shuffle: u64, keep: fn(K, edit V) -> Bool) -> Rem
 // Doubles the subtable whose turn it is.
 pub fn Store.grow(edit self) {
   claim @shape == (old @shape).grown() and @keeps_entries_of(old self)
+  claim @shape.is_a_sliver_more_than(old @shape)
   claim every other: u8 {
     other == (old @shape).next_to_double()
       or identical(@subtables[other], (old self).subtables[other])
@@ -309,6 +310,7 @@ pub fn Store.grow(edit self) {
 pub fn Store.shrink(edit self) {
   claim @shape.doublings() == (old @shape).doublings() - 1
   claim @shape.grown() == old @shape and @keeps_entries_of(old self)
+  claim (old @shape).shrunk() == @shape
   claim every other: u8 {
     other == (old @shape).last_doubled()
       or identical(@subtables[other], (old self).subtables[other])
@@ -477,6 +479,7 @@ pub spec fn Store.rearranges(self, before: Store<K, V>) -> Bool {
 pub spec fn Store.has_some_keys_of(self, before: Store<K, V>, removed: Removed) -> Bool {
   @has_frame_of(before)
     and @count(:all) == before.count(:all) - removed.entries
+    and @count(:key_bytes) == before.count(:key_bytes) - removed.key_bytes
     and (every key: K { @count(:with_key(key)) <= before.count(:with_key(key)) })
     and if before.is_sound() { @is_sound() }
 }

@@ -216,24 +216,29 @@ pub inline fn Subtable.occupied_in_pair(self, row: Size) -> u16 {
 // The claims above are written in these terms, which are never compiled.
 
 // The entries that a claim counts. If none of these counts changes, then no entry has been lost,
-// doubled or changed.
-pub spec type Which<K: SlotKey, V: Storable> = nothing | all | with_key(K) | exactly(K, V)
+// doubled or changed. `key_bytes` counts an entry once for each byte that its key points to.
+pub spec type Which<K: SlotKey, V: Storable> =
+  | nothing
+  | all
+  | with_key(K)
+  | exactly(K, V)
+  | key_bytes
 
-// Returns 1 if this is such an entry, and otherwise 0. With no value, there's no entry.
+// Returns how many times this entry is counted. With no value, there's no entry.
 pub spec fn Which.count_of(self, key: K, value: V?) -> Int {
   opaque
 
-  claim 0 <= result <= 1
+  claim result >= 0 and (result <= 1 or self is :key_bytes)
   claim if value is none { result == 0 }
 
-  is_picked = match self {
-    :nothing => false
-    :all => true
-    :with_key(wanted) => identical(wanted, key)
-    :exactly(wanted, its_value) => identical(wanted, key) and identical(some(its_value), value)
+  if value is none { return 0 }
+  match self {
+    :nothing => 0
+    :all => 1
+    :with_key(wanted) => Int(identical(wanted, key))
+    :exactly(wanted, its_value) => Int(identical(wanted, key) and identical(some(its_value), value))
+    :key_bytes => key.pointed_to_bytes()
   }
-
-  if value is not none and is_picked { 1 } else { 0 }
 }
 
 pub spec fn Which.count_in(self, entry: Entry<K, V>) -> Int {
@@ -332,6 +337,7 @@ pub spec fn Subtable.is_left_from(self, before: Subtable<K, V>) -> Bool {
 pub spec fn Subtable.has_some_keys_of(self, before: Subtable<K, V>, removed: Removed) -> Bool {
   @tags.size == before.tags.size
     and @count(:all) == before.count(:all) - removed.entries
+    and @count(:key_bytes) == before.count(:key_bytes) - removed.key_bytes
     and (every key: K { @count(:with_key(key)) <= before.count(:with_key(key)) })
     and every row in 0..@tags.size {
       every slot in 0..slots_per_bucket {

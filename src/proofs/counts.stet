@@ -265,6 +265,7 @@ proof fn retaining_keeps_keys<K: SlotKey, V: Storable>(
   require before.has_some_keys_of(start, earlier), after.differs_only_in(before, number)
   require after.subtables[number].has_some_keys_of(before.subtables[number], more)
   require removed.entries == earlier.entries + more.entries
+  require removed.key_bytes == earlier.key_bytes + more.key_bytes
   claim after.has_some_keys_of(start, removed)
 
   prove every which: Which<K, V> {

@@ -3,6 +3,7 @@ part of slivers
 proof fn starts_empty<K: Hashable, V: Storable>(map: SliverMap<K, V>) {
   require every cell: stores.Cell { map.store.held(cell) is none }
   claim map.store.has_no_key_twice() and map.store.count(:all) == 0
+  claim map.store.count(:key_bytes) == 0
   claim every key: K { map.value_of(key) is none }
 
   prove every which: subtables.Which<K.Stored, V> { map.store.count(which) == 0 } by {
@@ -46,10 +47,15 @@ proof fn one_key_changed<K: Hashable, V: Storable>(
   now: V?,
 ) {
   spec was = before.value_of(key)
+  spec bytes = subtables.Which<K.Stored, V>.key_bytes
 
   claim if before.is_valid()
       and after.store.changes_key(before.store, before.form_of(key), was, now)
-      and after.size == before.size - Int(was is not none) + Int(now is not none) {
+      and after.size == before.size - Int(was is not none) + Int(now is not none)
+      and after.budget.key_bytes
+        == before.budget.key_bytes
+          - bytes.count_of(before.form_of(key), was)
+          + bytes.count_of(before.form_of(key), now) {
     after.is_update_of(before, key, now)
   }
 
@@ -61,7 +67,8 @@ proof fn one_key_changed<K: Hashable, V: Storable>(
 proof fn no_key_changed<K: Hashable, V: Storable>(before: SliverMap<K, V>, after: SliverMap<K, V>) {
   claim if before.is_valid()
       and after.store.keeps_entries_of(before.store)
-      and after.size == before.size {
+      and after.size == before.size
+      and after.budget.key_bytes == before.budget.key_bytes {
     after.has_entries_of(before)
   }
 
@@ -80,6 +87,7 @@ proof fn value_was_replaced<K: Hashable, V: Storable>(
   value: V,
 ) {
   require after.store.changes_value_at(before.store, at, value), after.size == before.size
+  require after.budget.key_bytes == before.budget.key_bytes
   claim if before.is_valid() and before.is_at(key, at) {
     after.is_update_of(before, key, some(value))
   }
@@ -102,6 +110,7 @@ proof fn key_was_added<K: Hashable, V: Storable>(
   spec was_added = before.is_valid()
     and before.value_of(key) is none
     and after.size == before.size + 1
+    and after.budget.key_bytes == before.budget.key_bytes + form.pointed_to_bytes()
     and after.store.changes_key(before.store, form, none, some(value))
     and after.store.has_key_in(after.store.cell(at), form)
 
@@ -131,7 +140,7 @@ proof fn absent_keys_stay_absent<K: Hashable, V: Storable>(
 
 // Whether this value has been written to the place that `get` lends for this key.
 pub spec fn SliverMap.is_written_from(self, before: SliverMap<K, V>, key: K, value: V) -> Bool {
-  @size == before.size and any at: Position {
+  @size == before.size and @budget.key_bytes == before.budget.key_bytes and any at: Position {
     before.is_at(key, at) and @store.changes_value_at(before.store, at, value)
   }
 }
@@ -158,7 +167,7 @@ proof fn doubling_adds_a_sliver<K: Hashable, V: Storable>(
   smaller: shapes.Shape,
   larger: shapes.Shape,
 ) {
-  require larger.rows() == smaller.rows() + smaller.small_rows
+  require larger.is_a_sliver_more_than(smaller)
   claim bytes_of_rows<K, V>(larger.rows())
     == bytes_of_rows<K, V>(smaller.rows()) + bytes_of_rows<K, V>(smaller.small_rows)
 

@@ -118,6 +118,7 @@ proof fn new_value_keeps_keys<K: SlotKey, V: Storable>(
   claim after.has_some_keys_of(start, removed)
 
   one_slot_changes_counts(before, after, row, slot, :all)
+  one_slot_changes_counts(before, after, row, slot, :key_bytes)
   prove every key: K { after.count(:with_key(key)) == before.count(:with_key(key)) } by {
     one_slot_changes_counts(before, after, row, slot, :with_key(key))
   }
@@ -134,10 +135,12 @@ proof fn removal_keeps_other_keys<K: SlotKey, V: Storable>(
 ) {
   require before.has_some_keys_of(start, earlier), after.differs_only_at(before, row, slot)
   require removed.entries == earlier.entries + 1
+  require removed.key_bytes == earlier.key_bytes + before.entry(row, slot).key.pointed_to_bytes()
   require before.tags[row][slot] != tags.empty, after.tags[row][slot] == tags.empty
   claim after.has_some_keys_of(start, removed)
 
   one_slot_changes_counts(before, after, row, slot, :all)
+  one_slot_changes_counts(before, after, row, slot, :key_bytes)
   prove every key: K { after.count(:with_key(key)) <= before.count(:with_key(key)) } by {
     one_slot_changes_counts(before, after, row, slot, :with_key(key))
   }
