@@ -603,7 +603,7 @@ pub fn SliverMap.lift_ceiling(edit self) {
 const fixed_bytes = subtable_count * subtables.header_bytes + searches.queue_bytes
 
 fn subtable_bytes<K: Hashable, V: Storable>(rows: Size) -> Size {
-  claim result == bytes_of_rows<K, V>(rows) by { unfold bytes_of_rows<K, V>(rows) }
+  claim result == bytes_of_rows<K, V>(rows)
 
   rows * subtables.row_bytes<K.Stored, V>()
 }

@@ -56,7 +56,6 @@ pub inline fn Store.row_of(self, bucket: Address) -> Size {
 pub inline fn Store.is_among_largest(self, bucket: Address) -> Bool {
   claim result == every other: u8 { @shape.rows_of(other) <= @shape.rows_of(bucket.subtable()) }
 
-  prove @shape.rows_of(0) >= @shape.rows_of(bucket.subtable())
   bucket.subtable() <= @shape.last_doubled()
 }
 

@@ -163,7 +163,7 @@ fn Subtable.split_into(edit self, edit larger: Subtable<K, V>, is_upper: fn(K, u
       invariant @is_left_from(old self) and @is_empty_in(0, row)
       invariant every done in 0..slot { @tags[row][done] == tags.empty }
       invariant larger.is_split_from(old self, is_upper)
-      invariant has_same_total(self, larger, old self)
+      invariant has_same_total(self, larger, old self)  // Each entry is in just one of the two.
 
       if @tags[row][slot] == tags.empty { continue }
       entry = @vacate(row, slot)

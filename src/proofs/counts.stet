@@ -166,7 +166,6 @@ pub proof fn new_value_changes_key<K: SlotKey, V: Storable>(
   spec cell = before.cell(at)
   spec number = cell.place.subtable
   one_slot_changed(before, after, cell)
-  unfold before.held(cell)
   unfold after.held(cell)
   unfold before.is_sound()
   if before.held(cell) is some(entry) {
@@ -212,8 +211,6 @@ pub proof fn only_that_key_changes<K: SlotKey, V: Storable>(
   prove every other: K { after.count(:with_key(other)) <= 1 } by {
     key_maps_anew(before, after, key, now, other)
   }
-
-  unfold Which<K, V>.all.count_of(key, was)
 }
 
 proof fn key_maps_anew<K: SlotKey, V: Storable>(
@@ -233,12 +230,6 @@ proof fn key_maps_anew<K: SlotKey, V: Storable>(
   value_of_maps(before, other)
   unfold Which<K, V>.with_key(other).count_of(key, was)
   unfold Which<K, V>.with_key(other).count_of(key, now)
-  prove every value: V {
-    after.count(:exactly(other, value)) == if identical(expected, some(value)) { 1 } else { 0 }
-  } by {
-    unfold Which<K, V>.exactly(other, value).count_of(key, was)
-    unfold Which<K, V>.exactly(other, value).count_of(key, now)
-  }
 }
 
 pub proof fn no_key_changes<K: SlotKey, V: Storable>(
@@ -272,7 +263,6 @@ proof fn retaining_keeps_keys<K: SlotKey, V: Storable>(
     after.count(which) - before.count(which)
       == after.subtables[number].count(which) - before.subtables[number].count(which)
   } by {
-    unfold after.count(which)
     unfold before.count(which)
   }
 
@@ -280,11 +270,7 @@ proof fn retaining_keeps_keys<K: SlotKey, V: Storable>(
     if after.held(cell) is some(now) {
       before.held(cell) is some(was) and now.tag == was.tag and identical(now.key, was.key)
     }
-  } by {
-    unfold after.held(cell)
-    unfold before.held(cell)
   }
 
   unfold before.is_sound()
-  unfold after.is_sound()
 }

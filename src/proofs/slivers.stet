@@ -170,8 +170,4 @@ proof fn doubling_adds_a_sliver<K: Hashable, V: Storable>(
   require larger.is_a_sliver_more_than(smaller)
   claim bytes_of_rows<K, V>(larger.rows())
     == bytes_of_rows<K, V>(smaller.rows()) + bytes_of_rows<K, V>(smaller.small_rows)
-
-  unfold bytes_of_rows<K, V>(larger.rows())
-  unfold bytes_of_rows<K, V>(smaller.rows())
-  unfold bytes_of_rows<K, V>(smaller.small_rows)
 }
