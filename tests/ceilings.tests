@@ -166,3 +166,38 @@ test "a refused entry is handed back with no copy, and can be put once there's r
   expect map.memory().bytes == 125_296
   expect map.put_or_hand_back(long_key(1), []) is :replaced([1, 2, 3])
 }
+
+test "lifting the ceiling halves nothing until the next removal" {
+  var map = SliverMap<Text, Int>.new()
+  for number in 0..3000 { map.put("{number}", 0) }
+  full = map.memory()
+  map.set_ceiling(full.bytes + 264)
+  map.put(long_key(1), 0)
+  map.retain((key, edit _value) => key.size == 70 or key == "0")
+  map.lift_ceiling()
+  map.retain((_, edit _value) => true)
+  expect map.remove("absent") is none and map.memory().slots == full.slots
+  expect map.remove("0") == 0 and map.memory().slots == 2048
+}
+
+type Ceiling = Int where 59_648 <= it <= 1_500_000
+type RoomyTarget = Int where 2 <= it <= 100
+
+// The first keys after the ceiling goes meet a map that's full, apart from one or two subtables.
+test "a map that was filled to any ceiling catches up without growing early" (
+  ceiling: Ceiling,
+  spare_percent: RoomyTarget,
+  seed: u64,
+) {
+  set_time_limit(120s)
+  var map = SliverMap<Int, Int>.new(Options { spare_percent, seed })
+  map.set_ceiling(ceiling)
+  refused = fill(edit map)
+  expect map.memory().peak_bytes <= ceiling
+  map.lift_ceiling()
+  for key in refused..refused + 400 { expect map.put(key, -key) is :added }
+
+  slots = map.memory().slots
+  allowed = map.size * (100 + spare_percent) / 100
+  expect allowed - slots / 256 - 2 <= slots <= allowed and map.early_growths == 0
+}
