@@ -1,11 +1,10 @@
 # Notes
 
 ## Open questions about the spec
-- **Does the peak count a new key during the doubling that it causes?** It's taken not to, since the
-  key isn't stored until the copy is over. The doubling still needs room for both under a ceiling.
-- **Is it early growth if a search fails while a map is catching up?** It's taken to be, since catching
-  up is one doubling for each new key. So a second doubling for that key is reported as early, though
-  the map may still be behind its target.
+- **May a rename be refused?** The ticket doesn't say so, but a key that isn't in the map may have no
+  room, under a ceiling or with a poor hash. Rules 2 and 7 are taken to come first, so the rename then
+  fails with `NoRoom`, as a put would, and the entry stays under its old key. Rule 9's "changing" is
+  taken to mean an entry's value.
 
 ## Rules that must always hold
 1. No entry is lost, doubled or changed, however it's moved: the map answers as a plain map would.
@@ -18,7 +17,10 @@
 7. While a ceiling is set, the counted bytes never pass it, even while a subtable is being copied.
 8. A refusal loses and changes no entry. A key is refused for the ceiling only if its bytes don't fit,
    or its search failed and a doubling doesn't fit.
-9. Replacing, changing or removing an existing entry always works.
+9. Replacing, changing or removing an existing entry always works. So does a rename to a key that's
+   in the map.
+10. After a rename, the new key has exactly the value that the old key had.
+11. A rename changes no entry but those of its two keys.
 
 ## Other rules that a user would notice
 - Spare space is a share of the entries: a target of 5% allows 105 slots for every 100 entries.
@@ -33,6 +35,10 @@
 - A map with a target of 0 keeps no room when it shrinks, so it may have to grow again at once.
 - There's no `reserve`, since that would be growth ahead of the target with no failed search.
 - The target is for the map at rest. The peak is higher by the one subtable that was being copied.
+- The peak doesn't count a new key during the doubling that it causes, since the key isn't stored
+  until the copy is over. The doubling still needs room for both under a ceiling.
+- Catching up is one doubling for each new key. If that key's search then fails, a second doubling is
+  reported as early, though the map may still be behind its target.
 - A subtable is halved only once the map would still be over its target without it. So after
   removals the map may be over by up to a 256th, and one key coming and going only resizes it twice
   if a search fails. With a target of 0, a halving may be undone by early growth at the next `put`.
@@ -44,9 +50,14 @@
   moves deep.
 - A map with fewer than 2,048 entries measures its overshoot as if it had 2,048.
 - A refused call drops its key and value, unless it's `put_or_hand_back`. Any early growth that it
-  tried stays, and is counted.
+  tried stays, and is counted. A refused rename drops only the new key.
 - Setting, changing or lifting a ceiling resizes nothing. A doubling that was held back waits for a new
   key, and a halving waits for a removal.
+- A rename to a key that isn't in the map gets the old key's slot and bytes to use, so under a ceiling
+  it needs room only for the bytes that it adds. It counts as a new key for catching up, and not as a
+  removal, so it never halves a subtable. It doubles one on target only if a removal and a put would.
+- If a rename doubles a subtable, the old key is still held during the copy. So the peak counts that
+  key and not the new one, and the doubling needs room beside the larger of the two.
 - A map can't be copied. Filling another from `each` or `retain` must work, even with the same seed.
   That order may make the second map grow early, though at the default target it very seldom does.
 - Dropping entries by their turn in `each` or `retain`, as a cache might, must not get keys refused.
