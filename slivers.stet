@@ -75,7 +75,8 @@ pub unique type SliverMap<K: Hashable, V: Storable> {
   }
 
 // A subtable only doubles for a key that's being added, and only early if `make_room` says so.
-claim never uses Store.grow except [SliverMap.admit]
+claim never uses Store.grow except [SliverMap.grow_on_target, SliverMap.grow_early]
+claim never uses SliverMap.grow_on_target except [SliverMap.admit]
 claim never uses SliverMap.grow_early except [SliverMap.make_room]
 
 // Once a map is made, only its `grow` and `shrink` make a subtable, so the peak counts each one.
@@ -375,15 +376,23 @@ inline fn SliverMap.admit(edit self, hash: Hash, key_bytes: Size) -> Position fa
   }
 
   if key_bytes > 0 and not @budget.fits(key_bytes) { fail :ceiling_reached }
-  if @size >= @band.grows_from
-      and targets.is_time_to_grow(@store.shape, @size, @options.spare_percent)
-      and @fits_doubling(key_bytes) {
+  @grow_on_target(@size, key_bytes)
+  prove @uncounted_doublings_since(old self) == Int((old self).is_due_to_grow(key_bytes))
+  @store.vacancy(hash) else @make_room(hash, key_bytes)
+}
+
+// Doubles a subtable for a new key that joins this many entries, if the target and the ceiling
+// allow. Returns whether it did.
+inline fn SliverMap.grow_on_target(edit self, entries: Size, key_bytes: Size) -> ignorable Bool {
+  is_due = entries >= @band.grows_from
+    and targets.is_time_to_grow(@store.shape, entries, @options.spare_percent)
+    and @fits_doubling(key_bytes)
+  if is_due {
     @grow(key_bytes)
     @keeps_room_above = none
   }
 
-  prove @uncounted_doublings_since(old self) == Int((old self).is_due_to_grow(key_bytes))
-  @store.vacancy(hash) else @make_room(hash, key_bytes)
+  is_due
 }
 
 // Adds an entry whose key isn't in the map, in the slot that `admit` returned for it.
@@ -483,12 +492,23 @@ pub inline fn SliverMap.remove(edit self, key: K) -> ignorable V? {
 
   (hash, probe) = @probe(key)
   @store.prefetch_candidates(hash)
-  entry = @store.vacate(try @find(key, hash, probe))
+  value = @take_out(try @find(key, hash, probe))
+  @shrink_after_one()
+  proof one_key_changed(old self, self, key, none)
+  value
+}
+
+// Removes the entry in this slot, and moves no other. Its key is freed here, so that it's gone
+// before any halving, whose copy is counted without it.
+inline fn SliverMap.take_out(edit self, at: Position) -> V {
+  entry = @store.vacate(at)
   @size -= 1
   @budget.remove_keys(entry.key.pointed_to_bytes())
-  if @size < @band.shrinks_below or @shrink_delay > 0 { @shrink_after(removals: 1) }
-  proof one_key_changed(old self, self, key, none)
   entry.value
+}
+
+inline fn SliverMap.shrink_after_one(edit self) {
+  if @size < @band.shrinks_below or @shrink_delay > 0 { @shrink_after(removals: 1) }
 }
 
 // Lets `keep` change each value, and removes the entries for which it returns false.
