@@ -74,10 +74,10 @@ pub unique type SliverMap<K: Hashable, V: Storable> {
     @budget.keeps_ceiling_of(old @budget)
   }
 
-// A subtable only doubles for a key that's being added, and only early if `make_room` says so.
+// A subtable only doubles for a key that's being added, and only early after a search for its room.
 claim never uses Store.grow except [SliverMap.grow_on_target, SliverMap.grow_early]
-claim never uses SliverMap.grow_on_target except [SliverMap.admit]
-claim never uses SliverMap.grow_early except [SliverMap.make_room]
+claim never uses SliverMap.grow_on_target except [SliverMap.admit, SliverMap.admit_in_place_of]
+claim never uses SliverMap.grow_early except [SliverMap.make_room, SliverMap.admit_in_place_of]
 
 // Once a map is made, only its `grow` and `shrink` make a subtable, so the peak counts each one.
 claim never uses subtables.Subtable.new except [Store.new, Store.reshape]
@@ -86,6 +86,10 @@ claim never uses Store.reshape except [SliverMap.grow, SliverMap.shrink]
 // What `put` did. `grew_early` means that it added the entry, but had to grow ahead of the target
 // first. It holds the number of subtables that were doubled for that.
 pub type Put<V> = added | grew_early(Int) | replaced(V)
+
+// What `rename` did. `absent` means that the old key wasn't in the map. `displaced` means that the
+// entry was renamed, and holds the value that the new key had before.
+pub type Rename<V> = absent | renamed | displaced(V)
 
 // The bytes are all that the map itself asks the heap for, and what its keys point to. They leave
 // out what values point to, such as the items of a List, and any spare capacity inside a key.
@@ -509,6 +513,63 @@ inline fn SliverMap.take_out(edit self, at: Position) -> V {
 
 inline fn SliverMap.shrink_after_one(edit self) {
   if @size < @band.shrinks_below or @shrink_delay > 0 { @shrink_after(removals: 1) }
+}
+
+// Moves the old key's value to the new key, with no copy. If the new key is already there, its
+// stored key stays. Otherwise it may be refused, and then the entry keeps its old key. If the map
+// grows early, `early_growths` shows that.
+pub inline fn SliverMap.rename(edit self, old_key: K, take new_key: K) -> ignorable Rename<V>
+    fails NoRoom {
+  (old_hash, old_probe) = @probe(old_key)
+  (hash, probe) = @probe(new_key)
+  @store.prefetch_candidates(old_hash)
+  @store.prefetch(hash.bucket(0))
+  from = @find(old_key, old_hash, old_probe) else return :absent
+  if old_key == new_key { return :renamed }
+
+  if @find(new_key, hash, probe) is some(position) {
+    value = @take_out(from)
+    displaced = @store.replace_value(position, value)
+    @shrink_after_one()
+    return :displaced(displaced)
+  }
+
+  (position, value) = @admit_in_place_of(old_key, from, hash, K.Stored.bytes_once_packed(new_key))
+  @add(position, hash, K.Stored.pack(new_key, probe), value)
+  :renamed
+}
+
+// Is `admit` for a new key that may use the slot and the bytes of the old key, which is `at` there.
+// It removes that entry and returns its value too. The entry is in the map whenever a subtable
+// doubles, since its slot could otherwise be taken, and a refusal would then lose it.
+simd fn SliverMap.admit_in_place_of(
+  edit self,
+  old_key: K,
+  at: Position,
+  hash: Hash,
+  key_bytes: Size,
+) -> (Position, V) fails NoRoom {
+  old_bytes = @store.key(at).pointed_to_bytes()
+  added_bytes: Size = max(key_bytes - old_bytes, 0)
+  if not @budget.fits(added_bytes) { fail :ceiling_reached }
+
+  var from = if @grow_on_target(@size - 1, added_bytes) { @locate(old_key) } else { at }
+  loop {
+    if @search.trade_slot(edit @store, from, hash) is some(traded) {
+      @size -= 1
+      @budget.remove_keys(old_bytes)
+      return traded
+    }
+
+    @grow_early(hash, added_bytes)
+    from = @locate(old_key)
+  }
+}
+
+// Finds a key again, after a doubling may have moved it.
+fn SliverMap.locate(self, key: K) -> Position {
+  (hash, probe) = @probe(key)
+  @find(key, hash, probe) else panic("a key was lost in a doubling")
 }
 
 // Lets `keep` change each value, and removes the entries for which it returns false.

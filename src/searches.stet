@@ -58,6 +58,23 @@ pub inline fn Search.make_room<K: SlotKey, V: Storable>(
   @free_slot_in(edit store, [hash.bucket(0), hash.bucket(1), hash.bucket(2)], closed: none)
 }
 
+// Removes an entry, and then finds or frees a slot in one of the hash's candidate buckets. Returns
+// that slot and the entry's value. If there's no room even so, it puts the entry back.
+pub inline fn Search.trade_slot<K: SlotKey, V: Storable>(
+  edit self,
+  edit store: Store<K, V>,
+  from: Position,
+  hash: Hash,
+) -> (Position, V)? {
+  entry = store.vacate(from)
+  if (store.vacancy(hash) else @make_room(edit store, hash)) is some(freed) {
+    return (freed, entry.value)
+  }
+
+  store.fill(from, entry)  // A search that fails moves nothing, so the slot is still empty.
+  none
+}
+
 // About one bucket in three has room, so the first few ways out usually do.
 const ways_to_prefetch = 4
 
