@@ -132,3 +132,138 @@ test "a value is never copied, so it may be of a type that can't be" {
   expect allocated == 0 and displaced.pages == [2]
   expect map.size == 1 and map.get(2) is some(deed) and deed.pages == [1]
 }
+
+fn long_key(number: Int) -> Text { number.zero_pad(70) }
+
+test "under a ceiling, a rename needs room for just the bytes that it adds" {
+  var map = SliverMap<Text, Int>.new()
+  map.put(long_key(1), 1)
+  map.put("cat", 2)
+  full = map.memory()
+  map.set_ceiling(full.bytes)
+  expect map.rename(long_key(1), long_key(2)) is :renamed
+  expect map.rename(long_key(2), "k".repeat(81)) fails :ceiling_reached
+  expect map.rename("cat", long_key(3)) fails :ceiling_reached
+  expect map.rename("eel", long_key(3)) is :absent
+  expect map.get(long_key(2)) == 1 and map.get("cat") == 2 and map.size == 2
+  expect map.memory() == full
+
+  expect map.rename("cat", long_key(2)) is :displaced(1)
+  map.set_ceiling(full.bytes + 15)
+  expect map.rename(long_key(2), "k".repeat(81)) fails :ceiling_reached
+  map.set_ceiling(full.bytes + 16)
+  expect map.rename(long_key(2), "k".repeat(81)) is :renamed and map.get("k".repeat(81)) == 2
+}
+
+// A key with a poor hash, which all the members of a family share.
+data Member { family: Int, number: Int }
+
+Member is Storable, Hashable {
+  slot_bytes = 16
+  fn blank() -> Member { Member { family: 0, number: 0 } }
+  fn hash(self, seed: u64) -> u64 { @family.hash(seed) }
+}
+
+test "one of 24 keys with a hash can be renamed to another, but no other key can" (seed: u64) {
+  var map = SliverMap<Member, Int>.new(Options { seed })
+  for number in 0..24 { map.put(Member { family: 1, number }, number) }
+  outsider = Member { family: 2, number: 0 }
+  map.put(outsider, -1) catch _ { return }  // It may have the family's own three buckets.
+  before = map.memory()
+  for number in 0..24 {
+    renamed = Member { family: 1, number: number + 24 }
+    expect map.rename(outsider, renamed) fails :too_many_with_same_hash
+    expect map.rename(Member { family: 1, number }, renamed) is :renamed
+    expect map.get(renamed) == number
+  }
+
+  expect map.get(outsider) == -1 and map.size == 25 and map.memory() == before
+}
+
+fn member(number: Int, sharing: Int = 1) -> Member { Member { family: number / sharing, number } }
+
+// Returns a map of 2,048 slots, filled until a key was refused. Its members count up from 0.
+fn filled_to_ceiling(sharing: Int, seed: u64) -> SliverMap<Member, Int> {
+  var map = SliverMap<Member, Int>.new(Options { seed })
+  map.set_ceiling(map.memory().bytes)
+  loop {
+    map.put(member(map.size, sharing), map.size) catch :ceiling_reached { return map }
+  }
+}
+
+test "in a full map, a rename finds room just when a removal and a put would" (
+  is_hash_poor: Bool,
+  seed: u64,
+) {
+  set_time_limit(120s)
+  sharing = if is_hash_poor { 8 } else { 1 }
+  var map = filled_to_ceiling(sharing, seed), by_hand = filled_to_ceiling(sharing, seed)
+  size = map.size
+  for number in 0..200 {
+    (old_key, new_key) = (member(number, sharing), member(number + size, sharing))
+    by_hand.remove(old_key)
+    by_hand.put(new_key, number) catch :ceiling_reached {
+      expect map.rename(old_key, new_key) fails :ceiling_reached
+      expect map.get(old_key) == number and not map.has(new_key) and map.size == size
+      return
+    }
+
+    expect map.rename(old_key, new_key) is :renamed
+  }
+}
+
+test "a map that was held back catches up by one doubling for each rename to a new key" {
+  var held = filled_to_ceiling(sharing: 1, seed: 0), free = SliverMap<Member, Int>.new()
+  for number in 0..held.size { free.put(member(number), number) }
+  held.lift_ceiling()
+  expect held.rename(member(0), member(0)) is :renamed
+  expect held.rename(member(-1), member(-2)) is :absent and held.memory().slots == 2048
+  for number in 1..40 {
+    slots = held.memory().slots
+    expect held.rename(member(number), member(-number)) is :renamed
+    expect held.get(member(-number)) == number
+    expect held.memory().slots == min(slots + 8, free.memory().slots)
+  }
+
+  expect held.memory() == free.memory() and held.early_growths == 0
+}
+
+test "a rename's doubling is counted beside the old key, and needs room beside the larger" {
+  (old_size, new_size, old_bytes, new_bytes) = each((70, 23, 112, 64), (23, 70, 64, 112))
+  lacking = each(0, 1)
+  var map = SliverMap<Text, Int>.new()
+  map.set_ceiling(92_416 + old_bytes)
+  map.put("k".repeat(old_size), 1)
+  for number in 0..1980 { map.put("{number}", 0) }
+  map.set_ceiling(92_416 + 2 * 8 * 33 + 112 - lacking)
+  expect map.rename("k".repeat(old_size), "k".repeat(new_size)) is :renamed
+  expect map.memory()
+    == if lacking == 0 {
+      Memory { slots: 2056, bytes: 92_680 + new_bytes, peak_bytes: 92_944 + old_bytes }
+    } else {
+      Memory { slots: 2048, bytes: 92_416 + new_bytes, peak_bytes: 92_528 }
+    }
+}
+
+// Families of 20 crowd each other out, so the map grows early until it reaches its overshoot.
+test "a rename counts its early growth, and one that's then refused loses nothing" (seed: u64) {
+  set_time_limit(120s)
+  var map = SliverMap<Member, Int>.new(Options { overshoot_percent: 5, seed })
+  var keys = List.filled_by(1200, number => member(-1 - number)), refused = 0
+  for number, key in keys { map.put(key, number) }
+  for number in 0..1200 {
+    new_key = member(number, sharing: 20)
+    outcome = map.rename(keys[number], new_key) catch :overshoot_reached {
+      expect not map.has(new_key)
+      refused += 1
+      continue
+    }
+
+    expect outcome is :renamed and not map.has(keys[number])
+    keys[number] = new_key
+  }
+
+  expect refused > 0 and map.size == 1200
+  expect map.memory().slots == 2248 and map.early_growths == 25
+  for number, key in keys { expect map.get(key) == number }
+}
