@@ -5,7 +5,16 @@ import slivers { CeilingTooLow, Options, SliverMap }
 type Hundreds = Int where 0 <= it <= 30
 type Slack = Int where -2 <= it <= 20_000
 type Divisor = Int where 1 <= it <= 4
-type Step = add(Hundreds) | remove(Hundreds) | drop_multiples_of(Divisor) | set(Slack) | lift
+type Number = Int where 0 <= it <= 5000
+
+type Step =
+  | add(Hundreds)
+  | remove(Hundreds)
+  | rename(Hundreds, Number)
+  | drop_multiples_of(Divisor)
+  | set(Slack)
+  | lift
+
 type Steps = List<Step> where it.size <= 10
 
 // About a third are short, and a few are larger than a subtable.
@@ -115,6 +124,54 @@ fn Model.forget(edit self, number: Int) {
   _ = @numbers.swap_remove(number)
 }
 
+// Returns false if it's refused. Each value has to be its key's number, so it's then changed too.
+fn Both.rename(edit self, from: Int, to: Int) -> Bool {
+  (old_key, new_key) = (key_of(from), key_of(to))
+  (has_old, has_new) = (@model.numbers.has(from), @model.numbers.has(to))
+  is_new = has_old and not has_new
+  added = max(bytes_of(new_key) - bytes_of(old_key), 0)
+  grown = @model.slots + smallest_subtable(@model.slots)
+  is_due = is_new
+    and 100 * grown <= (100 + @spare_percent) * (@map.size - 1)
+    and @model.fits(@model.doubled() + added)
+
+  outcome = @map.rename(old_key, new_key) catch :ceiling_reached {
+    @model.resize_to(@map.memory().slots, added)
+    is_all_but_full = 100 * @map.size >= 98 * @model.slots
+    expect is_new and @map.get(old_key) == from and not @map.has(new_key)
+    expect not @model.fits(added) or (is_all_but_full and not @model.fits(@model.doubled() + added))
+    @expect_same_memory()
+    return false
+  }
+
+  if not has_old or from == to {
+    expect outcome == (if has_old { :renamed } else { :absent })
+    expect @map.memory().slots == @model.slots
+  } else if has_new {
+    expect outcome == :displaced(to)
+    @model.forget(from)
+  } else {
+    expect outcome is :renamed and @map.memory().slots >= if is_due { grown } else { @model.slots }
+    @model.resize_to(@map.memory().slots, added)
+    @model.forget(from)
+    @model.allocate(bytes_of(new_key))
+    @model.key_bytes += bytes_of(new_key)
+    @model.numbers.add(to)
+  }
+
+  if has_old { expect @map.put(new_key, to) == :replaced(from) }
+  @expect_same_memory()
+  true
+}
+
+fn Both.rename_from(edit self, start: Int, new_start: Int) {
+  var refusals = 0
+  for offset in 0..1000 {
+    if not @rename(start + offset, new_start + offset) { refusals += 1 }
+    if refusals == 20 { return }
+  }
+}
+
 fn Both.take_step(edit self, step: Step) {
   match step {
     :add(start) => @add_from(100 * start)
@@ -124,6 +181,7 @@ fn Both.take_step(edit self, step: Step) {
       @model.forget(number)
       @expect_same_memory()
     }
+    :rename(start, new_start) => @rename_from(100 * start, new_start)
     :drop_multiples_of(divisor) => {
       @map.retain((_, edit number) => number % divisor != 0)
       for number in @model.numbers.keys() {

@@ -4,7 +4,14 @@ import slivers { Hashable, Options, SliverMap, Storable }
 // A step acts on a run of keys, so that a few steps are enough to make the map grow and shrink.
 type Hundreds = Int where 0 <= it <= 40
 data Run { start: Hundreds, size: Hundreds }
-type Step = put(Run) | add_to(Run) | remove(Run) | drop_multiples_of(Divisor)
+
+type Step =
+  | put(Run)
+  | add_to(Run)
+  | remove(Run)
+  | drop_multiples_of(Divisor)
+  | rename(Run, Hundreds)
+
 type Divisor = Int where 1 <= it <= 4
 type Steps = List<Step> where it.size <= 8
 
@@ -95,6 +102,16 @@ fn Both.add_to(edit self, number: Int) {
   @model.get_or_insert(number, "new").add("+")
 }
 
+fn Both.rename(edit self, from: Int, to: Int) {
+  outcome = @map.rename(@key_of(from), @key_of(to))
+  value = @model.swap_remove(from) else {
+    expect outcome is :absent
+    return
+  }
+
+  expect outcome == if @model.put(to, value) is some(was) { :displaced(was) } else { :renamed }
+}
+
 fn Both.take_step(edit self, step: Step, first_number: Int = 0) {
   match step {
     :put(run) => for n in run.numbers() { @put(first_number + n, "{n} of {run.size}") }
@@ -103,6 +120,9 @@ fn Both.take_step(edit self, step: Step, first_number: Int = 0) {
       expect @map.remove(@key_of(first_number + n)) == @model.swap_remove(first_number + n)
     }
     :drop_multiples_of(divisor) => @drop_multiples_of(divisor)
+    :rename(run, new_start) => for n in run.numbers() {
+      @rename(first_number + n, first_number + n + 100 * (new_start - run.start))
+    }
   }
 }
 
