@@ -71,6 +71,7 @@ pub type Step<K> =
   | set(K, Int)
   | add_one(K, Int)
   | remove(K)
+  | rename(K, K)
   | get(K)
   | set_ceiling(Int)
   | lift_ceiling
@@ -101,6 +102,15 @@ fn agrees_with_a_plain_map<K: Hashable + Key + Copy>(options: Options, steps: [S
         plain[key] = (plain.get(key) else start) + 1
       }
       :remove(key) => if map.remove(key) != plain.swap_remove(key) { return false }
+      :rename(old_key, new_key) => {
+        outcome = map.rename(old_key, new_key) catch _ { continue }
+        if plain.swap_remove(old_key) is some(value) {
+          displaced = if outcome is :displaced(earlier) { some(earlier) } else { none }
+          if outcome is :absent or displaced != plain.put(new_key, value) { return false }
+        } else if outcome is not :absent {
+          return false
+        }
+      }
       :get(key) => if map.get(key) != plain.get(key) or map.has(key) != plain.has(key) {
         return false
       }
@@ -144,6 +154,21 @@ pub fn grows_early_only_after_a_failed_search(
   _ = numbers.get_or_insert(number +% 1, 0)
   words.put(word, 0)
   _ = slivers.get_or_insert_by_str(edit words, word + "s", 0)
+}
+
+pub fn rename_grows_early_only_after_a_failed_search(
+  edit numbers: SliverMap<Int, Int>,
+  edit words: SliverMap<Text, Int>,
+  number_keys: (Int, Int),
+  word_keys: (Text, Text),
+) fails slivers.NoRoom {
+  claim before SliverMap.grow_early {
+    last Search.make_room returned none
+      and SliverMap.grow_early.calls.size < Search.make_room.calls.size
+  }
+
+  numbers.rename(number_keys.0, number_keys.1)
+  words.rename(word_keys.0, word_keys.1)
 }
 
 // A lookup is one call of `Store.find`, which stays in the candidates, and it visits no other

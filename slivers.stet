@@ -388,6 +388,10 @@ inline fn SliverMap.admit(edit self, hash: Hash, key_bytes: Size) -> Position fa
 // Doubles a subtable for a new key that joins this many entries, if the target and the ceiling
 // allow. Returns whether it did.
 inline fn SliverMap.grow_on_target(edit self, entries: Size, key_bytes: Size) -> ignorable Bool {
+  claim result
+    == (targets.is_time_to_grow(old @store.shape, entries, @options.spare_percent)
+      and (old self).has_room_to_double(key_bytes))
+
   is_due = entries >= @band.grows_from
     and targets.is_time_to_grow(@store.shape, entries, @options.spare_percent)
     and @fits_doubling(key_bytes)
@@ -520,6 +524,59 @@ inline fn SliverMap.shrink_after_one(edit self) {
 // grows early, `early_growths` shows that.
 pub inline fn SliverMap.rename(edit self, old_key: K, take new_key: K) -> ignorable Rename<V>
     fails NoRoom {
+  spec moved = (old self).value_of(old_key)
+  spec earlier = (old self).value_of(old new_key)
+  spec is_same_key = identical(old_key, old new_key)
+  spec added_bytes = (old self).bytes_added_by_renaming(old_key, old new_key)
+
+  // The new key gets exactly the old key's value, and no other key's entry changes.
+  claim if (old self).is_valid() and succeeds and moved is not none {
+    identical(@value_of(new_key), moved)
+  }
+
+  claim if (old self).is_valid() {
+    every other: K {
+      identical(other, old_key)
+        or identical(other, new_key)
+        or identical(@value_of(other), (old self).value_of(other))
+    }
+  }
+
+  // The result says which of these happened.
+  claim if (old self).is_valid() {
+    if moved is none {
+      succeeds and result is :absent and identical(self, old self)
+    } else if is_same_key {
+      succeeds and result is :renamed and identical(self, old self)
+    } else if earlier is some(value) {
+      succeeds
+        and result is :displaced(displaced)
+        and identical(displaced, value)
+        and @value_of(old_key) is none
+        and @size == old @size - 1
+    } else if succeeds {
+      result is :renamed and @value_of(old_key) is none and @size == old @size
+    } else {
+      @has_entries_of(old self)
+    }
+  }
+
+  // A new key is refused just as a put's is, but needs room only for the bytes that it adds.
+  claim if (old self).is_valid() and fails reason {
+    if (old @budget).has_room_for(added_bytes) {
+      @is_out_of_room(@probe(new_key).0, added_bytes, reason)
+    } else {
+      reason is :ceiling_reached and identical(self, old self)
+    }
+  }
+
+  // The two keys are never in the peak together. `grow` says what a doubling adds to it.
+  claim if succeeds
+      and result is :renamed
+      and @store.shape.doublings() == (old @store.shape).doublings() {
+    @budget.peak_bytes == max(old @budget.peak_bytes, @budget.bytes())
+  }
+
   (old_hash, old_probe) = @probe(old_key)
   (hash, probe) = @probe(new_key)
   @store.prefetch_candidates(old_hash)
@@ -529,13 +586,21 @@ pub inline fn SliverMap.rename(edit self, old_key: K, take new_key: K) -> ignora
 
   if @find(new_key, hash, probe) is some(position) {
     value = @take_out(from)
+    spec (removed, moving) = (self, value)
+    proof one_key_changed(old self, self, old_key, none)
+    proof if (old self).is_valid() { found_is_value(self, new_key, position) }
     displaced = @store.replace_value(position, value)
+    spec replaced = self
+    proof value_was_replaced(removed, self, new_key, position, moving)
     @shrink_after_one()
+    proof no_key_changed(replaced, self)
     return :displaced(displaced)
   }
 
   (position, value) = @admit_in_place_of(old_key, from, hash, K.Stored.bytes_once_packed(new_key))
+  spec (removed, moving) = (self, value)
   @add(position, hash, K.Stored.pack(new_key, probe), value)
+  proof one_key_changed(removed, self, old new_key, some(moving))
   :renamed
 }
 
@@ -549,25 +614,75 @@ simd fn SliverMap.admit_in_place_of(
   hash: Hash,
   key_bytes: Size,
 ) -> (Position, V) fails NoRoom {
+  spec more_bytes = max(key_bytes - (old @store).key(at).pointed_to_bytes(), 0)
+  spec is_due = targets.is_time_to_grow(
+    old @store.shape,
+    max(old @size - 1, 0),
+    old @options.spare_percent,
+  ) and (old self).has_room_to_double(more_bytes)
+
+  proved require if @is_valid() { @is_at(old_key, at) }
+  claim if (old self).is_valid() {
+    if succeeds {
+      @is_update_of(old self, old_key, none)
+        and identical((old self).value_of(old_key), some(result.1))
+    } else {
+      @has_entries_of(old self)
+    }
+  }
+
+  claim if succeeds {
+    hash.has_candidate(result.0.bucket) and @budget.has_room_for(key_bytes)
+  }
+
+  claim @grew_fairly_from(old self) and @budget.keeps_ceiling_of(old @budget)
+  claim @store.seed == old @store.seed and @uncounted_doublings_since(old self) == Int(is_due)
+  claim @store.shape.doublings() > (old @store.shape).doublings()
+    or @budget.peak_bytes == old @budget.peak_bytes
+  claim if not (old @budget).has_room_for(more_bytes) {
+    fails :ceiling_reached and identical(self, old self)
+  } else if fails reason {
+    @is_out_of_room(hash, more_bytes, reason)
+  }
+
   old_bytes = @store.key(at).pointed_to_bytes()
   added_bytes: Size = max(key_bytes - old_bytes, 0)
   if not @budget.fits(added_bytes) { fail :ceiling_reached }
 
   var from = if @grow_on_target(@size - 1, added_bytes) { @locate(old_key) } else { at }
+  proof no_key_changed(old self, self)
   loop {
+    invariant @store.keeps_entries_of(old @store) and @size == old @size
+    invariant if (old self).is_valid() { @has_entries_of(old self) and @is_at(old_key, from) }
+    invariant @budget.keeps_ceiling_of(old @budget) and @budget.key_bytes == old @budget.key_bytes
+    invariant @budget.has_room_for(added_bytes) and @grew_fairly_from(old self)
+    invariant @uncounted_doublings_since(old self) == Int(is_due)
+    invariant @store.shape.doublings() > (old @store.shape).doublings()
+      or @budget.peak_bytes == old @budget.peak_bytes
+    invariant SliverMap.grow_early.calls.size <= Search.make_room.calls.size
+
     if @search.trade_slot(edit @store, from, hash) is some(traded) {
       @size -= 1
       @budget.remove_keys(old_bytes)
+      prove if (old self).is_valid() {
+        @store.changes_key(old @store, @form_of(old_key), (old self).value_of(old_key), none)
+      }
+
+      proof key_was_taken_out(old self, self, old_key, at, old_bytes)
       return traded
     }
 
+    proof no_key_changed(old self, self)
     @grow_early(hash, added_bytes)
+    proof no_key_changed(old self, self)
     from = @locate(old_key)
   }
 }
 
 // Finds a key again, after a doubling may have moved it.
 fn SliverMap.locate(self, key: K) -> Position {
+  claim if @is_valid() { @is_at(key, result) }
+
   (hash, probe) = @probe(key)
   @find(key, hash, probe) else panic("a key was lost in a doubling")
 }
@@ -806,6 +921,10 @@ spec fn SliverMap.is_due_to_grow(self, key_bytes: Int) -> Bool {
 spec fn SliverMap.ceiling_shuts_out(self, key: K) -> Bool {
   key_bytes = K.Stored.bytes_once_packed(key)
   not @budget.has_room_for(key_bytes) or @is_out_of_room(@probe(key).0, key_bytes, :ceiling_reached)
+}
+
+spec fn SliverMap.bytes_added_by_renaming(self, old_key: K, new_key: K) -> Int {
+  max(K.Stored.bytes_once_packed(new_key) - @form_of(old_key).pointed_to_bytes(), 0)
 }
 
 // Whether a search finds no room for this hash, and this is the first reason not to grow for it.

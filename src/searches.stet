@@ -66,12 +66,28 @@ pub inline fn Search.trade_slot<K: SlotKey, V: Storable>(
   from: Position,
   hash: Hash,
 ) -> (Position, V)? {
+  claim store.has_frame_of(old store)
+  claim if result is some(traded) {
+    hash.has_candidate(traded.0.bucket)
+  } else {
+    identical(store, old store) and store.is_crowded(hash) and is_stuck(store, hash)
+  }
+
+  claim if result is some(traded)
+      and (old store).is_sound()
+      and (old store).held((old store).cell(from)) is some(entry) {
+    identical(traded.1, entry.value)
+      and store.changes_key(old store, entry.key, some(entry.value), none)
+  }
+
   entry = store.vacate(from)
   if (store.vacancy(hash) else @make_room(edit store, hash)) is some(freed) {
     return (freed, entry.value)
   }
 
+  spec vacated = store
   store.fill(from, entry)  // A search that fails moves nothing, so the slot is still empty.
+  proof filling_leaves_it_stuck(vacated, store, store.cell(from), hash)
   none
 }
 

@@ -328,3 +328,55 @@ proof fn path_goes_on<K: SlotKey, V: Storable>(
 
   unfold is_first(queue, searched.shape, visit.parent)
 }
+
+// A hole that a search couldn't use isn't in the hash's buckets, so filling it opens no way out.
+proof fn filling_leaves_it_stuck<K: SlotKey, V: Storable>(
+  before: Store<K, V>,
+  after: Store<K, V>,
+  hole: Cell,
+  hash: Hash,
+) {
+  require after.differs_only_at(before, hole), before.held(hole) is none
+  require before.is_crowded(hash), is_stuck(before, hash), before.is_sound() or not after.is_sound()
+  claim is_stuck(after, hash)
+
+  prove every choice in 0..candidate_count {
+    exits(after, after.shape.place(hash.bucket(choice)), none, ways_out)
+      == exits(before, before.shape.place(hash.bucket(choice)), none, ways_out)
+  } by {
+    prove before.tags_at(hash.bucket(choice))[hole.slot] != tags.empty
+    prove before.shape.place(hash.bucket(choice)) != hole.place
+    other_buckets_keep_their_exits(
+      before,
+      after,
+      hole,
+      before.shape.place(hash.bucket(choice)),
+      ways_out,
+    )
+  }
+
+  prove every place: Place {
+    if is_full(before, place) { is_full(after, place) }
+  } by {
+    unfold is_full(before, place)
+    unfold is_full(after, place)
+  }
+}
+
+proof fn other_buckets_keep_their_exits<K: SlotKey, V: Storable>(
+  before: Store<K, V>,
+  after: Store<K, V>,
+  changed: Cell,
+  from: Place,
+  count: Int,
+) {
+  require after.differs_only_at(before, changed), from != changed.place, 0 <= count <= ways_out
+  decreases count
+  claim exits(after, from, none, count) == exits(before, from, none, count)
+
+  unfold exits(before, from, none, count)
+  unfold exits(after, from, none, count)
+  if count > 0 {
+    other_buckets_keep_their_exits(before, after, changed, from, count - 1)
+  }
+}

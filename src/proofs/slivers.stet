@@ -122,6 +122,28 @@ proof fn key_was_added<K: Hashable, V: Storable>(
   if was_added { found_is_value(after, key, at) }
 }
 
+proof fn key_was_taken_out<K: Hashable, V: Storable>(
+  before: SliverMap<K, V>,
+  after: SliverMap<K, V>,
+  key: K,
+  at: Position,
+  bytes: Size,
+) {
+  require bytes == before.store.key(at).pointed_to_bytes()
+  require after.size == before.size - 1, after.budget.key_bytes == before.budget.key_bytes - bytes
+  claim if before.is_valid()
+      and before.is_at(key, at)
+      and after.store.changes_key(before.store, before.form_of(key), before.value_of(key), none) {
+    after.is_update_of(before, key, none)
+  }
+
+  prove if before.is_at(key, at) { identical(before.store.key(at), before.form_of(key)) } by {
+    unfold before.store.held(before.store.cell(at))
+  }
+
+  one_key_changed(before, after, key, none)
+}
+
 proof fn absent_keys_stay_absent<K: Hashable, V: Storable>(
   before: SliverMap<K, V>,
   after: SliverMap<K, V>,
