@@ -345,7 +345,6 @@ proof fn filling_leaves_it_stuck<K: SlotKey, V: Storable>(
       == exits(before, before.shape.place(hash.bucket(choice)), none, ways_out)
   } by {
     prove before.tags_at(hash.bucket(choice))[hole.slot] != tags.empty
-    prove before.shape.place(hash.bucket(choice)) != hole.place
     other_buckets_keep_their_exits(
       before,
       after,
@@ -357,9 +356,6 @@ proof fn filling_leaves_it_stuck<K: SlotKey, V: Storable>(
 
   prove every place: Place {
     if is_full(before, place) { is_full(after, place) }
-  } by {
-    unfold is_full(before, place)
-    unfold is_full(after, place)
   }
 }
 
@@ -374,8 +370,6 @@ proof fn other_buckets_keep_their_exits<K: SlotKey, V: Storable>(
   decreases count
   claim exits(after, from, none, count) == exits(before, from, none, count)
 
-  unfold exits(before, from, none, count)
-  unfold exits(after, from, none, count)
   if count > 0 {
     other_buckets_keep_their_exits(before, after, changed, from, count - 1)
   }

@@ -137,10 +137,6 @@ proof fn key_was_taken_out<K: Hashable, V: Storable>(
     after.is_update_of(before, key, none)
   }
 
-  prove if before.is_at(key, at) { identical(before.store.key(at), before.form_of(key)) } by {
-    unfold before.store.held(before.store.cell(at))
-  }
-
   one_key_changed(before, after, key, none)
 }
 
