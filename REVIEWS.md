@@ -58,3 +58,95 @@ the process's peak, for a map with Int values under a ceiling of 200 MB, which i
    dropping its short keys gains none for long ones. Removing 4,827 of the long keys took it to 2 MB.
 5. **Should the README mention `alignment`?** Only src/traits.stet says that a type which holds a Text
    needs it. Without it, keys of `(such a record, u32)` with u8 values are counted too low, and took 233 MB.
+
+## 2027-01-08, a second review, of commit fc006da
+
+Two bugs, both with values that have to be closed or given back. Each stops a caller's build or release,
+and neither gives a wrong answer. I saw no lost or changed entry, passed ceiling or panic. The code is as
+the last review saw it, so its bug and its questions are still open.
+
+### What I tried
+
+I looked where the last review didn't, from separate projects that added this one with `stet add`.
+- `stet release` of 17 callers that use every method, each with its own types: pairs, arrays, Lists,
+  variants, floats, unique values, maps as values, a key with its own `==`, and one hashed by `siphash`.
+  A release proves the package's claims again for those types. All passed but the two in bug 1.
+- 2.2 billion `u32` keys in 13.8 GB. A walk gave that many entries, each with the right value, and every
+  37th key was looked up. The map never grew early.
+- The project's tests as Wasm, where the 91 that can run passed. As JavaScript, those in src/ and
+  tests/key_bytes.tests passed, and I stopped the whole suite after five minutes.
+- Copying up to 20 million entries in the order of `each`, into maps with a ceiling or no overshoot, and
+  caches under a ceiling that drop entries by their turn in eight ways.
+- Times for filling, turning over, renaming and emptying at targets from 0 to 100, and with 2 to 24 keys
+  to a hash. A target of 0 is 20 times slower to fill or empty than 5, and nothing took minutes.
+- Keys and values of no size, a 50 MB key, 64 kB values inside tasks, keys that are borrowed from the
+  map's own values, and the process's peak for 16 layouts of key and value.
+
+### Bug 1: a program that renames an entry whose value holds files can't be released
+
+```stet
+import io
+import local/slivers { SliverMap }
+
+fn main() {
+  var files = SliverMap<Text, List<io.File>>.new()
+  _ = files.put("old", [])
+  _ = files.rename("old", "new")
+  Console.print("{files.size}")
+}
+```
+
+- **Right answer:** `stet release` passes. TICKET.md says that a rename "works for every type of key and
+  value", and README.md allows "any List" as a value. With a removal and a put in place of the rename,
+  the same program is released.
+- **What it did:** `stet release`, `stet prove` and `stet prove --thorough` all fail, since "the claim at
+  deps/local.slivers/src/searches.stet:70 isn't proved", for `Search.trade_slot<PackedText, List<File>>`.
+  `stet run` and `stet build` work and print 1, so the caller only finds out when it's time to ship.
+
+The release also fails for a `List<Job>`, with `unique type Job { id: Int } cleanup Log.line("…")`. It
+passes for a unique type that has no cleanup.
+
+### Bug 2: a value whose cleanup calls a shared port doesn't compile
+
+```stet
+import local/slivers { SliverMap }
+
+shared port Seats = Hall { release }
+type Hall { released: Int = 0 }
+fn Hall.release(edit self, _seat: Int) { @released += 1 }
+unique type Hold { seat: Int } cleanup Seats.release(seat)
+
+fn main() {
+  with Seats = Hall {} {
+    var holds = SliverMap<Int, List<Hold>>.new()
+    _ = holds.put(1, [Hold { seat: 7 }])
+    Console.print("{holds.size}")
+  }
+}
+```
+
+- **Right answer:** it prints 1, as it does with Stet's Map. README.md allows "any List", and this is how
+  Stet's own guide writes a reservation.
+- **What it did:** `stet check` passes, but `stet build` and `stet run` stop in `Store.reshape` with "Stet
+  couldn't compile this program … This is a bug in Stet". So that part may be the toolchain's to mend.
+  `stet release` fails earlier, on 7 of the package's claims. With a plain port whose provider doesn't
+  edit itself, the program builds and is released.
+
+### For the owner to decide
+
+1. **Should the README warn against a cleanup on a `Storable` type?** It runs for every `blank()` that the
+   map drops, though src/traits.stet says that callers never see one. With `Hold` as the value, a plain
+   port and a blank of `Hold { seat: 0 }`, putting a hold on seat 7 **released seat 0** at once. Dropping
+   the map released it 2,047 times more. The README's example calls its blank "still a valid key".
+2. **Should the README say that the count only holds in an optimized build?** Under a ceiling of 100 MB,
+   `(Int, u8)` keys with u8 values took **183 MB** when built with `--dev`, and 103 MB otherwise. Int keys
+   with `(F64, Bool)` values took 152 MB under `stet run`. Only src/traits.stet hints at that.
+3. **Should the README say how poor a hash may be?** Its only number is 24 keys to a hash. With a key of
+   a user and an item that hashes just the user, a million keys all fit at 6 items each. At 8 items, 254
+   were refused, at 10 it was 8%, and at 24 it was 65%, starting with the 201st key.
+4. **May raising a ceiling be rejected?** A map that 70-byte keys have filled to a ceiling of 20,000,000
+   rejects 20,010,000, as it needs "at least 20016832". That follows the README's rule, but it means that
+   a caller who lifts a full map's ceiling can't always put it back.
+5. **Is "at least 98% full before a search fails at the ceiling" meant to cover a cache?** One that drops
+   the first 1% of `retain` at each refusal was refused at 97.7% full under 30 MB, and at 97.1% under
+   100 kB. The next try always worked.
