@@ -201,3 +201,40 @@ test "a map that was filled to any ceiling catches up without growing early" (
   allowed = map.size * (100 + spare_percent) / 100
   expect allowed - slots / 256 - 2 <= slots <= allowed and map.early_growths == 0
 }
+
+// Adds long keys until one is refused for the ceiling, and returns that one.
+fn fill_with_long_keys(edit map: SliverMap<Text, Int>) -> Text {
+  loop {
+    key = long_key(map.size)
+    map.put(key, 0) catch :ceiling_reached { return key }
+  }
+}
+
+test "a full map that loses its short keys shrinks, and takes the long key that it refused" {
+  set_time_limit(120s)
+  var map = SliverMap<Text, Int>.new()
+  map.set_ceiling(10_000_000)
+  for number in 0..285_000 { map.put("{number}", number) }
+  refused = fill_with_long_keys(edit map)
+  expect map.size == 285_000 + 661
+  expect map.memory().slots == 299_008 and map.memory().bytes == 9_966_128
+  expect map.rename("0", refused) fails :ceiling_reached
+  expect map.get("0") == 0
+
+  map.retain((key, edit _value) => key.size == 70)
+  expect map.memory() == Memory { slots: 2048, bytes: 166_448, peak_bytes: 9_999_920 }
+  expect map.put(refused, 0) is :added
+}
+
+test "a map that long keys have filled accepts the ceiling that it has, or a higher one" {
+  set_time_limit(120s)
+  var map = SliverMap<Text, Int>.new()
+  map.set_ceiling(20_000_000)
+  _ = fill_with_long_keys(edit map)
+  expect map.size == 136_109 and map.memory().bytes == 19_983_024
+  expect map.set_ceiling(19_999_919) fails CeilingTooLow { least: 19_999_920 }
+  for ceiling in [20_010_000, 20_000_000] {
+    map.set_ceiling(ceiling)
+    expect map.ceiling() == ceiling
+  }
+}
