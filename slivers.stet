@@ -65,6 +65,9 @@ pub unique type SliverMap<K: Hashable, V: Storable> {
   claim @band == targets.band(@store.shape, @options.spare_percent)
   claim @budget.table_bytes == bytes_for<K, V>(@store.shape.rows())
 
+  // There's always room for the next halving's copy, so a ceiling never keeps a map from shrinking.
+  claim @budget.has_room_for(@bytes_to_halve())
+
   // This also covers any method that's added later. The two that lend a value are in proved.stet.
   claim every pub method except [get, get_or_insert] {
     @grew_fairly_from(old self) and if (old self).is_valid() { @is_valid() }
@@ -716,6 +719,11 @@ fn SliverMap.shrink_after(edit self, removals: Size) {
   claim @store.shape.doublings() <= (old @store.shape).doublings()
   claim @budget.keeps_ceiling_of(old @budget) and @budget.key_bytes == old @budget.key_bytes
 
+  // Only a search that failed can leave it too large, whatever the ceiling is.
+  claim if targets.is_time_to_shrink(@store.shape, @size, @options.spare_percent) {
+    @keeps_room_above is not none or @shrink_delay != 0
+  }
+
   @shrink_delay = max(@shrink_delay - removals, 0)
   if @keeps_room_above is some(size) and @size > size { return }
   @keeps_room_above = none
@@ -784,6 +792,8 @@ pub fn SliverMap.set_ceiling(edit self, bytes: Int) fails CeilingTooLow {
   } else {
     succeeds and @ceiling() == bytes and @memory() == (old self).memory()
   }
+
+  claim if (old self).ceiling() is some(earlier) and bytes >= earlier { succeeds }
 
   least = @budget.bytes() + @halving_bytes()
   if bytes < least { fail CeilingTooLow { least } }
