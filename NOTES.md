@@ -16,11 +16,13 @@
    bytes are exactly those of the slots, the fixed parts and the keys that it holds now.
 7. While a ceiling is set, the counted bytes never pass it, even while a subtable is being copied.
 8. A refusal loses and changes no entry. A key is refused for the ceiling only if its bytes don't fit,
-   or its search failed and a doubling doesn't fit.
+   or its search failed and a doubling doesn't fit. Its bytes, or those that a rename adds, fit only if
+   they leave room for the next halving's copy, if there is one.
 9. Replacing, changing or removing an existing entry always works. So does a rename to a key that's
    in the map.
 10. After a rename, the new key has exactly the value that the old key had.
 11. A rename changes no entry but those of its two keys.
+12. A ceiling never keeps a map from shrinking. A map accepts the ceiling that it has, or a higher one.
 
 ## Other rules that a user would notice
 - Spare space is a share of the entries: a target of 5% allows 105 slots for every 100 entries.
@@ -52,7 +54,7 @@
 - A refused call drops its key and value, unless it's `put_or_hand_back`. Any early growth that it
   tried stays, and is counted. A refused rename drops only the new key.
 - Setting, changing or lifting a ceiling resizes nothing. A doubling that was held back waits for a new
-  key, and a halving waits for a removal.
+  key.
 - A rename to a key that isn't in the map gets the old key's slot and bytes to use, so under a ceiling
   it needs room only for the bytes that it adds. It counts as a new key for catching up, and not as a
   removal, so it never halves a subtable. It doubles one on target only if a removal and a put would.

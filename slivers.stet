@@ -351,7 +351,7 @@ inline fn find_or_add_by_str<V: Storable>(
 inline fn SliverMap.admit(edit self, hash: Hash, key_bytes: Size) -> Position fails NoRoom {
   claim @store.keeps_entries_of(old @store)
   claim if succeeds {
-    hash.has_candidate(result.bucket) and @budget.has_room_for(key_bytes)
+    hash.has_candidate(result.bucket) and @has_room_for_key(key_bytes)
   }
 
   // Growth that isn't reported leaves the map within its target.
@@ -367,7 +367,7 @@ inline fn SliverMap.admit(edit self, hash: Hash, key_bytes: Size) -> Position fa
   claim if fails :too_many_with_same_hash { @store.is_saturated(hash) }
 
   // A key whose own bytes don't fit is refused at once. Any other refusal follows a failed search.
-  claim if not (old @budget).has_room_for(key_bytes) {
+  claim if not (old self).has_room_for_key(key_bytes) {
     fails :ceiling_reached and identical(self, old self)
   } else if fails reason {
     @is_out_of_room(hash, key_bytes, reason)
@@ -376,13 +376,13 @@ inline fn SliverMap.admit(edit self, hash: Hash, key_bytes: Size) -> Position fa
   claim @budget.keeps_ceiling_of(old @budget) and @budget.key_bytes == old @budget.key_bytes
 
   // A key that fits and has a hole waiting for it is accepted, with no early growth.
-  claim if (old @budget).has_room_for(key_bytes)
+  claim if (old self).has_room_for_key(key_bytes)
       and not (old self).is_due_to_grow(key_bytes)
       and not (old @store).is_crowded(hash) {
     succeeds and @early_growths == old @early_growths
   }
 
-  if key_bytes > 0 and not @budget.fits(key_bytes) { fail :ceiling_reached }
+  if key_bytes > 0 and not @fits_key(key_bytes) { fail :ceiling_reached }
   @grow_on_target(@size, key_bytes)
   prove @uncounted_doublings_since(old self) == Int((old self).is_due_to_grow(key_bytes))
   @store.vacancy(hash) else @make_room(hash, key_bytes)
@@ -408,7 +408,7 @@ inline fn SliverMap.grow_on_target(edit self, entries: Size, key_bytes: Size) ->
 
 // Adds an entry whose key isn't in the map, in the slot that `admit` returned for it.
 inline fn SliverMap.add(edit self, at: Position, hash: Hash, take key: K.Stored, take value: V) {
-  proved require hash.has_candidate(at.bucket) and @budget.has_room_for(key.pointed_to_bytes())
+  proved require hash.has_candidate(at.bucket) and @has_room_for_key(key.pointed_to_bytes())
   claim @size == old @size + 1 and @store.shape == old @store.shape
   claim @budget.key_bytes == old @budget.key_bytes + key.pointed_to_bytes()
   claim @budget.peak_bytes == max(old @budget.peak_bytes, @budget.bytes())
@@ -431,7 +431,7 @@ fn SliverMap.grow(edit self, key_bytes: Size) {
   claim @counted_copy(old self, (old @store.shape).next_to_double())
   claim @store.shape.is_a_sliver_more_than(old @store.shape)
   claim @budget.keeps_ceiling_of(old @budget) and @budget.key_bytes == old @budget.key_bytes
-  claim @budget.has_room_for(key_bytes)
+  claim @has_room_for_key(key_bytes)
 
   @budget.replace_subtable(old_bytes: @sliver_bytes(), new_bytes: 2 * @sliver_bytes())
   @store.grow()
@@ -442,11 +442,11 @@ fn SliverMap.grow(edit self, key_bytes: Size) {
 
 // Frees a slot for a key whose candidate buckets are all full.
 simd fn SliverMap.make_room(edit self, hash: Hash, key_bytes: Size) -> Position fails NoRoom {
-  proved require @store.is_crowded(hash) and @budget.has_room_for(key_bytes)
+  proved require @store.is_crowded(hash) and @has_room_for_key(key_bytes)
   claim never uses Store.grow except [SliverMap.grow_early]
   claim @store.keeps_entries_of(old @store)
   claim if succeeds {
-    hash.has_candidate(result.bucket) and @budget.has_room_for(key_bytes)
+    hash.has_candidate(result.bucket) and @has_room_for_key(key_bytes)
   }
 
   claim @early_growths >= old @early_growths
@@ -458,7 +458,7 @@ simd fn SliverMap.make_room(edit self, hash: Hash, key_bytes: Size) -> Position 
   loop {
     invariant @budget.keeps_ceiling_of(old @budget) and @budget.key_bytes == old @budget.key_bytes
     invariant @store.keeps_entries_of(old @store)
-    invariant @store.is_crowded(hash) and @budget.has_room_for(key_bytes)
+    invariant @store.is_crowded(hash) and @has_room_for_key(key_bytes)
     invariant @uncounted_doublings_since(old self) == 0 and @grew_fairly_from(old self)
 
     if @search.make_room(edit @store, hash) is some(position) { return position }
@@ -476,7 +476,7 @@ fn SliverMap.grow_early(edit self, hash: Hash, key_bytes: Size) fails NoRoom {
   claim if succeeds {
     @early_growths == old @early_growths + 1
       and @grew_fairly_from(old self)
-      and @budget.has_room_for(key_bytes)
+      and @has_room_for_key(key_bytes)
   } else {
     identical(self, old self)
   }
@@ -566,7 +566,7 @@ pub inline fn SliverMap.rename(edit self, old_key: K, take new_key: K) -> ignora
 
   // A new key is refused just as a put's is, but needs room only for the bytes that it adds.
   claim if (old self).is_valid() and fails reason {
-    if (old @budget).has_room_for(added_bytes) {
+    if (old self).has_room_for_key(added_bytes) {
       @is_out_of_room(@probe(new_key).0, added_bytes, reason)
     } else {
       reason is :ceiling_reached and identical(self, old self)
@@ -635,14 +635,14 @@ simd fn SliverMap.admit_in_place_of(
   }
 
   claim if succeeds {
-    hash.has_candidate(result.0.bucket) and @budget.has_room_for(key_bytes)
+    hash.has_candidate(result.0.bucket) and @has_room_for_key(key_bytes)
   }
 
   claim @grew_fairly_from(old self) and @budget.keeps_ceiling_of(old @budget)
   claim @store.seed == old @store.seed and @uncounted_doublings_since(old self) == Int(is_due)
   claim @store.shape.doublings() > (old @store.shape).doublings()
     or @budget.peak_bytes == old @budget.peak_bytes
-  claim if not (old @budget).has_room_for(more_bytes) {
+  claim if not (old self).has_room_for_key(more_bytes) {
     fails :ceiling_reached and identical(self, old self)
   } else if fails reason {
     @is_out_of_room(hash, more_bytes, reason)
@@ -650,7 +650,7 @@ simd fn SliverMap.admit_in_place_of(
 
   old_bytes = @store.key(at).pointed_to_bytes()
   added_bytes: Size = max(key_bytes - old_bytes, 0)
-  if not @budget.fits(added_bytes) { fail :ceiling_reached }
+  if added_bytes > 0 and not @fits_key(added_bytes) { fail :ceiling_reached }
 
   var from = if @grow_on_target(@size - 1, added_bytes) { @locate(old_key) } else { at }
   proof no_key_changed(old self, self)
@@ -658,7 +658,7 @@ simd fn SliverMap.admit_in_place_of(
     invariant @store.keeps_entries_of(old @store) and @size == old @size
     invariant if (old self).is_valid() { @has_entries_of(old self) and @is_at(old_key, from) }
     invariant @budget.keeps_ceiling_of(old @budget) and @budget.key_bytes == old @budget.key_bytes
-    invariant @budget.has_room_for(added_bytes) and @grew_fairly_from(old self)
+    invariant @has_room_for_key(added_bytes) and @grew_fairly_from(old self)
     invariant @uncounted_doublings_since(old self) == Int(is_due)
     invariant @store.shape.doublings() > (old @store.shape).doublings()
       or @budget.peak_bytes == old @budget.peak_bytes
@@ -713,7 +713,7 @@ pub fn SliverMap.retain(edit self, keep: fn(K, edit V) -> Bool) {
   if removed.entries > 0 { @shrink_after(removed.entries) }
 }
 
-// Halves subtables, one after another, until the map is back at its target or a copy wouldn't fit.
+// Halves subtables, one after another, until the map is back at its target.
 fn SliverMap.shrink_after(edit self, removals: Size) {
   claim @store.keeps_entries_of(old @store)
   claim @store.shape.doublings() <= (old @store.shape).doublings()
@@ -728,8 +728,7 @@ fn SliverMap.shrink_after(edit self, removals: Size) {
   if @keeps_room_above is some(size) and @size > size { return }
   @keeps_room_above = none
   while @shrink_delay == 0
-      and targets.is_time_to_shrink(@store.shape, @size, @options.spare_percent)
-      and @budget.fits(@halving_bytes()) {
+      and targets.is_time_to_shrink(@store.shape, @size, @options.spare_percent) {
     if thinning.thin_out(edit @store, edit @search) {
       @shrink()
     } else {
@@ -740,7 +739,6 @@ fn SliverMap.shrink_after(edit self, removals: Size) {
 }
 
 fn SliverMap.shrink(edit self) {
-  proved require @budget.has_room_for(@bytes_to_halve())
   claim @store.keeps_entries_of(old @store)
   claim @store.shape.doublings() == (old @store.shape).doublings() - 1
   claim @counted_copy(old self, (old @store.shape).last_doubled())
@@ -816,6 +814,12 @@ fn subtable_bytes<K: Hashable, V: Storable>(rows: Size) -> Size {
 
 // The bytes of the subtable that's next to double.
 fn SliverMap.sliver_bytes(self) -> Size { subtable_bytes<K, V>(@store.shape.small_rows) }
+
+fn SliverMap.fits_key(self, key_bytes: Size) -> Bool {
+  claim result == @has_room_for_key(key_bytes)
+
+  @budget.fits(Int(key_bytes) + @halving_bytes())
+}
 
 fn SliverMap.fits_doubling(self, key_bytes: Size) -> Bool {
   claim result == @has_room_to_double(key_bytes)
@@ -915,6 +919,11 @@ spec fn SliverMap.is_at(self, key: K, position: Position?) -> Bool {
     and identical(@store.value(at), entry.value)
 }
 
+// Whether a new key's bytes would leave room for the next halving's copy.
+spec fn SliverMap.has_room_for_key(self, key_bytes: Int) -> Bool {
+  @budget.has_room_for(key_bytes + @bytes_to_halve())
+}
+
 // Whether a doubled subtable and a new key's bytes both fit beside all that the map holds now.
 spec fn SliverMap.has_room_to_double(self, key_bytes: Int) -> Bool {
   @budget.has_room_for(2 * bytes_of_rows<K, V>(@store.shape.small_rows) + key_bytes)
@@ -923,14 +932,14 @@ spec fn SliverMap.has_room_to_double(self, key_bytes: Int) -> Bool {
 // Whether the target and the ceiling both allow a doubling for a new key.
 spec fn SliverMap.is_due_to_grow(self, key_bytes: Int) -> Bool {
   targets.is_time_to_grow(@store.shape, @size, @options.spare_percent)
-    and @budget.has_room_for(key_bytes)
+    and @has_room_for_key(key_bytes)
     and @has_room_to_double(key_bytes)
 }
 
 // Whether the key's own bytes don't fit, or else its search has failed and a doubling doesn't.
 spec fn SliverMap.ceiling_shuts_out(self, key: K) -> Bool {
   key_bytes = K.Stored.bytes_once_packed(key)
-  not @budget.has_room_for(key_bytes) or @is_out_of_room(@probe(key).0, key_bytes, :ceiling_reached)
+  not @has_room_for_key(key_bytes) or @is_out_of_room(@probe(key).0, key_bytes, :ceiling_reached)
 }
 
 spec fn SliverMap.bytes_added_by_renaming(self, old_key: K, new_key: K) -> Int {
@@ -962,6 +971,8 @@ spec fn SliverMap.counted_copy(self, before: SliverMap<K, V>, subtable: u8) -> B
 // A slot has a tag, a key and a value.
 spec fn bytes_of_rows<K: Hashable, V: Storable>(rows: Int) -> Int {
   opaque
+
+  claim if rows >= 0 { result >= 0 }
 
   8 * rows * (1 + K.Stored.slot_bytes + V.slot_bytes)
 }

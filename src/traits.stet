@@ -8,7 +8,7 @@ import ./texts { PackedText }
 pub trait Storable: Owned {
   // The bytes that one value takes in a slot, without any memory that it points to. For a record
   // that's the sum of its fields, rounded up to its alignment. It's only used to count memory.
-  const slot_bytes: Int
+  const slot_bytes: Size
 
   // This is 8 for a type that holds a Text or a List. An optimized build doesn't pad the others.
   const alignment: Int = 1

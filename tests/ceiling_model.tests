@@ -52,6 +52,8 @@ fn Model.halved(self) -> Int {
   if @slots == 2048 { 0 } else { smallest_subtable(@slots - 1) * slot_bytes }
 }
 
+fn Model.fits_key(self, bytes: Int) -> Bool { @fits(bytes + @halved()) }
+
 fn Model.allocate(edit self, bytes: Int) {
   expect @fits(bytes)
   @peak_bytes = max(@peak_bytes, @bytes() + bytes)
@@ -94,7 +96,8 @@ fn Both.add(edit self, number: Int) -> Bool {
   } else {
     is_all_but_full = 100 * @map.size >= 98 * @model.slots
     expect is_new and not @map.has(key)
-    expect not @model.fits(bytes) or (is_all_but_full and not @model.fits(@model.doubled() + bytes))
+    expect not @model.fits_key(bytes)
+      or (is_all_but_full and not @model.fits(@model.doubled() + bytes))
   }
 
   @expect_same_memory()
@@ -139,7 +142,8 @@ fn Both.rename(edit self, from: Int, to: Int) -> Bool {
     @model.resize_to(@map.memory().slots, added)
     is_all_but_full = 100 * @map.size >= 98 * @model.slots
     expect is_new and @map.get(old_key) == from and not @map.has(new_key)
-    expect not @model.fits(added) or (is_all_but_full and not @model.fits(@model.doubled() + added))
+    expect not @model.fits_key(added)
+      or (is_all_but_full and not @model.fits(@model.doubled() + added))
     @expect_same_memory()
     return false
   }
@@ -213,6 +217,7 @@ fn Both.expect_same_memory(edit self) {
   memory = @map.memory()
   @model.resize_to(memory.slots)
   expect memory.bytes == @model.bytes() and memory.peak_bytes == @model.peak_bytes
+  expect @model.fits(@model.halved())
 }
 
 test "under any ceilings, the bytes are exact, every copy fits and no refusal is needless" (

@@ -130,20 +130,29 @@ test "a map that was held back catches up by one doubling for each new key" {
   expect held.memory() == free.memory()
 }
 
-test "a halving that wouldn't fit waits for a removal after which it does" {
+test "a new key's bytes, or those that a rename adds, have to leave room for the next halving" {
   var map = SliverMap<Text, Int>.new()
   for number in 0..3000 { map.put("{number}", 0) }
   full = map.memory()
-  ceiling = full.bytes + 3 * 112
-  map.set_ceiling(ceiling)
-  for number in 0..3 { map.put(long_key(number), 0) }
 
-  // The copy takes 264 bytes, which is more than two of the long keys give back.
-  map.retain((key, edit _value) => key.size == 70)
-  for number in 0..2 { map.remove(long_key(number)) }
-  expect map.size == 1 and map.memory().slots == full.slots
-  if each(false, true) { map.remove(long_key(2)) } else { map.retain((_, edit _value) => false) }
-  expect map.memory() == Memory { slots: 2048, bytes: 92_416, peak_bytes: ceiling }
+  // The halving's copy takes 264 bytes, and a long key takes 112.
+  ceiling = full.bytes + 264 + 3 * 112
+  map.set_ceiling(ceiling - 1)
+  for number in 0..2 { map.put(long_key(number), 0) }
+  expect map.put(long_key(2), 0) fails :ceiling_reached
+  expect map.rename("0", long_key(2)) fails :ceiling_reached
+  map.set_ceiling(ceiling)
+  if each(false, true) { map.put(long_key(2), 0) } else { map.rename("0", long_key(2)) }
+  expect map.memory().bytes == ceiling - 264
+
+  if each(false, true) {
+    map.retain((key, edit _value) => key.size == 70)
+  } else {
+    for number in 0..3000 { map.remove("{number}") }
+  }
+
+  expect map.size == 3
+  expect map.memory() == Memory { slots: 2048, bytes: 92_416 + 3 * 112, peak_bytes: ceiling }
 }
 
 test "a refused entry is handed back with no copy, and can be put once there's room" {
@@ -165,19 +174,6 @@ test "a refused entry is handed back with no copy, and can be put once there's r
   expect map.ceiling() is none and map.put_or_hand_back(key, value) is :added
   expect map.memory().bytes == 125_296
   expect map.put_or_hand_back(long_key(1), []) is :replaced([1, 2, 3])
-}
-
-test "lifting the ceiling halves nothing until the next removal" {
-  var map = SliverMap<Text, Int>.new()
-  for number in 0..3000 { map.put("{number}", 0) }
-  full = map.memory()
-  map.set_ceiling(full.bytes + 264)
-  map.put(long_key(1), 0)
-  map.retain((key, edit _value) => key.size == 70 or key == "0")
-  map.lift_ceiling()
-  map.retain((_, edit _value) => true)
-  expect map.remove("absent") is none and map.memory().slots == full.slots
-  expect map.remove("0") == 0 and map.memory().slots == 2048
 }
 
 type Ceiling = Int where 59_648 <= it <= 1_500_000
