@@ -23,6 +23,7 @@
 10. After a rename, the new key has exactly the value that the old key had.
 11. A rename changes no entry but those of its two keys.
 12. A ceiling never keeps a map from shrinking. A map accepts the ceiling that it has, or a higher one.
+13. A stored key of the package's own types has no spare capacity, at any depth.
 
 ## Other rules that a user would notice
 - Spare space is a share of the entries: a target of 5% allows 105 slots for every 100 entries.

@@ -95,7 +95,8 @@ pub type Put<V> = added | grew_early(Int) | replaced(V)
 pub type Rename<V> = absent | renamed | displaced(V)
 
 // The bytes are all that the map itself asks the heap for, and what its keys point to. They leave
-// out what values point to, such as the items of a List, and any spare capacity inside a key.
+// out what values point to, such as the items of a List, and any spare capacity inside a key of the
+// caller's own type.
 pub data Memory {
   slots: Int,
   bytes: Int,

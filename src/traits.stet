@@ -28,6 +28,12 @@ pub trait Hashable: Storable + Equal {
   // It's asked when the key is added and when it's removed, and must give the same answer.
   pointed_to_bytes(self) -> Size { 0 }
 
+  // Frees the memory that this key has no use for, since that isn't counted. It's called just
+  // before the key is stored, and has to leave it the same key.
+  free_spare_capacity(edit self) {
+    claim identical(self, old self)
+  }
+
   // What a slot holds for such a key. A type outside this package leaves it as it is.
   type Stored: KeyForm<Self> = Whole<Self>
 }
@@ -62,7 +68,7 @@ pub trait KeyForm<K>: SlotKey {
   lend(self, scratch: K) -> read K
 }
 
-// Holds a key just as it was given.
+// Holds a key as it was given, but for its spare capacity.
 pub data Whole<K: Owned> { key: K }
 pub data NoProbe {}
 
@@ -76,7 +82,13 @@ pub Whole<K: Hashable> is Storable, SlotKey, KeyForm<K> {
   fn pointed_to_bytes(self) -> Size { @key.pointed_to_bytes() }
   fn probe(key: K, seed: u64) -> (u64, NoProbe) { (key.hash(seed), NoProbe {}) }
   fn is_key(self, key: K, _probe: NoProbe) -> Bool { @key == key }
-  fn pack(take key: K, _probe: NoProbe) -> Whole<K> { Whole { key } }
+
+  fn pack(take key: K, _probe: NoProbe) -> Whole<K> {
+    var whole = Whole { key }
+    whole.key.free_spare_capacity()
+    whole
+  }
+
   fn bytes_once_packed(key: K) -> Size { key.pointed_to_bytes() }
   spec fn packed_form(key: K, _probe: NoProbe) -> Whole<K> { Whole { key } }
   fn unpack(self, edit _scratch: K) {}
@@ -153,8 +165,9 @@ Text is Storable, Hashable {
   fn blank() -> Text { "" }
   fn hash(self, seed: u64) -> u64 { hash_text(self, seed) }
 
-  // This is for a Text inside another key. One that's a key by itself is counted as a PackedText.
+  // These are for a Text inside another key. One that's a key by itself is stored as a PackedText.
   fn pointed_to_bytes(self) -> Size { allocation_bytes(@size) }
+  fn free_spare_capacity(edit self) { @shrink_to_fit() }
 }
 
 // What an allocation of this size is counted as.
@@ -174,6 +187,11 @@ List<T: Hashable> is Hashable {
   fn pointed_to_bytes(self) -> Size {
     allocation_bytes(@size * T.slot_bytes) + pointed_to_by_items(self)
   }
+
+  fn free_spare_capacity(edit self) {
+    @shrink_to_fit()
+    free_spare_capacity_of_items(edit self)
+  }
 }
 
 Array<T: Storable + Copy, n> is Storable {
@@ -185,10 +203,17 @@ Array<T: Storable + Copy, n> is Storable {
 Array<T: Hashable + Copy, n> is Hashable {
   fn hash(self, seed: u64) -> u64 { hash_items(self, seed) }
   fn pointed_to_bytes(self) -> Size { pointed_to_by_items(self) }
+  fn free_spare_capacity(edit self) { free_spare_capacity_of_items(edit self) }
 }
 
 fn pointed_to_by_items<T: Hashable>(items: [T]) -> Size {
   items.sum(item => Int(item.pointed_to_bytes()))
+}
+
+fn free_spare_capacity_of_items<T: Hashable>(edit items: [T]) {
+  claim identical(items, old items)
+
+  for edit item in items { item.free_spare_capacity() }
 }
 
 // The size is mixed in so that lists of different sizes don't collide in a regular way.
@@ -209,6 +234,11 @@ Pair<A: Storable, B: Storable> is Storable {
 Pair<A: Hashable, B: Hashable> is Hashable {
   fn hash(self, seed: u64) -> u64 { self.1.hash(splitmix.mix(self.0.hash(seed))) }
   fn pointed_to_bytes(self) -> Size { self.0.pointed_to_bytes() + self.1.pointed_to_bytes() }
+
+  fn free_spare_capacity(edit self) {
+    self.0.free_spare_capacity()
+    self.1.free_spare_capacity()
+  }
 }
 
 // What a slot holds for this key.

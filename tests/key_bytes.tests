@@ -1,4 +1,5 @@
 // What the keys point to is counted for as long as the map holds them.
+import sim
 import slivers { Hashable, Memory, SliverMap, Storable }
 
 test "a long Text key is counted from when it's added until it's removed" {
@@ -93,4 +94,25 @@ test "the peak is of one moment, and not the most slots plus the most keys" {
 
   // The last doubling freed a subtable of one row.
   expect map.memory().peak_bytes == map.memory().bytes + 8 * 33
+}
+
+data Tag { name: Text }
+
+Tag is Storable, Hashable {
+  slot_bytes = 24
+  alignment = 8
+  fn blank() -> Tag { Tag { name: "" } }
+  fn hash(self, seed: u64) -> u64 { @name.hash(seed) }
+  fn free_spare_capacity(edit self) { @name.free_spare_capacity() }
+}
+
+test "a caller's own key may free its spare capacity, by a copy that's only made if it's stored" {
+  var map = SliverMap<Tag, Int>.new()
+  for copied in [40, 0] {
+    var tag = Tag { name: "k".repeat(500) }
+    tag.name.truncate(40)
+    expect sim.bytes_allocated(() => map.put(replace(edit tag, Tag.blank()), 1)) == copied
+  }
+
+  expect map.get(Tag { name: "k".repeat(40) }) == 1
 }
