@@ -1,0 +1,43 @@
+#!/bin/sh
+# Releases separate projects that add this package, and runs them. A release proves the package's
+# claims again for the caller's own types, so it can fail while this project's proofs pass. Run it
+# from the project's top. It takes several minutes.
+set -e
+package=$PWD
+projects=$(mktemp -d)
+trap 'rm -rf "$projects"' EXIT
+
+# Takes a name and what the program should print, and reads the program from its input.
+release() (
+  stet new "$projects/$1" tool empty > /dev/null
+  cat > "$projects/$1/src/main.stet"
+  cd "$projects/$1"
+  stet add "$package" local/slivers > /dev/null
+  stet release -o out/main
+  test "$(out/main)" = "$2"
+)
+
+release files 1 <<'END'
+import io
+import local/slivers { SliverMap }
+
+fn main() {
+  var files = SliverMap<Text, List<io.File>>.new()
+  _ = files.put("old", [])
+  _ = files.rename("old", "new")
+  Console.print("{files.size}")
+}
+END
+
+release jobs 1 <<'END'
+import local/slivers { SliverMap }
+
+unique type Job { id: Int } cleanup Log.line("job {id} is over")
+
+fn main() {
+  var jobs = SliverMap<Text, List<Job>>.new()
+  _ = jobs.put("old", [])
+  _ = jobs.rename("old", "new")
+  Console.print("{jobs.size}")
+}
+END
