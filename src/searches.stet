@@ -85,8 +85,9 @@ pub inline fn Search.trade_slot<K: SlotKey, V: Storable>(
     return (freed, entry.value)
   }
 
-  spec vacated = store
+  spec (vacated, taken) = (store, entry)
   store.fill(from, entry)  // A search that fails moves nothing, so the slot is still empty.
+  proof stores.same_filling_gives_same_store(vacated, old store, store, from, taken)
   proof filling_leaves_it_stuck(vacated, store, store.cell(from), hash)
   none
 }

@@ -212,6 +212,7 @@ pub fn Store.is_saturated(self, hash: Hash) -> Bool {
 }
 
 pub inline fn Store.fill(edit self, at: Position, take entry: Entry<K, V>) {
+  claim @is_filled_from(old self, at, entry)
   claim @differs_only_at(old self, @cell(at)) and (old self).held(@cell(at)) is none
   claim if entry.tag != tags.empty { identical(@held(@cell(at)), some(entry)) }
   claim every which: Which<K, V> {
@@ -228,6 +229,7 @@ pub inline fn Store.fill(edit self, at: Position, take entry: Entry<K, V>) {
 }
 
 pub inline fn Store.vacate(edit self, at: Position) -> Entry<K, V> {
+  claim (old self).is_filled_from(self, at, result)
   claim @differs_only_at(old self, @cell(at)) and @held(@cell(at)) is none
   claim if (old self).held(@cell(at)) is some(entry) { identical(result, entry) }
   claim every which: Which<K, V> {
@@ -451,6 +453,24 @@ pub spec fn Store.changes_value_at(self, before: Store<K, V>, at: Position, valu
   @differs_only_in(before, subtable)
     and now.differs_only_at(was, row, at.slot)
     and identical(now.entry(row, at.slot), Entry { ..was.entry(row, at.slot), value })
+}
+
+// Whether a slot has been given this entry, and nothing else has changed, not even a blank. The
+// prover doesn't work that out from the code if the values have a cleanup.
+pub spec fn Store.is_filled_from(
+  self,
+  before: Store<K, V>,
+  at: Position,
+  entry: Entry<K, V>,
+) -> Bool {
+  opaque
+
+  Place { subtable, row } = @shape.place(at.bucket)
+  (was, now) = (before.subtables[subtable], @subtables[subtable])
+  @differs_only_in(before, subtable)
+    and now.differs_only_at(was, row, at.slot)
+    and identical(now.entry(row, at.slot), entry)
+    and now.vacancies == was.vacancies - 1
 }
 
 // Whether one key's value has gone from `was` to `now`, where none means that the key is absent,

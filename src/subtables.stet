@@ -65,6 +65,7 @@ pub inline fn Subtable.prefetch_slot(self, row: Size, slot: Slot) {
 pub inline fn Subtable.fill(edit self, row: Size, slot: Slot, take entry: Entry<K, V>) {
   require @tags[row][slot] == tags.empty
   claim @differs_only_at(old self, row, slot) and identical(@entry(row, slot), entry)
+  claim @vacancies == old @vacancies - 1
   claim every which: Which<K, V> {
     @count(which) == (old self).count(which) + which.count_in(entry)
   } by {
@@ -80,7 +81,7 @@ pub inline fn Subtable.fill(edit self, row: Size, slot: Slot, take entry: Entry<
 
 pub inline fn Subtable.vacate(edit self, row: Size, slot: Slot) -> Entry<K, V> {
   claim @differs_only_at(old self, row, slot) and @tags[row][slot] == tags.empty
-  claim identical(result, (old self).entry(row, slot))
+  claim identical(result, (old self).entry(row, slot)) and @vacancies == old @vacancies + 1
   claim every which: Which<K, V> {
     @count(which) == (old self).count(which) - which.count_in(result)
   } by {

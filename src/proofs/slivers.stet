@@ -107,10 +107,11 @@ proof fn key_was_added<K: Hashable, V: Storable>(
   at: Position,
 ) {
   spec form = before.form_of(key)
+  spec bytes = subtables.Which<K.Stored, V>.key_bytes
   spec was_added = before.is_valid()
     and before.value_of(key) is none
     and after.size == before.size + 1
-    and after.budget.key_bytes == before.budget.key_bytes + form.pointed_to_bytes()
+    and after.budget.key_bytes == before.budget.key_bytes + bytes.count_of(form, some(value))
     and after.store.changes_key(before.store, form, none, some(value))
     and after.store.has_key_in(after.store.cell(at), form)
 

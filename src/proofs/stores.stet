@@ -292,3 +292,17 @@ proof fn first_subtables_have_their_rows<K: SlotKey, V: Storable>(store: Store<K
 
   if count > 0 { first_subtables_have_their_rows(store, count - 1) }
 }
+
+pub proof fn same_filling_gives_same_store<K: SlotKey, V: Storable>(
+  before: Store<K, V>,
+  a: Store<K, V>,
+  b: Store<K, V>,
+  at: Position,
+  entry: Entry<K, V>,
+) {
+  require a.is_filled_from(before, at, entry), b.is_filled_from(before, at, entry)
+  claim identical(a, b)
+
+  spec number = at.bucket.subtable()
+  subtables.same_slots_give_same_subtable(a.subtables[number], b.subtables[number])
+}

@@ -145,3 +145,26 @@ proof fn removal_keeps_other_keys<K: SlotKey, V: Storable>(
     one_slot_changes_counts(before, after, row, slot, :with_key(key))
   }
 }
+
+pub proof fn same_slots_give_same_subtable<K: SlotKey, V: Storable>(
+  a: Subtable<K, V>,
+  b: Subtable<K, V>,
+) {
+  require a.tags.size == b.tags.size, a.vacancies == b.vacancies
+  require every row in 0..a.tags.size {
+    every slot in 0..slots_per_bucket { identical(a.entry(row, slot), b.entry(row, slot)) }
+  }
+
+  claim identical(a, b)
+
+  prove every row in 0..a.tags.size {
+    identical(a.tags[row], b.tags[row]) and identical(a.buckets[row], b.buckets[row])
+  } by {
+    prove every slot in 0..slots_per_bucket {
+      identical(a.entry(row, slot), b.entry(row, slot))
+        and a.tags[row][slot] == b.tags[row][slot]
+        and identical(a.buckets[row].keys[slot], b.buckets[row].keys[slot])
+        and identical(a.buckets[row].values[slot], b.buckets[row].values[slot])
+    }
+  }
+}
