@@ -41,3 +41,20 @@ fn main() {
   Console.print("{jobs.size}")
 }
 END
+
+release holds 1 <<'END'
+import local/slivers { SliverMap }
+
+shared port Seats = Hall { release }
+type Hall { released: Int = 0 }
+fn Hall.release(edit self, _seat: Int) { @released += 1 }
+unique type Hold { seat: Int } cleanup Seats.release(seat)
+
+fn main() {
+  with Seats = Hall {} {
+    var holds = SliverMap<Int, List<Hold>>.new()
+    _ = holds.put(1, [Hold { seat: 7 }])
+    Console.print("{holds.size}")
+  }
+}
+END
