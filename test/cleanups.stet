@@ -1,13 +1,24 @@
-// Makes every call with values that have each kind of cleanup. So `stet prove` has to prove the
-// package's claims for those types, as a caller's release does.
+// Makes every call with values that have each kind of cleanup. So the package has to compile for
+// those types, and `stet prove` has to prove its claims for them, as a caller's release does.
 import io
 import slivers { Hashable, SliverMap, Storable }
 
 unique type Job { id: Int } cleanup Log.line("job {id} is over")
 
+shared port Seats = Hall { release, count }
+type Hall { released: Int = 0 }
+fn Hall.release(edit self, _seat: Int) { @released += 1 }
+fn Hall.count(self) -> Int { @released }
+unique type Hold { seat: Int } cleanup Seats.release(seat)
+
 fn main() {
   use_text_keys<List<io.File>>(_ => [])
   use_any_keys<(Text, Int), List<Job>>(n => ("job", n), id => [Job { id }])
+  with Seats = Hall {} {
+    use_any_keys<Int, List<Hold>>(n => n, seat => [Hold { seat }])
+    use_text_keys<List<Hold>>(seat => [Hold { seat }])
+    if Seats.count() != 7 { panic("the wrong number of seats was released") }
+  }
 }
 
 fn use_any_keys<K: Hashable, V: Storable>(key: fn(Int) -> K, value: fn(Int) -> V) {
