@@ -1,11 +1,12 @@
 // Laws about several calls, each written as a function that makes them. This file is only here for
 // its proofs, and the package's users can't import it.
 import ./slivers { Hashable, Options, SliverMap }
+import ./src/hashes { Hash }
 import ./src/searches { Search }
 import ./src/stores { Store }
 import ./src/subtables { Subtable }
-import ./src/texts { PackedText }
-import ./src/traits { Whole }
+import ./src/texts { PackedText, WantedStr }
+import ./src/traits { WantedKey, Whole }
 
 // A Text key of any size comes back as it was given. These are the calls that `put` and `each`
 // make.
@@ -169,6 +170,21 @@ pub fn rename_grows_early_only_after_a_failed_search(
 
   numbers.rename(number_keys.0, number_keys.1)
   words.rename(word_keys.0, word_keys.1)
+}
+
+// `Store.find` reads nothing outside the candidates, whatever it's after. A tag or a key is only
+// reached through `row_of`.
+pub fn search_stays_in_the_candidates(
+  numbers: Store<Whole<Int>, Int>,
+  words: Store<PackedText, Int>,
+  hash: Hash,
+  number: WantedKey<Int, Whole<Int>>,
+  word: WantedKey<Text, PackedText>,
+  str: WantedStr,
+) -> [stores.Position?; 3] {
+  claim before Store.row_of(_, bucket) { hash.has_candidate(bucket) }
+
+  [numbers.find(hash, number), words.find(hash, word), words.find(hash, str)]
 }
 
 // A lookup is one call of `Store.find`, which stays in the candidates, and it visits no other

@@ -152,7 +152,7 @@ pub fn SliverMap.new(options: Options = Options {}) -> SliverMap<K, V> {
   }
 }
 
-inline fn SliverMap.probe(self, key: K) -> (Hash, ProbeOf<K, K.Stored>) {
+inline fn SliverMap.probe<K, V: Any>(self, key: K) -> (Hash, ProbeOf<K, K.Stored>) {
   (unmixed, probe) = K.Stored.probe(key, @store.seed)
   (Hash(unmixed), probe)
 }
@@ -165,7 +165,7 @@ inline fn SliverMap.find(self, key: K, hash: Hash, probe: ProbeOf<K, K.Stored>) 
   claim if @is_valid() { @is_at(key, result) } by { found_is_value(self, key, result) }
 
   proof lawful_key(self, key)
-  @store.find(hash, stored => stored.is_key(key, probe))
+  @store.find(hash, traits.WantedKey<K, K.Stored> { key, probe })
 }
 
 inline fn find_by_str<V: Storable>(
@@ -176,7 +176,7 @@ inline fn find_by_str<V: Storable>(
   proved require identical(probe, TextProbe(key, map.store.seed))
   claim if map.is_valid() { map.is_at(key, result) } by { found_is_value(map, key, result) }
 
-  map.store.find(Hash(probe.hash), stored => probe.finds(stored, key))
+  map.store.find(Hash(probe.hash), texts.WantedStr { text: key, probe })
 }
 
 // Returns the value itself and not a copy, so `if edit map.get(key) is some(value)` can change it.
@@ -601,6 +601,7 @@ pub inline fn SliverMap.rename(edit self, old_key: K, take new_key: K) -> ignora
     return :displaced(displaced)
   }
 
+  prove if @is_valid() { identical(@store.key(from), @form_of(old_key)) }
   (position, value) = @admit_in_place_of(old_key, from, hash, K.Stored.bytes_once_packed(new_key))
   spec (removed, moving) = (self, value)
   @add(position, hash, K.Stored.pack(new_key, probe), value)

@@ -13,7 +13,7 @@ release() (
   cat > "$projects/$1/src/main.stet"
   cd "$projects/$1"
   stet add "$package" local/slivers > /dev/null
-  stet release -o out/main
+  stet release --fresh -o out/main
   test "$(out/main)" = "$2"
 )
 
@@ -58,3 +58,5 @@ fn main() {
   }
 }
 END
+
+sed 's#^import slivers#import local/slivers#' test/cleanups.stet | release every_call ""

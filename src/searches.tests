@@ -1,5 +1,5 @@
 import ./subtables { Entry }
-import ./traits { Whole }
+import ./traits { NoProbe, WantedKey, Whole }
 
 fn all_tags(store: Store<Whole<Int>, Int>) -> List<tags.Tags> {
   List.filled_by(256, n => store.tags_at(Address(u8(n), 0)))
@@ -30,8 +30,8 @@ test "searches fill a store almost to its last slot, and one that fails moves no
   expect 2040 <= count <= 2048
   expect all_tags(store).sum(word => 8 - tags.room(word)) == count
   for key in 0..count {
-    position = store.find(store.hash_of(Whole { key }), stored => stored.key == key)
-      else panic("{key} was lost")
+    wanted = WantedKey<Int, Whole<Int>> { key, probe: NoProbe {} }
+    position = store.find(store.hash_of(Whole { key }), wanted) else panic("{key} was lost")
     expect store.value(position) == -key
   }
 }

@@ -1,6 +1,6 @@
 import ./searches { Search }
 import ./subtables { Entry }
-import ./traits { Whole }
+import ./traits { NoProbe, WantedKey, Whole }
 
 test "only the first way out of each full bucket is kept" (ways: [u8; 8], holes: [u8; 8]) {
   kept = first_in_full_buckets(ways.load_le64(0), holes.load_le64(0)).le_bytes()
@@ -37,8 +37,8 @@ test "spreading gives full buckets a hole each, fills no new bucket, and loses n
   expect buckets_with_room(store, group_size, subtable_count)
     >= in_others + 4 * min_rows * group_size
   for key in 0..count {
-    position = store.find(store.hash_of(Whole { key }), stored => stored.key == key)
-      else panic("{key} was lost")
+    wanted = WantedKey<Int, Whole<Int>> { key, probe: NoProbe {} }
+    position = store.find(store.hash_of(Whole { key }), wanted) else panic("{key} was lost")
     expect store.value(position) == -key
   }
 }

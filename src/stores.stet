@@ -1,11 +1,15 @@
 // All the subtables together. A store finds, adds and moves entries where it's told to, and has no
 // opinion on when to grow.
-import masks
+//
+// If the values have a cleanup, Stet takes it that any function which is generic in V may run one,
+// and so may edit a port's provider. That goes for the closures in it too. A `require` that calls
+// such a function doesn't compile, and a proof can't rely on its answer. So the methods that those
+// call say `V: Any`, which promises to drop no value, and a key is never tested by a closure.
 import ./hashes { Address, Hash, candidate_count, subtable_count }
 import ./shapes { Place, Shape }
 import ./subtables { Entry, Removed, Subtable, Which }
 import ./tags { Slot, Tags, slots_per_bucket }
-import ./traits { SlotKey, Storable, Whole }
+import ./traits { SlotKey, Storable, Wanted, Whole }
 
 part proofs/counts, proofs/stores
 
@@ -43,9 +47,9 @@ pub fn Store.new(seed: u64) -> Store<K, V> {
   }
 }
 
-pub inline fn Store.hash_of(self, key: K) -> Hash { Hash(key.slot_hash(@seed)) }
+pub inline fn Store.hash_of<K, V: Any>(self, key: K) -> Hash { Hash(key.slot_hash(@seed)) }
 
-pub inline fn Store.row_of(self, bucket: Address) -> Size {
+pub inline fn Store.row_of<K, V: Any>(self, bucket: Address) -> Size {
   claim result == @shape.place(bucket).row and result < @subtables[bucket.subtable()].rows()
 
   bucket.row(@subtables[bucket.subtable()].last_row)
@@ -73,13 +77,13 @@ pub inline fn Store.candidates_of(self, at: Position) -> Hash {
   }
 }
 
-pub inline fn Store.tag(self, at: Position) -> u8 {
+pub inline fn Store.tag<K, V: Any>(self, at: Position) -> u8 {
   claim result == if @held(@cell(at)) is some(entry) { entry.tag } else { tags.empty }
 
   @subtables[at.bucket.subtable()].tags[@row_of(at.bucket)][at.slot]
 }
 
-pub inline fn Store.tags_at(self, bucket: Address) -> Tags {
+pub inline fn Store.tags_at<K, V: Any>(self, bucket: Address) -> Tags {
   claim every slot in 0..slots_per_bucket {
     (result[slot] == tags.empty) == (@held(@cell(Position { bucket, slot })) is none)
   }
@@ -100,7 +104,7 @@ pub inline fn Store.prefetch_candidates(self, hash: Hash) {
   for choice in 0..candidate_count { @prefetch(hash.bucket(choice)) }
 }
 
-pub inline fn Store.key(self, at: Position) -> read K {
+pub inline fn Store.key<K, V: Any>(self, at: Position) -> read K {
   @subtables[at.bucket.subtable()].key(@row_of(at.bucket), at.slot)
 }
 
@@ -108,16 +112,18 @@ pub inline fn Store.value(self, at: Position) -> edit V {
   @subtables[at.bucket.subtable()].value(@row_of(at.bucket), at.slot)
 }
 
-// Searches the hash's candidate buckets for a key that passes the test.
-pub inline fn Store.find(self, hash: Hash, is_wanted: fn(K) -> Bool) -> Position? {
-  // It finds a key that passes, if there's one in a candidate bucket with that candidate's tag.
+// Searches the hash's candidate buckets for a key that `wanted` accepts.
+pub inline fn Store.find<K, V, W: Wanted<K>>(self, hash: Hash, wanted: W) -> Position? {
+  // It finds such a key, if there's one in a candidate bucket with that candidate's tag.
   claim if result is some(at) {
-    hash.has_candidate(at.bucket) and @tag(at) == hash.tag_in(at.bucket) and is_wanted(@key(at))
+    hash.has_candidate(at.bucket)
+      and @tag(at) == hash.tag_in(at.bucket)
+      and wanted.accepts(@key(at))
   }
 
   claim if result is none {
     every lane in 0..24 {
-      not (@matches(hash, lane) and is_wanted(@key(position_of(hash, lane))))
+      not (@matches(hash, lane) and wanted.accepts(@key(position_of(hash, lane))))
     }
   }
 
@@ -125,20 +131,16 @@ pub inline fn Store.find(self, hash: Hash, is_wanted: fn(K) -> Bool) -> Position
   claim every key: K {
     if @is_sound()
         and hash == @hash_of(key)
-        and every stored: K { is_wanted(stored) == identical(stored, key) } {
+        and every stored: K { wanted.accepts(stored) == identical(stored, key) } {
       if result is some(at) { @has_key_in(@cell(at), key) } else { @count(:with_key(key)) == 0 }
     }
   } by {
     search_is_complete(self, key, result)
   }
 
-  // It reads nothing outside the candidates. A tag or a key is only reached through `row_of`.
-  claim before Store.row_of(_, bucket) { hash.has_candidate(bucket) }
-
   // No branch could predict which bucket has the key, so all three are matched at once.
   found = tags.joined(@tags_at(hash.bucket(0)), @tags_at(hash.bucket(1)), @tags_at(hash.bucket(2)))
-  wanted = hash.pattern()
-  var hits = masks.bitmask_x32(lane => found[lane] == wanted[lane])
+  var hits = tags.equal_lanes(found, hash.pattern())
   while hits != 0 {
     invariant every lane in 0..32 {
       if has_bit32(hits, lane) { lane < 24 and @matches(hash, lane) }
@@ -146,12 +148,16 @@ pub inline fn Store.find(self, hash: Hash, is_wanted: fn(K) -> Bool) -> Position
 
     invariant every lane in 0..24 {
       if @matches(hash, lane) and not has_bit32(hits, lane) {
-        not is_wanted(@key(position_of(hash, lane)))
+        not wanted.accepts(@key(position_of(hash, lane)))
       }
     }
 
     position = position_of(hash, hits.trailing_zeros())
-    if is_wanted(@key(position)) { return position }
+    spec lane = hits.trailing_zeros()
+    prove lane < 24 and @matches(hash, lane)
+    prove position.bucket == hash.bucket(lane / 8) and position.slot == lane % 8
+    prove hash.tag_in(position.bucket) == hash.tag(lane / 8)
+    if wanted.accepts(@key(position)) { return position }
     hits &= hits - 1
   }
 
@@ -183,7 +189,7 @@ pub inline fn Store.vacancy(self, hash: Hash) -> Position? {
 
 // Whether all of a hash's candidate buckets are full.
 pub spec fn Store.is_crowded(self, hash: Hash) -> Bool {
-  every choice in 0..candidate_count {
+  every choice: hashes.Choice {
     every slot in 0..slots_per_bucket { @tags_at(hash.bucket(choice))[slot] != tags.empty }
   }
 }
@@ -194,7 +200,7 @@ inline fn position_of(hash: Hash, lane: Int) -> Position {
 }
 
 // Whether keys with this very hash fill all of its candidate buckets. They'd do so at any size.
-pub fn Store.is_saturated(self, hash: Hash) -> Bool {
+pub fn Store.is_saturated<K, V: Any>(self, hash: Hash) -> Bool {
   claim result
     == every choice in 0..candidate_count { @is_filled_by(hash, choice, slots_per_bucket) }
 
@@ -333,17 +339,9 @@ fn Store.reshape(edit self, shape: Shape, subtable: u8) {
     other == subtable or identical(@subtables[other], (old self).subtables[other])
   }
 
-  rows = shape.rows_of(subtable)
-  seed = @seed
-  @subtables[subtable].resize(rows, (key, tag) => is_in_upper_half(key, tag, seed, rows))
+  @subtables[subtable].resize(shape.rows_of(subtable), @seed)
   @shape = shape
   proof resizing_keeps_entries(old self, self, subtable)
-}
-
-inline fn is_in_upper_half<K: SlotKey>(key: K, tag: u8, seed: u64, rows: Size) -> Bool {
-  require rows > 0
-
-  Hash(key.slot_hash(seed)).starting_at(tag).bucket(0).row(rows - 1) >= rows / 2
 }
 
 // The claims above are written in these terms, which are never compiled.
@@ -351,12 +349,12 @@ inline fn is_in_upper_half<K: SlotKey>(key: K, tag: u8, seed: u64, rows: Size) -
 // Many Positions name the same slot, but it has only one Cell.
 pub spec data Cell { place: Place, slot: Slot }
 
-pub spec fn Store.cell(self, at: Position) -> Cell {
+pub spec fn Store.cell<K, V: Any>(self, at: Position) -> Cell {
   Cell { place: @shape.place(at.bucket), slot: at.slot }
 }
 
 // The entry in a slot, or none if it's empty or there's no such slot.
-pub spec fn Store.held(self, cell: Cell) -> Entry<K, V>? {
+pub spec fn Store.held<K, V: Any>(self, cell: Cell) -> Entry<K, V>? {
   opaque
 
   subtable = @subtables[cell.place.subtable]
@@ -506,7 +504,7 @@ pub spec fn Store.has_some_keys_of(self, before: Store<K, V>, removed: Removed) 
 pub spec fn Store.real_rows(self) -> Int { @subtables.sum(subtable => subtable.rows()) }
 
 // Whether a candidate's first slots all have keys with this very hash.
-spec fn Store.is_filled_by(self, hash: Hash, choice: hashes.Choice, slots: Int) -> Bool {
+spec fn Store.is_filled_by<K, V: Any>(self, hash: Hash, choice: hashes.Choice, slots: Int) -> Bool {
   every slot in 0..slots_per_bucket {
     at = Position { bucket: hash.bucket(choice), slot }
     if slot < slots { @tag(at) != tags.empty and @hash_of(@key(at)) == hash }

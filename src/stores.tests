@@ -1,3 +1,22 @@
+port Examiner {
+  examine(key: Int)
+}
+
+type Notebook { examined: List<Int> = [] }
+
+Notebook is Examiner {
+  fn examine(edit self, key: Int) { @examined.push(key) }
+}
+
+type Missing {}
+
+Missing is Wanted<Whole<Int>> {
+  fn accepts(self, stored: Whole<Int>) -> Bool {
+    Examiner.examine(stored.key)
+    false
+  }
+}
+
 // Every slot has a tag that's being looked for, so the lookup tests each key that it comes near.
 test "a lookup examines the 24 slots of its candidate buckets, and no others" (
   bits: u64,
@@ -24,13 +43,9 @@ test "a lookup examines the 24 slots of its candidate buckets, and no others" (
     }
   }
 
-  var examined = List<Int>()
-  found = store.find(hash, stored => {
-    examined.push(stored.key)
-    false
-  })
-
-  expect found is none and examined.size == 24 and examined.sorted() == expected
+  var notebook = Notebook {}
+  with Examiner = edit notebook { expect store.find(hash, Missing {}) is none }
+  expect notebook.examined.size == 24 and notebook.examined.sorted() == expected
 }
 
 fn sizes(store: Store<Whole<Int>, Int>) -> List<Size> {

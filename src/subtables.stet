@@ -1,4 +1,5 @@
 // One subtable: a power-of-two number of rows, each of which is a bucket and its tags.
+import ./hashes { Hash }
 import ./tags { Slot, Tags, slots_per_bucket }
 import ./traits { SlotKey, Storable }
 
@@ -42,9 +43,11 @@ inline fn blanks<T: Storable>() -> [T; slots_per_bucket] {
   [T.blank(), T.blank(), T.blank(), T.blank(), T.blank(), T.blank(), T.blank(), T.blank()]
 }
 
-pub inline fn Subtable.rows(self) -> Size { @tags.size }
+pub inline fn Subtable.rows<K, V: Any>(self) -> Size { @tags.size }
 
-pub inline fn Subtable.key(self, row: Size, slot: Slot) -> read K { @buckets[row].keys[slot] }
+pub inline fn Subtable.key<K, V: Any>(self, row: Size, slot: Slot) -> read K {
+  @buckets[row].keys[slot]
+}
 
 pub inline fn Subtable.value(self, row: Size, slot: Slot) -> edit V { @buckets[row].values[slot] }
 
@@ -126,36 +129,32 @@ pub inline fn Subtable.retain_row(edit self, row: Size, keep: fn(K, edit V) -> B
 }
 
 // Moves every entry into new storage with this many rows, and frees the old. This is the only place
-// where a subtable exists twice. Doubling asks `is_upper`, with each key and its tag, whether the
-// entry belongs in the new half. Before halving, the caller has to see that each two rows that
-// merge fit in one.
-pub fn Subtable.resize(edit self, rows: Size, is_upper: fn(K, u8) -> Bool) {
+// where a subtable exists twice. Doubling hashes each key with `seed`, to see whether the entry
+// belongs in the new half. Before halving, the caller has to see that each two rows that merge fit
+// in one.
+pub fn Subtable.resize(edit self, rows: Size, seed: u64) {
   require rows.is_power_of_two(), rows == 2 * @rows() or 2 * rows == @rows()
   claim @rows() == rows
 
   // No entry is lost, doubled or changed, and each is in a row that came from its old one.
   claim every which: Which<K, V> { @count(which) == (old self).count(which) }
-  claim if rows > old @rows() {
-    @is_split_from(old self, is_upper)
-  } else {
-    @is_merged_from(old self)
-  }
+  claim if rows > old @rows() { @is_split_from(old self, seed) } else { @is_merged_from(old self) }
 
   var resized = Subtable<K, V>.new(rows)
   prove every which: Which<K, V> { resized.count(which) == 0 } by {
     counts_only_slots(resized, which)
   }
 
-  if rows > @rows() { @split_into(edit resized, is_upper) } else { @merge_into(edit resized) }
+  if rows > @rows() { @split_into(edit resized, seed) } else { @merge_into(edit resized) }
   prove every which: Which<K, V> { @count(which) == 0 } by { counts_only_slots(self, which) }
   self = resized
 }
 
 // Each entry keeps its slot, so there's no need to look for room.
-fn Subtable.split_into(edit self, edit larger: Subtable<K, V>, is_upper: fn(K, u8) -> Bool) {
+fn Subtable.split_into(edit self, edit larger: Subtable<K, V>, seed: u64) {
   proved require larger.rows() == 2 * @rows()
   proved require larger.is_empty() and has_same_total(self, larger, self)
-  claim @is_empty() and larger.is_split_from(old self, is_upper)
+  claim @is_empty() and larger.is_split_from(old self, seed)
   claim has_same_total(self, larger, old self)
 
   rows = @rows()
@@ -163,14 +162,21 @@ fn Subtable.split_into(edit self, edit larger: Subtable<K, V>, is_upper: fn(K, u
     for slot in 0..slots_per_bucket {
       invariant @is_left_from(old self) and @is_empty_in(0, row)
       invariant every done in 0..slot { @tags[row][done] == tags.empty }
-      invariant larger.is_split_from(old self, is_upper)
+      invariant larger.is_split_from(old self, seed)
       invariant has_same_total(self, larger, old self)  // Each entry is in just one of the two.
 
       if @tags[row][slot] == tags.empty { continue }
       entry = @vacate(row, slot)
-      larger.fill(row + rows * Int(is_upper(entry.key, entry.tag)), slot, entry)
+      is_upper = is_in_upper_half(entry.key, entry.tag, seed, 2 * rows)
+      larger.fill(row + rows * Int(is_upper), slot, entry)
     }
   }
+}
+
+pub inline fn is_in_upper_half<K: SlotKey>(key: K, tag: u8, seed: u64, rows: Size) -> Bool {
+  require rows > 0
+
+  Hash(key.slot_hash(seed)).starting_at(tag).bucket(0).row(rows - 1) >= rows / 2
 }
 
 fn Subtable.merge_into(edit self, edit smaller: Subtable<K, V>) {
@@ -251,7 +257,7 @@ pub spec fn Which.count_in(self, entry: Entry<K, V>) -> Int {
 }
 
 // What a slot holds.
-pub spec fn Subtable.entry(self, row: Int, slot: Slot) -> Entry<K, V> {
+pub spec fn Subtable.entry<K, V: Any>(self, row: Int, slot: Slot) -> Entry<K, V> {
   require 0 <= row < @tags.size
 
   Entry { tag: @tags[row][slot], key: @buckets[row].keys[slot], value: @buckets[row].values[slot] }
@@ -293,18 +299,14 @@ pub spec fn Subtable.is_empty(self) -> Bool {
 
 // Whether each entry had the same slot in the smaller subtable, and is in the half that it should
 // be.
-pub spec fn Subtable.is_split_from(
-  self,
-  smaller: Subtable<K, V>,
-  is_upper: fn(K, u8) -> Bool,
-) -> Bool {
+pub spec fn Subtable.is_split_from(self, smaller: Subtable<K, V>, seed: u64) -> Bool {
   half = smaller.tags.size
   @tags.size == 2 * half and every row in 0..@tags.size {
     every slot in 0..slots_per_bucket {
       entry = @entry(row, slot)
       entry.tag == tags.empty
         or (identical(entry, smaller.entry(if row < half { row } else { row - half }, slot))
-          and is_upper(entry.key, entry.tag) == (row >= half))
+          and is_in_upper_half(entry.key, entry.tag, seed, 2 * half) == (row >= half))
     }
   }
 }

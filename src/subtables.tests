@@ -1,22 +1,33 @@
 import sim
 import ./traits { Whole }
 
-// Key n belongs in row n, counting round and round the subtable's rows.
+const seed: u64 = 5
+
+// Returns the row and the tag of the key's first candidate.
+fn home_of(key: Int, rows: Size) -> (Size, u8) {
+  hash = Hash(Whole { key }.slot_hash(seed))
+  (hash.bucket(0).row(rows - 1), hash.tag(0))
+}
+
 fn holds(subtable: Subtable<Whole<Int>, Text>, key: Int) -> Bool {
-  row = key % subtable.rows()
-  slot = subtable.tags[row].find(u8(key)) else return false
-  subtable.key(row, slot).key == key and subtable.value(row, slot) == "value {key}"
+  (row, tag) = home_of(key, subtable.rows())
+  subtable.tags[row].find(tag) is some(slot)
+    and subtable.key(row, slot).key == key
+    and subtable.value(row, slot) == "value {key}"
 }
 
 test "a full subtable keeps its entries as it's doubled and halved again" {
-  var subtable = Subtable<Whole<Int>, Text>.new(2)
-  keys = List.filled_by(16, n => n + 1)
-  for n, key in keys {
-    subtable.fill(key % 2, n / 2, Entry { tag: u8(key), key: Whole { key }, value: "value {key}" })
+  var subtable = Subtable<Whole<Int>, Text>.new(2), keys = List<Int>()
+  for key in 1..100 {
+    (row, tag) = home_of(key, rows: 2)
+    if subtable.tags[row].has(tag) { continue }  // `holds` finds a key by its tag.
+    slot = tags.first_empty(subtable.tags[row]) else continue
+    subtable.fill(row, slot, Entry { tag, key: Whole { key }, value: "value {key}" })
+    keys.push(key)
   }
 
   for rows in [4, 8, 4, 2] {
-    subtable.resize(rows, (stored, _) => stored.key % rows >= rows / 2)
+    subtable.resize(rows, seed)
     expect subtable.rows() == rows
     expect keys.all(key => holds(subtable, key))
     expect subtable.tags.sum(row => 8 - tags.room(row)) == 16
@@ -36,5 +47,5 @@ test "a vacated slot is empty, and lets go of its entry" {
 
 test "resizing allocates the new rows and nothing else" {
   var subtable = Subtable<Whole<Int>, Int>.new(64)
-  expect sim.bytes_allocated(() => subtable.resize(128, (_, _) => false)) == 128 * (8 + 64 + 64)
+  expect sim.bytes_allocated(() => subtable.resize(128, seed)) == 128 * (8 + 64 + 64)
 }

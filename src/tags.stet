@@ -65,6 +65,13 @@ pub inline fn joined(first: Tags, second: Tags, third: Tags) -> [u8; 32] {
   bytes_of([first.load_le64(0), second.load_le64(0), third.load_le64(0), 0])
 }
 
+// Returns a bit for each lane in which the two have the same tag.
+pub inline fn equal_lanes(found: [u8; 32], wanted: [u8; 32]) -> u32 {
+  claim every lane in 0..32 { has_bit32(result, lane) == (found[lane] == wanted[lane]) }
+
+  masks.bitmask_x32(lane => found[lane] == wanted[lane])
+}
+
 pub inline fn bytes_of(words: [u64; 4]) -> [u8; 32] {
   claim every lane in 0..32 { result[lane] == byte_of(words[lane / 8], lane % 8) }
 

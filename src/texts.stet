@@ -2,7 +2,7 @@
 // allocation for each entry and a cache miss for each lookup.
 import ./hashes
 import ./tags { byte_of }
-import ./traits { SlotKey, KeyForm, Storable }
+import ./traits { SlotKey, KeyForm, Storable, Wanted }
 
 // This is all that fits beside a size and a case, in the 24 bytes that a Text would take.
 const max_short_size = 22
@@ -121,6 +121,13 @@ fn TextProbe.boxed(self, text: Str) -> PackedText {
   proved require text.size > max_short_size
 
   PackedText { form: :long(@hash, Box.of(copy text)) }
+}
+
+// A Str that's being looked for, and its probe.
+pub data WantedStr { text: Str, probe: TextProbe }
+
+pub WantedStr is Wanted<PackedText> {
+  inline fn accepts(self, stored: PackedText) -> Bool { @probe.finds(stored, @text) }
 }
 
 pub PackedText is Storable, SlotKey, KeyForm<Text> {

@@ -68,6 +68,16 @@ pub trait KeyForm<K>: SlotKey {
   lend(self, scratch: K) -> read K
 }
 
+// What a lookup is after, among keys that slots hold as a Form.
+pub trait Wanted<Form> { accepts(self, stored: Form) -> Bool }
+
+// A key that's being looked for, and its probe.
+pub data WantedKey<K, Form: KeyForm<K>> { key: read K, probe: Form.Probe }
+
+pub WantedKey<K, Form: KeyForm<K>> is Wanted<Form> {
+  inline fn accepts(self, stored: Form) -> Bool { stored.is_key(@key, @probe) }
+}
+
 // Holds a key as it was given, but for its spare capacity.
 pub data Whole<K: Owned> { key: K }
 pub data NoProbe {}

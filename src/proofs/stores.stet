@@ -127,8 +127,7 @@ proof fn resizing_keeps_entries<K: SlotKey, V: Storable>(
   }
 
   require every which: Which<K, V> { now.count(which) == was.count(which) }
-  require now.is_merged_from(was)
-    or now.is_split_from(was, (key, tag) => is_in_upper_half(key, tag, after.seed, now.rows()))
+  require now.is_merged_from(was) or now.is_split_from(was, after.seed)
 
   claim after.keeps_entries_of(before)
 
@@ -207,7 +206,7 @@ proof fn split_entry_is_home<K: SlotKey, V: Storable>(
   spec now = after.subtables[cell.place.subtable]
 
   require before.is_sound(), after.seed == before.seed
-  require now.is_split_from(was, (key, tag) => is_in_upper_half(key, tag, after.seed, now.rows()))
+  require now.is_split_from(was, after.seed)
 
   claim if after.held(cell) is some(entry) { after.is_home(entry.key, cell.place, entry.tag) }
 
@@ -217,7 +216,7 @@ proof fn split_entry_is_home<K: SlotKey, V: Storable>(
     spec hash = before.hash_of(entry.key)
     spec lower = Place { ..cell.place, row: if row < half { row } else { row - half } }
 
-    prove is_in_upper_half(entry.key, entry.tag, after.seed, 2 * half) == (row >= half)
+    prove subtables.is_in_upper_half(entry.key, entry.tag, after.seed, 2 * half) == (row >= half)
     row_is_home(before, lower, cell.slot, entry)
     home_splits(before.shape, after.shape, hash, lower, cell.place, entry.tag)
   }
