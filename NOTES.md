@@ -24,6 +24,8 @@
 11. A rename changes no entry but those of its two keys.
 12. A ceiling never keeps a map from shrinking. A map accepts the ceiling that it has, or a higher one.
 13. A stored key of the package's own types has no spare capacity, at any depth.
+14. A stored value's cleanup runs just once, and never while the map holds it. A blank may be made and
+    dropped at any time, so a caller has to see that its cleanup does nothing.
 
 ## Other rules that a user would notice
 - Spare space is a share of the entries: a target of 5% allows 105 slots for every 100 entries.

@@ -59,4 +59,25 @@ fn main() {
 }
 END
 
+# This is README.md's.
+release readme_holds "[7]" <<'END'
+import local/slivers { SliverMap }
+
+shared port Seats = Hall { release, all_released }
+type Hall { released: List<Int> = [] }
+fn Hall.release(edit self, seat: Int) { @released.push(seat) }
+fn Hall.all_released(self) -> List<Int> { @released }
+
+unique type Hold { seat: Int } cleanup Seats.release(seat)  // It needs no `Storable` line.
+
+fn main() {
+  with Seats = Hall {} {
+    var holds = SliverMap<Text, List<Hold>>.new()
+    _ = holds.put("Ann", [Hold { seat: 7 }])
+    _ = take holds  // This drops the map.
+    Console.print("{Seats.all_released()}")  // This prints [7].
+  }
+}
+END
+
 sed 's#^import slivers#import local/slivers#' test/cleanups.stet | release every_call ""

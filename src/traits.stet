@@ -15,6 +15,7 @@ pub trait Storable: Owned {
 
   // Returns what an empty slot holds, which shouldn't own any memory. Callers never see it, and may
   // store an equal value. Using it in place of an optional saves up to 8 bytes in every slot.
+  // One may be made and dropped at any time, so its cleanup must do nothing.
   blank() -> Self
 }
 
