@@ -1,10 +1,7 @@
 # Notes
 
 ## Open questions about the spec
-- **May a rename be refused?** The ticket doesn't say so, but a key that isn't in the map may have no
-  room, under a ceiling or with a poor hash. Rules 2 and 7 are taken to come first, so the rename then
-  fails with `NoRoom`, as a put would, and the entry stays under its old key. Rule 9's "changing" is
-  taken to mean an entry's value.
+None.
 
 ## Rules that must always hold
 1. No entry is lost, doubled or changed, however it's moved: the map answers as a plain map would.
@@ -18,8 +15,8 @@
 8. A refusal loses and changes no entry. A key is refused for the ceiling only if its bytes don't fit,
    or its search failed and a doubling doesn't fit. Its bytes, or those that a rename adds, fit only if
    they leave room for the next halving's copy, if there is one.
-9. Replacing, changing or removing an existing entry always works. So does a rename to a key that's
-   in the map.
+9. Replacing or changing an entry's value, or removing the entry, always works. So does a rename to a key
+   that's in the map. A rename to any other key may be refused, and then the entry keeps its old key.
 10. After a rename, the new key has exactly the value that the old key had.
 11. A rename changes no entry but those of its two keys.
 12. A ceiling never keeps a map from shrinking. A map accepts the ceiling that it has, or a higher one.
@@ -62,7 +59,8 @@
   it needs room only for the bytes that it adds. It counts as a new key for catching up, and not as a
   removal, so it never halves a subtable. It doubles one on target only if a removal and a put would.
 - If a rename doubles a subtable, the old key is still held during the copy. So the peak counts that
-  key and not the new one, and the doubling needs room beside the larger of the two.
+  key and not the new one, and the doubling needs room beside the larger of the two. A rename is
+  refused even if that doubling would fit without the old key's bytes.
 - A map can't be copied. Filling another from `each` or `retain` must work, even with the same seed.
   That order may make the second map grow early, though at the default target it very seldom does.
 - Dropping entries by their turn in `each` or `retain`, as a cache might, must not get keys refused.

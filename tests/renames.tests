@@ -191,7 +191,7 @@ fn filled_to_ceiling(sharing: Int, seed: u64) -> SliverMap<Member, Int> {
   }
 }
 
-test "in a full map, a rename finds room just when a removal and a put would" (
+test "in a full map of keys that point to nothing, a rename finds room when a removal and a put do" (
   is_hash_poor: Bool,
   seed: u64,
 ) {
@@ -266,4 +266,21 @@ test "a rename counts its early growth, and one that's then refused loses nothin
   expect refused > 0 and map.size == 1200
   expect map.memory().slots == 2248 and map.early_growths == 25
   for number, key in keys { expect map.get(key) == number }
+}
+
+// The old key is held while a subtable doubles, and a removal would have freed its 112 bytes first.
+test "a rename is refused if its doubling would only fit without the old key's bytes" {
+  set_time_limit(120s)
+  var map = SliverMap<Text, Int>.new()
+  map.set_ceiling(4_003_951)
+  old_key = "k".repeat(70)
+  map.put(old_key, 1)
+  loop {
+    map.put("{map.size}", 0) catch :ceiling_reached { break }
+  }
+
+  before = map.memory()
+  expect map.rename(old_key, "cat10") fails :ceiling_reached
+  expect map.get(old_key) == 1 and not map.has("cat10") and map.memory() == before
+  expect map.remove(old_key) == 1 and map.put("cat10", 1) is :added
 }
