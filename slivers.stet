@@ -385,6 +385,8 @@ inline fn SliverMap.admit(edit self, hash: Hash, key_bytes: Size) -> Position fa
 
   if key_bytes > 0 and not @fits_key(key_bytes) { fail :ceiling_reached }
   @grow_on_target(@size, key_bytes)
+
+  // That's the only doubling that goes uncounted, since a search's are all early.
   prove @uncounted_doublings_since(old self) == Int((old self).is_due_to_grow(key_bytes))
   @store.vacancy(hash) else @make_room(hash, key_bytes)
 }

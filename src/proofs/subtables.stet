@@ -156,15 +156,4 @@ pub proof fn same_slots_give_same_subtable<K: SlotKey, V: Storable>(
   }
 
   claim identical(a, b)
-
-  prove every row in 0..a.tags.size {
-    identical(a.tags[row], b.tags[row]) and identical(a.buckets[row], b.buckets[row])
-  } by {
-    prove every slot in 0..slots_per_bucket {
-      identical(a.entry(row, slot), b.entry(row, slot))
-        and a.tags[row][slot] == b.tags[row][slot]
-        and identical(a.buckets[row].keys[slot], b.buckets[row].keys[slot])
-        and identical(a.buckets[row].values[slot], b.buckets[row].values[slot])
-    }
-  }
 }
