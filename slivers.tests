@@ -78,6 +78,12 @@ test "with a target of 0 the map grows only when it's all but full, and reports 
   for key in 0..3000 { expect map.get(key) == -key }
 }
 
+test "an overshoot of 1 is enough for a map with a target of 0" {
+  var map = SliverMap<Int, Int>.new(Options { spare_percent: 0, overshoot_percent: 1 })
+  for key in 0..10_000 { map.put(key, key) }
+  expect map.size == 10_000 and map.memory().slots == 10_016 and map.early_growths == 569
+}
+
 // A key with a poor hash, which all the members of a family share.
 data Member { family: Int, number: Int }
 
@@ -276,6 +282,17 @@ test "retain edits what it keeps, and gives back the memory of the rest" {
   for key in 0..12_000 {
     expect map.get(key) == if key % 4 == 0 { some(key + 1) } else { none }
   }
+}
+
+test "retain leaves the memory of a map at its smallest as it was" {
+  var map = SliverMap<u8, Bool>.new(), sum = 0
+  for key in 0..256 { map.put(u8(key), key % 2 == 0) }
+  full = map.memory()
+  expect full.slots == 2048 and full.bytes == 30_976
+  map.retain((_, edit is_even) => is_even)
+  map.each((key, _) => { sum += key })
+  expect map.size == 128 and sum == 16_256
+  expect map.has(0) and not map.has(255) and map.memory() == full
 }
 
 data Found { key: Int }

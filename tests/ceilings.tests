@@ -234,3 +234,16 @@ test "a map that long keys have filled accepts the ceiling that it has, or a hig
     expect map.ceiling() == ceiling
   }
 }
+
+test "at its least ceiling, a map of Lists takes just the keys that add no bytes" {
+  var map = SliverMap<List<Int>, Int>.new()
+  for number in 0..3000 { map.put([number], number) }
+  expect map.memory().slots == 3144 and map.memory().bytes == 176_584
+  expect map.set_ceiling(0) fails CeilingTooLow { least: 176_848 }
+  map.set_ceiling(176_848)
+  expect map.put([3000], 3000) fails :ceiling_reached
+  expect map.rename([0], [0, 0]) is :renamed
+  expect map.rename([1], [1, 1, 1]) fails :ceiling_reached
+  expect map.get([1]) == 1
+  expect map.put([], 0) is :added and map.size == 3001 and map.memory().bytes == 176_584
+}

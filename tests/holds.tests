@@ -39,6 +39,28 @@ test "holds are only released as they leave the map, however they're renamed" {
   expect Seats.released.sorted() == List.filled_by(10_000, n => n + 1)
 }
 
+test "a hold that isn't stored is released, unless it's handed back" {
+  var holds = SliverMap<Text, List<Hold>>.new()
+  holds.set_ceiling(125_184)
+  _ = holds.put("Ann", [Hold { seat: 1 }])
+  _ = holds.get_or_insert("Ann", [Hold { seat: 2 }])
+  expect Seats.released == [2]
+
+  key = "k".repeat(70)
+  expect holds.put(key, [Hold { seat: 3 }]) fails :ceiling_reached
+  expect Seats.released == [2, 3]
+  expect holds.rename("Ann", key) fails :ceiling_reached
+  expect Seats.released == [2, 3]
+  _ = holds.put_or_hand_back(key, [Hold { seat: 4 }]) catch refused {
+    expect Seats.released == [2, 3]
+    expect refused.reason is :ceiling_reached and refused.value[0].seat == 4
+  }
+
+  expect Seats.released == [2, 3, 4] and holds.size == 1
+  _ = take holds
+  expect Seats.released == [2, 3, 4, 1]
+}
+
 // A step acts on 1,500 keys from this one on, so a few are enough to make the map grow and shrink.
 type Start = Int where 0 <= it <= 3000
 type Divisor = Int where 1 <= it <= 4

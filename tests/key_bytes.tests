@@ -116,3 +116,27 @@ test "a caller's own key may free its spare capacity, by a copy that's only made
 
   expect map.get(Tag { name: "k".repeat(40) }) == 1
 }
+
+test "an array key's bytes come with it, and go when it's renamed" {
+  var map = SliverMap<[Text; 2], F64>.new()
+  expect map.memory().bytes == 141_568
+  key: [Text; 2] = ["abc", "k".repeat(17)]
+  map.put(key, 1.5)
+  expect map.memory().bytes == 141_616
+  expect map.rename(key, ["", ""]) is :renamed and map.get(["", ""]) == 1.5
+  expect map.memory() == Memory { slots: 2048, bytes: 141_568, peak_bytes: 141_616 }
+}
+
+test "a rename gives back the stored key's bytes, and not those of an equal one that finds it" {
+  var map = SliverMap<Blob, Int>.new()
+  map.put(Blob { id: 1, bytes: 100 }, 7)
+  expect map.memory().bytes == 76_132
+  map.set_ceiling(76_132)
+  first = Blob { id: 1, bytes: 3 }
+  expect map.rename(first, Blob { id: 2, bytes: 101 }) fails :ceiling_reached
+  expect map.get(first) == 7
+  expect map.rename(first, Blob { id: 2, bytes: 100 }) is :renamed
+  expect map.memory().bytes == 76_132
+  expect map.rename(Blob { id: 2, bytes: 500 }, Blob { id: 3, bytes: 40 }) is :renamed
+  expect map.memory().bytes == 76_072
+}
