@@ -171,26 +171,8 @@ pub inline fn get_by_str<V: Storable>(map: SliverMap<Text, V>, key: Str) -> edit
 // Adds an entry, or replaces the value of the one that has this key.
 pub inline fn SliverMap.put(edit self, take key: K, take value: V) -> ignorable Put<V>
     fails NoRoom {
-  spec earlier = (old self).value_of(old key)
-
-  claim if (old self).is_valid() and succeeds {
-    @is_update_of(old self, key, some(value))
-      and identical(earlier, if result is :replaced(replaced) { some(replaced) } else { none })
-  }
-
-  // Only a new key is ever refused, and then every entry is still there.
-  claim if (old self).is_valid() and fails { earlier is none and @has_entries_of(old self) } by {
-    no_key_changed(old self, self)
-  }
-
-  // The result says how many doublings were early.
-  claim if succeeds {
-    early = @early_growths - old @early_growths
-    if result is :grew_early(count) { count == early and count > 0 } else { early == 0 }
-  }
-
-  claim if fails :overshoot_reached { not @may_overshoot() }
-  claim if fails :ceiling_reached { @ceiling_shuts_out(key) }
+  claim if succeeds { @has_put(old self, key, value, result) }
+  claim if fails reason { @has_refused(old self, key, reason) }
 
   @put_or_hand_back(key, value) catch refused { fail refused.reason }
 }
@@ -198,31 +180,14 @@ pub inline fn SliverMap.put(edit self, take key: K, take value: V) -> ignorable 
 // Is `put`, but a refusal holds the key and the value, so the caller needn't copy them first.
 pub inline fn SliverMap.put_or_hand_back(edit self, take key: K, take value: V) -> ignorable Put<V>
     fails Refused<K, V> {
-  spec earlier = (old self).value_of(old key)
-
-  claim if (old self).is_valid() and succeeds {
-    @is_update_of(old self, key, some(value))
-      and identical(earlier, if result is :replaced(replaced) { some(replaced) } else { none })
+  claim if succeeds { @has_put(old self, key, value, result) }
+  claim if fails refused {
+    identical(refused.key, key) and identical(refused.value, value)
   }
 
-  // Only a new key is ever refused, and then every entry is still there.
-  claim if (old self).is_valid() and fails { earlier is none and @has_entries_of(old self) } by {
+  claim if fails refused { @has_refused(old self, key, refused.reason) } by {
     no_key_changed(old self, self)
   }
-
-  // The result says how many doublings were early.
-  claim if succeeds {
-    early = @early_growths - old @early_growths
-    if result is :grew_early(count) { count == early and count > 0 } else { early == 0 }
-  }
-
-  claim if fails refused {
-    identical(refused.key, key)
-      and identical(refused.value, value)
-      and if refused.reason is :overshoot_reached { not @may_overshoot() }
-  }
-
-  claim if fails refused and refused.reason is :ceiling_reached { @ceiling_shuts_out(key) }
 
   (hash, probe) = @probe(key)
 

@@ -63,3 +63,8 @@ pub spec fn Budget.keeps_ceiling_of(self, before: Budget) -> Bool {
     and @peak_bytes >= before.peak_bytes
     and if @ceiling is some(most) { @peak_bytes <= max(before.peak_bytes, most) }
 }
+
+// The same, and the keys' bytes are as they were too. So only subtables have been resized.
+pub spec fn Budget.keeps_ceiling_and_keys_of(self, before: Budget) -> Bool {
+  @keeps_ceiling_of(before) and @key_bytes == before.key_bytes
+}

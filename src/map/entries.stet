@@ -37,18 +37,12 @@ fn SliverMap.locate(self, key: K) -> Position {
 }
 
 inline fn SliverMap.find_or_add(edit self, take key: K, take value: V) -> Position fails NoRoom {
-  spec earlier = (old self).value_of(old key)
-
-  claim if (old self).is_valid() and succeeds {
-    @is_update_of(old self, key, some(earlier else value)) and @is_at(key, result)
-  }
-
-  claim if (old self).is_valid() and fails { earlier is none and @has_entries_of(old self) } by {
+  claim if succeeds { @has_found_or_added(old self, key, value, result) }
+  claim if fails reason { @has_refused(old self, key, reason) } by {
     no_key_changed(old self, self)
   }
 
   claim @grew_fairly_from(old self) and @budget.keeps_ceiling_of(old @budget)
-  claim if fails :ceiling_reached { @ceiling_shuts_out(key) }
 
   (hash, probe) = @probe(key)
   @store.prefetch_candidates(hash)
@@ -64,18 +58,12 @@ inline fn find_or_add_by_str<V: Storable>(
   key: Str,
   take value: V,
 ) -> Position fails NoRoom {
-  spec earlier = (old map).value_of(key)
-
-  claim if (old map).is_valid() and succeeds {
-    map.is_update_of(old map, key, some(earlier else value)) and map.is_at(key, result)
-  }
-
-  claim if (old map).is_valid() and fails { earlier is none and map.has_entries_of(old map) } by {
+  claim if succeeds { map.has_found_or_added(old map, key, value, result) }
+  claim if fails reason { map.has_refused(old map, key, reason) } by {
     no_key_changed(old map, map)
   }
 
   claim map.grew_fairly_from(old map) and map.budget.keeps_ceiling_of(old map.budget)
-  claim if fails :ceiling_reached { map.ceiling_shuts_out(key) }
 
   probe = TextProbe(key, map.store.seed)
   if find_by_str(map, key, probe) is some(position) { return position }

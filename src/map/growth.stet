@@ -34,7 +34,7 @@ inline fn SliverMap.admit(edit self, hash: Hash, key_bytes: Size) -> Position fa
     @is_out_of_room(hash, key_bytes, reason)
   }
 
-  claim @budget.keeps_ceiling_of(old @budget) and @budget.key_bytes == old @budget.key_bytes
+  claim @budget.keeps_ceiling_and_keys_of(old @budget)
 
   // A key that fits and has a hole waiting for it is accepted, with no early growth.
   claim if (old self).has_room_for_key(key_bytes)
@@ -63,11 +63,11 @@ simd fn SliverMap.make_room(edit self, hash: Hash, key_bytes: Size) -> Position 
   claim @early_growths >= old @early_growths
   claim @early_growths > old @early_growths or @store.shape == old @store.shape
   claim @uncounted_doublings_since(old self) == 0 and @grew_fairly_from(old self)
-  claim @budget.keeps_ceiling_of(old @budget) and @budget.key_bytes == old @budget.key_bytes
+  claim @budget.keeps_ceiling_and_keys_of(old @budget)
   claim if fails reason { @is_out_of_room(hash, key_bytes, reason) }
 
   loop {
-    invariant @budget.keeps_ceiling_of(old @budget) and @budget.key_bytes == old @budget.key_bytes
+    invariant @budget.keeps_ceiling_and_keys_of(old @budget)
     invariant @store.keeps_entries_of(old @store)
     invariant @store.is_crowded(hash) and @has_room_for_key(key_bytes)
     invariant @uncounted_doublings_since(old self) == 0 and @grew_fairly_from(old self)
@@ -128,7 +128,7 @@ simd fn SliverMap.admit_in_place_of(
   loop {
     invariant @store.keeps_entries_of(old @store) and @size == old @size
     invariant if (old self).is_valid() { @has_entries_of(old self) and @is_at(old_key, from) }
-    invariant @budget.keeps_ceiling_of(old @budget) and @budget.key_bytes == old @budget.key_bytes
+    invariant @budget.keeps_ceiling_and_keys_of(old @budget)
     invariant @has_room_for_key(added_bytes) and @grew_fairly_from(old self)
     invariant @uncounted_doublings_since(old self) == Int(is_due)
     invariant @store.shape.doublings() > (old @store.shape).doublings()
@@ -176,7 +176,7 @@ fn SliverMap.grow_early(edit self, hash: Hash, key_bytes: Size) fails NoRoom {
   // and so is every bucket that one of their entries could move to.
   proved require @store.is_crowded(hash) and searches.is_stuck(@store, hash)
   claim @store.keeps_entries_of(old @store) and @uncounted_doublings_since(old self) == 0
-  claim @budget.keeps_ceiling_of(old @budget) and @budget.key_bytes == old @budget.key_bytes
+  claim @budget.keeps_ceiling_and_keys_of(old @budget)
   claim if succeeds {
     @early_growths == old @early_growths + 1
       and @grew_fairly_from(old self)
@@ -205,7 +205,7 @@ fn SliverMap.grow(edit self, key_bytes: Size) {
   claim @store.keeps_entries_of(old @store) and @store.shape == (old @store.shape).grown()
   claim @counted_copy(old self, (old @store.shape).next_to_double())
   claim @store.shape.is_a_sliver_more_than(old @store.shape)
-  claim @budget.keeps_ceiling_of(old @budget) and @budget.key_bytes == old @budget.key_bytes
+  claim @budget.keeps_ceiling_and_keys_of(old @budget)
   claim @has_room_for_key(key_bytes)
 
   @budget.replace_subtable(old_bytes: @sliver_bytes(), new_bytes: 2 * @sliver_bytes())

@@ -9,7 +9,7 @@ inline fn SliverMap.shrink_after_one(edit self) {
 fn SliverMap.shrink_after(edit self, removals: Size) {
   claim @store.keeps_entries_of(old @store)
   claim @store.shape.doublings() <= (old @store.shape).doublings()
-  claim @budget.keeps_ceiling_of(old @budget) and @budget.key_bytes == old @budget.key_bytes
+  claim @budget.keeps_ceiling_and_keys_of(old @budget)
 
   // Only a search that failed can leave it too large, whatever the ceiling is.
   claim if targets.is_time_to_shrink(@store.shape, @size, @options.spare_percent) {
@@ -34,7 +34,7 @@ fn SliverMap.shrink(edit self) {
   claim @store.keeps_entries_of(old @store)
   claim @store.shape.doublings() == (old @store.shape).doublings() - 1
   claim @counted_copy(old self, (old @store.shape).last_doubled())
-  claim @budget.keeps_ceiling_of(old @budget) and @budget.key_bytes == old @budget.key_bytes
+  claim @budget.keeps_ceiling_and_keys_of(old @budget)
 
   @budget.replace_subtable(old_bytes: 2 * @halving_bytes(), new_bytes: @halving_bytes())
   @store.shrink()

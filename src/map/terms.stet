@@ -35,6 +35,44 @@ pub spec fn SliverMap.has_entries_of(self, before: SliverMap<K, V>) -> Bool {
     and every key: K { identical(@value_of(key), before.value_of(key)) }
 }
 
+// Whether the key now has this value and no other key has changed. The outcome has to hold the
+// value that the key had before, and say how many doublings were early.
+spec fn SliverMap.has_put(
+  self,
+  before: SliverMap<K, V>,
+  key: K,
+  value: V,
+  outcome: Put<V>,
+) -> Bool {
+  early = @early_growths - before.early_growths
+  earlier = if outcome is :replaced(replaced) { some(replaced) } else { none }
+  (if outcome is :grew_early(count) { count == early and count > 0 } else { early == 0 })
+    and if before.is_valid() {
+      @is_update_of(before, key, some(value)) and identical(before.value_of(key), earlier)
+    }
+}
+
+// Whether the key is at this position, with the value that it had or else with this one, and no
+// other key has changed.
+spec fn SliverMap.has_found_or_added(
+  self,
+  before: SliverMap<K, V>,
+  key: K,
+  value: V,
+  at: Position,
+) -> Bool {
+  if before.is_valid() {
+    @is_update_of(before, key, some(before.value_of(key) else value)) and @is_at(key, at)
+  }
+}
+
+// Whether the refused key was new, every entry is still there, and the limit that's named was met.
+spec fn SliverMap.has_refused(self, before: SliverMap<K, V>, key: K, reason: NoRoom) -> Bool {
+  (if before.is_valid() { before.value_of(key) is none and @has_entries_of(before) })
+    and (if reason is :overshoot_reached { not @may_overshoot() })
+    and (if reason is :ceiling_reached { @ceiling_shuts_out(key) })
+}
+
 // Whether all the growth since `before` has kept to the options. At most one doubling has gone
 // uncounted, and the target allowed it. If any was early, the map is within its overshoot.
 pub spec fn SliverMap.grew_fairly_from(self, before: SliverMap<K, V>) -> Bool {
