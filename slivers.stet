@@ -66,10 +66,10 @@ pub unique type SliverMap<K: Hashable, V: Storable> {
   added_hashes: u64,
 }
   claim @band == targets.band(@store.shape, @options.spare_percent)
-  claim @budget.table_bytes == bytes_for<K, V>(@store.shape.rows())
+  claim @budget.table_bytes == table_bytes_spec<K, V>(@store.shape.rows())
 
   // There's always room for the next halving's copy, so a ceiling never keeps a map from shrinking.
-  claim @budget.has_room_for(@bytes_to_halve())
+  claim @budget.fits_spec(@halving_bytes_spec())
 
   // This also covers any method that's added later. The two that lend a value are in proved.stet.
   claim every pub method except [get, get_or_insert] {
@@ -142,7 +142,7 @@ pub fn SliverMap.new(options: Options = Options {}) -> SliverMap<K, V> {
     search: Search.new(),
     size: 0,
     band: targets.band(shapes.smallest, options.spare_percent),
-    budget: Budget.new(fixed_bytes + subtable_bytes<K, V>(shapes.smallest.rows())),
+    budget: Budget.new(table_bytes<K, V>(shapes.smallest.rows())),
     early_growths: 0,
     keeps_room_above: none,
     shrink_delay: 0,
@@ -289,7 +289,7 @@ pub inline fn SliverMap.rename(edit self, old_key: K, take new_key: K) -> ignora
 
   // A new key is refused just as a put's is, but needs room only for the bytes that it adds.
   claim if (old self).is_valid() and fails reason {
-    if (old self).has_room_for_key(added_bytes) {
+    if (old self).fits_key_spec(added_bytes) {
       @is_out_of_room(@probe(new_key).0, added_bytes, reason)
     } else {
       reason is :ceiling_reached and identical(self, old self)
@@ -371,9 +371,9 @@ fn SliverMap.shuffle(self) -> u64 { @added_hashes +% u64(@size) }
 pub fn SliverMap.memory(self) -> Memory {
   // The report is worked out from the shape, and agrees with the subtables that are really there.
   claim result.slots == 8 * @store.real_rows() by { stores.shape_counts_the_rows(@store) }
-  claim result.bytes == bytes_for<K, V>(@store.real_rows()) + @budget.key_bytes
+  claim result.bytes == table_bytes_spec<K, V>(@store.real_rows()) + @budget.key_bytes
   claim if @is_valid() {
-    result.bytes == bytes_for<K, V>(@store.real_rows()) + @store.count(:key_bytes)
+    result.bytes == table_bytes_spec<K, V>(@store.real_rows()) + @store.count(:key_bytes)
   }
 
   claim result.peak_bytes == @budget.peak_bytes
@@ -387,7 +387,7 @@ pub fn SliverMap.ceiling(self) -> Int? { @budget.ceiling }
 // Keeps the map's bytes within this many from now on, by refusing new keys that it has no room for.
 // The ceiling has to leave room for the next halving's copy, or the map might never shrink.
 pub fn SliverMap.set_ceiling(edit self, bytes: Int) fails CeilingTooLow {
-  spec needed = (old @budget).bytes() + (old self).bytes_to_halve()
+  spec needed = (old @budget).bytes() + (old self).halving_bytes_spec()
 
   claim if bytes < needed {
     fails too_low and too_low.least == needed and identical(self, old self)

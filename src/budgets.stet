@@ -26,14 +26,19 @@ pub fn Budget.set_ceiling(edit self, ceiling: Int?) {
 }
 
 pub fn Budget.fits(self, more_bytes: Int) -> Bool {
-  claim result == @has_room_for(more_bytes)
+  claim result == @fits_spec(more_bytes)
 
   most = @ceiling else return true
   @bytes() + more_bytes <= most
 }
 
+// The spec of `fits`, which the claims are written with.
+pub spec fn Budget.fits_spec(self, more_bytes: Int) -> Bool {
+  if @ceiling is some(most) { @table_bytes + @key_bytes + more_bytes <= most }
+}
+
 pub inline fn Budget.add_key(edit self, bytes: Size) {
-  proved require @has_room_for(bytes)
+  proved require @fits_spec(bytes)
   claim @peak_bytes == max(old @peak_bytes, @bytes())
 
   if bytes == 0 { return }  // So a key that points to nothing costs no time.
@@ -45,17 +50,13 @@ pub inline fn Budget.remove_keys(edit self, bytes: Size) { @key_bytes -= bytes }
 
 // Both subtables exist until the copy is over, so the whole of the new one has to fit.
 pub fn Budget.replace_subtable(edit self, old_bytes: Size, new_bytes: Size) {
-  proved require @has_room_for(new_bytes)
+  proved require @fits_spec(new_bytes)
 
   @peak_bytes = max(@peak_bytes, @bytes() + new_bytes)
   @table_bytes += Int(new_bytes) - old_bytes
 }
 
-// The claims are written in these terms, which are never compiled.
-
-pub spec fn Budget.has_room_for(self, more_bytes: Int) -> Bool {
-  if @ceiling is some(most) { @table_bytes + @key_bytes + more_bytes <= most }
-}
+// The map's claims are written in these terms, which are never compiled.
 
 // Whether the ceiling is as it was, and the peak has neither fallen nor risen past it.
 pub spec fn Budget.keeps_ceiling_of(self, before: Budget) -> Bool {

@@ -77,7 +77,7 @@ inline fn find_or_add_by_str<V: Storable>(
 
 // Adds an entry whose key isn't in the map, in the slot that `admit` returned for it.
 inline fn SliverMap.add(edit self, at: Position, hash: Hash, take key: K.Stored, take value: V) {
-  proved require hash.has_candidate(at.bucket) and @has_room_for_key(key.pointed_to_bytes())
+  proved require hash.has_candidate(at.bucket) and @fits_key_spec(key.pointed_to_bytes())
   claim @size == old @size + 1 and @store.shape == old @store.shape
   claim @budget.key_bytes == old @budget.key_bytes + key.pointed_to_bytes()
   claim @budget.peak_bytes == max(old @budget.peak_bytes, @budget.bytes())

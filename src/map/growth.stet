@@ -12,7 +12,7 @@ claim never uses SliverMap.grow_early except [SliverMap.make_room, SliverMap.adm
 inline fn SliverMap.admit(edit self, hash: Hash, key_bytes: Size) -> Position fails NoRoom {
   claim @store.keeps_entries_of(old @store)
   claim if succeeds {
-    hash.has_candidate(result.bucket) and @has_room_for_key(key_bytes)
+    hash.has_candidate(result.bucket) and @fits_key_spec(key_bytes)
   }
 
   // Growth that isn't reported leaves the map within its target.
@@ -28,7 +28,7 @@ inline fn SliverMap.admit(edit self, hash: Hash, key_bytes: Size) -> Position fa
   claim if fails :too_many_with_same_hash { @store.is_saturated(hash) }
 
   // A key whose own bytes don't fit is refused at once. Any other refusal follows a failed search.
-  claim if not (old self).has_room_for_key(key_bytes) {
+  claim if not (old self).fits_key_spec(key_bytes) {
     fails :ceiling_reached and identical(self, old self)
   } else if fails reason {
     @is_out_of_room(hash, key_bytes, reason)
@@ -37,7 +37,7 @@ inline fn SliverMap.admit(edit self, hash: Hash, key_bytes: Size) -> Position fa
   claim @budget.keeps_ceiling_and_keys_of(old @budget)
 
   // A key that fits and has a hole waiting for it is accepted, with no early growth.
-  claim if (old self).has_room_for_key(key_bytes)
+  claim if (old self).fits_key_spec(key_bytes)
       and not (old self).is_due_to_grow(key_bytes)
       and not (old @store).is_crowded(hash) {
     succeeds and @early_growths == old @early_growths
@@ -53,11 +53,11 @@ inline fn SliverMap.admit(edit self, hash: Hash, key_bytes: Size) -> Position fa
 
 // Frees a slot for a key whose candidate buckets are all full.
 simd fn SliverMap.make_room(edit self, hash: Hash, key_bytes: Size) -> Position fails NoRoom {
-  proved require @store.is_crowded(hash) and @has_room_for_key(key_bytes)
+  proved require @store.is_crowded(hash) and @fits_key_spec(key_bytes)
   claim never uses Store.grow except [SliverMap.grow_early]
   claim @store.keeps_entries_of(old @store)
   claim if succeeds {
-    hash.has_candidate(result.bucket) and @has_room_for_key(key_bytes)
+    hash.has_candidate(result.bucket) and @fits_key_spec(key_bytes)
   }
 
   claim @early_growths >= old @early_growths
@@ -69,7 +69,7 @@ simd fn SliverMap.make_room(edit self, hash: Hash, key_bytes: Size) -> Position 
   loop {
     invariant @budget.keeps_ceiling_and_keys_of(old @budget)
     invariant @store.keeps_entries_of(old @store)
-    invariant @store.is_crowded(hash) and @has_room_for_key(key_bytes)
+    invariant @store.is_crowded(hash) and @fits_key_spec(key_bytes)
     invariant @uncounted_doublings_since(old self) == 0 and @grew_fairly_from(old self)
 
     if @search.make_room(edit @store, hash) is some(position) { return position }
@@ -93,7 +93,7 @@ simd fn SliverMap.admit_in_place_of(
     old @store.shape,
     max(old @size - 1, 0),
     old @options.spare_percent,
-  ) and (old self).has_room_to_double(more_bytes)
+  ) and (old self).fits_doubling_spec(more_bytes)
 
   proved require if @is_valid() { @is_at(old_key, at) }
   claim if (old self).is_valid() {
@@ -106,14 +106,14 @@ simd fn SliverMap.admit_in_place_of(
   }
 
   claim if succeeds {
-    hash.has_candidate(result.0.bucket) and @has_room_for_key(key_bytes)
+    hash.has_candidate(result.0.bucket) and @fits_key_spec(key_bytes)
   }
 
   claim @grew_fairly_from(old self) and @budget.keeps_ceiling_of(old @budget)
   claim @store.seed == old @store.seed and @uncounted_doublings_since(old self) == Int(is_due)
   claim @store.shape.doublings() > (old @store.shape).doublings()
     or @budget.peak_bytes == old @budget.peak_bytes
-  claim if not (old self).has_room_for_key(more_bytes) {
+  claim if not (old self).fits_key_spec(more_bytes) {
     fails :ceiling_reached and identical(self, old self)
   } else if fails reason {
     @is_out_of_room(hash, more_bytes, reason)
@@ -129,7 +129,7 @@ simd fn SliverMap.admit_in_place_of(
     invariant @store.keeps_entries_of(old @store) and @size == old @size
     invariant if (old self).is_valid() { @has_entries_of(old self) and @is_at(old_key, from) }
     invariant @budget.keeps_ceiling_and_keys_of(old @budget)
-    invariant @has_room_for_key(added_bytes) and @grew_fairly_from(old self)
+    invariant @fits_key_spec(added_bytes) and @grew_fairly_from(old self)
     invariant @uncounted_doublings_since(old self) == Int(is_due)
     invariant @store.shape.doublings() > (old @store.shape).doublings()
       or @budget.peak_bytes == old @budget.peak_bytes
@@ -158,7 +158,7 @@ simd fn SliverMap.admit_in_place_of(
 inline fn SliverMap.grow_on_target(edit self, entries: Size, key_bytes: Size) -> ignorable Bool {
   claim result
     == (targets.is_time_to_grow(old @store.shape, entries, @options.spare_percent)
-      and (old self).has_room_to_double(key_bytes))
+      and (old self).fits_doubling_spec(key_bytes))
 
   is_due = entries >= @band.grows_from
     and targets.is_time_to_grow(@store.shape, entries, @options.spare_percent)
@@ -180,7 +180,7 @@ fn SliverMap.grow_early(edit self, hash: Hash, key_bytes: Size) fails NoRoom {
   claim if succeeds {
     @early_growths == old @early_growths + 1
       and @grew_fairly_from(old self)
-      and @has_room_for_key(key_bytes)
+      and @fits_key_spec(key_bytes)
   } else {
     identical(self, old self)
   }
@@ -201,12 +201,12 @@ fn SliverMap.grow_early(edit self, hash: Hash, key_bytes: Size) fails NoRoom {
 
 // Doubles a subtable for a new key that points to this many bytes.
 fn SliverMap.grow(edit self, key_bytes: Size) {
-  proved require @has_room_to_double(key_bytes)
+  proved require @fits_doubling_spec(key_bytes)
   claim @store.keeps_entries_of(old @store) and @store.shape == (old @store.shape).grown()
   claim @counted_copy(old self, (old @store.shape).next_to_double())
   claim @store.shape.is_a_sliver_more_than(old @store.shape)
   claim @budget.keeps_ceiling_and_keys_of(old @budget)
-  claim @has_room_for_key(key_bytes)
+  claim @fits_key_spec(key_bytes)
 
   @budget.replace_subtable(old_bytes: @sliver_bytes(), new_bytes: 2 * @sliver_bytes())
   @store.grow()

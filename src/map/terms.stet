@@ -115,14 +115,14 @@ spec fn SliverMap.is_at(self, key: K, position: Position?) -> Bool {
 // Whether the target and the ceiling both allow a doubling for a new key.
 spec fn SliverMap.is_due_to_grow(self, key_bytes: Int) -> Bool {
   targets.is_time_to_grow(@store.shape, @size, @options.spare_percent)
-    and @has_room_for_key(key_bytes)
-    and @has_room_to_double(key_bytes)
+    and @fits_key_spec(key_bytes)
+    and @fits_doubling_spec(key_bytes)
 }
 
 // Whether the key's own bytes don't fit, or else its search has failed and a doubling doesn't.
 spec fn SliverMap.ceiling_shuts_out(self, key: K) -> Bool {
   key_bytes = K.Stored.bytes_once_packed(key)
-  not @has_room_for_key(key_bytes) or @is_out_of_room(@probe(key).0, key_bytes, :ceiling_reached)
+  not @fits_key_spec(key_bytes) or @is_out_of_room(@probe(key).0, key_bytes, :ceiling_reached)
 }
 
 spec fn SliverMap.bytes_added_by_renaming(self, old_key: K, new_key: K) -> Int {
@@ -135,14 +135,14 @@ spec fn SliverMap.is_out_of_room(self, hash: Hash, key_bytes: Int, reason: NoRoo
   @store.is_crowded(hash) and searches.is_stuck(@store, hash) and match reason {
     :too_many_with_same_hash => is_saturated
     :overshoot_reached => not is_saturated and not @may_overshoot()
-    :ceiling_reached => not is_saturated and @may_overshoot() and not @has_room_to_double(key_bytes)
+    :ceiling_reached => not is_saturated and @may_overshoot() and not @fits_doubling_spec(key_bytes)
   }
 }
 
 // Whether the copy of this subtable was within the ceiling, and the peak counts it. While it's
 // made, all the old rows and keys exist beside its new rows.
 spec fn SliverMap.counted_copy(self, before: SliverMap<K, V>, subtable: u8) -> Bool {
-  bytes = before.budget.bytes() + bytes_of_rows<K, V>(@store.subtables[subtable].rows())
+  bytes = before.budget.bytes() + bytes_of_rows_spec<K, V>(@store.subtables[subtable].rows())
   @budget.peak_bytes == max(before.budget.peak_bytes, bytes)
     and if @budget.ceiling is some(most) { bytes <= most }
 }

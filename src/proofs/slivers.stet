@@ -187,6 +187,6 @@ proof fn doubling_adds_a_sliver<K: Hashable, V: Storable>(
   larger: shapes.Shape,
 ) {
   require larger.is_a_sliver_more_than(smaller)
-  claim bytes_of_rows<K, V>(larger.rows())
-    == bytes_of_rows<K, V>(smaller.rows()) + bytes_of_rows<K, V>(smaller.small_rows)
+  claim bytes_of_rows_spec<K, V>(larger.rows())
+    == bytes_of_rows_spec<K, V>(smaller.rows()) + bytes_of_rows_spec<K, V>(smaller.small_rows)
 }
