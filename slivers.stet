@@ -253,7 +253,6 @@ pub inline fn SliverMap.rename(edit self, old_key: K, take new_key: K) -> ignora
   spec moved = (old self).value_of(old_key)
   spec earlier = (old self).value_of(old new_key)
   spec is_same_key = identical(old_key, old new_key)
-  spec added_bytes = (old self).bytes_added_by_renaming(old_key, old new_key)
 
   // The new key gets exactly the old key's value, and no other key's entry changes.
   claim if (old self).is_valid() and succeeds and moved is not none {
@@ -289,11 +288,8 @@ pub inline fn SliverMap.rename(edit self, old_key: K, take new_key: K) -> ignora
 
   // A new key is refused just as a put's is, but needs room only for the bytes that it adds.
   claim if (old self).is_valid() and fails reason {
-    if (old self).fits_key_spec(added_bytes) {
-      @is_out_of_room(@probe(new_key).0, added_bytes, reason)
-    } else {
-      reason is :ceiling_reached and identical(self, old self)
-    }
+    added_bytes = (old self).added_bytes_spec(old_key, new_key)
+    @had_to_refuse(old self, @probe(new_key).0, added_bytes, reason)
   }
 
   // The two keys are never in the peak together. `grow` says what a doubling adds to it.
@@ -324,7 +320,9 @@ pub inline fn SliverMap.rename(edit self, old_key: K, take new_key: K) -> ignora
   }
 
   prove if @is_valid() { identical(@store.key(from), @form_of(old_key)) }
-  (position, value) = @admit_in_place_of(old_key, from, hash, K.Stored.bytes_once_packed(new_key))
+  old_bytes = @store.key(from).pointed_to_bytes()
+  added_bytes: Size = max(K.Stored.bytes_once_packed(new_key) - old_bytes, 0)
+  (position, value) = @admit_in_place_of(old_key, from, old_bytes, hash, added_bytes)
   spec (removed, moving) = (self, value)
   @add(position, hash, K.Stored.pack(new_key, probe), value)
   proof one_key_changed(removed, self, old new_key, some(moving))

@@ -52,14 +52,14 @@ spec fn SliverMap.halving_bytes_spec(self) -> Int {
 }
 
 // Whether the bytes that a new key adds would leave room for the next halving's copy.
-fn SliverMap.fits_key(self, key_bytes: Size) -> Bool {
-  claim result == @fits_key_spec(key_bytes)
+fn SliverMap.fits_key(self, added_bytes: Size) -> Bool {
+  claim result == @fits_key_spec(added_bytes)
 
-  @budget.fits(Int(key_bytes) + @halving_bytes())
+  @budget.fits(Int(added_bytes) + @halving_bytes())
 }
 
-spec fn SliverMap.fits_key_spec(self, key_bytes: Int) -> Bool {
-  @budget.fits_spec(key_bytes + @halving_bytes_spec())
+spec fn SliverMap.fits_key_spec(self, added_bytes: Int) -> Bool {
+  @budget.fits_spec(added_bytes + @halving_bytes_spec())
 }
 
 // The bytes of the subtable that's next to double.
@@ -67,12 +67,12 @@ fn SliverMap.sliver_bytes(self) -> Size { bytes_of_rows<K, V>(@store.shape.small
 
 // Whether a doubled subtable and the bytes that a new key adds both fit beside all that the map
 // holds now.
-fn SliverMap.fits_doubling(self, key_bytes: Size) -> Bool {
-  claim result == @fits_doubling_spec(key_bytes)
+fn SliverMap.fits_doubling(self, added_bytes: Size) -> Bool {
+  claim result == @fits_doubling_spec(added_bytes)
 
-  @budget.fits(2 * Int(@sliver_bytes()) + key_bytes)
+  @budget.fits(2 * Int(@sliver_bytes()) + added_bytes)
 }
 
-spec fn SliverMap.fits_doubling_spec(self, key_bytes: Int) -> Bool {
-  @budget.fits_spec(2 * bytes_of_rows_spec<K, V>(@store.shape.small_rows) + key_bytes)
+spec fn SliverMap.fits_doubling_spec(self, added_bytes: Int) -> Bool {
+  @budget.fits_spec(2 * bytes_of_rows_spec<K, V>(@store.shape.small_rows) + added_bytes)
 }

@@ -1,101 +1,92 @@
 // Finds room for a new key, by doubling a subtable if it must, or else refuses the key.
+//
+// A put goes through `admit`, and a rename through `admit_in_place_of`. Those differ only in how
+// they search for a slot, and both leave every rule to the same two steps: `prepare_for_key` before
+// the first search, and `grow_early` after each one that fails.
+//
+// `added_bytes` is what the new key would add to the map's bytes. For a put that's all that the key
+// points to, and for a rename it's only what the new key has beyond the old one.
 part of slivers
 
 // A subtable only doubles for a key that's being added, and only early after a search for its room.
 claim never uses Store.grow except [SliverMap.grow_on_target, SliverMap.grow_early]
-claim never uses SliverMap.grow_on_target except [SliverMap.admit, SliverMap.admit_in_place_of]
+claim never uses SliverMap.grow_on_target except [SliverMap.prepare_for_key]
+claim never uses SliverMap.prepare_for_key except [SliverMap.admit, SliverMap.admit_in_place_of]
 claim never uses SliverMap.grow_early except [SliverMap.make_room, SliverMap.admit_in_place_of]
 
-// Returns an empty slot for a new key that points to this many bytes. The usual case is kept short,
-// since the fewer instructions a call takes, the more calls the processor can overlap while it
-// waits for memory.
-inline fn SliverMap.admit(edit self, hash: Hash, key_bytes: Size) -> Position fails NoRoom {
-  claim @store.keeps_entries_of(old @store)
+// Returns an empty slot for a new key. The usual case is kept short, since the fewer instructions a
+// call takes, the more calls the processor can overlap while it waits for memory.
+inline fn SliverMap.admit(edit self, hash: Hash, added_bytes: Size) -> Position fails NoRoom {
+  claim @store.keeps_entries_of(old @store) and @budget.keeps_ceiling_and_keys_of(old @budget)
   claim if succeeds {
-    hash.has_candidate(result.bucket) and @fits_key_spec(key_bytes)
+    hash.has_candidate(result.bucket) and @fits_key_spec(added_bytes)
   }
+
+  claim @has_grown_for_key(old self, old @size, added_bytes)
+  claim if succeeds { (old self).fits_key_spec(added_bytes) }
+  claim if fails reason { @had_to_refuse(old self, hash, added_bytes, reason) }
 
   // Growth that isn't reported leaves the map within its target.
   claim if @early_growths == old @early_growths and @store.shape != old @store.shape {
     100 * @store.shape.slots() <= (100 + @options.spare_percent) * @size
   }
 
-  // It doubles one subtable as soon as the target and the ceiling allow, and counts any others as
-  // early. All of that holds for a key that's then refused, too.
-  claim @grew_fairly_from(old self)
-  claim @uncounted_doublings_since(old self) == Int((old self).is_due_to_grow(key_bytes))
-  claim if fails :overshoot_reached { not @may_overshoot() }
-  claim if fails :too_many_with_same_hash { @store.is_saturated(hash) }
-
-  // A key whose own bytes don't fit is refused at once. Any other refusal follows a failed search.
-  claim if not (old self).fits_key_spec(key_bytes) {
-    fails :ceiling_reached and identical(self, old self)
-  } else if fails reason {
-    @is_out_of_room(hash, key_bytes, reason)
-  }
-
-  claim @budget.keeps_ceiling_and_keys_of(old @budget)
-
   // A key that fits and has a hole waiting for it is accepted, with no early growth.
-  claim if (old self).fits_key_spec(key_bytes)
-      and not (old self).is_due_to_grow(key_bytes)
+  claim if (old self).fits_key_spec(added_bytes)
+      and not (old self).is_due_to_grow(old @size, added_bytes)
       and not (old @store).is_crowded(hash) {
     succeeds and @early_growths == old @early_growths
   }
 
-  if key_bytes > 0 and not @fits_key(key_bytes) { fail :ceiling_reached }
-  @grow_on_target(@size, key_bytes)
+  @prepare_for_key(@size, added_bytes)
 
   // That's the only doubling that goes uncounted, since a search's are all early.
-  prove @uncounted_doublings_since(old self) == Int((old self).is_due_to_grow(key_bytes))
-  @store.vacancy(hash) else @make_room(hash, key_bytes)
+  prove @has_grown_for_key(old self, old @size, added_bytes)
+  @store.vacancy(hash) else @make_room(hash, added_bytes)
 }
 
 // Frees a slot for a key whose candidate buckets are all full.
-simd fn SliverMap.make_room(edit self, hash: Hash, key_bytes: Size) -> Position fails NoRoom {
-  proved require @store.is_crowded(hash) and @fits_key_spec(key_bytes)
+simd fn SliverMap.make_room(edit self, hash: Hash, added_bytes: Size) -> Position fails NoRoom {
+  proved require @store.is_crowded(hash) and @fits_key_spec(added_bytes)
   claim never uses Store.grow except [SliverMap.grow_early]
   claim @store.keeps_entries_of(old @store)
   claim if succeeds {
-    hash.has_candidate(result.bucket) and @fits_key_spec(key_bytes)
+    hash.has_candidate(result.bucket) and @fits_key_spec(added_bytes)
   }
 
   claim @early_growths >= old @early_growths
   claim @early_growths > old @early_growths or @store.shape == old @store.shape
   claim @uncounted_doublings_since(old self) == 0 and @grew_fairly_from(old self)
   claim @budget.keeps_ceiling_and_keys_of(old @budget)
-  claim if fails reason { @is_out_of_room(hash, key_bytes, reason) }
+  claim if fails reason { @is_out_of_room(hash, added_bytes, reason) }
 
   loop {
     invariant @budget.keeps_ceiling_and_keys_of(old @budget)
     invariant @store.keeps_entries_of(old @store)
-    invariant @store.is_crowded(hash) and @fits_key_spec(key_bytes)
+    invariant @store.is_crowded(hash) and @fits_key_spec(added_bytes)
     invariant @uncounted_doublings_since(old self) == 0 and @grew_fairly_from(old self)
 
     if @search.make_room(edit @store, hash) is some(position) { return position }
-    @grow_early(hash, key_bytes)
+    @grow_early(hash, added_bytes)
     if @store.vacancy(hash) is some(position) { return position }
   }
 }
 
-// Is `admit` for a new key that may use the slot and the bytes of the old key, which is `at` there.
-// It removes that entry and returns its value too. The entry is in the map whenever a subtable
-// doubles, since its slot could otherwise be taken, and a refusal would then lose it.
+// Is `admit` for a new key that may use the slot and the `old_bytes` of the old key, which is `at`
+// there. It removes that entry and returns its value too. The entry is in the map whenever a
+// subtable doubles, since its slot could otherwise be taken, and a refusal would then lose it.
 simd fn SliverMap.admit_in_place_of(
   edit self,
   old_key: K,
   at: Position,
+  old_bytes: Size,
   hash: Hash,
-  key_bytes: Size,
+  added_bytes: Size,
 ) -> (Position, V) fails NoRoom {
-  spec more_bytes = max(key_bytes - (old @store).key(at).pointed_to_bytes(), 0)
-  spec is_due = targets.is_time_to_grow(
-    old @store.shape,
-    max(old @size - 1, 0),
-    old @options.spare_percent,
-  ) and (old self).fits_doubling_spec(more_bytes)
+  spec others = max(old @size - 1, 0)
 
   proved require if @is_valid() { @is_at(old_key, at) }
+  proved require old_bytes == @store.key(at).pointed_to_bytes()
   claim if (old self).is_valid() {
     if succeeds {
       @is_update_of(old self, old_key, none)
@@ -105,32 +96,24 @@ simd fn SliverMap.admit_in_place_of(
     }
   }
 
+  claim @store.seed == old @store.seed and @budget.keeps_ceiling_of(old @budget)
   claim if succeeds {
-    hash.has_candidate(result.0.bucket) and @fits_key_spec(key_bytes)
+    hash.has_candidate(result.0.bucket) and @fits_key_spec(old_bytes + added_bytes)
   }
 
-  claim @grew_fairly_from(old self) and @budget.keeps_ceiling_of(old @budget)
-  claim @store.seed == old @store.seed and @uncounted_doublings_since(old self) == Int(is_due)
+  claim @has_grown_for_key(old self, others, added_bytes)
+  claim if succeeds { (old self).fits_key_spec(added_bytes) }
+  claim if fails reason { @had_to_refuse(old self, hash, added_bytes, reason) }
   claim @store.shape.doublings() > (old @store.shape).doublings()
     or @budget.peak_bytes == old @budget.peak_bytes
-  claim if not (old self).fits_key_spec(more_bytes) {
-    fails :ceiling_reached and identical(self, old self)
-  } else if fails reason {
-    @is_out_of_room(hash, more_bytes, reason)
-  }
 
-  old_bytes = @store.key(at).pointed_to_bytes()
-  added_bytes: Size = max(key_bytes - old_bytes, 0)
-  if added_bytes > 0 and not @fits_key(added_bytes) { fail :ceiling_reached }
-
-  var from = if @grow_on_target(@size - 1, added_bytes) { @locate(old_key) } else { at }
+  var from = if @prepare_for_key(@size - 1, added_bytes) { @locate(old_key) } else { at }
   proof no_key_changed(old self, self)
   loop {
     invariant @store.keeps_entries_of(old @store) and @size == old @size
     invariant if (old self).is_valid() { @has_entries_of(old self) and @is_at(old_key, from) }
-    invariant @budget.keeps_ceiling_and_keys_of(old @budget)
-    invariant @fits_key_spec(added_bytes) and @grew_fairly_from(old self)
-    invariant @uncounted_doublings_since(old self) == Int(is_due)
+    invariant @budget.keeps_ceiling_and_keys_of(old @budget) and @fits_key_spec(added_bytes)
+    invariant @has_grown_for_key(old self, others, added_bytes)
     invariant @store.shape.doublings() > (old @store.shape).doublings()
       or @budget.peak_bytes == old @budget.peak_bytes
     invariant SliverMap.grow_early.calls.size <= Search.make_room.calls.size
@@ -153,25 +136,33 @@ simd fn SliverMap.admit_in_place_of(
   }
 }
 
-// Doubles a subtable for a new key that joins this many entries, if the target and the ceiling
-// allow. Returns whether it did.
-inline fn SliverMap.grow_on_target(edit self, entries: Size, key_bytes: Size) -> ignorable Bool {
-  claim result
-    == (targets.is_time_to_grow(old @store.shape, entries, @options.spare_percent)
-      and (old self).fits_doubling_spec(key_bytes))
+// Refuses a new key whose bytes don't fit, and otherwise doubles a subtable if that's due. The key
+// would join this many other entries. Returns whether a subtable doubled.
+inline fn SliverMap.prepare_for_key(edit self, others: Size, added_bytes: Size) -> ignorable Bool
+    fails NoRoom {
+  // The map's type claims that there's always room for the next halving, so 0 bytes always fit. Not
+  // asking saves time for all the keys that point to nothing.
+  if added_bytes > 0 and not @fits_key(added_bytes) { fail :ceiling_reached }
+  @grow_on_target(others, added_bytes)
+}
 
-  is_due = entries >= @band.grows_from
-    and targets.is_time_to_grow(@store.shape, entries, @options.spare_percent)
-    and @fits_doubling(key_bytes)
+inline fn SliverMap.grow_on_target(edit self, others: Size, added_bytes: Size) -> Bool {
+  proved require @fits_key_spec(added_bytes)
+  claim result == (old self).is_due_to_grow(others, added_bytes)
+
+  is_due = others >= @band.grows_from
+    and targets.is_time_to_grow(@store.shape, others, @options.spare_percent)
+    and @fits_doubling(added_bytes)
   if is_due {
-    @grow(key_bytes)
+    @grow(added_bytes)
     @keeps_room_above = none
   }
 
   is_due
 }
 
-fn SliverMap.grow_early(edit self, hash: Hash, key_bytes: Size) fails NoRoom {
+// Doubles a subtable after a search has failed, or refuses the key if it may not.
+fn SliverMap.grow_early(edit self, hash: Hash, added_bytes: Size) fails NoRoom {
   // The map only grows early, or refuses a key whose bytes fit, if the key's buckets are all full,
   // and so is every bucket that one of their entries could move to.
   proved require @store.is_crowded(hash) and searches.is_stuck(@store, hash)
@@ -180,12 +171,12 @@ fn SliverMap.grow_early(edit self, hash: Hash, key_bytes: Size) fails NoRoom {
   claim if succeeds {
     @early_growths == old @early_growths + 1
       and @grew_fairly_from(old self)
-      and @fits_key_spec(key_bytes)
+      and @fits_key_spec(added_bytes)
   } else {
     identical(self, old self)
   }
 
-  claim if fails reason { @is_out_of_room(hash, key_bytes, reason) }
+  claim if fails reason { @is_out_of_room(hash, added_bytes, reason) }
 
   if @store.is_saturated(hash) { fail :too_many_with_same_hash }
   Options { spare_percent, overshoot_percent, .. } = @options
@@ -193,20 +184,20 @@ fn SliverMap.grow_early(edit self, hash: Hash, key_bytes: Size) fails NoRoom {
     fail :overshoot_reached
   }
 
-  if not @fits_doubling(key_bytes) { fail :ceiling_reached }
-  @grow(key_bytes)
+  if not @fits_doubling(added_bytes) { fail :ceiling_reached }
+  @grow(added_bytes)
   @early_growths += 1
   @keeps_room_above = max(@size - @store.shape.sliver(), 0)
 }
 
-// Doubles a subtable for a new key that points to this many bytes.
-fn SliverMap.grow(edit self, key_bytes: Size) {
-  proved require @fits_doubling_spec(key_bytes)
+// Doubles the subtable whose turn it is, for a new key.
+fn SliverMap.grow(edit self, added_bytes: Size) {
+  proved require @fits_doubling_spec(added_bytes)
   claim @store.keeps_entries_of(old @store) and @store.shape == (old @store.shape).grown()
   claim @counted_copy(old self, (old @store.shape).next_to_double())
   claim @store.shape.is_a_sliver_more_than(old @store.shape)
   claim @budget.keeps_ceiling_and_keys_of(old @budget)
-  claim @fits_key_spec(key_bytes)
+  claim @fits_key_spec(added_bytes)
 
   @budget.replace_subtable(old_bytes: @sliver_bytes(), new_bytes: 2 * @sliver_bytes())
   @store.grow()

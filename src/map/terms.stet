@@ -112,30 +112,56 @@ spec fn SliverMap.is_at(self, key: K, position: Position?) -> Bool {
     and identical(@store.value(at), entry.value)
 }
 
-// Whether the target and the ceiling both allow a doubling for a new key.
-spec fn SliverMap.is_due_to_grow(self, key_bytes: Int) -> Bool {
-  targets.is_time_to_grow(@store.shape, @size, @options.spare_percent)
-    and @fits_key_spec(key_bytes)
-    and @fits_doubling_spec(key_bytes)
+// Whether the target and the ceiling both allow a doubling for a new key that joins this many other
+// entries.
+spec fn SliverMap.is_due_to_grow(self, others: Size, added_bytes: Int) -> Bool {
+  targets.is_time_to_grow(@store.shape, others, @options.spare_percent)
+    and @fits_key_spec(added_bytes)
+    and @fits_doubling_spec(added_bytes)
+}
+
+// Whether one subtable has doubled for a new key just if that was due, and any others were counted
+// as early. That has to hold for a key that's then refused, too.
+spec fn SliverMap.has_grown_for_key(
+  self,
+  before: SliverMap<K, V>,
+  others: Size,
+  added_bytes: Int,
+) -> Bool {
+  @grew_fairly_from(before)
+    and @uncounted_doublings_since(before) == Int(before.is_due_to_grow(others, added_bytes))
+}
+
+// Whether a refusal was called for. A key whose bytes don't fit is refused at once, and nothing
+// changes. Any other refusal follows a failed search.
+spec fn SliverMap.had_to_refuse(
+  self,
+  before: SliverMap<K, V>,
+  hash: Hash,
+  added_bytes: Int,
+  reason: NoRoom,
+) -> Bool {
+  if before.fits_key_spec(added_bytes) {
+    @is_out_of_room(hash, added_bytes, reason)
+  } else {
+    reason is :ceiling_reached and identical(self, before)
+  }
 }
 
 // Whether the key's own bytes don't fit, or else its search has failed and a doubling doesn't.
 spec fn SliverMap.ceiling_shuts_out(self, key: K) -> Bool {
-  key_bytes = K.Stored.bytes_once_packed(key)
-  not @fits_key_spec(key_bytes) or @is_out_of_room(@probe(key).0, key_bytes, :ceiling_reached)
-}
-
-spec fn SliverMap.bytes_added_by_renaming(self, old_key: K, new_key: K) -> Int {
-  max(K.Stored.bytes_once_packed(new_key) - @form_of(old_key).pointed_to_bytes(), 0)
+  added_bytes = K.Stored.bytes_once_packed(key)
+  not @fits_key_spec(added_bytes) or @is_out_of_room(@probe(key).0, added_bytes, :ceiling_reached)
 }
 
 // Whether a search finds no room for this hash, and this is the first reason not to grow for it.
-spec fn SliverMap.is_out_of_room(self, hash: Hash, key_bytes: Int, reason: NoRoom) -> Bool {
+spec fn SliverMap.is_out_of_room(self, hash: Hash, added_bytes: Int, reason: NoRoom) -> Bool {
   is_saturated = @store.is_saturated(hash)
   @store.is_crowded(hash) and searches.is_stuck(@store, hash) and match reason {
     :too_many_with_same_hash => is_saturated
     :overshoot_reached => not is_saturated and not @may_overshoot()
-    :ceiling_reached => not is_saturated and @may_overshoot() and not @fits_doubling_spec(key_bytes)
+    :ceiling_reached =>
+      not is_saturated and @may_overshoot() and not @fits_doubling_spec(added_bytes)
   }
 }
 
@@ -145,4 +171,9 @@ spec fn SliverMap.counted_copy(self, before: SliverMap<K, V>, subtable: u8) -> B
   bytes = before.budget.bytes() + bytes_of_rows_spec<K, V>(@store.subtables[subtable].rows())
   @budget.peak_bytes == max(before.budget.peak_bytes, bytes)
     and if @budget.ceiling is some(most) { bytes <= most }
+}
+
+// What the new key of a rename points to beyond the old one. It's the spec of `added_bytes` there.
+spec fn SliverMap.added_bytes_spec(self, old_key: K, new_key: K) -> Int {
+  max(K.Stored.bytes_once_packed(new_key) - @form_of(old_key).pointed_to_bytes(), 0)
 }
