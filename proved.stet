@@ -2,11 +2,11 @@
 // its proofs, and the package's users can't import it.
 import ./slivers { Hashable, Options, SliverMap }
 import ./src/hashes { Hash }
+import ./src/key_forms { WantedKey, Whole }
 import ./src/searches { Search }
 import ./src/stores { Store }
 import ./src/subtables { Subtable }
 import ./src/texts { PackedText, WantedStr }
-import ./src/traits { WantedKey, Whole }
 
 // A Text key of any size comes back as it was given. These are the calls that `put` and `each`
 // make.
@@ -80,7 +80,7 @@ pub type Step<K> =
 // Takes any steps on a new map and on the prelude's Map, and returns whether they gave the same
 // answers.
 fn agrees_with_a_plain_map<K: Hashable + Key + Copy>(options: Options, steps: [Step<K>]) -> Bool {
-  proved require traits.is_lawful<K>(options.seed)
+  proved require key_forms.is_lawful<K>(options.seed)
   claim result
 
   var map = SliverMap<K, Int>.new(options), plain = Map<K, Int>()

@@ -9,6 +9,7 @@ pub module
 
 import ./src/budgets { Budget }
 import ./src/hashes { Hash, subtable_count }
+import ./src/key_forms
 import ./src/searches { Search }
 import ./src/shapes
 import ./src/spreading
@@ -133,7 +134,7 @@ CeilingTooLow is Shown {
 pub fn SliverMap.new(options: Options = Options {}) -> SliverMap<K, V> {
   claim result.size == 0 and result.early_growths == 0 and result.options == options
   claim result.ceiling() is none and result.budget.peak_bytes == result.budget.bytes()
-  claim if traits.is_lawful<K>(options.seed) { result.is_valid() } by { starts_empty(result) }
+  claim if key_forms.is_lawful<K>(options.seed) { result.is_valid() } by { starts_empty(result) }
   claim every key: K { result.value_of(key) is none }
 
   SliverMap {

@@ -1,9 +1,10 @@
 // A breadth-first search for the fewest moves that free a slot in a crowded bucket.
 import ./hashes { Address, Hash, candidate_count }
+import ./key_forms { SlotKey }
 import ./shapes { Place, Shape }
 import ./stores { Cell, Position, Store }
 import ./tags { Slot, slots_per_bucket }
-import ./traits { SlotKey, Storable }
+import ./traits { Storable }
 
 part proofs/searches
 

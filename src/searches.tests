@@ -1,5 +1,5 @@
+import ./key_forms { NoProbe, WantedKey, Whole }
 import ./subtables { Entry }
-import ./traits { NoProbe, WantedKey, Whole }
 
 fn all_tags(store: Store<Whole<Int>, Int>) -> List<tags.Tags> {
   List.filled_by(256, n => store.tags_at(Address(u8(n), 0)))

@@ -5,10 +5,11 @@
 // entry leaves each full bucket that has a way into the new room.
 import masks
 import ./hashes { Address, subtable_count }
+import ./key_forms { SlotKey }
 import ./shapes { Place }
 import ./stores { Cell, Position, Store }
 import ./tags { Tags }
-import ./traits { SlotKey, Storable }
+import ./traits { Storable }
 
 part proofs/spreading
 

@@ -1,6 +1,6 @@
+import ./key_forms { NoProbe, WantedKey, Whole }
 import ./searches { Search }
 import ./subtables { Entry }
-import ./traits { NoProbe, WantedKey, Whole }
 
 test "only the first way out of each full bucket is kept" (ways: [u8; 8], holes: [u8; 8]) {
   kept = first_in_full_buckets(ways.load_le64(0), holes.load_le64(0)).le_bytes()

@@ -4,12 +4,14 @@
 // If the values have a cleanup, Stet takes it that any function which is generic in V may run one,
 // and so may edit a port's provider. That goes for the closures in it too. A `require` that calls
 // such a function doesn't compile, and a proof can't rely on its answer. So the methods that those
-// call say `V: Any`, which promises to drop no value, and a key is never tested by a closure.
+// call say `V: Any`, which promises to drop no value, and a key is tested by a Wanted, never by a
+// closure.
 import ./hashes { Address, Hash, candidate_count, subtable_count }
+import ./key_forms { SlotKey, Wanted, Whole }
 import ./shapes { Place, Shape }
 import ./subtables { Entry, Removed, Subtable, Which }
 import ./tags { Slot, Tags, slots_per_bucket }
-import ./traits { SlotKey, Storable, Wanted, Whole }
+import ./traits { Storable }
 
 part proofs/counts, proofs/stores
 

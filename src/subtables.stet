@@ -1,7 +1,12 @@
 // One subtable: a power-of-two number of rows, each of which is a bucket and its tags.
+//
+// A method that says `V: Any` promises to drop no value. Without that, Stet takes it that the
+// method may run a value's cleanup, and then a `require` can't call it, nor a proof rely on its
+// answer.
 import ./hashes { Hash }
+import ./key_forms { SlotKey }
 import ./tags { Slot, Tags, slots_per_bucket }
-import ./traits { SlotKey, Storable }
+import ./traits { Storable }
 
 part proofs/subtables
 

@@ -1,5 +1,5 @@
 import sim
-import ./traits { Whole }
+import ./key_forms { Whole }
 
 const seed: u64 = 5
 

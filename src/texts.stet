@@ -1,8 +1,9 @@
 // How a slot holds a Text key. A short one is packed into the slot itself, which saves an
 // allocation for each entry and a cache miss for each lookup.
 import ./hashes
+import ./key_forms { KeyForm, SlotKey, Wanted }
 import ./tags { byte_of }
-import ./traits { SlotKey, KeyForm, Storable, Wanted }
+import ./traits { Storable }
 
 // This is all that fits beside a size and a case, in the 24 bytes that a Text would take.
 const max_short_size = 22
@@ -200,4 +201,4 @@ pub proof fn short_texts_never_pack_alike(a: Str, b: Str) {
   claim (Short(a) == Short(b)) == (a == b)
 }
 
-pub proof fn text_keys_are_lawful(seed: u64) { claim traits.is_lawful<Text>(seed) }
+pub proof fn text_keys_are_lawful(seed: u64) { claim key_forms.is_lawful<Text>(seed) }

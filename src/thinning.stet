@@ -5,11 +5,12 @@
 // for a whole block of pairs, which lets their cache misses overlap.
 import masks
 import ./hashes { Address, Choice, Hash }
+import ./key_forms { SlotKey }
 import ./searches { Search }
 import ./shapes { Place, Shape }
 import ./stores { Cell, Position, Store }
 import ./tags { slots_per_bucket }
-import ./traits { SlotKey, Storable }
+import ./traits { Storable }
 
 part proofs/thinning
 

@@ -1,12 +1,14 @@
 // Finds, adds and takes out the entry of one key, and keeps the map's counts in step.
 part of slivers
 
+// Returns the key's hash, and what else a call works out about the key just once. `V: Any` promises
+// to drop no value, so that a `require` may call this even if the values have a cleanup.
 inline fn SliverMap.probe<K, V: Any>(self, key: K) -> (Hash, ProbeOf<K, K.Stored>) {
   (unmixed, probe) = K.Stored.probe(key, @store.seed)
   (Hash(unmixed), probe)
 }
 
-type ProbeOf<K, Form: traits.KeyForm<K>> = Form.Probe
+type ProbeOf<K, Form: key_forms.KeyForm<K>> = Form.Probe
 
 // `hash` and `probe` are the key's.
 inline fn SliverMap.find(self, key: K, hash: Hash, probe: ProbeOf<K, K.Stored>) -> Position? {
@@ -14,7 +16,7 @@ inline fn SliverMap.find(self, key: K, hash: Hash, probe: ProbeOf<K, K.Stored>) 
   claim if @is_valid() { @is_at(key, result) } by { found_is_value(self, key, result) }
 
   proof lawful_key(self, key)
-  @store.find(hash, traits.WantedKey<K, K.Stored> { key, probe })
+  @store.find(hash, key_forms.WantedKey<K, K.Stored> { key, probe })
 }
 
 inline fn find_by_str<V: Storable>(

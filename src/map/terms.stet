@@ -5,7 +5,7 @@ part of slivers
 // and their bytes. It's true of a new map if its type of key is lawful, and every call keeps it
 // true.
 pub spec fn SliverMap.is_valid(self) -> Bool {
-  traits.is_lawful<K>(@store.seed)
+  key_forms.is_lawful<K>(@store.seed)
     and @store.is_sound()
     and @store.has_no_key_twice()
     and @size == @store.count(:all)
@@ -101,7 +101,7 @@ pub spec fn SliverMap.may_overshoot(self) -> Bool {
   targets.may_grow_early(@store.shape, @size, @options.spare_percent, @options.overshoot_percent)
 }
 
-spec fn SliverMap.form_of(self, key: K) -> K.Stored { traits.stored_form(key, @store.seed) }
+spec fn SliverMap.form_of(self, key: K) -> K.Stored { key_forms.stored_form(key, @store.seed) }
 
 // Whether the key is at this position, or is nowhere if that's none.
 spec fn SliverMap.is_at(self, key: K, position: Position?) -> Bool {
