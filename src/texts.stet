@@ -87,6 +87,14 @@ inline fn Short.packed(self) -> PackedText {
   PackedText { form: :short(@size, @last_piece, @fifth_piece, @first, @second) }
 }
 
+// Undoes `Short.packed`.
+inline fn PackedText.as_short(self) -> Short {
+  proved require @form is :short(..)
+
+  :short(size, last_piece, fifth_piece, first, second) = @form else never
+  Short { first, second, fifth_piece, last_piece, size }
+}
+
 // A text that's being looked for. `short` means nothing unless the text is short.
 pub type TextProbe { pub readonly hash: u64, short: Short }
 
@@ -107,8 +115,7 @@ pub inline fn TextProbe.new(text: Str, seed: u64) -> TextProbe {
 // In each of these, `text` is the one that the probe was made from.
 pub inline fn TextProbe.finds(self, stored: PackedText, text: Str) -> Bool {
   match stored.form {
-    :short(size, last_piece, fifth_piece, first, second) =>
-      Short { first, second, fifth_piece, last_piece, size } == @short
+    :short(..) => stored.as_short() == @short
     :long(hash, whole) => hash == @hash and whole.value == text
   }
 }
@@ -140,8 +147,7 @@ pub PackedText is Storable, SlotKey, KeyForm<Text> {
 
   fn slot_hash(self, seed: u64) -> u64 {
     match @form {
-      :short(size, last_piece, fifth_piece, first, second) =>
-        Short { first, second, fifth_piece, last_piece, size }.hash(seed)
+      :short(..) => @as_short().hash(seed)
       :long(hash, _) => hash
     }
   }
@@ -164,9 +170,7 @@ pub PackedText is Storable, SlotKey, KeyForm<Text> {
   spec fn packed_form(key: Text, probe: TextProbe) -> PackedText { probe.pack(key) }
 
   fn unpack(self, edit scratch: Text) {
-    if @form is :short(size, last_piece, fifth_piece, first, second) {
-      Short { first, second, fifth_piece, last_piece, size }.unpack(edit scratch)
-    }
+    if @form is :short(..) { @as_short().unpack(edit scratch) }
   }
 
   fn lend(self, scratch: Text) -> read Text {
