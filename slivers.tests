@@ -40,7 +40,7 @@ test "the map keeps its entries as it grows, and stays just under its target" {
   for key in 0..10_000 { expect map.get(key) == -key and not map.has(key + 10_000) }
 }
 
-// Only an optimized build fits a Text key in 24 bytes, so bench/memory.stet checks those.
+// Only an optimized build fits a Text key in 24 bytes, so test/memory.sh checks those.
 test "a new map reports the bytes that it asked the heap for" {
   var map = SliverMap<List<u8>, u16>.new()
   allocated = sim.bytes_allocated(() => { map = SliverMap<List<u8>, u16>.new() })

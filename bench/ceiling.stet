@@ -2,7 +2,7 @@
 // `costs` times puts as a map of Ints nears its ceiling, and then times refusals.
 import slivers { SliverMap }
 import splitmix
-import unix { Process }
+import ./common/measures { nanoseconds_each, process_peak_bytes }
 
 const ceiling = 200_000_000
 
@@ -33,7 +33,7 @@ fn spill() {
   }
 
   write_out(edit counts, edit total)
-  :ok(_, _, process_peak) = Process.resource_usage() else panic("no memory was reported")
+  process_peak = process_peak_bytes()
   map_peak = counts.memory().peak_bytes
   Console.print("counted {total} in {Clock.monotonic() - start}, with {refusals} refusals")
   Console.print("the map's peak was {map_peak} bytes, and the process's was {process_peak}")
@@ -72,7 +72,7 @@ fn time_puts(name: Str, puts: Int, edit map: SliverMap<Int, Int>, edit state: u6
     _ = map.put(Int.wrap(splitmix.next(edit state)), 0) catch :ceiling_reached { refusals += 1 }
   }
 
-  nanoseconds = (Clock.monotonic() - start).float_seconds() * 1e9 / F64(puts)
+  nanoseconds = nanoseconds_each(Clock.monotonic() - start, puts)
   outcome = "{refusals} of {puts} refused, {map.memory().slots - map.size} slots left"
   Console.print("{name.pad_end(14)} {nanoseconds.to_fixed(0)} ns a put, {outcome}")
 }

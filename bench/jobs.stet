@@ -2,8 +2,8 @@
 // arguments are a job, and optionally its size, which is otherwise 20 million.
 import random
 import slivers { SliverMap }
-import splitmix
-import unix { Process }
+import ./common/keys { random_key, shuffled }
+import ./common/measures { process_peak_bytes }
 
 const default_size = 20_000_000
 
@@ -26,8 +26,7 @@ fn main() -> u8 {
     else => return usage()
   }
 
-  :ok(_, _, peak_bytes) = Process.resource_usage() else panic("the system didn't report its memory")
-  Console.print("process peak  {peak_bytes.with_commas()} bytes")
+  Console.print("process peak  {process_peak_bytes().with_commas()} bytes")
   0
 }
 
@@ -40,19 +39,19 @@ fn time_numbers(size: Int) {
   var map = SliverMap<Int, Int>.new(), rng = random.new(1), checksum = 0
   turnover = size / 4
   var total = phase("grow", () => {
-    for n in 0..size { map.put(scattered(n), scattered(-n)) }
+    for n in 0..size { map.put(random_key(n), random_key(-n)) }
   })
 
   total += phase("look up", () => {
     for _ in 0..2 * size {
-      if map.get(scattered(rng.below(2 * size))) is some(value) { checksum +%= value }
+      if map.get(random_key(rng.below(2 * size))) is some(value) { checksum +%= value }
     }
   })
 
   total += phase("turn over", () => {
     for n in 0..turnover {
-      checksum +%= map.remove(scattered(shuffled(n, size))) else panic("a key was lost")
-      map.put(scattered(size + n), scattered(-n))
+      checksum +%= map.remove(random_key(shuffled(n, size))) else panic("a key was lost")
+      map.put(random_key(size + n), random_key(-n))
     }
   })
 
@@ -60,7 +59,7 @@ fn time_numbers(size: Int) {
   total += phase("empty", () => {
     for n in turnover..size + turnover {
       number = if n < size { shuffled(n, size) } else { n }
-      checksum +%= map.remove(scattered(number)) else panic("a key was lost")
+      checksum +%= map.remove(random_key(number)) else panic("a key was lost")
     }
   })
 
@@ -68,11 +67,6 @@ fn time_numbers(size: Int) {
   Console.print("checksum      {checksum}, with {map.size} left")
   print_growth(map.early_growths, map.memory())
 }
-
-fn scattered(n: Int) -> Int { Int.wrap(splitmix.mix(u64.wrap(n))) }
-
-// The multiplier is a prime above any size that fits in memory here, so no two numbers meet.
-fn shuffled(n: Int, size: Int) -> Int { n * 2_147_483_647 % size }
 
 fn time_words(size: Int, is_by_str: Bool) {
   var counts = SliverMap<Text, Int>.new(), rng = random.new(1), counting = 0s, text = ""

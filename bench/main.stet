@@ -2,7 +2,8 @@
 // Its arguments are a number of entries, and then a target in percent or "std" for the prelude's
 // Map.
 import slivers { Options, Percent, SliverMap }
-import unix { Process }
+import ./common/keys { shuffled }
+import ./common/measures { nanoseconds_each, process_peak_bytes }
 
 fn main() -> u8 {
   [count_text, kind] = Env.args() else return usage()
@@ -30,40 +31,32 @@ fn time_slivers(count: Int, spare_percent: Percent) {
 
   time("put", count, n => Int(map.put(key(n), n) is not :replaced(_)))
   full = map.memory()
-  time("get", count, n => Int(map.get(key(scattered(n, count))) == scattered(n, count)))
+  time("get", count, n => Int(map.get(key(shuffled(n, count))) == shuffled(n, count)))
   time("get, absent", count, n => Int(not map.has(key(count + n))))
-  time("remove", count, n => Int(map.remove(key(scattered(n, count))) is not none))
+  time("remove", count, n => Int(map.remove(key(shuffled(n, count))) is not none))
   Console.print("early growths {map.early_growths}")
   Console.print("when full     {full.bytes.with_commas()} bytes")
   Console.print("map's peak    {map.memory().peak_bytes.with_commas()} bytes")
 }
 
+// The prelude's Map stores its entries in the order they were added, so both maps are read
+// shuffled.
 fn time_std(count: Int) {
   var map = Map<Int, Int>()
   time("put", count, n => Int(map.put(key(n), n) is none))
-  time("get", count, n => Int(map.get(key(scattered(n, count))) == scattered(n, count)))
+  time("get", count, n => Int(map.get(key(shuffled(n, count))) == shuffled(n, count)))
   time("get, absent", count, n => Int(not map.has(key(count + n))))
-  time("remove", count, n => Int(map.swap_remove(key(scattered(n, count))) is not none))
+  time("remove", count, n => Int(map.swap_remove(key(shuffled(n, count))) is not none))
 }
 
 fn key(n: Int) -> Int { n *% 0x2545_f491_4f6c_dd1d }
-
-// Visits the entries out of order, since the prelude's Map stores them in the order they were
-// added. The multiplier is a prime above any count that fits in memory here, so no two numbers
-// meet.
-fn scattered(n: Int, count: Int) -> Int { n * 2_147_483_647 % count }
 
 // `operation` returns 1 if it got the right answer.
 fn time<E>(name: Str, count: Int, operation: fn(Int) -> Int fails E) fails E {
   start = Clock.monotonic()
   var right = 0
   for n in 0..count { right += operation(n) }
-  nanoseconds = (Clock.monotonic() - start).float_seconds() * 1e9 / F64(count)
+  nanoseconds = nanoseconds_each(Clock.monotonic() - start, count)
   if right != count { panic("{name} gave {count - right} wrong answers") }
   Console.print("{name.pad_end(13)} {nanoseconds.to_fixed(1)} ns")
-}
-
-fn process_peak_bytes() -> Int {
-  :ok(_, _, peak_bytes) = Process.resource_usage() else panic("the system didn't report its memory")
-  peak_bytes
 }

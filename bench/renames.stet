@@ -1,13 +1,14 @@
 // Times renames beside the removals and puts that they stand for, and checks their answers. Its
 // argument is a number of entries.
 import slivers { Hashable, SliverMap }
-import splitmix
+import ./common/keys { random_key }
+import ./common/measures { nanoseconds_each }
 
 fn main() -> u8 {
   [count_text] = Env.args() else return usage()
   count = count_text.to_int() else return usage()
   if count <= 0 { return usage() }
-  compare("Int", count, n => Int.wrap(splitmix.mix(u64.wrap(n))))
+  compare("Int", count, random_key)
   compare("70-byte Text", count, n => n.zero_pad(70))
   0
 }
@@ -38,8 +39,8 @@ fn compare<K: Hashable>(name: Str, count: Int, key: fn(Int) -> K) {
     if map.size != 1 or map.get(key(count)) != count - 1 { panic("the wrong entry is left") }
     if map.memory().slots != 2048 { panic("the map didn't shrink") }
     way = if is_by_hand { "remove and put" } else { "rename" }
-    (to_new, to_taken) =
-      (each_took(middle - start, count), each_took(Clock.monotonic() - middle, count))
+    to_new = nanoseconds_each(middle - start, count).to_fixed(0)
+    to_taken = nanoseconds_each(Clock.monotonic() - middle, count).to_fixed(0)
     Console.print("{name}, {way}: {to_new} ns to a new key, {to_taken} ns to one that's there")
   }
 }
@@ -61,8 +62,4 @@ inline fn move<K: Hashable>(
     :renamed => none
     :displaced(value) => value
   }
-}
-
-fn each_took(total: Duration, count: Int) -> Text {
-  (total.float_seconds() * 1e9 / F64(count)).to_fixed(0)
 }

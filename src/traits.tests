@@ -7,7 +7,7 @@ fn has_true_size<T: Storable>() -> Bool {
   allocated / slots.size == T.slot_bytes
 }
 
-// Tests are built with padding that an optimized build leaves out, so bench/memory.stet has the
+// Tests are built with padding that an optimized build leaves out, so test/memory.sh has the
 // pairs of unequal numbers.
 test "each type's slot_bytes is what a blank one really takes" {
   expect has_true_size<Int>() and has_true_size<i32>()

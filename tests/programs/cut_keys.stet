@@ -1,7 +1,8 @@
 // Fills a map with keys that were cut down in place, and checks the process's peak. That never
 // falls, so each run fills just one map.
 import slivers { Hashable, SliverMap }
-import unix { Process }
+import /bench/common/keys { key_cut_from_line }
+import /bench/common/measures { process_peak_bytes }
 
 type Way = put | put_or_hand_back | get_or_insert | rename
 
@@ -21,11 +22,7 @@ fn usage() -> u8 {
   2
 }
 
-fn cut_text(n: Int) -> Text {
-  var line = n.zero_pad(32).pad_end(500)
-  line.truncate(32)
-  line
-}
+fn cut_text(n: Int) -> Text { key_cut_from_line(n, size: 32, line_size: 500) }
 
 fn cut_list(n: Int) -> List<Int> {
   var numbers = List.filled(60, n)
@@ -72,7 +69,7 @@ fn fill_with_nested(way: Way) {
 }
 
 fn check<K: Hashable>(map: SliverMap<K, Int>, entries: Int, bytes: Int, most_for_process: Int) {
-  :ok(_, _, process_peak) = Process.resource_usage() else panic("no memory was reported")
+  process_peak = process_peak_bytes()
   reported = map.memory().bytes
   Console.print(
     "{map.size} entries: reported {reported} bytes, and the process took {process_peak}"

@@ -1,6 +1,7 @@
 // Fills large maps, and checks the peak that each reports against the process's own.
 import slivers { Hashable, SliverMap, Storable }
-import unix { Process }
+import /bench/common/keys { key_cut_from_line }
+import /bench/common/measures { process_peak_bytes }
 
 fn main() {
   // The process's peak never falls, so each map is kept while the next ones are measured.
@@ -14,7 +15,7 @@ fn main() {
   longest_short = measured<Text, u16>(2_000_000, n => key_of_size(22, n), 1)
   shortest_long = measured<Text, u16>(2_000_000, n => key_of_size(23, n), 1)
   long = measured<Text, u16>(2_000_000, n => key_of_size(64, n), 1)
-  cut = measured<Text, u16>(500_000, n => key_cut_from_line(32, n), 1)
+  cut = measured<Text, u16>(500_000, n => key_cut_from_line(n, size: 32, line_size: 2000), 1)
   lists = measured<List<Text>, u16>(1_000_000, n => ["a", "", key_of_size(17, n)], 1)
 
   // 12 million entries of 17 bytes, with 5% to spare and one subtable being copied.
@@ -28,13 +29,6 @@ fn main() {
 }
 
 fn key_of_size(size: Size, n: Int) -> Text { n.zero_pad(size) }
-
-// The key still has room for the whole line.
-fn key_cut_from_line(size: Size, n: Int) -> Text {
-  var line = key_of_size(size, n).pad_end(2000)
-  line.truncate(size)
-  line
-}
 
 fn measured<K: Hashable, V: Storable + Copy>(
   count: Int,
@@ -53,9 +47,4 @@ fn measured<K: Hashable, V: Storable + Copy>(
   if (used - reported).abs() > slack { panic("the reported peak is wrong") }
   if map.early_growths > 0 { panic("it grew early") }
   map
-}
-
-fn process_peak_bytes() -> Int {
-  :ok(_, _, peak_bytes) = Process.resource_usage() else panic("the system didn't report its memory")
-  peak_bytes
 }
