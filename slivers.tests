@@ -1,4 +1,5 @@
 import sim
+import ./tests/helpers { Member }
 
 test "a key can be added, replaced, edited and removed" {
   var ages = SliverMap<Text, Int>.new()
@@ -82,15 +83,6 @@ test "an overshoot of 1 is enough for a map with a target of 0" {
   var map = SliverMap<Int, Int>.new(Options { spare_percent: 0, overshoot_percent: 1 })
   for key in 0..10_000 { map.put(key, key) }
   expect map.size == 10_000 and map.memory().slots == 10_016 and map.early_growths == 569
-}
-
-// A key with a poor hash, which all the members of a family share.
-data Member { family: Int, number: Int }
-
-Member is Storable, Hashable {
-  slot_bytes = 16
-  fn blank() -> Member { Member { family: 0, number: 0 } }
-  fn hash(self, seed: u64) -> u64 { @family.hash(seed) }
 }
 
 test "the 25th key with one hash is refused, and costs no memory" (seed: u64) {

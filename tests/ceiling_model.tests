@@ -1,10 +1,10 @@
 // Takes generated steps under a changing ceiling, and checks each call against a plain Map and a
 // count of bytes that's worked out from the ticket's words.
 import slivers { CeilingTooLow, Options, SliverMap }
+import ./helpers { Divisor }
 
 type Hundreds = Int where 0 <= it <= 30
 type Slack = Int where -2 <= it <= 20_000
-type Divisor = Int where 1 <= it <= 4
 type Number = Int where 0 <= it <= 5000
 
 type Step =

@@ -1,16 +1,7 @@
 // A map under a ceiling, as a caller sees it.
 import sim
 import slivers { CeilingTooLow, Memory, Options, Refused, SliverMap }
-
-// Adds the keys 0, 1, 2 and so on, and returns the first that's refused for the ceiling.
-fn fill(edit map: SliverMap<Int, Int>) -> Int {
-  loop {
-    key = map.size
-    map.put(key, -key) catch :ceiling_reached { return key }
-  }
-}
-
-fn long_key(number: Int) -> Text { number.zero_pad(70) }
+import ./helpers { RoomyTarget, fill, long_key }
 
 test "a new map's least ceiling is its own bytes, and it then fills the slots that it has" {
   var map = SliverMap<Int, Int>.new()
@@ -20,7 +11,7 @@ test "a new map's least ceiling is its own bytes, and it then fills the slots th
 
   expect map.ceiling() is none
   map.set_ceiling(59_648)
-  expect map.ceiling() == 59_648 and fill(edit map) >= 2000 and map.early_growths == 0
+  expect map.ceiling() == 59_648 and fill(edit map, n => n) >= 2000 and map.early_growths == 0
   expect map.memory() == Memory { slots: 2048, bytes: 59_648, peak_bytes: 59_648 }
 }
 
@@ -28,7 +19,7 @@ test "a map fills its spare slots before it refuses, and carries on under a high
   set_time_limit(120s)
   var map = SliverMap<Int, Int>.new()
   map.set_ceiling(10_000_000)
-  refused = fill(edit map)
+  refused = fill(edit map, n => n)
   expect map.memory() == Memory { slots: 583_680, bytes: 9_947_392, peak_bytes: 9_982_208 }
   expect 100 * map.size >= 99 * 583_680 and map.early_growths == 0
   for key in 0..refused { expect map.get(key) == -key }
@@ -44,7 +35,7 @@ test "a ceiling has to leave room for a halving, so a full map can still be empt
   set_time_limit(120s)
   var map = SliverMap<Int, Int>.new()
   map.set_ceiling(10_000_000)
-  refused = fill(edit map)
+  refused = fill(edit map, n => n)
   expect map.set_ceiling(9_982_207) fails CeilingTooLow { least: 9_982_208 }
   expect map.ceiling() == 10_000_000
   map.set_ceiling(9_982_208)
@@ -109,14 +100,14 @@ test "early growth stops at the ceiling too" {
   var map = SliverMap<Int, Int>.new(Options { spare_percent: 0 })
   ceiling = 59_648 + 11 * 136
   map.set_ceiling(ceiling)
-  _ = fill(edit map)
+  _ = fill(edit map, n => n)
   expect map.early_growths == 10 and map.memory().peak_bytes == ceiling
 }
 
 test "a map that was held back catches up by one doubling for each new key" {
   var held = SliverMap<Int, Int>.new(), free = SliverMap<Int, Int>.new()
   held.set_ceiling(59_648)
-  refused = fill(edit held)
+  refused = fill(edit held, n => n)
   for key in 0..refused { free.put(key, 0) }
   if each(false, true) { held.lift_ceiling() } else { held.set_ceiling(Int.max_value()) }
   expect held.put(0, 0) is :replaced(0) and held.memory().slots == 2048
@@ -177,7 +168,6 @@ test "a refused entry is handed back with no copy, and can be put once there's r
 }
 
 type Ceiling = Int where 59_648 <= it <= 1_500_000
-type RoomyTarget = Int where 2 <= it <= 100
 
 // The first keys after the ceiling goes meet a map that's full, apart from one or two subtables.
 test "a map that was filled to any ceiling catches up without growing early" (
@@ -188,7 +178,7 @@ test "a map that was filled to any ceiling catches up without growing early" (
   set_time_limit(120s)
   var map = SliverMap<Int, Int>.new(Options { spare_percent, seed })
   map.set_ceiling(ceiling)
-  refused = fill(edit map)
+  refused = fill(edit map, n => n)
   expect map.memory().peak_bytes <= ceiling
   map.lift_ceiling()
   for key in refused..refused + 400 { expect map.put(key, -key) is :added }
@@ -198,20 +188,12 @@ test "a map that was filled to any ceiling catches up without growing early" (
   expect allowed - slots / 256 - 2 <= slots <= allowed and map.early_growths == 0
 }
 
-// Adds long keys until one is refused for the ceiling, and returns that one.
-fn fill_with_long_keys(edit map: SliverMap<Text, Int>) -> Text {
-  loop {
-    key = long_key(map.size)
-    map.put(key, 0) catch :ceiling_reached { return key }
-  }
-}
-
 test "a full map that loses its short keys shrinks, and takes the long key that it refused" {
   set_time_limit(120s)
   var map = SliverMap<Text, Int>.new()
   map.set_ceiling(10_000_000)
   for number in 0..285_000 { map.put("{number}", number) }
-  refused = fill_with_long_keys(edit map)
+  refused = fill(edit map, long_key)
   expect map.size == 285_000 + 661
   expect map.memory().slots == 299_008 and map.memory().bytes == 9_966_128
   expect map.rename("0", refused) fails :ceiling_reached
@@ -226,7 +208,7 @@ test "a map that long keys have filled accepts the ceiling that it has, or a hig
   set_time_limit(120s)
   var map = SliverMap<Text, Int>.new()
   map.set_ceiling(20_000_000)
-  _ = fill_with_long_keys(edit map)
+  _ = fill(edit map, long_key)
   expect map.size == 136_109 and map.memory().bytes == 19_983_024
   expect map.set_ceiling(19_999_919) fails CeilingTooLow { least: 19_999_920 }
   for ceiling in [20_010_000, 20_000_000] {

@@ -1,5 +1,6 @@
 // A stored value's cleanup runs just once, and never while the map holds it.
 import slivers { Options, SliverMap }
+import ./helpers { Divisor }
 
 port Seats {
   release(seat: Int)
@@ -63,7 +64,6 @@ test "a hold that isn't stored is released, unless it's handed back" {
 
 // A step acts on 1,500 keys from this one on, so a few are enough to make the map grow and shrink.
 type Start = Int where 0 <= it <= 3000
-type Divisor = Int where 1 <= it <= 4
 
 type Step =
   | put(Start)

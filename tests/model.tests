@@ -1,5 +1,6 @@
 // Runs the same steps on a SliverMap and on the prelude's Map, using only what a caller can see.
 import slivers { Hashable, Options, SliverMap, Storable }
+import ./helpers { Divisor, RoomyTarget, Word }
 
 // A step acts on a run of keys, so that a few steps are enough to make the map grow and shrink.
 type Hundreds = Int where 0 <= it <= 40
@@ -12,7 +13,6 @@ type Step =
   | drop_multiples_of(Divisor)
   | rename(Run, Hundreds)
 
-type Divisor = Int where 1 <= it <= 4
 type Steps = List<Step> where it.size <= 8
 
 table Target | percent: Int {
@@ -187,7 +187,6 @@ test "with Text keys, it answers as a plain map does" (steps: Steps, target: Tar
 // New room is only spread in a map of over 65,536 slots. A target of 0 is left to the smaller maps,
 // since its searches would take too long here.
 type FewSteps = List<Step> where it.size <= 4
-type RoomyTarget = Int where 2 <= it <= 100
 
 test "a map that spreads its room answers as a plain map does" (
   steps: FewSteps,
@@ -236,26 +235,13 @@ test "a refused key changes no entry, and the map stays within its overshoot" (
 }
 
 // The proofs leave out a key that's equal to others that aren't just like it.
-type Word { text: Text }
-
-Word is Equal {
-  fn equals(self, other: Word) -> Bool { @text.equals_no_case_ascii(other.text) }
-}
-
-Word is Storable, Hashable {
-  slot_bytes = 24
-  alignment = 8
-  fn blank() -> Word { Word { text: "" } }
-  fn hash(self, seed: u64) -> u64 { @text.lower_ascii().hash(seed) }
-}
-
 test "keys that are equal by their own test are one key" (seed: u64) {
   var map = SliverMap<Word, Int>.new(Options { seed })
-  for n in 0..2500 { expect map.put(Word { text: "key {n}" }, n) is :added }
+  for n in 0..2500 { expect map.put(Word("key {n}"), n) is :added }
   for n in 0..2500 {
-    expect map.put(Word { text: "KEY {n}" }, -n) is :replaced(earlier) and earlier == n
+    expect map.put(Word("KEY {n}"), -n) is :replaced(earlier) and earlier == n
   }
 
-  for n in 0..2500 { expect map.remove(Word { text: "Key {n}" }) == -n }
+  for n in 0..2500 { expect map.remove(Word("Key {n}")) == -n }
   expect map.size == 0
 }

@@ -1,6 +1,7 @@
 // Giving an entry a new key, as a caller sees it.
 import sim
-import slivers { Hashable, Memory, Options, SliverMap, Storable }
+import slivers { Memory, Options, SliverMap, Storable }
+import ./helpers { Member, Word, fill, long_key }
 
 test "an entry takes a new key, or displaces the value of one that's there" {
   var map = SliverMap<Text, Int>.new()
@@ -43,32 +44,19 @@ test "displacing a value gives back the bytes of the old key" {
   expect map.memory() == Memory { slots: 2048, bytes: 92_528, peak_bytes: 92_592 }
 }
 
-type Word { text: Text }
-
-Word is Equal {
-  fn equals(self, other: Word) -> Bool { @text.equals_no_case_ascii(other.text) }
-}
-
-Word is Storable, Hashable {
-  slot_bytes = 24
-  alignment = 8
-  fn blank() -> Word { Word { text: "" } }
-  fn hash(self, seed: u64) -> u64 { @text.lower_ascii().hash(seed) }
-}
-
 fn walk(map: SliverMap<Word, List<Int>>) -> List<Text> {
   var entries = List<Text>()
-  map.each((word, numbers) => entries.push("{word.text} = {numbers}"))
+  map.each((word, numbers) => entries.push("{word.spelling()} = {numbers}"))
   entries.sorted()
 }
 
 test "keys are equal by their own test, and the one that was stored stays" {
   var map = SliverMap<Word, List<Int>>.new()
-  map.put(Word { text: "cat" }, [1, 2, 3])
-  map.put(Word { text: "Dog" }, [4])
-  expect map.rename(Word { text: "CAT" }, Word { text: "Cat" }) is :renamed
+  map.put(Word("cat"), [1, 2, 3])
+  map.put(Word("Dog"), [4])
+  expect map.rename(Word("CAT"), Word("Cat")) is :renamed
   expect walk(map) == ["Dog = [4]", "cat = [1, 2, 3]"]
-  expect map.rename(Word { text: "cat" }, Word { text: "DOG" }) is :displaced([4])
+  expect map.rename(Word("cat"), Word("DOG")) is :displaced([4])
   expect walk(map) == ["Dog = [1, 2, 3]"]
 }
 
@@ -133,8 +121,6 @@ test "a value is never copied, so it may be of a type that can't be" {
   expect map.size == 1 and map.get(2) is some(deed) and deed.pages == [1]
 }
 
-fn long_key(number: Int) -> Text { number.zero_pad(70) }
-
 test "under a ceiling, a rename needs room for just the bytes that it adds" {
   var map = SliverMap<Text, Int>.new()
   map.put(long_key(1), 1)
@@ -153,15 +139,6 @@ test "under a ceiling, a rename needs room for just the bytes that it adds" {
   expect map.rename(long_key(2), "k".repeat(81)) fails :ceiling_reached
   map.set_ceiling(full.bytes + 16)
   expect map.rename(long_key(2), "k".repeat(81)) is :renamed and map.get("k".repeat(81)) == 2
-}
-
-// A key with a poor hash, which all the members of a family share.
-data Member { family: Int, number: Int }
-
-Member is Storable, Hashable {
-  slot_bytes = 16
-  fn blank() -> Member { Member { family: 0, number: 0 } }
-  fn hash(self, seed: u64) -> u64 { @family.hash(seed) }
 }
 
 test "one of 24 keys with a hash can be renamed to another, but no other key can" (seed: u64) {
@@ -186,9 +163,8 @@ fn member(number: Int, sharing: Int = 1) -> Member { Member { family: number / s
 fn filled_to_ceiling(sharing: Int, seed: u64) -> SliverMap<Member, Int> {
   var map = SliverMap<Member, Int>.new(Options { seed })
   map.set_ceiling(map.memory().bytes)
-  loop {
-    map.put(member(map.size, sharing), map.size) catch :ceiling_reached { return map }
-  }
+  _ = fill(edit map, number => member(number, sharing))
+  map
 }
 
 test "in a full map of keys that point to nothing, a rename finds room when a removal and a put do" (
@@ -204,7 +180,7 @@ test "in a full map of keys that point to nothing, a rename finds room when a re
     by_hand.remove(old_key)
     by_hand.put(new_key, number) catch :ceiling_reached {
       expect map.rename(old_key, new_key) fails :ceiling_reached
-      expect map.get(old_key) == number and not map.has(new_key) and map.size == size
+      expect map.get(old_key) == -number and not map.has(new_key) and map.size == size
       return
     }
 
@@ -221,7 +197,7 @@ test "a map that was held back catches up by one doubling for each rename to a n
   for number in 1..40 {
     slots = held.memory().slots
     expect held.rename(member(number), member(-number)) is :renamed
-    expect held.get(member(-number)) == number
+    expect held.get(member(-number)) == -number
     expect held.memory().slots == min(slots + 8, free.memory().slots)
   }
 
@@ -275,10 +251,7 @@ test "a rename is refused if its doubling would only fit without the old key's b
   map.set_ceiling(4_003_951)
   old_key = "k".repeat(70)
   map.put(old_key, 1)
-  loop {
-    map.put("{map.size}", 0) catch :ceiling_reached { break }
-  }
-
+  _ = fill(edit map, number => "{number}")
   before = map.memory()
   expect map.rename(old_key, "cat10") fails :ceiling_reached
   expect map.get(old_key) == 1 and not map.has("cat10") and map.memory() == before
