@@ -1,7 +1,7 @@
 // A map under a ceiling, as a caller sees it.
 import sim
 import slivers { CeilingTooLow, Memory, Options, Refused, SliverMap }
-import ./helpers { RoomyTarget, fill, long_key }
+import ./helpers { Member, RoomyTarget, fill, long_key }
 
 test "a new map's least ceiling is its own bytes, and it then fills the slots that it has" {
   var map = SliverMap<Int, Int>.new()
@@ -104,6 +104,22 @@ test "early growth stops at the ceiling too" {
   expect map.early_growths == 10 and map.memory().peak_bytes == ceiling
 }
 
+test "after a failed search, the ceiling is the last reason that's given" {
+  overshoot_percent = each(0, 25)
+  var map = SliverMap<Member, Int>.new(Options { spare_percent: 1, overshoot_percent })
+  map.set_ceiling(map.memory().bytes + 3 * 8 * 25)  // This leaves room for two doublings.
+  for number in 0..24 { map.put(Member { family: 0, number }, 0) }
+  loop {
+    map.put(Member { family: map.size / 20, number: map.size }, 0) catch reason {
+      expect reason == if overshoot_percent == 0 { :overshoot_reached } else { :ceiling_reached }
+      break
+    }
+  }
+
+  expect map.memory().slots == 2064
+  expect map.put(Member { family: 0, number: 24 }, 0) fails :too_many_with_same_hash
+}
+
 test "a map that was held back catches up by one doubling for each new key" {
   var held = SliverMap<Int, Int>.new(), free = SliverMap<Int, Int>.new()
   held.set_ceiling(59_648)
@@ -144,6 +160,19 @@ test "a new key's bytes, or those that a rename adds, have to leave room for the
 
   expect map.size == 3
   expect map.memory() == Memory { slots: 2048, bytes: 92_416 + 3 * 112, peak_bytes: ceiling }
+}
+
+test "at its least ceiling, a map of Lists takes just the keys that add no bytes" {
+  var map = SliverMap<List<Int>, Int>.new()
+  for number in 0..3000 { map.put([number], number) }
+  expect map.memory().slots == 3144 and map.memory().bytes == 176_584
+  expect map.set_ceiling(0) fails CeilingTooLow { least: 176_848 }
+  map.set_ceiling(176_848)
+  expect map.put([3000], 3000) fails :ceiling_reached
+  expect map.rename([0], [0, 0]) is :renamed
+  expect map.rename([1], [1, 1, 1]) fails :ceiling_reached
+  expect map.get([1]) == 1
+  expect map.put([], 0) is :added and map.size == 3001 and map.memory().bytes == 176_584
 }
 
 test "a refused entry is handed back with no copy, and can be put once there's room" {
@@ -215,17 +244,4 @@ test "a map that long keys have filled accepts the ceiling that it has, or a hig
     map.set_ceiling(ceiling)
     expect map.ceiling() == ceiling
   }
-}
-
-test "at its least ceiling, a map of Lists takes just the keys that add no bytes" {
-  var map = SliverMap<List<Int>, Int>.new()
-  for number in 0..3000 { map.put([number], number) }
-  expect map.memory().slots == 3144 and map.memory().bytes == 176_584
-  expect map.set_ceiling(0) fails CeilingTooLow { least: 176_848 }
-  map.set_ceiling(176_848)
-  expect map.put([3000], 3000) fails :ceiling_reached
-  expect map.rename([0], [0, 0]) is :renamed
-  expect map.rename([1], [1, 1, 1]) fails :ceiling_reached
-  expect map.get([1]) == 1
-  expect map.put([], 0) is :added and map.size == 3001 and map.memory().bytes == 176_584
 }

@@ -20,6 +20,17 @@ test "a long Text key is counted from when it's added until it's removed" {
   expect map.memory() == Memory { slots: 2048, bytes: 92_416, peak_bytes: 92_592 }
 }
 
+test "a Text key asks the heap for nothing up to 22 bytes, and then for its size and 24 more" {
+  size = each(0..=64)
+  var map = SliverMap<Text, Int>.new()
+  (key, before) = ("k".repeat(size), map.memory())
+  allocated = sim.bytes_allocated(() => { slivers.get_or_insert_by_str(edit map, key, 0) += 1 })
+  expect allocated == (if size <= 22 { 0 } else { size + 24 })
+
+  bytes = before.bytes + if size <= 22 { 0 } else { 16 * size.ceil_div(16) + 32 }
+  expect map.memory() == Memory { ..before, bytes, peak_bytes: bytes }
+}
+
 fn bytes_added_by<K: Hashable + Copy>(key: K) -> Int {
   var map = SliverMap<K, Int>.new()
   empty = map.memory()
@@ -39,6 +50,16 @@ test "a compound key adds what its parts point to" {
   expect bytes_added_by<List<Int>>([1, 2, 3]) == 32 and bytes_added_by(List<Int>()) == 0
   expect bytes_added_by<(Text, Int)>(("abc", 7)) == 16
   expect bytes_added_by<List<Text>>(["a", "", "abcdefghijklmnopq"]) == 128
+}
+
+test "an array key's bytes come with it, and go when it's renamed" {
+  var map = SliverMap<[Text; 2], F64>.new()
+  expect map.memory().bytes == 141_568
+  key: [Text; 2] = ["abc", "k".repeat(17)]
+  map.put(key, 1.5)
+  expect map.memory().bytes == 141_616
+  expect map.rename(key, ["", ""]) is :renamed and map.get(["", ""]) == 1.5
+  expect map.memory() == Memory { slots: 2048, bytes: 141_568, peak_bytes: 141_616 }
 }
 
 // This is README.md's.
@@ -79,6 +100,20 @@ test "it's the stored key that's counted, and not an equal one that finds it" {
   expect map.memory() == Memory { ..empty, peak_bytes: empty.bytes + 100 }
 }
 
+test "a rename gives back the stored key's bytes, and not those of an equal one that finds it" {
+  var map = SliverMap<Blob, Int>.new()
+  map.put(Blob { id: 1, bytes: 100 }, 7)
+  expect map.memory().bytes == 76_132
+  map.set_ceiling(76_132)
+  first = Blob { id: 1, bytes: 3 }
+  expect map.rename(first, Blob { id: 2, bytes: 101 }) fails :ceiling_reached
+  expect map.get(first) == 7
+  expect map.rename(first, Blob { id: 2, bytes: 100 }) is :renamed
+  expect map.memory().bytes == 76_132
+  expect map.rename(Blob { id: 2, bytes: 500 }, Blob { id: 3, bytes: 40 }) is :renamed
+  expect map.memory().bytes == 76_072
+}
+
 test "what a value points to isn't counted" {
   var map = SliverMap<Int, List<Int>>.new()
   empty = map.memory()
@@ -115,28 +150,4 @@ test "a caller's own key may free its spare capacity, by a copy that's only made
   }
 
   expect map.get(Tag { name: "k".repeat(40) }) == 1
-}
-
-test "an array key's bytes come with it, and go when it's renamed" {
-  var map = SliverMap<[Text; 2], F64>.new()
-  expect map.memory().bytes == 141_568
-  key: [Text; 2] = ["abc", "k".repeat(17)]
-  map.put(key, 1.5)
-  expect map.memory().bytes == 141_616
-  expect map.rename(key, ["", ""]) is :renamed and map.get(["", ""]) == 1.5
-  expect map.memory() == Memory { slots: 2048, bytes: 141_568, peak_bytes: 141_616 }
-}
-
-test "a rename gives back the stored key's bytes, and not those of an equal one that finds it" {
-  var map = SliverMap<Blob, Int>.new()
-  map.put(Blob { id: 1, bytes: 100 }, 7)
-  expect map.memory().bytes == 76_132
-  map.set_ceiling(76_132)
-  first = Blob { id: 1, bytes: 3 }
-  expect map.rename(first, Blob { id: 2, bytes: 101 }) fails :ceiling_reached
-  expect map.get(first) == 7
-  expect map.rename(first, Blob { id: 2, bytes: 100 }) is :renamed
-  expect map.memory().bytes == 76_132
-  expect map.rename(Blob { id: 2, bytes: 500 }, Blob { id: 3, bytes: 40 }) is :renamed
-  expect map.memory().bytes == 76_072
 }
