@@ -1,6 +1,6 @@
-import ./key_forms { NoProbe, WantedKey, Whole }
+import ./helpers { expect_keys_below, try_to_add }
+import ./key_forms { Whole }
 import ./searches { Search }
-import ./subtables { Entry }
 
 test "only the first way out of each full bucket is kept" (ways: [u8; 8], holes: [u8; 8]) {
   kept = first_in_full_buckets(ways.load_le64(0), holes.load_le64(0)).le_bytes()
@@ -17,15 +17,7 @@ test "spreading gives full buckets a hole each, fills no new bucket, and loses n
   var store = Store<Whole<Int>, Int>.new(u64(each(0..2)) << 32), search = Search.new()
   while store.shape.small_rows < min_rows { store.grow() }
   count = store.shape.slots() * 97 / 100
-  for key in 0..count {
-    hash = store.hash_of(Whole { key })
-    position = store.vacancy(hash) else search.make_room(edit store, hash) else panic("no room")
-    store.fill(position, Entry {
-      tag: hash.tag_in(position.bucket),
-      key: Whole { key },
-      value: -key,
-    })
-  }
+  for key in 0..count { expect try_to_add(edit store, edit search, key) }
 
   for _ in 0..group_size { store.grow() }
   in_new = buckets_with_room(store, 0, group_size)
@@ -36,9 +28,5 @@ test "spreading gives full buckets a hole each, fills no new bucket, and loses n
   expect buckets_with_room(store, 0, group_size) == in_new
   expect buckets_with_room(store, group_size, subtable_count)
     >= in_others + 4 * min_rows * group_size
-  for key in 0..count {
-    wanted = WantedKey<Int, Whole<Int>> { key, probe: NoProbe {} }
-    position = store.find(store.hash_of(Whole { key }), wanted) else panic("{key} was lost")
-    expect store.value(position) == -key
-  }
+  expect_keys_below(store, count)
 }
