@@ -1,5 +1,5 @@
 // Takes generated steps under a changing ceiling, and checks each call against a plain Map and a
-// count of bytes that's worked out from the ticket's words.
+// count of bytes that follows the rules in README.md, and shares no code with the map.
 import slivers { CeilingTooLow, Options, SliverMap }
 import ./helpers { Divisor }
 
@@ -73,31 +73,49 @@ fn Model.resize_to(edit self, slots: Int, new_key_bytes: Int = 0) {
   }
 }
 
+fn Model.remember(edit self, number: Int) {
+  bytes = bytes_of(key_of(number))
+  @allocate(bytes)
+  @key_bytes += bytes
+  @numbers.add(number)
+}
+
+fn Model.forget(edit self, number: Int) {
+  if @numbers.has(number) { @key_bytes -= bytes_of(key_of(number)) }
+  _ = @numbers.swap_remove(number)
+}
+
 type Both { map: SliverMap<Text, Int>, model: Model, spare_percent: Int }
+
+// Follows the map's growth for a new key that joins this many other entries, or tried to. It has to
+// double a subtable if the target and the ceiling allow.
+fn Both.expect_growth(edit self, others: Int, added_bytes: Int) {
+  grown = @model.slots + smallest_subtable(@model.slots)
+  is_due =
+    100 * grown <= (100 + @spare_percent) * others and @model.fits(@model.doubled() + added_bytes)
+  expect @map.memory().slots >= if is_due { grown } else { @model.slots }
+  @model.resize_to(@map.memory().slots, added_bytes)
+}
+
+// Only a new key may be refused, and only if its bytes don't fit or the map is full and can't grow.
+fn Both.expect_needed_refusal(self, number: Int, added_bytes: Int) {
+  is_all_but_full = 100 * @map.size >= 98 * @model.slots
+  expect not @model.numbers.has(number) and not @map.has(key_of(number))
+  expect not @model.fits_key(added_bytes)
+    or (is_all_but_full and not @model.fits(@model.doubled() + added_bytes))
+}
 
 // Returns whether the key is now in the map.
 fn Both.add(edit self, number: Int) -> Bool {
   key = key_of(number)
   is_new = not @model.numbers.has(number)
-  bytes = if is_new { bytes_of(key) } else { 0 }
-  grown = @model.slots + smallest_subtable(@model.slots)
-  is_due = is_new
-    and 100 * grown <= (100 + @spare_percent) * @map.size
-    and @model.fits(@model.doubled() + bytes)
-
   var is_taken = true
   add_somehow(edit @map, key, number) catch :ceiling_reached { is_taken = false }
-  @model.resize_to(@map.memory().slots, bytes)
-  if is_due { expect @model.slots >= grown }
-  if is_taken {
-    @model.allocate(bytes)
-    @model.key_bytes += bytes
-    @model.numbers.add(number)
-  } else {
-    is_all_but_full = 100 * @map.size >= 98 * @model.slots
-    expect is_new and not @map.has(key)
-    expect not @model.fits_key(bytes)
-      or (is_all_but_full and not @model.fits(@model.doubled() + bytes))
+  if is_new { @expect_growth(@model.numbers.size, bytes_of(key)) }
+  if not is_taken {
+    @expect_needed_refusal(number, bytes_of(key))
+  } else if is_new {
+    @model.remember(number)
   }
 
   @expect_same_memory()
@@ -122,28 +140,16 @@ fn Both.add_from(edit self, start: Int) {
   }
 }
 
-fn Model.forget(edit self, number: Int) {
-  if @numbers.has(number) { @key_bytes -= bytes_of(key_of(number)) }
-  _ = @numbers.swap_remove(number)
-}
-
 // Returns false if it's refused. Each value has to be its key's number, so it's then changed too.
 fn Both.rename(edit self, from: Int, to: Int) -> Bool {
   (old_key, new_key) = (key_of(from), key_of(to))
   (has_old, has_new) = (@model.numbers.has(from), @model.numbers.has(to))
-  is_new = has_old and not has_new
-  added = max(bytes_of(new_key) - bytes_of(old_key), 0)
-  grown = @model.slots + smallest_subtable(@model.slots)
-  is_due = is_new
-    and 100 * grown <= (100 + @spare_percent) * (@map.size - 1)
-    and @model.fits(@model.doubled() + added)
-
+  others = @model.numbers.size - 1
+  added_bytes = max(bytes_of(new_key) - bytes_of(old_key), 0)
   outcome = @map.rename(old_key, new_key) catch :ceiling_reached {
-    @model.resize_to(@map.memory().slots, added)
-    is_all_but_full = 100 * @map.size >= 98 * @model.slots
-    expect is_new and @map.get(old_key) == from and not @map.has(new_key)
-    expect not @model.fits_key(added)
-      or (is_all_but_full and not @model.fits(@model.doubled() + added))
+    expect has_old and @map.get(old_key) == from
+    @expect_growth(others, added_bytes)
+    @expect_needed_refusal(to, added_bytes)
     @expect_same_memory()
     return false
   }
@@ -155,12 +161,10 @@ fn Both.rename(edit self, from: Int, to: Int) -> Bool {
     expect outcome == :displaced(to)
     @model.forget(from)
   } else {
-    expect outcome is :renamed and @map.memory().slots >= if is_due { grown } else { @model.slots }
-    @model.resize_to(@map.memory().slots, added)
+    expect outcome is :renamed
+    @expect_growth(others, added_bytes)
     @model.forget(from)
-    @model.allocate(bytes_of(new_key))
-    @model.key_bytes += bytes_of(new_key)
-    @model.numbers.add(to)
+    @model.remember(to)
   }
 
   if has_old { expect @map.put(new_key, to) == :replaced(from) }
