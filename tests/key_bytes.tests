@@ -62,7 +62,6 @@ test "an array key's bytes come with it, and go when it's renamed" {
   expect map.memory() == Memory { slots: 2048, bytes: 141_568, peak_bytes: 141_616 }
 }
 
-// This is README.md's.
 data Point { x: i32, y: i32 }
 
 Point is Storable, Hashable {
@@ -131,6 +130,7 @@ test "the peak is of one moment, and not the most slots plus the most keys" {
   expect map.memory().peak_bytes == map.memory().bytes + 8 * 33
 }
 
+// This is README.md's.
 data Tag { name: Text }
 
 Tag is Storable, Hashable {
@@ -138,6 +138,7 @@ Tag is Storable, Hashable {
   alignment = 8
   fn blank() -> Tag { Tag { name: "" } }
   fn hash(self, seed: u64) -> u64 { @name.hash(seed) }
+  fn pointed_to_bytes(self) -> Size { @name.pointed_to_bytes() }
   fn free_spare_capacity(edit self) { @name.free_spare_capacity() }
 }
 
@@ -150,4 +151,5 @@ test "a caller's own key may free its spare capacity, by a copy that's only made
   }
 
   expect map.get(Tag { name: "k".repeat(40) }) == 1
+  expect bytes_added_by(Tag { name: "k".repeat(40) }) == 48
 }
