@@ -321,9 +321,7 @@ pub inline fn SliverMap.rename(edit self, old_key: K, take new_key: K) -> ignora
   }
 
   prove if @is_valid() { identical(@store.key(from), @form_of(old_key)) }
-  old_bytes = @store.key(from).pointed_to_bytes()
-  added_bytes: Size = max(K.Stored.bytes_once_packed(new_key) - old_bytes, 0)
-  (position, value) = @admit_in_place_of(old_key, from, old_bytes, hash, added_bytes)
+  (position, value) = @admit_in_place_of(old_key, from, hash, K.Stored.bytes_once_packed(new_key))
   spec (removed, moving) = (self, value)
   @add(position, hash, K.Stored.pack(new_key, probe), value)
   proof one_key_changed(removed, self, old new_key, some(moving))

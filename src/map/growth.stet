@@ -72,21 +72,21 @@ simd fn SliverMap.make_room(edit self, hash: Hash, added_bytes: Size) -> Positio
   }
 }
 
-// Is `admit` for a new key that may use the slot and the `old_bytes` of the old key, which is `at`
-// there. It removes that entry and returns its value too. The entry is in the map whenever a
-// subtable doubles, since its slot could otherwise be taken, and a refusal would then lose it.
+// Is `admit` for a new key that points to `new_bytes`, and may use the slot and the bytes of the
+// old key, which is `at` there. It removes that entry and returns its value too. The entry is in
+// the map whenever a subtable doubles, since its slot could otherwise be taken, and a refusal would
+// lose it.
 simd fn SliverMap.admit_in_place_of(
   edit self,
   old_key: K,
   at: Position,
-  old_bytes: Size,
   hash: Hash,
-  added_bytes: Size,
+  new_bytes: Size,
 ) -> (Position, V) fails NoRoom {
   spec others = max(old @size - 1, 0)
+  spec added_bytes_spec = max(new_bytes - (old @store).key(at).pointed_to_bytes(), 0)
 
   proved require if @is_valid() { @is_at(old_key, at) }
-  proved require old_bytes == @store.key(at).pointed_to_bytes()
   claim if (old self).is_valid() {
     if succeeds {
       @is_update_of(old self, old_key, none)
@@ -98,15 +98,17 @@ simd fn SliverMap.admit_in_place_of(
 
   claim @store.seed == old @store.seed and @budget.keeps_ceiling_of(old @budget)
   claim if succeeds {
-    hash.has_candidate(result.0.bucket) and @fits_key_spec(old_bytes + added_bytes)
+    hash.has_candidate(result.0.bucket) and @fits_key_spec(new_bytes)
   }
 
-  claim @has_grown_for_key(old self, others, added_bytes)
-  claim if succeeds { (old self).fits_key_spec(added_bytes) }
-  claim if fails reason { @had_to_refuse(old self, hash, added_bytes, reason) }
+  claim @has_grown_for_key(old self, others, added_bytes_spec)
+  claim if succeeds { (old self).fits_key_spec(added_bytes_spec) }
+  claim if fails reason { @had_to_refuse(old self, hash, added_bytes_spec, reason) }
   claim @store.shape.doublings() > (old @store.shape).doublings()
     or @budget.peak_bytes == old @budget.peak_bytes
 
+  old_bytes = @store.key(at).pointed_to_bytes()
+  added_bytes: Size = max(new_bytes - old_bytes, 0)
   var from = if @prepare_for_key(@size - 1, added_bytes) { @locate(old_key) } else { at }
   proof no_key_changed(old self, self)
   loop {

@@ -173,7 +173,7 @@ spec fn SliverMap.counted_copy(self, before: SliverMap<K, V>, subtable: u8) -> B
     and if @budget.ceiling is some(most) { bytes <= most }
 }
 
-// What the new key of a rename points to beyond the old one. It's the spec of `added_bytes` there.
+// The `added_bytes` of a rename, which is what its new key points to beyond the old one.
 spec fn SliverMap.added_bytes_spec(self, old_key: K, new_key: K) -> Int {
   max(K.Stored.bytes_once_packed(new_key) - @form_of(old_key).pointed_to_bytes(), 0)
 }
