@@ -194,13 +194,13 @@ fn Subtable.merge_into(edit self, edit smaller: Subtable<K, V>) {
   for row in 0..rows {
     invariant @is_left_from(old self) and @is_empty_in(0, row) and @is_empty_in(rows, rows + row)
     invariant smaller.is_merged_from(old self)
-    invariant has_same_total(self, smaller, old self)
+    invariant has_same_total(self, smaller, old self)  // Each entry is in just one of the two.
 
     var occupied = @occupied_in_pair(row), slot = 0
     while occupied != 0 {
       invariant @is_left_from(old self) and @is_empty_in(0, row) and @is_empty_in(rows, rows + row)
       invariant smaller.is_merged_from(old self)
-      invariant has_same_total(self, smaller, old self)
+      invariant has_same_total(self, smaller, old self)  // So a move loses and doubles none.
       invariant every s in 0..8 { has_bit(occupied, s) or @tags[row][s] == tags.empty }
       invariant every s in 0..8 {
         has_bit(occupied, 8 + s) or @tags[row + rows][s] == tags.empty
